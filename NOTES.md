@@ -1,0 +1,13 @@
+# Notes
+
+## Open questions
+- The spec lists the shortest absent patterns "up to a length limit", and names no limit. Here the caller chooses one from 1 to 56 bits, since the search keeps a window and its count in one 64-bit word. Is that long enough for real patterns?
+- The spec doesn't say what the checksum covers. Here it covers the compressed stream, so that damage is found before anything is decoded.
+
+## Rules that must always hold
+1. Whatever I compress comes back bit for bit and at its exact length, even if it's empty or ends in forced bits.
+2. Every listed pattern really is absent from my input, is within my length limit, and has no shorter absent pattern inside it.
+3. A pattern is only kept if it saves me more than it costs to store.
+4. A stream that's cut short, or that fails its checksum, is refused.
+5. No stream can crash the decoder, or make it return more bits than I allowed.
+6. The work for each bit doesn't grow with my input, so a few megabytes take seconds.
