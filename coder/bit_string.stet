@@ -1,0 +1,49 @@
+// A string of bits whose length needn't be a whole number of bytes.
+
+import cursor/bits
+
+// The first bit is the highest bit of the first byte. The last byte is padded with zeros, so two
+// strings are equal exactly when they have the same bits.
+pub type Bits { pub readonly bytes: List<u8>, pub readonly size: Size }
+  where bytes.size == (size + 7) / 8
+
+pub Bits is Equal
+
+pub Bits is Shown {
+  fn text(self) -> Text {
+    var digits = ""
+    for at in 0..@size {
+      digits.push(if @bit(at) == 1 { '1' } else { '0' })
+    }
+
+    digits
+  }
+}
+
+pub type Bit = Int where 0 <= it <= 1
+
+// Returns every bit of the bytes.
+pub fn Bits.of_bytes(take bytes: List<u8>) -> Bits { Bits { size: 8 * bytes.size, bytes } }
+
+// Returns the first `size` bits of the bytes.
+pub fn Bits.first(take bytes: List<u8>, size: Size) -> Bits {
+  require size <= 8 * bytes.size
+  claim result.size == size
+
+  bytes.truncate((size + 7) / 8)
+  if size % 8 != 0 { bytes[size / 8] &= ~(u8(0xff) >> (size % 8)) }
+  Bits { bytes, size }
+}
+
+// Reads digits such as "0110". Returns none if there's any other character.
+pub fn Bits.parse(digits: Str) -> Bits? {
+  var writer = bits.Writer.new()
+  for digit in digits.bytes { writer.put(try digit.to_digit(2), 1) }
+  Bits.first(writer.finish(), digits.size)
+}
+
+pub fn Bits.bit(self, at: Size) -> Bit {
+  require at < @size
+
+  Int((@bytes[at / 8] >> (7 - at % 8)) & 1)
+}
