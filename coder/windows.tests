@@ -1,0 +1,28 @@
+import ./samples { bits_of, wordy_digits }
+
+fn totals(digits: Str, width: Width) -> Map<Text, Int> {
+  var counts = Map<Text, Int>()
+  for counted in tally(bits_of(digits), width) {
+    counts.get_or_insert(Int(counted.window()).to_radix(2, width), 0) += counted.count()
+  }
+
+  counts
+}
+
+test "windows overlap, and none hangs over an end" {
+  expect totals("01011", 2) == Map.of_pairs([("01", 2), ("10", 1), ("11", 1)])
+  expect totals("01011", 6).is_empty() and totals("", 1).is_empty()
+}
+
+test "a count that fills its byte carries on in another tally" {
+  size = each(254, 255, 256, 1000)
+  digit = each("0", "1")
+  expect totals(digit.repeat(size + 55), 56) == Map.of_pairs([(digit.repeat(56), size)])
+}
+
+test "each window is counted once" (seed: u32, size: u8, width: Width) {
+  digits = wordy_digits(seed, 4 * Int(size))
+  var expected = Map<Text, Int>()
+  for end in width..=digits.size { expected.increment(digits[end - width..end]) }
+  expect totals(digits, width) == expected
+}
