@@ -1,0 +1,38 @@
+// A short run of bits, as listed in an antidictionary.
+
+import ./bit_string { Bit }
+import ./windows
+
+pub const max_size = windows.max_width
+
+// The pattern's last bit is the lowest bit of `value`, so 0110 has the value 6 and the size 4.
+pub data Pattern { value: u64, size: Int where 0 <= it <= max_size }
+
+pub Pattern is Shown {
+  fn text(self) -> Text {
+    if @size == 0 { "" } else { @value.to_radix(2, @size) }
+  }
+}
+
+pub const empty = Pattern { value: 0, size: 0 }
+
+pub fn Pattern.bit(self, at: Int) -> Bit {
+  require 0 <= at < @size
+
+  Int((@value >> (@size - 1 - at)) & 1)
+}
+
+pub fn Pattern.followed_by(self, bit: Bit) -> Pattern {
+  require @size < max_size
+
+  Pattern { value: (@value << 1) | u64(bit), size: @size + 1 }
+}
+
+pub fn Pattern.preceded_by(self, bit: Bit) -> Pattern {
+  require @size < max_size
+
+  Pattern { value: (u64(bit) << @size) | @value, size: @size + 1 }
+}
+
+// Returns a key that sorts patterns alphabetically, as long as none is the start of another.
+pub fn Pattern.sort_key(self) -> Int { Int(@value << (max_size - @size)) }

@@ -1,0 +1,54 @@
+import ./samples { all_digits, bits_of, wordy_digits }
+
+fn found(digits: Str, max_size: Width, min_forced_bits: Int = 1) -> List<(Text, Int)> {
+  find_absent(bits_of(digits), max_size, min_forced_bits).map(c => ("{c.pattern}", c.forced_bits))
+}
+
+// The plain version, straight from the definition. Each bit is forced by the pattern that its
+// opposite would complete, if that's absent and the pattern without its first bit isn't.
+fn plainly_found(digits: Str, max_size: Width, min_forced_bits: Int = 1) -> List<(Text, Int)> {
+  var forced = Map<Text, Int>()
+  for at in 0..digits.size {
+    opposite = if digits[at] == '0' { "1" } else { "0" }
+    for start in max(0, at + 1 - max_size)..=at {
+      word = "{digits[start..at]}{opposite}"
+      if not digits.contains(word) and digits.contains(word[1..]) { forced.increment(word) }
+    }
+  }
+
+  forced.map((word, count) => (word, count)).filter(pair => pair.1 >= min_forced_bits).sorted()
+}
+
+test "a small input, worked by hand" {
+  // 11 forces the three zeros that follow a 1, and 000 forces the 1 that follows 00.
+  expect found("01001010", 3) == [("000", 1), ("11", 3)]
+  expect found("01001010", 3, min_forced_bits: 2) == [("11", 3)]
+}
+
+test "a bit that never occurs is a pattern by itself" {
+  expect found("0000", 56) == [("1", 4)] and found("1", 1) == [("0", 1)]
+  expect found("", 56).is_empty()
+}
+
+test "a pattern may be as long as the limit, and no longer" {
+  size = each(2, 8, 55, 56)
+  digits = ("0".repeat(size - 1) + "1").repeat(3)
+  too_many_zeros = ("0".repeat(size), 3)
+  expect found(digits, size).has(too_many_zeros)
+  expect not found(digits, size - 1).has(too_many_zeros)
+}
+
+test "every short input matches the plain version" {
+  for digits in all_digits(8) {
+    for max_size in [1, 2, 3, 5, 56] {
+      expect found(digits, max_size) == plainly_found(digits, max_size)
+    }
+  }
+}
+
+test "longer inputs match the plain version" (seed: u32, size: u8, max_size: Width, least: u8) {
+  digits = wordy_digits(seed, 2 * Int(size))
+  min_forced_bits = 1 + Int(least % 4)
+  expect found(digits, max_size, min_forced_bits)
+    == plainly_found(digits, max_size, min_forced_bits)
+}
