@@ -2,8 +2,16 @@
 
 import random
 import ./bit_string { Bits }
+import ./pattern { Pattern }
 
 pub fn bits_of(digits: Str) -> Bits { Bits.parse(digits) else panic("a test has a bad digit") }
+
+pub fn patterns_of(words: [Text]) -> List<Pattern> {
+  words.map(word => {
+    value = word.parse_digits(2) else panic("a test has a bad pattern")
+    Pattern { value: u64(value), size: word.size }
+  })
+}
 
 pub fn digits_of(flags: [Bool]) -> Text {
   flags.map(flag => if flag { "1" } else { "0" }).join("")
