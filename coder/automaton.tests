@@ -1,0 +1,79 @@
+import ./samples { all_digits, bits_of, patterns_of, wordy_digits }
+import ./search
+
+fn automaton_for(words: [Text]) -> Automaton? { Automaton.of(Trie.of(patterns_of(words.sorted()))) }
+
+// The plain version drops a bit if the bits before it and its opposite end in a pattern.
+fn plainly_kept(digits: Str, words: [Text]) -> Text {
+  var kept = ""
+  for at in 0..digits.size {
+    with_opposite = "{digits[..at]}{if digits[at] == '0' { 1 } else { 0 }}"
+    if not words.any(word => with_opposite.ends_with(word)) { kept.add(digits[at..at + 1]) }
+  }
+
+  kept
+}
+
+// Expects the input to be coded as just the `kept` digits, and to be restored from just those.
+fn expect_coded(digits: Str, words: [Text], kept: Str) {
+  automaton = automaton_for(words) else panic("these patterns are sound")
+
+  // The 1 marks where the kept bits end, which the padding would hide.
+  marked = bits_of("{kept}1").bytes
+  var writer = bits.Writer.new()
+  expect automaton.drop_forced(bits_of(digits), edit writer)
+  writer.put(1, 1)
+  expect writer.finish() == marked
+
+  var reader = bits.reader(marked)
+  expect automaton.restore_forced(edit reader, digits.size) == bits_of(digits)
+  expect reader.position == kept.size
+}
+
+test "the example from Crochemore, Mignosi, Restivo and Salemi's paper" {
+  expect_coded("01001010", ["000", "10101", "11"], "0101")
+}
+
+test "with no patterns, every bit is kept" {
+  digits = each("", "0", "0110100")
+  expect_coded(digits, [], digits)
+}
+
+test "an input may end anywhere in a run of forced bits" {
+  for size in 0..=100 {
+    expect_coded("1".repeat(size), ["0"], "")
+    expect_coded("10".repeat(51)[..size + 1], ["00", "11"], "1")
+  }
+}
+
+test "an input is refused exactly when a pattern occurs in it" {
+  words: List<Text> = ["000", "10101", "11"]
+  automaton = automaton_for(words) else panic("these patterns are sound")
+  for digits in all_digits(9) {
+    var writer = bits.Writer.new()
+    is_clear = not words.any(word => digits.contains(word))
+    expect automaton.drop_forced(bits_of(digits), edit writer) == is_clear
+  }
+}
+
+test "any choice of absent patterns matches the plain version" (seed: u32, size: u8, choice: u64) {
+  digits = wordy_digits(seed, 2 * Int(size))
+  var words = List<Text>()
+  for i, found in search.find_absent(bits_of(digits), 56, 1) {
+    if (choice >> (i % 64)) & 1 == 0 { words.push("{found.pattern}") }
+  }
+
+  expect_coded(digits, words, plainly_kept(digits, words))
+}
+
+test "too few kept bits are refused" {
+  automaton = automaton_for(["11"]) else panic("this pattern is sound")
+  var enough = bits.reader([0xff]), too_few = bits.reader([0xff])
+  expect automaton.restore_forced(edit enough, 16) == bits_of("10".repeat(8))
+  expect automaton.restore_forced(edit too_few, 17) is none
+}
+
+test "a pattern inside another is refused, and so is a dead end" {
+  expect automaton_for(["0110", "11"]) is none and automaton_for(["011", "11"]) is none
+  expect automaton_for(["0", "1"]) is none and automaton_for(["010", "11"]) is none
+}
