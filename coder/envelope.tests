@@ -1,0 +1,20 @@
+import codec
+
+test "the layout, with a checksum from zlib" {
+  expect codec.hex(seal("hi")) == "4c414331" + "0200000000000000" + "6869" + "874e4ae9"
+}
+
+test "opening undoes sealing" (body: List<u8>) { expect open(seal(body)) == body }
+
+test "a refusal gives its reason" {
+  stream = seal("bobbin")
+  for size in 0..stream.size { expect open(stream[..size]) fails :truncated }
+  expect open(stream + [0]) fails :trailing_bytes
+  expect open(each("PK", "LAC2 and more than a header")) fails :not_a_stream
+
+  for at in header_size..stream.size {
+    var damaged = copy stream
+    damaged[at] ^= 0x10
+    expect open(damaged) fails :bad_checksum
+  }
+}
