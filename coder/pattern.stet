@@ -14,7 +14,7 @@ pub Pattern is Shown {
   }
 }
 
-pub const empty = Pattern { value: 0, size: 0 }
+internal const empty = Pattern { value: 0, size: 0 }
 
 pub fn Pattern.bit(self, at: Int) -> Bit {
   require 0 <= at < @size
@@ -22,17 +22,17 @@ pub fn Pattern.bit(self, at: Int) -> Bit {
   Int((@value >> (@size - 1 - at)) & 1)
 }
 
-pub fn Pattern.followed_by(self, bit: Bit) -> Pattern {
+internal fn Pattern.followed_by(self, bit: Bit) -> Pattern {
   require @size < max_size
 
   Pattern { value: (@value << 1) | u64(bit), size: @size + 1 }
 }
 
-pub fn Pattern.preceded_by(self, bit: Bit) -> Pattern {
+internal fn Pattern.preceded_by(self, bit: Bit) -> Pattern {
   require @size < max_size
 
   Pattern { value: (u64(bit) << @size) | @value, size: @size + 1 }
 }
 
 // Returns a key that sorts patterns alphabetically, as long as none is the start of another.
-pub fn Pattern.sort_key(self) -> Int { Int(@value << (max_size - @size)) }
+internal fn Pattern.sort_key(self) -> Int { Int(@value << (max_size - @size)) }

@@ -1,0 +1,115 @@
+import random
+import ./coder/samples { all_digits, bits_of, wordy_digits }
+
+// Returns a stream with a good checksum, whose body has this size and these digits.
+fn forged(input_size: u64, digits: Str) -> List<u8> {
+  var body = List<u8>()
+  leb128.put(edit body, input_size)
+  envelope.seal(body + bits_of(digits.replace(" ", "")).bytes)
+}
+
+fn listed(stream: [u8]) -> List<Text> { absent_patterns(stream).map(absent => "{absent}") }
+
+test "the body, worked by hand" {
+  // 11 forces five zeros, and costs two nodes besides the root. 00 would only force four ones.
+  stream = compress(bits_of("1010101010"))
+  expect stream == forged(10, "01 01 00  11111")
+  expect listed(stream) == ["11"]
+}
+
+test "nothing comes back as nothing" {
+  stream = compress(bits_of(""))
+  expect stream == forged(0, "00") and decompress(stream) == bits_of("")
+}
+
+test "every short input comes back" {
+  for digits in all_digits(10) {
+    expect decompress(compress(bits_of(digits))) == bits_of(digits)
+  }
+}
+
+test "any bytes come back" (bytes: List<u8>, limit: PatternSize) {
+  expect decompress(compress(Bits.of_bytes(bytes), limit)).bytes == bytes
+}
+
+test "repetitive inputs come back" (seed: u32, size: u16, limit: PatternSize) {
+  input = bits_of(wordy_digits(seed, size % 4096))
+  expect decompress(compress(input, limit)) == input
+}
+
+test "an input that ends in forced bits keeps its exact length" {
+  for size in 300..400 {
+    input = bits_of("0010111".repeat(60)[..size])
+    stream = compress(input)
+    expect stream.size <= 25 and decompress(stream) == input
+  }
+}
+
+test "listed patterns are absent, short and minimal" (seed: u32, size: u16, limit: PatternSize) {
+  digits = wordy_digits(seed, size % 4096)
+  for word in listed(compress(bits_of(digits), limit)) {
+    expect not digits.contains(word) and word.size <= limit
+    expect digits.contains(word[1..]) and digits.contains(word[..word.size - 1])
+  }
+}
+
+test "patterns never make a stream longer" (seed: u32, size: u16, limit: PatternSize) {
+  digits = wordy_digits(seed, size % 4096)
+  without_patterns = forged(u64(digits.size), "00{digits}")
+  expect compress(bits_of(digits), limit).size <= without_patterns.size
+}
+
+test "noise is stored as it is" {
+  var rng = random.new(1)
+  stream = compress(Bits.of_bytes(rng.bytes(4000)))
+  expect listed(stream).is_empty() and stream.size == 4000 + 20
+}
+
+test "a stream that's cut short or has any bit flipped is refused" {
+  stream = compress(bits_of(wordy_digits(3, 2000)))
+  expect not listed(stream).is_empty()
+  for size in 0..stream.size {
+    expect decompress(stream[..size]) fails :truncated
+    expect absent_patterns(stream[..size]) fails :truncated
+  }
+
+  for at in 0..8 * stream.size {
+    var damaged = copy stream
+    damaged[at / 8] ^= u8(1) << (at % 8)
+    expect decompress(damaged) fails _
+  }
+}
+
+test "a stream may hold as many bits as the caller allows, and no more" {
+  stream = compress(bits_of("0".repeat(1000)))
+  expect decompress(stream, max_bits: 1000).size == 1000
+  expect decompress(stream, max_bits: 999) fails :too_large(1000)
+  expect decompress(forged(1 << 50, "01 00"), max_bits: 1 << 20) fails :too_large(_)
+}
+
+test "a good checksum doesn't excuse a malformed body" {
+  expect decompress(forged(4, "00 1011")) == bits_of("1011")
+
+  expect decompress(envelope.seal(each("", "a"))) fails :malformed  // There's no size, or no trie.
+  expect decompress(forged(~u64(0), "00")) fails :malformed
+  expect decompress(forged(1, "11 00 00")) fails :malformed             // Both bits are forbidden.
+  expect decompress(forged(1 << 50, "00 1011")) fails :malformed        // The bits run out.
+  expect decompress(forged(3, "00 1011")) fails :malformed              // A bit is left over.
+  expect decompress(forged(4, "00 1011 00 00000000")) fails :malformed  // So is a byte.
+}
+
+// The checksum stops random damage before it reaches the decoder, so this test seals it in.
+test "a forged stream is refused, or avoids its patterns" (seed: u32, flips: List<u16>) {
+  var body = copy envelope.open(compress(bits_of(wordy_digits(seed, 1000))))
+  for flip in flips.first_items(3) { body[flip / 8 % body.size] ^= u8(1) << (flip % 8) }
+  stream = envelope.seal(body)
+
+  _ = listed(stream) catch :malformed { return }
+  output = decompress(stream, max_bits: 20_000) catch e {
+    expect e is :malformed | :too_large(_)
+    return
+  }
+
+  digits = "{output}"
+  expect listed(stream).all(word => not digits.contains(word))
+}
