@@ -22,7 +22,12 @@ pub fn prune(candidates: [Candidate]) -> List<Pattern> {
 // Prunes both branches of the node that the candidates share at `depth`, and returns what they
 // save.
 fn keep_below(candidates: [Candidate], depth: Int, edit kept: List<Pattern>) -> Int {
+  require 0 <= depth < pattern.max_size
+  decreases (pattern.max_size - depth, 0)
+
   middle = candidates.partition_point(candidate => candidate.pattern.bit(depth) == 0)
+
+  // allow(deep-input): each level is one bit of a pattern, so there are at most 56.
   keep_branch(candidates[..middle], depth + 1, edit kept)
     + keep_branch(candidates[middle..], depth + 1, edit kept)
 }
@@ -30,6 +35,9 @@ fn keep_below(candidates: [Candidate], depth: Int, edit kept: List<Pattern>) -> 
 // Adds the patterns of a branch that starts at `depth` to `kept`, unless it doesn't pay. Returns
 // the bits that it saves, after the cost of its nodes.
 fn keep_branch(candidates: [Candidate], depth: Int, edit kept: List<Pattern>) -> Int {
+  require 1 <= depth <= pattern.max_size
+  decreases (pattern.max_size - depth, 1)
+
   kept_before = kept.size
   saved = match candidates {
     [] => 0
