@@ -13,6 +13,9 @@ import ./trie { Trie }
 // This is the most that a bits.Writer takes at once. A longer run goes on in the next step.
 const max_run = 32
 
+// Each round can double a run's size.
+const joining_rounds = 5
+
 // Where each bit leads from a state. A bit that would complete a pattern leads nowhere.
 type Exits = free([Size; 2]) | forced(Bit, Size)
 
@@ -31,7 +34,9 @@ pub type Automaton { steps: List<[Step; 2]> }
 // list of shortest absent patterns that force bits does either.
 pub fn Automaton.of(dictionary: Trie) -> Automaton? {
   exits = try find_exits(dictionary)
-  Automaton { steps: exits.map(from => [step_for(exits, from, 0), step_for(exits, from, 1)]) }
+  var steps = exits.map(from => [from.single_step(0), from.single_step(1)])
+  for _ in 0..joining_rounds { join_runs(edit steps) }
+  Automaton { steps }
 }
 
 fn find_exits(dictionary: Trie) -> List<Exits>? {
@@ -67,17 +72,30 @@ fn Exits.target(self, bit: Bit) -> Size? {
   }
 }
 
-fn step_for(exits: [Exits], from: Exits, bit: Bit) -> Step {
-  var step = match from {
+fn Exits.single_step(self, bit: Bit) -> Step {
+  match self {
     :free(targets) => Step { run: u32(bit), run_size: 1, kept_bits: 1, next: targets[bit] }
     :forced(only, next) => Step { run: u32(only), run_size: 1, kept_bits: 0, next }
   }
+}
 
-  while step.run_size < max_run and exits[step.next] is :forced(only, next) {
-    step = Step { ..step, run: (step.run <<% 1) | u32(only), run_size: step.run_size + 1, next }
+// Joins each step to the one after it, if that's forced and there's room. Following each run a bit
+// at a time would be simpler, but in a large automaton every one of those bits misses the cache.
+fn join_runs(edit steps: [[Step; 2]]) {
+  for state in reverse 0..steps.size {
+    for bit in 0..2 {
+      first = steps[state][bit]
+      second = steps[first.next][0]
+      if second.kept_bits == 0 and first.run_size + second.run_size <= max_run {
+        steps[state][bit] = Step {
+          run: (first.run <<% second.run_size) | second.run,
+          run_size: first.run_size + second.run_size,
+          kept_bits: first.kept_bits,
+          next: second.next,
+        }
+      }
+    }
   }
-
-  step
 }
 
 // Writes the bits of the input that aren't forced. Returns false if a pattern occurs in the input,
