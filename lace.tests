@@ -98,18 +98,26 @@ test "a good checksum doesn't excuse a malformed body" {
   expect decompress(forged(4, "00 1011 00 00000000")) fails :malformed  // So is a byte.
 }
 
-// The checksum stops random damage before it reaches the decoder, so this test seals it in.
-test "a forged stream is refused, or avoids its patterns" (seed: u32, flips: List<u16>) {
-  var body = copy envelope.open(compress(bits_of(wordy_digits(seed, 1000))))
-  for flip in flips.first_items(3) { body[flip / 8 % body.size] ^= u8(1) << (flip % 8) }
-  stream = envelope.seal(body)
-
-  _ = listed(stream) catch :malformed { return }
+fn expect_refused_or_sound(stream: [u8]) {
+  words = listed(stream) catch :malformed { return }
   output = decompress(stream, max_bits: 20_000) catch e {
     expect e is :malformed | :too_large(_)
     return
   }
 
   digits = "{output}"
-  expect listed(stream).all(word => not digits.contains(word))
+  expect words.all(word => not digits.contains(word))
+}
+
+// The checksum stops random damage before it reaches the decoder, so these tests seal it in.
+test "a forged stream is refused, or avoids its patterns" (seed: u32, flips: List<u16>) {
+  var body = copy envelope.open(compress(bits_of(wordy_digits(seed, 1000))))
+  for flip in flips.first_items(3) { body[flip / 8 % body.size] ^= u8(1) << (flip % 8) }
+  expect_refused_or_sound(envelope.seal(body))
+}
+
+test "so is every forged stream with two bytes of trie and kept bits" {
+  for rest in 0..1 << 16 {
+    expect_refused_or_sound(envelope.seal([9, u8(rest / 256), u8(rest % 256)]))
+  }
 }
