@@ -14,6 +14,8 @@ pub fn refuses_cut_stream(input: Bits, limit: PatternSize, max_bits: Size, size:
 
   stream = lace.compress(input, limit)
   if size >= stream.size { return true }
+
+  // What's left still states the whole stream's size.
   proof envelope.cut_is_noticed(stream, size)
   is_refused(stream[..size], max_bits)
 }

@@ -69,10 +69,5 @@ pub proof fn changed_byte_is_noticed(stream: [u8], at: Int, byte: u8) {
   claim not is_intact(stream.with_item_at(at, byte))
 
   end = stream.size - 4
-  if at < end {
-    crc.crc32_shows_change(0, stream[..end], at, byte)
-    prove stream.with_item_at(at, byte)[..end] == stream[..end].with_item_at(at, byte)
-  } else {
-    prove stream.with_item_at(at, byte)[..end] == stream[..end]
-  }
+  if at < end { crc.crc32_shows_change(0, stream[..end], at, byte) }
 }

@@ -95,8 +95,6 @@ fn partition(edit tallies: [Tally], distance: Int) -> (Size, Followers) {
 
   var middle: Size = 0, total = 0, ones = 0
   for at in 0..tallies.size {
-    invariant middle <= at
-
     tally = tallies[at]
     side = tally.bit(distance)
     tallies[at] = tallies[middle]
