@@ -54,5 +54,5 @@ Lace repeats itself, so compressing it takes only a few times its size in memory
 - That no listed pattern occurs in the input is checked on every call of `compress`, which would panic before it returned such a stream. It's also tested by a plain search.
 - That everything comes back bit for bit, at its exact length, is tested on every input of up to 10 bits, on generated ones, and on the megabytes above. It isn't proved, and nor is it proved that `decompress` accepts anything.
 - The search and the automaton are tested against plain versions, and pruning against every other choice of up to eight patterns.
-- That a forged stream with a good checksum can't crash the decoder is tested, on every small one and on generated ones.
+- That a forged stream with a good checksum can't crash the decoder is tested, on every two bytes of trie and kept bits, and on real streams with bits flipped.
 - The notation's round trip is tested, and the speed is only measured.
