@@ -32,7 +32,7 @@ The notation has `C` for a cross, `T` for a twist, `P` for a pin, `<` and `>` fo
 A few bytes can stand for any number of forced bits, and `max_bits` has no limit by default. **Pass it whenever a stream may come from someone you don't trust.** The checksum finds accidents, and not forgery. The format is described at the top of lace.stet.
 
 ## Speed
-Both directions take constant work for each bit. These are rough times on one core, from test/megabytes.stet.
+Both directions take constant work for each bit. These are rough times on one core, from test/megabytes.stet and slow/large_dictionaries.stet.
 
 | 4 MB of | Compressed size | Compress | Decompress |
 |-|-:|-:|-:|
