@@ -1,4 +1,26 @@
+import random
 import ./coder/samples { all_digits, bits_of }
+
+// The plain version writes one code at a time.
+fn plain_to_bits(instructions: Str) -> Bits fails UnknownCharacter {
+  var writer = bits.Writer.new(), size = 0
+  for offset, letter in instructions.bytes {
+    symbol = Symbol.all.first_where(known => known.letter == letter)
+      else fail UnknownCharacter { offset }
+    writer.put(symbol.code, symbol.code_size)
+    size += symbol.code_size
+  }
+
+  Bits.first(writer.finish(), size)
+}
+
+// Returns letters from a random part of the alphabet, so some texts have only long or short codes.
+fn any_instructions(seed: u32, size: Size) -> Text {
+  var rng = random.new(seed), instructions = ""
+  alphabet = List.filled_by(1 + rng.below(9), _ => Symbol.all[rng.below(Symbol.all.size)].letter)
+  for _ in 0..size { instructions.push(alphabet[rng.below(alphabet.size)]) }
+  instructions
+}
 
 test "the codes, worked by hand" {
   expect "{to_bits("CTP <>\n")}" == "00 01 100 101 1100 1101 111".replace(" ", "")
@@ -25,4 +47,37 @@ test "bits read back the same, unless they end inside a code" {
 
 test "any other character is refused" {
   expect to_bits("CT" + each("c", "\r\n", "\t", "é")) fails UnknownCharacter { offset: 2 }
+}
+
+test "to_bits matches the plain version" (seed: u32, size: u16) {
+  instructions = any_instructions(seed, size % 1100)
+  expect to_bits(instructions) == plain_to_bits(instructions)
+}
+
+test "a text may end anywhere in a block, and have only the longest codes" {
+  instructions = "<>".repeat(300)[..each(1, 15, 16, 255, 256, 257, 512, 600)]
+  expect to_bits(instructions) == plain_to_bits(instructions)
+}
+
+fn unknown_offset(instructions: Str) -> Size? {
+  _ = to_bits(instructions) catch unknown { return unknown.offset }
+  none
+}
+
+test "each other character is found, wherever it is in a block" {
+  offset = each(0, 1, 255, 256, 599)
+  for byte in 0..256 {
+    if Symbol.all.any(symbol => symbol.letter == byte) { continue }
+    instructions = "{"T".repeat(offset)}{Char(u8(byte))}{"T".repeat(599 - offset)}?"
+    expect unknown_offset(instructions) == offset
+  }
+}
+
+test "a text that's long enough to be shared among cores" {
+  set_time_limit(120s)
+  instructions = any_instructions(2, 1001).repeat(1100)
+  expect to_bits(instructions) == plain_to_bits(instructions)
+  expect to_bits(instructions + "?" + instructions + "?") fails UnknownCharacter {
+    offset: 1_101_100,
+  }
 }

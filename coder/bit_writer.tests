@@ -1,0 +1,31 @@
+import random
+import ./samples { bits_of, digits_of }
+
+test "puts follow one another, and the writer grows to fit" (puts: List<(u64, u8)>, room: u8) {
+  var writer = Writer.new(room), digits = ""
+  for (word, size) in puts {
+    count = size % 65
+    writer.put_wide(if count == 64 { word } else { top_bits(word, count) }, count)
+    digits.add(word.to_radix(2, 64)[..count])
+  }
+
+  expect writer.finish() == bits_of(digits)
+}
+
+test "any run of bits can be appended at any place" {
+  var rng = random.new(1)
+  source = Bits.of_bytes(rng.bytes(100))
+  digits = "{source}"
+  (used, from) = (each(0..9), each(0..9))
+  for count in [0, 1, 7, 8, 9, 16, 17, 64, 300, source.size - from] {
+    var writer = Writer.new(0)
+    writer.put(top_bits(u64.max_value(), used), used)
+    writer.append(source.bytes, from, count)
+    writer.put(1 << 62, 2)
+    expect writer.finish() == bits_of("{"1".repeat(used)}{digits[from..from + count]}01")
+  }
+}
+
+test "joining keeps the parts in order" (parts: List<List<Bool>>) {
+  expect join(parts.map(flags => bits_of(digits_of(flags)))) == bits_of(digits_of(parts.flatten()))
+}
