@@ -1,5 +1,6 @@
 import random
-import ./coder/samples { all_digits, bits_of }
+import cursor/bits
+import ./coder/samples { all_digits, bits_of, digits_of }
 
 // The plain version writes one code at a time.
 fn plain_to_bits(instructions: Str) -> Bits fails UnknownCharacter {
@@ -12,6 +13,20 @@ fn plain_to_bits(instructions: Str) -> Bits fails UnknownCharacter {
   }
 
   Bits.first(writer.finish(), size)
+}
+
+// The plain version reads one code at a time.
+fn plain_to_text(input: Bits) -> Text? {
+  var instructions = "", at = 0
+  while at < input.size {
+    ahead = bits.peek_at(input.bytes, at)
+    symbol = Symbol.all.first_where(known => known.code == ahead >> (64 - known.code_size))
+      else panic("the codes leave a gap")
+    instructions.push(symbol.letter)
+    at += symbol.code_size
+  }
+
+  if at > input.size { none } else { instructions }
 }
 
 // Returns letters from a random part of the alphabet, so some texts have only long or short codes.
@@ -75,9 +90,33 @@ test "each other character is found, wherever it is in a block" {
 
 test "a text that's long enough to be shared among cores" {
   set_time_limit(120s)
-  instructions = any_instructions(2, 1001).repeat(1100)
-  expect to_bits(instructions) == plain_to_bits(instructions)
+  instructions = any_instructions(2, 1001).repeat(1100) + "P"
+  input = plain_to_bits(instructions)
+  expect to_bits(instructions) == input and to_text(input) == instructions
   expect to_bits(instructions + "?" + instructions + "?") fails UnknownCharacter {
-    offset: 1_101_100,
+    offset: 1_101_101,
   }
+}
+
+test "parts of any size give the same answers" (seed: u32, size: u16, part_size: u8) {
+  instructions = any_instructions(seed, size % 700)
+  input = plain_to_bits(instructions)
+  expect pack_in_parts(instructions, 1 + Int(part_size)) == input
+  expect Text.of(unpack_in_parts(input, 1 + part_size % 40)) == instructions
+}
+
+test "any bits are read as the plain version reads them" (flags: List<Bool>, copies: u8) {
+  input = bits_of(digits_of(flags).repeat(1 + copies % 20))
+  if plain_to_text(input) is some(instructions) {
+    expect to_text(input) == instructions and Text.of(unpack_in_parts(input, 3)) == instructions
+  } else {
+    expect to_text(input) fails UnfinishedMove {}
+    expect unpack_in_parts(input, 3) fails UnfinishedMove {}
+  }
+}
+
+test "a part is measured again if its start was guessed wrong" {
+  // After a pin, the crosses' codes straddle the bytes, and nothing among them shows that.
+  instructions = "P" + "C".repeat(999) + "TTP"
+  expect Text.of(unpack_in_parts(to_bits(instructions), 50)) == instructions
 }

@@ -9,7 +9,7 @@ pub const max_put = 56
 
 pub type PutSize = Int where 0 <= it <= max_put
 
-// `bytes` has all that's been written, and then spare zeros, so that each put can store a whole
+// `bytes` has all that's been written, and then some to spare, so that each put can store a whole
 // word without a branch. The top of `unfinished` has the bits that don't yet fill a byte.
 pub type Writer { bytes: List<u8>, pub readonly size: Size = 0, unfinished: u64 = 0 }
 
@@ -49,14 +49,22 @@ fn grown(take bytes: List<u8>, size: Int) -> List<u8> {
 
 // Writes `count` bits of `source`, starting at its bit `from`.
 pub fn Writer.append(edit self, source: [u8], from: Size, count: Size) {
-  @bytes.grow_to((@size + count) / 8 + 8, 0)
-  copy_bits(source, from, count, edit @bytes[@size / 8..], @size % 8)
-  @advance(count)
+  require from + count <= 8 * source.size
+
+  head = min(@size.round_up(8) - @size, count)
+  @put(top_bits(bits.peek_at(source, from), head), head)
+  if head == count { return }
+
+  end = @size + count - head
+  @bytes.grow_to(end / 8 + 8, 0)
+  fill_from(source, from + head, edit @bytes[@size / 8..end.ceil_div(8)])
+  @move_to(end)
 }
 
-fn Writer.advance(edit self, count: Size) {
-  @size += count
-  @unfinished = u64(@bytes[@size / 8]) << 56
+// Moves past bits that were written as whole bytes.
+fn Writer.move_to(edit self, end: Size) {
+  @size = end
+  @unfinished = top_bits(u64(@bytes[end / 8]) << 56, end % 8)
 }
 
 pub inline fn Writer.finish(take self) -> Bits { Bits.first(@bytes, @size) }
@@ -82,28 +90,15 @@ pub inline fn top_bits(word: u64, count: Int) -> u64 {
   word & ~(u64.max_value() >> count)
 }
 
-// Copies bits to `target`, which has `used` bits and then zeros, with a word to spare.
-simd fn copy_bits(source: [u8], from: Size, count: Size, edit target: [u8], used: Int) {
-  require 0 <= used < 8
+// Fills `target` with the bits of `source` from its bit `from` on, and zeros if those run out.
+pub simd fn fill_from(source: [u8], from: Size, edit target: [u8]) {
+  require from / 8 + target.size <= source.size
 
-  head = min(8 - used, count)
-  target[0] |= u8(top_bits(bits.peek_at(source, from), head) >> (56 + used))
-
-  // The target is now at the start of a byte, and each of its bytes comes from two of the source.
-  (start, shift) = ((from + head) / 8, (from + head) % 8)
-  whole = max(count - head - 1, 0) / 8
-  if whole > 0 {
-    shift_bytes(source[start..start + whole + 1], shift, edit target[1..1 + whole])
-  }
-
-  done = head + 8 * whole
-  target[1 + whole] = u8(top_bits(bits.peek_at(source, from + done), count - done) >> 56)
-}
-
-inline fn shift_bytes(source: [u8], shift: Int, edit target: [u8]) {
-  require 0 <= shift < 8, source.size == target.size + 1
-
-  for at in 0..target.size { target[at] = byte_between(source[at], source[at + 1], shift) }
+  (rest, shift) = (source[from / 8..], from % 8)
+  if rest.is_empty() { return }
+  paired = min(target.size, rest.size - 1)
+  for at in 0..paired { target[at] = byte_between(rest[at], rest[at + 1], shift) }
+  if paired < target.size { target[paired] = rest[paired] <<% shift }
 }
 
 // Returns the eight bits that start `shift` bits into the first of two bytes.
