@@ -17,6 +17,9 @@ import system
 import cursor/bits
 import ./coder/automaton { Automaton }
 import ./coder/bit_string
+import ./coder/bit_writer
+import ./coder/decoder
+import ./coder/encoder
 import ./coder/envelope
 import ./coder/pattern
 import ./coder/pruning
@@ -38,53 +41,53 @@ pub type PatternSize = Int where 1 <= it <= longest_pattern
 // Returns a stream that `decompress` turns back into the input. A lower `max_pattern_size` is
 // quicker, and usually saves less.
 pub fn compress(input: Bits, max_pattern_size: PatternSize = longest_pattern) -> List<u8> {
-  claim envelope.is_intact(result)
+  tested claim envelope.is_intact(result)
 
   candidates = search.find_absent(input, max_pattern_size, pruning.min_forced_bits)
   dictionary = Trie.of(pruning.prune(candidates))
   coder = Automaton.of(dictionary) else panic("the search found patterns that conflict")
+  kept = encoder.drop_forced(coder, input) else panic("the search found a pattern that occurs")
 
   var header = List<u8>()
   leb128.put(edit header, u64(input.size))
-  var body = bits.Writer.append_to(header)
-  dictionary.write(edit body)
-  if not coder.drop_forced(input, edit body) { panic("the search found a pattern that occurs") }
-  envelope.seal(body.finish())
+  envelope.seal(bit_writer.join([Bits.of_bytes(header), dictionary.stored, kept]).bytes)
 }
 
 // Returns the bits that were compressed. A few bytes can stand for any number of forced bits, so
 // pass `max_bits` if the stream may come from someone you don't trust.
 pub fn decompress(stream: [u8], max_bits: Size = system.default_decode_limit) -> Bits
     fails Refusal {
-  claim if not envelope.is_intact(stream) { fails }
-  claim if succeeds { result.size <= max_bits }
+  tested claim if not envelope.is_intact(stream) { fails }
+  tested claim if succeeds { result.size <= max_bits }
 
-  var body = read_body(stream)
+  body = read_body(stream)
   if body.input_size > max_bits { fail :too_large(body.input_size) }
   coder = Automaton.of(body.dictionary) else fail :malformed
-  input = coder.restore_forced(edit body.kept, body.input_size) else fail :malformed
+  (input, end) = decoder.restore_forced(
+    coder, body.bytes, body.dictionary.stored.size, body.input_size,
+  ) else fail :malformed
 
   // Bits that are left over mean that the size is wrong, and that some of the input would be lost.
-  if body.kept.align() != 0 or body.kept.remaining() > 0 { fail :malformed }
+  if end.ceil_div(8) < body.bytes.size or bits.peek_at(body.bytes, end) != 0 { fail :malformed }
   input
 }
 
 // Returns the patterns that a stream lists as absent from its input, shortest first. It tests the
 // stream's size and checksum, but doesn't decode it.
 pub fn absent_patterns(stream: [u8]) -> List<Pattern> fails Refusal {
-  claim if not envelope.is_intact(stream) { fails }
+  tested claim if not envelope.is_intact(stream) { fails }
 
   read_body(stream).dictionary.patterns()
 }
 
-type Body { input_size: Size, dictionary: Trie, kept: bits.Reader }
+// `bytes` has the trie and the kept bits.
+type Body { input_size: Size, dictionary: Trie, bytes: [u8] }
 
 fn read_body(stream: [u8]) -> Body fails Refusal {
   bytes = envelope.open(stream)
   var at = 0
   stated_size = leb128.read(bytes, edit at) else fail :malformed
   input_size = Size.of(stated_size) else fail :malformed
-  var reader = bits.reader(bytes[at..])
-  dictionary = Trie.read(edit reader) else fail :malformed
-  Body { input_size, dictionary, kept: reader }
+  dictionary = Trie.read(bytes[at..]) else fail :malformed
+  Body { input_size, dictionary, bytes: bytes[at..] }
 }

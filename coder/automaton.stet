@@ -1,141 +1,120 @@
-// Follows a bit string through an antidictionary, to drop its forced bits or to put them back.
+// The automaton that both the encoder and the decoder follow through an antidictionary.
 //
 // This is Aho and Corasick's automaton. Its state is the longest end of the bits so far that starts
 // a pattern, which is a node of the trie. A bit is forced if its opposite would lead to a leaf.
 //
 // Each step of the table handles one bit together with the forced bits that follow it, so coding
 // takes at most one lookup for each bit, and usually far fewer.
+//
+// A short input spends as long on building the table as on following it. A trie's shape is hard to
+// predict, so the loops here store first and count afterward, where they might have branched.
 
-import cursor/bits
-import ./bit_string { Bit, Bits }
+import ./bit_string { Bit }
+import ./bit_writer { PutSize }
 import ./trie { Trie }
 
-// This is the most that a bits.Writer takes at once. A longer run goes on in the next step.
-const max_run = 32
+// A longer run goes on in the next step.
+pub const max_run = bit_writer.max_put
 
-// Each round can double a run's size.
-const joining_rounds = 5
+// This is twice a node's number, plus one if the next bit is forced. So `state | bit` is the place
+// of a bit's step, and a forced state has the same step whichever bit a coder offers it.
+pub type State = Size
 
-// Where each bit leads from a state. A bit that would complete a pattern leads nowhere.
-type Exits = free([Size; 2]) | forced(Bit, Size)
+// Returns how many bits the state's step keeps.
+pub inline fn kept_bits(state: State) -> Bit { 1 - state % 2 }
 
-type Step {
-  run: u32,  // The bits that the step stands for, with the last of them lowest.
-  run_size: u8 where 1 <= it <= max_run,
-  kept_bits: u8 where it <= 1,  // This is 1 if the run's first bit is kept, and 0 if it's forced.
-  next: Size,
+// The run and its size share a word, so that finding a step takes a shift and not a multiplication.
+pub type Step { word: u64 = 0, pub readonly next: State = 0 } where word % 256 <= max_run
+
+inline fn Step.new(run: u64, run_size: PutSize, next: State) -> Step {
+  Step { word: run | u64(run_size), next }
 }
 
-// Each state has a step for a 0 and one for a 1. If its bit is forced, the two are the same, so
-// that neither coder has to branch on that.
-pub type Automaton { steps: List<[Step; 2]> }
+// Returns the bits that the step stands for, from the highest down, and then zeros.
+pub inline fn Step.run(self) -> u64 { @word & ~0xff }
+
+pub inline fn Step.run_size(self) -> PutSize { Int(@word % 256) }
+
+pub type Automaton { pub readonly steps: List<Step>, pub readonly start: State }
 
 // Returns none if one pattern contains another, or if the patterns forbid both bits somewhere. No
 // list of shortest absent patterns that force bits does either.
-pub fn Automaton.of(dictionary: Trie) -> Automaton? {
-  exits = try find_exits(dictionary)
-  var steps = exits.map(from => [from.single_step(0), from.single_step(1)])
-  for _ in 0..joining_rounds { join_runs(edit steps) }
-  Automaton { steps }
+pub simd fn Automaton.of(dictionary: Trie) -> Automaton? {
+  Exits { targets, states, used } = try find_exits(dictionary)
+  var steps = List.filled(targets.size, Step {})
+  var unfinished = used, count: Size = 0
+  for at in 0..unfinished.size {
+    place = unfinished[at]
+    bit = (place % 2) & Int(targets[place] != nowhere)
+    next = states[targets[place - place % 2 + bit]]
+    steps[place] = Step(u64(bit) << 63, 1, next)
+    unfinished[count] = place
+    count += next % 2
+  }
+
+  // With the deepest first, a run that goes down the trie is joined in one round.
+  unfinished[..count].reverse()
+  while count > 0 { count = join_runs(edit steps, edit unfinished[..count]) }
+  Automaton { steps, start: states[0] }
 }
 
-fn find_exits(dictionary: Trie) -> List<Exits>? {
+// This is where a bit leads if it would complete a pattern.
+const nowhere = -1
+
+type Exits {
+  targets: List<Int>,   // For each node, the one that a 0 leads to and then the one for a 1.
+  states: List<State>,  // Each node's state.
+  used: List<Size>,     // The places of the steps that can be reached.
+}
+
+inline fn find_exits(dictionary: Trie) -> Exits? {
+  (shapes, node_count) = (dictionary.shapes(), dictionary.node_count())
+  var targets = List.filled(2 * node_count, 0), states = List<State>.filled(node_count, 0)
+  var used = List<Size>.filled(2 * node_count, 0)
+
   // A node's fallback is the longest shorter end of its path that's also a node. The nodes come a
-  // level at a time, so a fallback's exits are known by the time that they're needed.
-  var fallbacks: List<Size> = [0], exits = List<Exits>()
-  for state, node in dictionary.nodes {
-    var targets: [Size?; 2] = [none, none]
+  // level at a time, so a fallback's targets are known by the time that they're needed.
+  var fallbacks = List.filled(node_count + 1, 0), child: Size = 1, used_count: Size = 0
+  for node in 0..node_count {
+    (shape, fallback) = (shapes[node], fallbacks[node])
+    if fallback == nowhere { return none }
+
+    var exits = [targets[2 * fallback], targets[2 * fallback + 1]]
     for bit in 0..2 {
-      targets[bit] = if state == 0 { 0 } else { exits[fallbacks[state]].target(bit) }
-      if node.has_child(bit) {
-        child = fallbacks.size
-        fallbacks.push(try targets[bit])
-        targets[bit] = if dictionary.nodes[child].is_leaf() { none } else { child }
-      }
+      has_child = Int((shape >> (1 - bit)) & 1)
+      fallbacks[child] = exits[bit]
+      own = child | (nowhere * Int(shapes[child] == 0))
+      exits[bit] ^= (exits[bit] ^ own) & -has_child
+      child += has_child
     }
 
-    exits.push(match (targets[0], targets[1]) {
-      (some(zero), some(one)) => :free([zero, one])
-      (some(zero), none) => :forced(0, zero)
-      (none, some(one)) => :forced(1, one)
-      (none, none) => return none
-    })
+    if exits[0] & exits[1] == nowhere { return none }
+    (targets[2 * node], targets[2 * node + 1]) = (exits[0], exits[1])
+    is_forced = Int(exits[0] | exits[1] < 0)
+    states[node] = 2 * node + is_forced
+    (used[used_count], used[used_count + 1]) = (2 * node + 1, 2 * node)
+    used_count += (2 - is_forced) * Int((shape != 0) | (node == 0))
   }
 
-  exits
+  used.truncate(used_count)
+  Exits { targets, states, used }
 }
 
-fn Exits.target(self, bit: Bit) -> Size? {
-  match self {
-    :free(targets) => targets[bit]
-    :forced(only, target) => if bit == only { target } else { none }
-  }
-}
+// Joins each of these steps to the forced step after it, if there's room. Moves those that still
+// lead to a forced state to the front, and returns how many they are.
+inline fn join_runs(edit steps: [Step], edit places: [Size]) -> Size {
+  var count: Size = 0
+  for at in 0..places.size {
+    place = places[at]
+    first = steps[place]
+    second = steps[first.next]
+    run_size = first.run_size() + second.run_size()
+    if run_size > max_run { continue }
+    steps[place] = Step(first.run() | (second.run() >> first.run_size()), run_size, second.next)
 
-fn Exits.single_step(self, bit: Bit) -> Step {
-  match self {
-    :free(targets) => Step { run: u32(bit), run_size: 1, kept_bits: 1, next: targets[bit] }
-    :forced(only, next) => Step { run: u32(only), run_size: 1, kept_bits: 0, next }
-  }
-}
-
-// Joins each step to the one after it, if that's forced and there's room. Following each run a bit
-// at a time would be simpler, but in a large automaton every one of those bits misses the cache.
-fn join_runs(edit steps: [[Step; 2]]) {
-  for state in reverse 0..steps.size {
-    for bit in 0..2 {
-      first = steps[state][bit]
-      second = steps[first.next][0]
-      if second.kept_bits == 0 and first.run_size + second.run_size <= max_run {
-        steps[state][bit] = Step {
-          run: (first.run <<% second.run_size) | second.run,
-          run_size: first.run_size + second.run_size,
-          kept_bits: first.kept_bits,
-          next: second.next,
-        }
-      }
-    }
-  }
-}
-
-// Writes the bits of the input that aren't forced. Returns false if a pattern occurs in the input,
-// which then couldn't be restored.
-pub fn Automaton.drop_forced(self, input: Bits, edit kept: bits.Writer) -> Bool {
-  var state: Size = 0, at = 0
-  while at < input.size {
-    ahead = bits.peek_at(input.bytes, at)
-    bit = Int(ahead >> 63)
-    step = @steps[state][bit]
-    size = min(Int(step.run_size), input.size - at)
-    if ahead >> (64 - size) != step.first_bits(size) { return false }
-    kept.put(bit, step.kept_bits)
-    at += size
-    state = step.next
+    places[count] = place
+    count += second.next % 2
   }
 
-  true
-}
-
-// Returns `size` bits, and reads those that aren't forced. Returns none if there are too few to
-// read. The result grows as it's decoded, so a false size with no bits behind it reserves nothing.
-pub fn Automaton.restore_forced(self, edit kept: bits.Reader, size: Size) -> Bits? {
-  var output = bits.Writer.new()
-  var state: Size = 0, at = 0
-  while at < size {
-    step = @steps[state][Int(kept.peek() >> 63)]
-    kept.skip(step.kept_bits) catch _ { return none }
-    run_size = min(Int(step.run_size), size - at)
-    output.put(step.first_bits(run_size), run_size)
-    at += run_size
-    state = step.next
-  }
-
-  Bits.first(output.finish(), size)
-}
-
-// The input may end partway through a run.
-fn Step.first_bits(self, count: Int) -> u32 {
-  require 1 <= count <= @run_size
-
-  @run >> (@run_size - count)
+  count
 }

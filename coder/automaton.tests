@@ -1,3 +1,5 @@
+import ./decoder { restore_forced }
+import ./encoder { drop_forced }
 import ./samples { all_digits, bits_of, patterns_of, wordy_digits }
 import ./search
 
@@ -17,17 +19,11 @@ fn plainly_kept(digits: Str, words: [Text]) -> Text {
 // Expects the input to be coded as just the `kept` digits, and to be restored from just those.
 fn expect_coded(digits: Str, words: [Text], kept: Str) {
   automaton = automaton_for(words) else panic("these patterns are sound")
+  expect drop_forced(automaton, bits_of(digits)) == bits_of(kept)
 
-  // The 1 marks where the kept bits end, which the padding would hide.
-  marked = bits_of("{kept}1").bytes
-  var writer = bits.Writer.new()
-  expect automaton.drop_forced(bits_of(digits), edit writer)
-  writer.put(1, 1)
-  expect writer.finish() == marked
-
-  var reader = bits.reader(marked)
-  expect automaton.restore_forced(edit reader, digits.size) == bits_of(digits)
-  expect reader.position == kept.size
+  // The kept bits needn't start at a whole byte, and what follows them isn't read.
+  stored = bits_of("101{kept}1").bytes
+  expect restore_forced(automaton, stored, 3, digits.size) == (bits_of(digits), 3 + kept.size)
 }
 
 test "the example from Crochemore, Mignosi, Restivo and Salemi's paper" {
@@ -50,9 +46,8 @@ test "an input is refused exactly when a pattern occurs in it" {
   words: List<Text> = ["000", "10101", "11"]
   automaton = automaton_for(words) else panic("these patterns are sound")
   for digits in all_digits(9) {
-    var writer = bits.Writer.new()
     is_clear = not words.any(word => digits.contains(word))
-    expect automaton.drop_forced(bits_of(digits), edit writer) == is_clear
+    expect (drop_forced(automaton, bits_of(digits)) is not none) == is_clear
   }
 }
 
@@ -68,9 +63,8 @@ test "any choice of absent patterns matches the plain version" (seed: u32, size:
 
 test "too few kept bits are refused" {
   automaton = automaton_for(["11"]) else panic("this pattern is sound")
-  var enough = bits.reader([0xff]), too_few = bits.reader([0xff])
-  expect automaton.restore_forced(edit enough, 16) == bits_of("10".repeat(8))
-  expect automaton.restore_forced(edit too_few, 17) is none
+  expect restore_forced(automaton, [0xff], 0, 16) == (bits_of("10".repeat(8)), 8)
+  expect restore_forced(automaton, [0xff], 0, 17) is none
 }
 
 test "a pattern inside another is refused, and so is a dead end" {

@@ -36,3 +36,8 @@ internal fn Pattern.preceded_by(self, bit: Bit) -> Pattern {
 
 // Returns a key that sorts patterns alphabetically, as long as none is the start of another.
 internal fn Pattern.sort_key(self) -> Int { Int(@value << (max_size - @size)) }
+
+// Returns how many bits two patterns start with in common, as long as neither starts the other.
+internal fn Pattern.shared_size(self, other: Pattern) -> Int {
+  max_size - u64(@sort_key() ^ other.sort_key()).bit_width()
+}

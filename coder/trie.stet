@@ -4,81 +4,106 @@
 // has a child for 0 and one for 1. A root with no children stands for no patterns at all.
 
 import cursor/bits
-import ./bit_string { Bit }
+import ./bit_string { Bit, Bits }
+import ./bit_writer { Writer, top_bits }
 import ./pattern { Pattern }
 
 pub const bits_per_node = 2
 
-// The higher bit is for the child 0, and the lower for the child 1.
-pub type Node { shape: u8 where it < 4 }
+// The nodes are kept as they're stored, so the children of one node come just after those of the
+// node before it.
+pub type Trie { pub readonly stored: Bits }
 
-pub fn Node.has_child(self, bit: Bit) -> Bool { (@shape >> (1 - bit)) & 1 == 1 }
+pub fn Trie.node_count(self) -> Size { @stored.size / bits_per_node }
 
-pub fn Node.is_leaf(self) -> Bool { @shape == 0 }
+pub fn Trie.has_child(self, node: Size, bit: Bit) -> Bool {
+  @stored.bit(bits_per_node * node + bit) == 1
+}
 
-// The nodes are in the order that they're stored in, so the children of one node come just after
-// those of the node before it.
-pub type Trie { pub readonly nodes: List<Node> } where nodes.size >= 1
-
-// The patterns have to be in alphabetical order, and none may be empty or the start of another.
-pub fn Trie.of(patterns: [Pattern]) -> Trie {
-  var nodes = List<Node>()
-
-  // Each node of a level is the range of the patterns that pass through it.
-  var level: List<(Size, Size)> = [(0, patterns.size)]
-  for depth in 0..=pattern.max_size {
-    var next_level = List<(Size, Size)>()
-    for (start, end) in level {
-      if start == end or patterns[start].size == depth {
-        nodes.push(Node { shape: 0 })
-        continue
-      }
-
-      middle = start + patterns[start..end].partition_point(member => member.bit(depth) == 0)
-      if start < middle { next_level.push((start, middle)) }
-      if middle < end { next_level.push((middle, end)) }
-      nodes.push(Node { shape: u8(2 * Int(start < middle) + Int(middle < end)) })
-    }
-
-    level = next_level
+// Returns each node's two bits as a number, of which the higher bit is for the child 0. A few
+// leaves follow the last node, so that a caller can look ahead.
+pub fn Trie.shapes(self) -> List<u8> {
+  var shapes = List.filled(4 * @stored.bytes.size + 4, u8(0))
+  for at, byte in @stored.bytes {
+    wide = u32(byte)
+    shapes.store_le32(
+      4 * at,
+      ((wide >> 6) | (wide << 4) | (wide << 14) | (wide << 24)) & 0x0303_0303,
+    )
   }
 
-  Trie { nodes }
+  shapes
+}
+
+// The patterns have to be in alphabetical order, and none may be empty or the start of another.
+pub simd fn Trie.of(patterns: [Pattern]) -> Trie {
+  // A pattern adds a node to each level below the one where it parts from the pattern before it.
+  var growth = [0; pattern.max_size + 2]
+  for at, member in patterns {
+    growth[parting_depth(patterns, at) + 1] += 1
+    growth[member.size + 1] -= 1
+  }
+
+  // This is the latest node of each level, which starts as the one just before that level.
+  var latest = [0; pattern.max_size + 1], level_size = 0, node_count = 1
+  for depth in 1..=pattern.max_size {
+    latest[depth] = node_count - 1
+    level_size += growth[depth]
+    node_count += level_size
+  }
+
+  var bytes = List.filled(node_count / 4 + 1, u8(0))
+  for at, member in patterns {
+    start = parting_depth(patterns, at)
+    var node = latest[start]
+    for depth in start..member.size {
+      place = Size(bits_per_node * node + member.bit(depth))
+      bytes[place / 8] |= u8(0x80) >> (place % 8)
+      node = latest[depth + 1] + 1
+      latest[depth + 1] = node
+    }
+  }
+
+  Trie { stored: Bits.first(bytes, bits_per_node * node_count) }
+}
+
+inline fn parting_depth(patterns: [Pattern], at: Size) -> Int {
+  if at == 0 { 0 } else { patterns[at].shared_size(patterns[at - 1]) }
 }
 
 // Returns the patterns, shortest first, and in alphabetical order among those of one size.
 pub fn Trie.patterns(self) -> List<Pattern> {
   var paths: List<Pattern> = [pattern.empty], leaves = List<Pattern>()
-  for index, node in @nodes {
-    path = paths[index]
-    if node.is_leaf() and index > 0 { leaves.push(path) }
+  for node in 0..@node_count() {
+    (path, known) = (paths[node], paths.size)
     for bit in 0..2 {
-      if node.has_child(bit) { paths.push(path.followed_by(bit)) }
+      if @has_child(node, bit) { paths.push(path.followed_by(bit)) }
     }
+
+    if paths.size == known and node > 0 { leaves.push(path) }
   }
 
   leaves
 }
 
-pub fn Trie.write(self, edit writer: bits.Writer) {
-  for node in @nodes { writer.put(node.shape, bits_per_node) }
-}
-
-// Returns none if the bits run out, or if a pattern is longer than any may be.
-pub fn Trie.read(edit reader: bits.Reader) -> Trie? {
-  var nodes = List<Node>(), level_size = 1
+// Reads the trie that the bytes start with. Returns none if they run out, or if a pattern is longer
+// than any may be.
+pub simd fn Trie.read(bytes: [u8]) -> Trie? {
+  // A level has a node for each 1 in the level above.
+  var size: Size = 0, level_size = 1
   for _ in 0..=pattern.max_size {
-    var children = 0
-    for _ in 0..level_size {
-      shape = reader.unsigned(bits_per_node) catch _ { return none }
-      node = Node { shape: u8(shape) }
-      children += node.shape.count_ones()
-      nodes.push(node)
+    end = size + bits_per_node * level_size
+    if end > 8 * bytes.size { return none }
+    level_size = 0
+    for at in size..end by 56 {
+      level_size += top_bits(bits.peek_at(bytes, at), min(end - at, 56)).count_ones()
     }
 
-    level_size = children
+    size = end
+    if level_size == 0 {
+      return Trie { stored: Bits.first(copy bytes[..size.ceil_div(8)], size) }
+    }
   }
 
-  if level_size > 0 { return none }
-  Trie { nodes }
+  none
 }
