@@ -43,7 +43,7 @@ pub type PatternSize = Int where 1 <= it <= longest_pattern
 pub fn compress(input: Bits, max_pattern_size: PatternSize = longest_pattern) -> List<u8> {
   tested claim envelope.is_intact(result)
 
-  candidates = search.find_absent(input, max_pattern_size, pruning.min_forced_bits)
+  candidates = search.find_absent(input, max_pattern_size, pruning.min_forced_bits(input.size))
   dictionary = Trie.of(pruning.prune(candidates))
   coder = Automaton.of(dictionary) else panic("the search found patterns that conflict")
   kept = encoder.drop_forced(coder, input) else panic("the search found a pattern that occurs")

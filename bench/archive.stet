@@ -2,8 +2,9 @@
 //
 //     stet build bench/archive.stet && tmp/archive
 //
-// Pass `mixed` to draw each stitch afresh. Each checksum covers all the streams of its kind, so two
-// builds that print the same ones gave the same answers.
+// Pass `strip`, `edging` or `motif` to time just that kind, and `mixed` to draw each stitch afresh.
+// Each checksum covers all the streams of its kind, so two builds that print the same ones gave the
+// same answers.
 
 import crc
 import lace
@@ -52,5 +53,7 @@ fn time_pieces(kind: Kind, is_mixed: Bool) -> Duration {
 
 fn main() {
   is_mixed = Env.args().any(arg => arg == "mixed")
-  Console.print("{Kind.all.sum(kind => time_pieces(kind, is_mixed)).ms()} ms in all")
+  named = Kind.all.filter(kind => Env.args().any(arg => arg == kind.name))
+  kinds = if named.is_empty() { Kind.all.list() } else { named }
+  Console.print("{kinds.sum(kind => time_pieces(kind, is_mixed)).ms()} ms in all")
 }

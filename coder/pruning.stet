@@ -9,45 +9,56 @@ import ./pattern { Pattern }
 import ./search { Candidate }
 import ./trie { bits_per_node }
 
-// A pattern that forces fewer bits than this can't even pay for its own leaf.
-pub const min_forced_bits = bits_per_node + 1
+// Returns how many bits a pattern has to force to have any chance. Besides its leaf, each pattern
+// has a node of its own for its context, and no pattern below that node can force more bits than it
+// does. So the branch only pays if the pattern forces more than two nodes cost. The exception is an
+// empty context, which is the root, and then every bit of the input is forced.
+pub fn min_forced_bits(input_size: Size) -> Int { input_size.clamp(1, 2 * bits_per_node + 1) }
+
+// A node, what the branches below it save, and where their patterns start among those that are
+// kept.
+type Branch { depth: Int = 0, saved: Int = 0, first_kept: Size = 0 }
 
 // The candidates have to be in alphabetical order, and so are the patterns that are returned.
-pub fn prune(candidates: [Candidate]) -> List<Pattern> {
-  var kept = List<Pattern>()
-  _ = keep_below(candidates, 0, edit kept)  // The root is stored in any case, so it's not charged.
+pub simd fn prune(candidates: [Candidate]) -> List<Pattern> {
+  var kept = List.filled(candidates.size, pattern.empty), count: Size = 0
+
+  // These are the forks above a candidate whose branch for 0 has been judged.
+  var forks = [Branch {}; pattern.max_size + 1], height: Size = 0
+  for at, candidate in candidates {
+    var branch = Branch {
+      depth: candidate.pattern.size,
+      saved: candidate.forced_bits,
+      first_kept: count,
+    }
+
+    kept[count] = candidate.pattern
+    count += 1
+
+    next_fork = candidates.get(at + 1)?.pattern.shared_size(candidate.pattern) else 0
+    while height > 0 and forks[height - 1].depth > next_fork {
+      height -= 1
+      fork = forks[height]
+      branch = Branch { ..fork, saved: fork.saved + branch.judge(fork.depth, edit count) }
+    }
+
+    forks[height] = Branch {
+      ..branch,
+      depth: next_fork,
+      saved: branch.judge(next_fork, edit count),
+    }
+
+    height += 1
+  }
+
+  kept.truncate(count)
   kept
 }
 
-// Prunes both branches of the node that the candidates share at `depth`, and returns what they
-// save.
-fn keep_below(candidates: [Candidate], depth: Int, edit kept: List<Pattern>) -> Int {
-  require 0 <= depth < pattern.max_size
-  decreases (pattern.max_size - depth, 0)
-
-  middle = candidates.partition_point(candidate => candidate.pattern.bit(depth) == 0)
-
-  // allow(deep-input): each level is one bit of a pattern, so there are at most 56.
-  keep_branch(candidates[..middle], depth + 1, edit kept)
-    + keep_branch(candidates[middle..], depth + 1, edit kept)
-}
-
-// Adds the patterns of a branch that starts at `depth` to `kept`, unless it doesn't pay. Returns
-// the bits that it saves, after the cost of its nodes.
-fn keep_branch(candidates: [Candidate], depth: Int, edit kept: List<Pattern>) -> Int {
-  require 1 <= depth <= pattern.max_size
-  decreases (pattern.max_size - depth, 1)
-
-  kept_before = kept.size
-  saved = match candidates {
-    [] => 0
-    [only] => {
-      kept.push(only.pattern)
-      only.forced_bits - bits_per_node * (only.pattern.size - depth + 1)
-    }
-    else => keep_below(candidates, depth, edit kept) - bits_per_node
-  }
-
-  if saved <= 0 { kept.truncate(kept_before) }
+// Returns what a branch saves after the cost of its nodes, which start just below `fork_depth`. If
+// it doesn't pay, its patterns are taken off the count of those that are kept.
+inline fn Branch.judge(self, fork_depth: Int, edit kept_count: Size) -> Int {
+  saved = @saved - bits_per_node * (@depth - fork_depth)
+  kept_count = if saved > 0 { kept_count } else { @first_kept }
   max(saved, 0)
 }

@@ -22,8 +22,8 @@ fn net_saving(chosen: [Candidate]) -> Int {
 test "a pattern has to save more than it costs" {
   expect pruned([("010", 7)]) == ["010"]
   expect pruned([("010", 6)]).is_empty() and pruned([]).is_empty()
-  expect pruned([("1", min_forced_bits)]) == ["1"]
-  expect pruned([("1", min_forced_bits - 1)]).is_empty()
+  expect pruned([("1", 3)]) == ["1"]
+  expect pruned([("1", 2)]).is_empty()
 }
 
 test "patterns that share nodes may pay together where neither would alone" {
@@ -57,4 +57,10 @@ test "no other choice saves more" (seed: u32, size: u8, counts: [u8; 8]) {
       expect net_saving(other) < net_saving(chosen)
     }
   }
+}
+
+test "a pattern that forces too few bits would never have been kept" (seed: u32, size: u16) {
+  input = bits_of(wordy_digits(seed, size % each(8, 60, 1000)))
+  likely = search.find_absent(input, 56, min_forced_bits(input.size))
+  expect prune(likely) == prune(search.find_absent(input, 56, 1))
 }

@@ -6,103 +6,49 @@
 // part of that pattern is absent too, since the context occurs, and the shorter context that it was
 // split from is followed by both bits.
 //
-// Each split visits a tally once, and a tally takes part in at most 55 splits.
+// There are two ways to keep track of where a context occurs, which find the same patterns. One is
+// quicker for a short input (places.stet), and the other for a long one (tallies.stet).
+
+part places, tallies
 
 import ./bit_string { Bit, Bits }
+import ./bit_writer
 import ./pattern { Pattern }
 import ./windows { Tally, Width }
 
 // An absent pattern, and how many bits of the input it forces. No bit is forced by two of them.
 pub data Candidate { pattern: Pattern, forced_bits: Int }
 
-// How many times a context is followed by each bit.
-type Followers { zeros: Int, ones: Int }
-
-// A context, with where it occurs. Most of those places are in the tallies that are passed along
-// with it. But the input's first few bits don't end a whole window, so `early_places` has a bit for
-// each of those that follows this context, with the first place as the lowest bit.
-type Context { bits: Pattern, early_places: u64, tallied: Followers }
-
-type Search {
-  max_size: Width,
-  min_forced_bits: Int,
-  early_ones: u64,  // The early places that hold a 1.
-  found: List<Candidate> = [],
-}
-
 // Returns each shortest absent pattern of at most `max_size` bits that forces at least
 // `min_forced_bits` bits, in alphabetical order.
 pub fn find_absent(input: Bits, max_size: Width, min_forced_bits: Int) -> List<Candidate> {
   require min_forced_bits >= 1
 
-  early_count = min(max_size - 1, input.size)
-  var search = Search { max_size, min_forced_bits, early_ones: 0 }
-  for at in 0..early_count { search.early_ones |= u64(input.bit(at)) << at }
-
-  var tallies = windows.tally(input, max_size)
-  ones = tallies.sum(tally => tally.count() * tally.bit(0))
-  tallied = Followers { zeros: input.size - early_count - ones, ones }
-  early_places = (u64(1) << early_count) - 1
-  search.explore(Context { bits: pattern.empty, early_places, tallied }, edit tallies)
-
-  search.found.sort_by_int(candidate => candidate.pattern.sort_key())
-  search.found
+  goal = Goal { max_size, min_forced_bits }
+  in_order(find_by_places(input, goal) else find_by_tallies(input, goal))
 }
 
-// Finds the patterns that end in this context and one more bit. `tallies` has the context's
-// windows.
-fn Search.explore(edit self, context: Context, edit tallies: [Tally]) {
-  decreases pattern.max_size - context.bits.size
+type Goal { max_size: Width, min_forced_bits: Int }
 
-  zeros = context.tallied.zeros + (context.early_places & ~@early_ones).count_ones()
-  ones = context.tallied.ones + (context.early_places & @early_ones).count_ones()
-  if max(zeros, ones) < @min_forced_bits { return }
-  if zeros == 0 or ones == 0 {
-    absent = context.bits.followed_by(if zeros == 0 { 0 } else { 1 })
-    @found.push(Candidate { pattern: absent, forced_bits: zeros + ones })
-    return
+// A short list is sorted by counting the keys below each, which vectors do without a branch.
+simd fn in_order(take found: List<Candidate>) -> List<Candidate> {
+  if found.size > 400 {
+    found.sort_by_int(candidate => candidate.pattern.sort_key())
+    return found
   }
 
-  distance = context.bits.size + 1
-  if distance >= @max_size { return }
+  var keys = List.filled(found.size / 8 + 1, [Int.max_value(); 8]), sorted = copy found
+  for at, candidate in found { keys[at / 8][at % 8] = candidate.pattern.sort_key() }
+  for row, own in keys {
+    var below = [0; 8]
+    for others in keys {
+      for other in others {
+        for k in 0..8 { below[k] += Int(other < own[k]) }
+      }
+    }
 
-  // A place with no bit that far before it drops out of both halves, as the shifts bring in zeros.
-  (middle, after_one) = partition(edit tallies, distance)
-  with_zero = Context {
-    bits: context.bits.preceded_by(0),
-    early_places: context.early_places & (~@early_ones <<% distance),
-    tallied: Followers {
-      zeros: context.tallied.zeros - after_one.zeros,
-      ones: context.tallied.ones - after_one.ones,
-    },
+    for k, candidate in found[8 * row..].first_items(8) { sorted[below[k]] = candidate }
   }
 
-  with_one = Context {
-    bits: context.bits.preceded_by(1),
-    early_places: context.early_places & (@early_ones <<% distance),
-    tallied: after_one,
-  }
-
-  @explore(with_zero, edit tallies[..middle])
-  @explore(with_one, edit tallies[middle..])
-}
-
-// Moves the tallies that have a 0 at `distance` in front of those that have a 1. Returns where the
-// second group starts, and how its windows end. That bit is hard to predict, so nothing branches on
-// it.
-fn partition(edit tallies: [Tally], distance: Int) -> (Size, Followers) {
-  require 0 <= distance < windows.max_width
-
-  var middle: Size = 0, total = 0, ones = 0
-  for at in 0..tallies.size {
-    tally = tallies[at]
-    side = tally.bit(distance)
-    tallies[at] = tallies[middle]
-    tallies[middle] = tally
-    middle += 1 - side
-    total += side * tally.count()
-    ones += side * tally.count() * tally.bit(0)
-  }
-
-  (middle, Followers { zeros: total - ones, ones })
+  sorted
 }

@@ -1,7 +1,12 @@
+import random
 import ./samples { all_digits, bits_of, wordy_digits }
 
+// This also expects the search by tallies to agree, whichever one the input was given.
 fn found(digits: Str, max_size: Width, min_forced_bits: Int = 1) -> List<(Text, Int)> {
-  find_absent(bits_of(digits), max_size, min_forced_bits).map(c => ("{c.pattern}", c.forced_bits))
+  input = bits_of(digits)
+  candidates = find_absent(input, max_size, min_forced_bits)
+  expect candidates == in_order(find_by_tallies(input, Goal { max_size, min_forced_bits }))
+  candidates.map(c => ("{c.pattern}", c.forced_bits))
 }
 
 // The plain version, straight from the definition. Each bit is forced by the pattern that its
@@ -51,4 +56,17 @@ test "longer inputs match the plain version" (seed: u32, size: u8, max_size: Wid
   min_forced_bits = 1 + Int(least % 4)
   expect found(digits, max_size, min_forced_bits)
     == plainly_found(digits, max_size, min_forced_bits)
+}
+
+test "the two searches agree at the limit of each size of set" {
+  rows = each(3, 4, 6, 10, 16, 32, 64)
+  digits = wordy_digits(u32(rows), row_places * rows + each(0, 1))
+  expect found(digits, 56, 5).is_sorted()
+}
+
+test "an input with too many contexts is left to the tallies" {
+  var rng = random.new(1)
+  noise = Bits.of_bytes(rng.bytes(3000))
+  expect find_by_places(noise, Goal { max_size: 56, min_forced_bits: 1 }) is none
+  expect found("{noise}", 56).is_sorted() and found("{noise}"[..3000], 56).is_sorted()
 }

@@ -1,0 +1,237 @@
+// The search for a short input, which keeps the places where a context occurs as a set of bits.
+//
+// To split a context by the bit that's some distance earlier, its set is masked with the input
+// itself, shifted by that distance. That takes a few vector instructions for each 512 places.
+//
+// All the contexts of one size are handled together. What becomes of each is hard to predict, so
+// it's stored in every list that it might join, and then counted in just the right one.
+
+part of search
+
+type Row = [u64; 8]
+
+const row_places = 512
+
+// The first place is the highest bit of the first word.
+type Places<rows> = [Row; rows]
+
+// Input unlike lace has far more contexts. Once their sets would outgrow the processor's cache,
+// counting windows is quicker.
+const max_rows_in_use = 1 << 14
+
+// Returns none if the input is too long or too varied to be searched quickly this way.
+fn find_by_places(input: Bits, goal: Goal) -> List<Candidate>? {
+  match input.size.ceil_div(row_places) {
+    0..=3 => search_places<3>(input, goal)
+    4 => search_places<4>(input, goal)
+    5..=6 => search_places<6>(input, goal)
+    7..=10 => search_places<10>(input, goal)
+    11..=16 => search_places<16>(input, goal)
+    17..=32 => search_places<32>(input, goal)
+    33..=64 => search_places<64>(input, goal)
+    else => none
+  }
+}
+
+type Branch {
+  value: u64 = 0,     // The context's bits, as in a Pattern.
+  count: u16 = 0,     // How many places it has.
+  ones: u16 = 0,      // How many of those hold a 1.
+  with_one: u16 = 0,  // How many of them have a 1 just before the context.
+  padding: u16 = 0,   // Records are packed, and this one is quicker to copy at 16 bytes.
+}
+
+simd fn search_places<rows>(input: Bits, goal: Goal) -> List<Candidate>? {
+  words = words_of<rows>(input.bytes)
+  followers = shifted<rows>(words, 0)
+  everywhere = first_places<rows>(input.size)
+  root = Branch { count: u16(input.size), ones: count_common(everywhere, followers) }
+  if root.is_decided() {
+    return if root.may_force(goal.min_forced_bits) { [root.candidate(0)] } else { [] }
+  }
+
+  // The first `live` of these are the contexts that both bits follow.
+  var sets = List.filled(32, everywhere), branches = List.filled(32, root), live: Size = 1
+  var splits = List.filled(32, u16(0)), found = List<Candidate>(), found_count: Size = 0
+  for size in 0..goal.max_size - 1 {
+    earlier = shifted<rows>(words, size + 1)
+    split_count = lengthen(sets[..live], edit branches[..live], earlier, size, edit splits[..live])
+    if split_count == 0 { continue }
+
+    if live + split_count > sets.size {
+      room = 2 * sets.size
+      if room * rows > max_rows_in_use { return none }
+      sets.grow_to(room, everywhere)
+      branches.grow_to(room, root)
+      splits.grow_to(room, 0)
+    }
+
+    if found_count + 2 * split_count > found.size {
+      found.grow_to(2 * (found_count + split_count) + 96, root.candidate(0))
+    }
+
+    // Going backward means that a gap is only filled by a context that's already been handled.
+    for at in reverse splits[..split_count] {
+      parent = branches[at]
+      dropped = starts_input(sets[at], size)
+      ones = split(edit sets, at, live, earlier, followers)
+      with_one = Branch { value: parent.value | (u64(1) << size), count: parent.with_one, ones }
+      with_zero = Branch {
+        value: parent.value,
+        count: parent.count - parent.with_one - dropped,
+        ones: parent.ones - ones - (dropped & starts_input(followers, size)),
+      }
+
+      branches[live] = with_one
+      live += with_one.judge(size + 1, goal, edit found, edit found_count)
+      branches[at] = with_zero
+      goes_on = with_zero.judge(size + 1, goal, edit found, edit found_count)
+      live -= 1 - goes_on
+      filler = live + goes_on * (at - live)
+      sets[at] = sets[filler]
+      branches[at] = branches[filler]
+    }
+
+    if live == 0 { break }
+  }
+
+  found.truncate(found_count)
+  found
+}
+
+// Most contexts have the same bit before them everywhere, and this adds it to them. It lists the
+// others in `splits`, and returns how many those are.
+inline fn lengthen<rows>(
+  sets: [Places<rows>],
+  edit branches: [Branch],
+  earlier: Places<rows>,
+  size: Int,
+  edit splits: [u16],
+) -> Size {
+  require branches.size == sets.size, splits.size == sets.size
+
+  var count: Size = 0
+  for at, set in sets {
+    edit branch = branches[at]
+    branch.with_one = count_common(set, earlier)
+    all_ones = branch.with_one == branch.count
+    all_zeros = (branch.with_one | starts_input(set, size)) == 0
+    branch.value |= u64(Int(all_ones)) << size
+    splits[count] = u16(at)
+    count += Int(not (all_ones | all_zeros))
+  }
+
+  count
+}
+
+// Adds the context's pattern to `found` if just one bit follows it. Returns 1 if it's worth
+// splitting further, and otherwise 0.
+inline fn Branch.judge(
+  self,
+  size: Int,
+  goal: Goal,
+  edit found: [Candidate],
+  edit found_count: Size,
+) -> Bit {
+  may_force = @may_force(goal.min_forced_bits)
+  found[found_count] = @candidate(size)
+  found_count += Int(may_force & @is_decided())
+  Int(may_force & (not @is_decided()))
+}
+
+inline fn Branch.is_decided(self) -> Bool { (@ones == 0) | (@ones == @count) }
+
+inline fn Branch.may_force(self, bits: Int) -> Bool { max(Int(@ones), Int(@count) - @ones) >= bits }
+
+inline fn Branch.candidate(self, size: Int) -> Candidate {
+  absent = Pattern { value: (@value <<% 1) | u64(Int(@ones == 0)), size: size + 1 }
+  Candidate { pattern: absent, forced_bits: @count }
+}
+
+// Returns 1 if a context of this size starts the input. That place has no earlier bit, so it drops
+// out of the counts. It can stay in a set, as no later mask has it.
+inline fn starts_input<rows>(set: Places<rows>, size: Int) -> u16 {
+  u16((set[0][0] >> (63 - size)) & 1)
+}
+
+// Returns a word of zeros, and then as much of the input as a set has places for.
+inline fn words_of<rows>(bytes: [u8]) -> [u64; 8 * rows + 1] {
+  var words = [u64(0); 8 * rows + 1]
+  for at in 0..min(8 * rows, bytes.size.ceil_div(8)) {
+    words[at + 1] = bytes[8 * at..].load_le64_padded().swap_bytes()
+  }
+
+  words
+}
+
+// Returns the places that have a 1 at this distance before them.
+inline fn shifted<rows>(words: [u64; 8 * rows + 1], distance: Int) -> Places<rows> {
+  require 0 <= distance < 64
+
+  var set = [[u64(0); 8]; rows]
+  for row in 0..rows {
+    for k in 0..8 {
+      set[row][k] =
+        ((words[8 * row + k] <<% 1) <<% (63 - distance)) | (words[8 * row + k + 1] >> distance)
+    }
+  }
+
+  set
+}
+
+inline fn first_places<rows>(count: Size) -> Places<rows> {
+  var set = [[u64(0); 8]; rows]
+  for row in 0..rows {
+    for k in 0..8 {
+      left = count - 64 * (8 * row + k)
+      set[row][k] = if left >= 64 {
+        u64.max_value()
+      } else {
+        bit_writer.top_bits(u64.max_value(), max(left, 0))
+      }
+    }
+  }
+
+  set
+}
+
+inline fn count_common<rows>(set: Places<rows>, mask: Places<rows>) -> u16 {
+  var counts = [u64(0); 8]
+  for row in 0..rows {
+    for k in 0..8 { counts[k] += u64((set[row][k] & mask[row][k]).count_ones()) }
+  }
+
+  total(counts)
+}
+
+// Moves the places that are in `mask` from one set to another. Returns how many of them hold a 1.
+inline fn split<rows>(
+  edit sets: [Places<rows>],
+  from: Size,
+  to: Size,
+  mask: Places<rows>,
+  followers: Places<rows>,
+) -> u16 {
+  require from < sets.size, to < sets.size
+
+  var counts = [u64(0); 8]
+  for row in 0..rows {
+    var left = sets[from][row], moved = [u64(0); 8]
+    for k in 0..8 { moved[k] = left[k] & mask[row][k] }
+    for k in 0..8 { left[k] ^= moved[k] }
+    for k in 0..8 {
+      counts[k] += u64((moved[k] & followers[row][k]).count_ones())
+    }
+
+    sets[from][row] = left
+    sets[to][row] = moved
+  }
+
+  total(counts)
+}
+
+inline fn total(counts: Row) -> u16 {
+  var sum: u64 = 0
+  for k in 0..8 { sum += counts[k] }
+  u16(sum)
+}
