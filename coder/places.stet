@@ -19,16 +19,30 @@ type Places<rows> = [Row; rows]
 // counting windows is quicker.
 const max_rows_in_use = 1 << 14
 
+// The places that are searched, which are the first `size`. If the input repeats, each of them
+// after the lead-in stands for `repeats` places, and one more if it's before `extra_end`.
+type Sample { size: Size, repeats: Size = 1, extra_end: Size = 0 }
+
+// A place this early may be too near the start to have the context that it has in later repeats.
+const lead_in = pattern.max_size
+
+fn Sample.of(input: Bits) -> Sample {
+  length = period.find(input.bytes, input.size) else return Sample { size: input.size }
+  rest = input.size - lead_in
+  Sample { size: lead_in + length, repeats: rest / length, extra_end: lead_in + rest % length }
+}
+
 // Returns none if the input is too long or too varied to be searched quickly this way.
 fn find_by_places(input: Bits, goal: Goal) -> List<Candidate>? {
-  match input.size.ceil_div(row_places) {
-    0..=3 => search_places<3>(input, goal)
-    4 => search_places<4>(input, goal)
-    5..=6 => search_places<6>(input, goal)
-    7..=10 => search_places<10>(input, goal)
-    11..=16 => search_places<16>(input, goal)
-    17..=32 => search_places<32>(input, goal)
-    33..=64 => search_places<64>(input, goal)
+  sample = Sample.of(input)
+  match sample.size.ceil_div(row_places) {
+    0..=3 => search_places<3>(input, sample, goal)
+    4 => search_places<4>(input, sample, goal)
+    5..=6 => search_places<6>(input, sample, goal)
+    7..=10 => search_places<10>(input, sample, goal)
+    11..=16 => search_places<16>(input, sample, goal)
+    17..=32 => search_places<32>(input, sample, goal)
+    33..=64 => search_places<64>(input, sample, goal)
     else => none
   }
 }
@@ -41,18 +55,17 @@ type Branch {
   padding: u16 = 0,   // Records are packed, and this one is quicker to copy at 16 bytes.
 }
 
-simd fn search_places<rows>(input: Bits, goal: Goal) -> List<Candidate>? {
+simd fn search_places<rows>(input: Bits, sample: Sample, goal: Goal) -> List<Candidate>? {
   words = words_of<rows>(input.bytes)
   followers = shifted<rows>(words, 0)
-  everywhere = first_places<rows>(input.size)
-  root = Branch { count: u16(input.size), ones: count_common(everywhere, followers) }
-  if root.is_decided() {
-    return if root.may_force(goal.min_forced_bits) { [root.candidate(0)] } else { [] }
-  }
+  everywhere = first_places<rows>(sample.size)
+  root = Branch { count: u16(sample.size), ones: count_common(everywhere, followers) }
+  var findings = Findings<rows>.new(sample, goal)
+  if findings.judge(root, 0, everywhere) == 0 { return findings.finish() }
 
   // The first `live` of these are the contexts that both bits follow.
   var sets = List.filled(32, everywhere), branches = List.filled(32, root), live: Size = 1
-  var splits = List.filled(32, u16(0)), found = List<Candidate>(), found_count: Size = 0
+  var splits = List.filled(32, u16(0))
   for size in 0..goal.max_size - 1 {
     earlier = shifted<rows>(words, size + 1)
     split_count = lengthen(sets[..live], edit branches[..live], earlier, size, edit splits[..live])
@@ -66,9 +79,7 @@ simd fn search_places<rows>(input: Bits, goal: Goal) -> List<Candidate>? {
       splits.grow_to(room, 0)
     }
 
-    if found_count + 2 * split_count > found.size {
-      found.grow_to(2 * (found_count + split_count) + 96, root.candidate(0))
-    }
+    findings.make_room(2 * split_count)
 
     // Going backward means that a gap is only filled by a context that's already been handled.
     for at in reverse splits[..split_count] {
@@ -83,9 +94,9 @@ simd fn search_places<rows>(input: Bits, goal: Goal) -> List<Candidate>? {
       }
 
       branches[live] = with_one
-      live += with_one.judge(size + 1, goal, edit found, edit found_count)
+      live += findings.judge(with_one, size + 1, sets[live])
       branches[at] = with_zero
-      goes_on = with_zero.judge(size + 1, goal, edit found, edit found_count)
+      goes_on = findings.judge(with_zero, size + 1, sets[at])
       live -= 1 - goes_on
       filler = live + goes_on * (at - live)
       sets[at] = sets[filler]
@@ -95,8 +106,7 @@ simd fn search_places<rows>(input: Bits, goal: Goal) -> List<Candidate>? {
     if live == 0 { break }
   }
 
-  found.truncate(found_count)
-  found
+  findings.finish()
 }
 
 // Most contexts have the same bit before them everywhere, and this adds it to them. It lists the
@@ -124,28 +134,60 @@ inline fn lengthen<rows>(
   count
 }
 
-// Adds the context's pattern to `found` if just one bit follows it. Returns 1 if it's worth
-// splitting further, and otherwise 0.
-inline fn Branch.judge(
-  self,
-  size: Int,
-  goal: Goal,
-  edit found: [Candidate],
-  edit found_count: Size,
-) -> Bit {
-  may_force = @may_force(goal.min_forced_bits)
-  found[found_count] = @candidate(size)
-  found_count += Int(may_force & @is_decided())
-  Int(may_force & (not @is_decided()))
+// The first `count` of `found` are the patterns so far.
+type Findings<rows> {
+  found: List<Candidate>,
+  count: Size,
+  sample: Sample,
+  extra: Places<rows>,
+  min_forced_bits: Int,
+  min_places: Int,  // Fewer of the sample's places than this can't stand for `min_forced_bits`.
 }
 
-inline fn Branch.is_decided(self) -> Bool { (@ones == 0) | (@ones == @count) }
+const blank = Candidate { pattern: pattern.empty, forced_bits: 0 }
 
-inline fn Branch.may_force(self, bits: Int) -> Bool { max(Int(@ones), Int(@count) - @ones) >= bits }
+inline fn Findings.new(sample: Sample, goal: Goal) -> Findings<rows> {
+  Findings {
+    found: List.filled(96, blank),
+    count: 0,
+    sample,
+    extra: first_places<rows>(sample.extra_end),
+    min_forced_bits: goal.min_forced_bits,
+    min_places: goal.min_forced_bits.ceil_div(sample.repeats + Int(sample.extra_end > 0)),
+  }
+}
 
-inline fn Branch.candidate(self, size: Int) -> Candidate {
-  absent = Pattern { value: (@value <<% 1) | u64(Int(@ones == 0)), size: size + 1 }
-  Candidate { pattern: absent, forced_bits: @count }
+inline fn Findings.make_room(edit self, more: Size) {
+  if @count + more > @found.size { @found.grow_to(2 * (@count + more), blank) }
+}
+
+// Adds a context's pattern if just one bit follows it. Returns 1 if the context is worth splitting
+// further, and otherwise 0.
+inline fn Findings.judge(edit self, branch: Branch, size: Int, set: Places<rows>) -> Bit {
+  commoner = max(branch.ones, branch.count - branch.ones)
+  is_decided = commoner == branch.count
+  forced_bits = if @sample.extra_end > 0 {
+    @weigh(set, branch.count, size)
+  } else {
+    Int(branch.count)
+  }
+
+  absent = Pattern { value: (branch.value <<% 1) | u64(Int(branch.ones == 0)), size: size + 1 }
+  @found[@count] = Candidate { pattern: absent, forced_bits }
+  @count += Int(is_decided & (forced_bits >= @min_forced_bits))
+  Int((not is_decided) & (commoner >= @min_places))
+}
+
+// Returns how many places of a repeating input are stood for by the `count` in a context's set.
+inline fn Findings.weigh(self, set: Places<rows>, count: u16, size: Int) -> Int {
+  dropped = bit_writer.top_bits(set[0][0], size).count_ones()
+  early = bit_writer.top_bits(set[0][0], lead_in).count_ones() - dropped
+  @sample.repeats * (count - early) + count_common(set, @extra) - dropped
+}
+
+inline fn Findings.finish(take self) -> List<Candidate> {
+  @found.truncate(@count)
+  @found
 }
 
 // Returns 1 if a context of this size starts the input. That place has no earlier bit, so it drops

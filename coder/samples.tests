@@ -41,3 +41,24 @@ pub fn wordy_digits(seed: u32, size: Size) -> Text {
   digits.truncate(size)
   digits
 }
+
+pub fn noise_digits(seed: u32, size: Size) -> Text {
+  var rng = random.new(seed)
+  "{Bits.first(rng.bytes(size.ceil_div(8)), size)}"
+}
+
+// Returns a few thousand digits that repeat, and may stop partway. A quarter of the time, one digit
+// is out of place.
+pub fn repeating_digits(seed: u32) -> Text {
+  var rng = random.new(seed)
+  (period, size) = (1 + rng.below(1500), 2000 + rng.below(6000))
+  once = if rng.below(3) == 0 { noise_digits(seed, period) } else { wordy_digits(seed, period) }
+  var digits = once.repeat(size.ceil_div(period))
+  digits.truncate(size)
+  if rng.below(4) == 0 {
+    at = rng.below(size)
+    digits.replace_range(at, at + 1, if digits[at] == '0' { "1" } else { "0" })
+  }
+
+  digits
+}

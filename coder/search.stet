@@ -14,6 +14,7 @@ part places, tallies
 import ./bit_string { Bit, Bits }
 import ./bit_writer
 import ./pattern { Pattern }
+import ./period
 import ./windows { Tally, Width }
 
 // An absent pattern, and how many bits of the input it forces. No bit is forced by two of them.

@@ -1,5 +1,5 @@
 import random
-import ./samples { all_digits, bits_of, wordy_digits }
+import ./samples { all_digits, bits_of, repeating_digits, wordy_digits }
 
 // This also expects the search by tallies to agree, whichever one the input was given.
 fn found(digits: Str, max_size: Width, min_forced_bits: Int = 1) -> List<(Text, Int)> {
@@ -69,4 +69,8 @@ test "an input with too many contexts is left to the tallies" {
   noise = Bits.of_bytes(rng.bytes(3000))
   expect find_by_places(noise, Goal { max_size: 56, min_forced_bits: 1 }) is none
   expect found("{noise}", 56).is_sorted() and found("{noise}"[..3000], 56).is_sorted()
+}
+
+test "the two searches agree on an input that repeats" (seed: u32, max_size: Width, least: u8) {
+  expect found(repeating_digits(seed), each(max_size, 56), 1 + Int(least % 12)).is_sorted()
 }

@@ -1,0 +1,79 @@
+// Notices a bit string that's one repeat worked over and over, as an edging is. The work for one
+// repeat can then stand for all of them.
+
+import cursor/bits
+import ./bit_writer { byte_between, top_bits }
+
+// A shorter string is quicker to work through than to test.
+const min_size = 2048
+
+// Giving up at these limits only costs speed. They keep the search's own time in proportion.
+const max_period = 1 << 16
+const max_false_leads = 8
+
+// A shorter period is found as one of its multiples.
+const min_period = 64
+
+// Periods are tried together, with one in each bit of this many bytes.
+const lanes = 32
+
+// Returns a period of the first `size` bits, which is a distance at which each of them comes again.
+// It's at most half of `size`, and the last repeat may be cut short. Returns none if none was
+// found.
+pub simd fn find(bytes: [u8], size: Size) -> Size? {
+  require size <= 8 * bytes.size
+
+  if size < min_size { return none }
+  longest = min(size / 2, max_period)
+  var false_leads = 0
+  for first in min_period / 8..=longest / 8 by lanes {
+    likely = sift(bytes[..size / 8], first) else continue
+    for lane in 0..lanes by 8 {
+      var left = likely.load_be64(lane)
+      while left != 0 {
+        period = 8 * (first + lane) + left.leading_zeros()
+        if period > longest or false_leads == max_false_leads { return none }
+        if has_period(bytes, size, period) { return period }
+        false_leads += 1
+        left ^= u64(1) << (left.bit_width() - 1)
+      }
+    }
+  }
+
+  none
+}
+
+// Tries each period from `8 * first` on at a few scattered places. Returns a bit for each that
+// passes, highest first, or none if they all fail.
+inline fn sift(bytes: [u8], first: Size) -> [u8; lanes]? {
+  reach = u64(bytes.size - first - lanes)
+  var likely = [u8(0xff); lanes], scatter: u64 = 0
+  for _ in 0..10 {
+    for _ in 0..12 {
+      // Steps of the golden ratio don't fall in with any rhythm of the input.
+      scatter = scatter +% 0x9e37_79b9_7f4a_7c15
+      at = Int(scatter.mul_high(reach))
+      unlike = (bytes[at] >> 7) -% 1
+      later = bytes[at + first..at + first + lanes]
+      for k in 0..lanes { likely[k] &= later[k] ^ unlike }
+    }
+
+    var any: u8 = 0
+    for k in 0..lanes { any |= likely[k] }
+    if any == 0 { return none }
+  }
+
+  likely
+}
+
+inline fn has_period(bytes: [u8], size: Size, period: Size) -> Bool {
+  whole = (size - period - 1) / 8
+  (earlier, later) = (bytes[..whole], bytes[period / 8..period / 8 + whole + 1])
+  var wrong: u8 = 0
+  for at, byte in earlier {
+    wrong |= byte ^ byte_between(later[at], later[at + 1], period % 8)
+  }
+
+  ends = bits.peek_at(bytes, 8 * whole) ^ bits.peek_at(bytes, 8 * whole + period)
+  wrong == 0 and top_bits(ends, size - period - 8 * whole) == 0
+}
