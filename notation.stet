@@ -10,6 +10,7 @@ part packing, unpacking
 import arrays
 import parallel
 import ./coder/bit_writer { Writer }
+import ./coder/period
 import ./lace { Bits }
 
 // No code is the start of another, and any four bits start with one of them.
@@ -40,10 +41,12 @@ pub UnfinishedMove is Shown {
 
 pub fn to_bits(instructions: Str) -> Bits fails UnknownCharacter {
   letters = instructions.bytes
+  if period.find_in_bytes(letters) is some(length) { return pack_repeats(letters, length) }
   if letters.size < min_shared_letters { pack(letters, 0) } else { pack_in_parts(letters, 1 << 16) }
 }
 
 pub fn to_text(input: Bits) -> Text fails UnfinishedMove {
+  if unpack_repeats(input) is some(letters) { return Text.of(letters) }
   is_short = input.size < 2 * min_shared_letters
   Text.of(if is_short { unpack(input.bytes, input.size) } else { unpack_in_parts(input, 1 << 15) })
 }

@@ -1,6 +1,6 @@
 import random
 import cursor/bits
-import ./coder/samples { all_digits, bits_of, digits_of }
+import ./coder/samples { all_digits, bits_of, digits_of, repeating_digits }
 
 // The plain version writes one code at a time.
 fn plain_to_bits(instructions: Str) -> Bits fails UnknownCharacter {
@@ -119,4 +119,21 @@ test "a part is measured again if its start was guessed wrong" {
   // After a pin, the crosses' codes straddle the bytes, and nothing among them shows that.
   instructions = "P" + "C".repeat(999) + "TTP"
   expect Text.of(unpack_in_parts(to_bits(instructions), 50)) == instructions
+}
+
+test "a text that repeats matches the plain version" (seed: u32, length: u16, size: u16) {
+  once = any_instructions(seed, 1 + length % 900)
+  instructions = once.repeat(3000 / once.size + 1)[..1000 + size % 2000]
+  input = plain_to_bits(instructions)
+  expect to_bits(instructions) == input and to_text(input) == instructions
+  expect unknown_offset("{once}?".repeat(3000 / once.size)) == once.size
+}
+
+test "bits that repeat match the plain version, wherever their codes end" (seed: u32) {
+  input = bits_of(repeating_digits(seed))
+  if plain_to_text(input) is some(instructions) {
+    expect to_text(input) == instructions
+  } else {
+    expect to_text(input) fails UnfinishedMove {}
+  }
 }

@@ -98,6 +98,16 @@ inline fn code_block(
   wrong == 0
 }
 
+// Packs letters that repeat after each `length` of them.
+fn pack_repeats(letters: [u8], length: Size) -> Bits fails UnknownCharacter {
+  once = pack(letters[..length], 0)
+  size = letters.size / length * once.size + packed_size(letters[..letters.size % length])
+  var writer = Writer.new(size)
+  writer.append(once.bytes, 0, once.size)
+  writer.repeat(once.size, size - once.size)
+  writer.finish()
+}
+
 // Shares the letters among the cores. The parts are measured first, so that each can be written
 // straight to its place.
 fn pack_in_parts(letters: [u8], part_size: Size) -> Bits fails UnknownCharacter {

@@ -116,6 +116,19 @@ simd fn count_letters(bytes: [u8], first: Carry) -> (Size, Carry) {
   (count, Int(carries & 56))
 }
 
+// Returns none unless the bits repeat, and each repeat ends where a code does.
+fn unpack_repeats(input: Bits) -> List<Ascii>? {
+  length = try period.find(input.bytes, input.size)
+  once = unpack(input.bytes, length) catch _ { return none }
+  last = unpack(input.bytes, input.size % length) catch _ { return none }
+  repeats = input.size / length
+  var letters = List<Ascii>()
+  letters.reserve_exact(repeats * once.size + last.size)
+  for _ in 0..repeats { letters.extend(once) }
+  letters.extend(last)
+  letters
+}
+
 // Shares the bytes among the cores. The parts are measured first, so that each can be written
 // straight to its place.
 fn unpack_in_parts(input: Bits, part_size: Size) -> List<Ascii> fails UnfinishedMove {

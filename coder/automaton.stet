@@ -11,10 +11,14 @@
 
 import ./bit_string { Bit }
 import ./bit_writer { PutSize }
+import ./pattern
 import ./trie { Trie }
 
 // A longer run goes on in the next step.
 pub const max_run = bit_writer.max_put
+
+// A state depends on no more than this many of the latest bits.
+pub const memory = pattern.max_size
 
 // This is twice a node's number, plus one if the next bit is forced. So `state | bit` is the place
 // of a bit's step, and a forced state has the same step whichever bit a coder offers it.

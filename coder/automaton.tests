@@ -1,6 +1,6 @@
 import ./decoder { restore_forced }
 import ./encoder { drop_forced }
-import ./samples { all_digits, bits_of, patterns_of, wordy_digits }
+import ./samples { all_digits, bits_of, patterns_of, repeating_digits, wordy_digits }
 import ./search
 
 fn automaton_for(words: [Text]) -> Automaton? { Automaton.of(Trie.of(patterns_of(words.sorted()))) }
@@ -9,7 +9,7 @@ fn automaton_for(words: [Text]) -> Automaton? { Automaton.of(Trie.of(patterns_of
 fn plainly_kept(digits: Str, words: [Text]) -> Text {
   var kept = ""
   for at in 0..digits.size {
-    with_opposite = "{digits[..at]}{if digits[at] == '0' { 1 } else { 0 }}"
+    with_opposite = "{digits[..at].last_bytes(56)}{if digits[at] == '0' { 1 } else { 0 }}"
     if not words.any(word => with_opposite.ends_with(word)) { kept.add(digits[at..at + 1]) }
   }
 
@@ -70,4 +70,19 @@ test "too few kept bits are refused" {
 test "a pattern inside another is refused, and so is a dead end" {
   expect automaton_for(["0110", "11"]) is none and automaton_for(["011", "11"]) is none
   expect automaton_for(["0", "1"]) is none and automaton_for(["010", "11"]) is none
+}
+
+test "an input that repeats matches the plain version" (seed: u32, choice: u64) {
+  digits = repeating_digits(seed)
+  var words = List<Text>()
+  for i, found in search.find_absent(bits_of(digits), 56, 1).first_items(64) {
+    if (choice >> i) & 1 == 0 { words.push("{found.pattern}") }
+  }
+
+  expect_coded(digits, words, plainly_kept(digits, words))
+}
+
+test "a pattern is noticed where two repeats meet" {
+  automaton = automaton_for(["11"]) else panic("this pattern is sound")
+  expect drop_forced(automaton, bits_of("1{"0".repeat(500)}1".repeat(9))) is none
 }

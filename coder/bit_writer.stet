@@ -58,13 +58,29 @@ pub fn Writer.append(edit self, source: [u8], from: Size, count: Size) {
   end = @size + count - head
   @bytes.grow_to(end / 8 + 8, 0)
   fill_from(source, from + head, edit @bytes[@size / 8..end.ceil_div(8)])
-  @move_to(end)
-}
-
-// Moves past bits that were written as whole bytes.
-fn Writer.move_to(edit self, end: Size) {
   @size = end
   @unfinished = top_bits(u64(@bytes[end / 8]) << 56, end % 8)
+}
+
+// Carries on for `count` more bits, each the same as the one that's `period` bits before it.
+pub fn Writer.repeat(edit self, period: Size, count: Size) {
+  require period <= @size, period > 0 or count == 0
+
+  (start, end) = (@size - period, @size + count)
+  @bytes.grow_to(end / 8 + 8, 0)
+
+  // Each round copies from as many whole periods back as there are, so their number soon doubles.
+  while @size < end {
+    from = start + (@size - start) % period
+    (at, available) = (@size / 8, min(@size - from, end - @size))
+    if @size % 8 != 0 or available < 8 {
+      head = min(8 - @size % 8, available)
+      @put(top_bits(bits.peek_at(@bytes, from), head), head)
+    } else {
+      fill_from(@bytes[..at], from, edit @bytes[at..at + available / 8])
+      @size += available.round_down(8)
+    }
+  }
 }
 
 pub inline fn Writer.finish(take self) -> Bits { Bits.first(@bytes, @size) }

@@ -1,5 +1,5 @@
 import random
-import ./samples { bits_of, digits_of }
+import ./samples { bits_of, digits_of, noise_digits }
 
 test "puts follow one another, and the writer grows to fit" (puts: List<(u64, u8)>, room: u8) {
   var writer = Writer.new(room), digits = ""
@@ -28,4 +28,14 @@ test "any run of bits can be appended at any place" {
 
 test "joining keeps the parts in order" (parts: List<List<Bool>>) {
   expect join(parts.map(flags => bits_of(digits_of(flags)))) == bits_of(digits_of(parts.flatten()))
+}
+
+test "the last bits can be repeated for any count" (seed: u32, size: u8, back: u8, count: u16) {
+  var digits = noise_digits(seed, 1 + Int(size)), writer = Writer.new(0)
+  period = 1 + back % each(digits.size, min(digits.size, 10))
+  writer.append(bits_of(digits).bytes, 0, digits.size)
+  writer.repeat(period, count % 2000)
+  writer.put(1 << 62, 2)
+  for _ in 0..count % 2000 { digits.push(digits[digits.size - period]) }
+  expect writer.finish() == bits_of("{digits}01")
 }

@@ -4,6 +4,7 @@ import cursor/bits
 import ./automaton { Automaton, State, Step, kept_bits }
 import ./bit_string { Bits }
 import ./bit_writer { Writer, max_put }
+import ./period
 
 // Where the encoder is in the automaton and in the input.
 type Cursor { state: State, at: Size }
@@ -11,9 +12,33 @@ type Cursor { state: State, at: Size }
 // Returns the bits of the input that aren't forced. Returns none if a pattern occurs in the input,
 // which then couldn't be restored.
 pub fn drop_forced(coder: Automaton, input: Bits) -> Bits? {
-  var kept = Writer.new(input.size / 4)
-  _ = try follow(coder.steps, input, Cursor { state: coder.start, at: 0 }, input.size, edit kept)
+  var kept = Writer.new(input.size / 4), cursor = Cursor { state: coder.start, at: 0 }
+  if period.find(input.bytes, input.size) is some(length) {
+    cursor = try skip_repeats(coder.steps, input, cursor, length, edit kept)
+  }
+
+  _ = try follow(coder.steps, input, cursor, input.size, edit kept)
   kept.finish()
+}
+
+// Follows the first repeat of an input whose period is `length`. If that ends in the state that it
+// began in, the others would take just the same steps, so their kept bits are copied.
+fn skip_repeats(
+  steps: [Step],
+  input: Bits,
+  start: Cursor,
+  length: Size,
+  edit kept: Writer,
+) -> Cursor? {
+  first = try follow(steps, input, start, automaton.memory, edit kept)
+  kept_before = kept.size
+  second = try follow(steps, input, first, first.at + length, edit kept)
+  if second != (Cursor { state: first.state, at: first.at + length }) { return second }
+
+  repeats = (input.size - second.at) / length
+  kept_each = kept.size - kept_before
+  kept.repeat(kept_each, repeats * kept_each)
+  Cursor { state: second.state, at: second.at + repeats * length }
 }
 
 // Takes each step that starts before `end`, and returns where the last of them leads.

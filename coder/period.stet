@@ -5,7 +5,7 @@ import cursor/bits
 import ./bit_writer { byte_between, top_bits }
 
 // A shorter string is quicker to work through than to test.
-const min_size = 2048
+const min_size = 1024
 
 // Giving up at these limits only costs speed. They keep the search's own time in proportion.
 const max_period = 1 << 16
@@ -76,4 +76,18 @@ inline fn has_period(bytes: [u8], size: Size, period: Size) -> Bool {
 
   ends = bits.peek_at(bytes, 8 * whole) ^ bits.peek_at(bytes, 8 * whole + period)
   wrong == 0 and top_bits(ends, size - period - 8 * whole) == 0
+}
+
+// Returns a period of a text, in bytes, as `find` does of bits.
+pub fn find_in_bytes(text: [u8]) -> Size? {
+  if text.size < min_size { return none }
+  start = text[..256]
+  near = text[..min(text.size / 2, max_period) + start.size]
+  var period: Size = min_period - 1
+  for _ in 0..max_false_leads {
+    period += 1 + try near[period + 1..].find_bytes(start)
+    if text[period..] == text[..text.size - period] { return period }
+  }
+
+  none
 }

@@ -26,3 +26,9 @@ test "whatever is found is a period" (seed: u32) {
     expect 2 * period <= digits.size and digits[period..] == digits[..digits.size - period]
   }
 }
+
+test "a text's repeat is found, unless a letter is out of place" {
+  text = noise_digits(1, 300).repeat(9)[..2500]
+  expect find_in_bytes(text) == 300 and find_in_bytes("{text}?") is none
+  expect find_in_bytes("C".repeat(2000)) == 64 and find_in_bytes("{"C".repeat(2000)}T") is none
+}
