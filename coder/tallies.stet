@@ -24,8 +24,7 @@ fn find_by_tallies(input: Bits, goal: Goal) -> List<Candidate> {
   for at in 0..early_count { search.early_ones |= u64(input.bit(at)) << at }
 
   var tallies = windows.tally(input, goal.max_size)
-  ones = tallies.sum(tally => tally.count() * tally.bit(0))
-  tallied = Followers { zeros: input.size - early_count - ones, ones }
+  tallied = followers_of(tallies)
   early_places = (u64(1) << early_count) - 1
   search.explore(Context { bits: pattern.empty, early_places, tallied }, edit tallies)
   search.found
@@ -72,19 +71,26 @@ fn Search.explore(edit self, context: Context, edit tallies: [Tally]) {
 // Moves the tallies that have a 0 at `distance` in front of those that have a 1. Returns where the
 // second group starts, and how its windows end. That bit is hard to predict, so nothing branches on
 // it.
-fn partition(edit tallies: [Tally], distance: Int) -> (Size, Followers) {
+simd fn partition(edit tallies: [Tally], distance: Int) -> (Size, Followers) {
   require 0 <= distance < windows.max_width
 
-  var middle: Size = 0, total = 0, ones = 0
+  var middle: Size = 0
   for at in 0..tallies.size {
     tally = tallies[at]
-    side = tally.bit(distance)
     tallies[at] = tallies[middle]
     tallies[middle] = tally
-    middle += 1 - side
-    total += side * tally.count()
-    ones += side * tally.count() * tally.bit(0)
+    middle += 1 - tally.bit(distance)
   }
 
-  (middle, Followers { zeros: total - ones, ones })
+  (middle, followers_of(tallies[middle..]))
+}
+
+inline fn followers_of(tallies: [Tally]) -> Followers {
+  var all = 0, ones = 0
+  for tally in tallies {
+    all += tally.count()
+    ones += tally.count() & -tally.bit(0)
+  }
+
+  Followers { zeros: all - ones, ones }
 }

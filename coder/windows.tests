@@ -1,8 +1,8 @@
-import ./samples { bits_of, wordy_digits }
+import ./samples { bits_of, noise_digits, wordy_digits }
 
-fn totals(digits: Str, width: Width) -> Map<Text, Int> {
+fn totals(digits: Str, width: Width, min_shared: Size = 1 << 21) -> Map<Text, Int> {
   var counts = Map<Text, Int>()
-  for counted in tally(bits_of(digits), width) {
+  for counted in tally(bits_of(digits), width, min_shared) {
     counts.get_or_insert(Int(counted.window()).to_radix(2, width), 0) += counted.count()
   }
 
@@ -15,7 +15,7 @@ test "windows overlap, and none hangs over an end" {
 }
 
 test "a count that fills its byte carries on in another tally" {
-  size = each(254, 255, 256, 1000)
+  size = each(31, 32, 33, 254, 255, 256, 1000, 1024, 40_000)
   digit = each("0", "1")
   expect totals(digit.repeat(size + 55), 56) == Map.of_pairs([(digit.repeat(56), size)])
 }
@@ -24,5 +24,12 @@ test "each window is counted once" (seed: u32, size: u8, width: Width) {
   digits = wordy_digits(seed, 4 * Int(size))
   var expected = Map<Text, Int>()
   for end in width..=digits.size { expected.increment(digits[end - width..end]) }
-  expect totals(digits, width) == expected
+  expect totals(digits, width) == expected and totals(digits, width, min_shared: 0) == expected
+}
+
+test "so is each window of noise, which overfills the tables" {
+  digits = noise_digits(1, 30_000)
+  var expected = Map<Text, Int>()
+  for end in 56..=digits.size { expected.increment(digits[end - 56..end]) }
+  expect totals(digits, 56, min_shared: 0) == expected
 }
