@@ -25,6 +25,7 @@ import ./coder/pattern
 import ./coder/pruning
 import ./coder/refusal
 import ./coder/search
+import ./coder/survey { Survey }
 import ./coder/trie { Trie }
 
 pub type Bit = bit_string.Bit
@@ -43,10 +44,11 @@ pub type PatternSize = Int where 1 <= it <= longest_pattern
 pub fn compress(input: Bits, max_pattern_size: PatternSize = longest_pattern) -> List<u8> {
   tested claim envelope.is_intact(result)
 
-  candidates = search.find_absent(input, max_pattern_size, pruning.min_forced_bits(input.size))
+  surveyed = Survey.of(input, max_pattern_size)
+  candidates = search.find_absent(surveyed, pruning.min_forced_bits(input.size))
   dictionary = Trie.of(pruning.prune(candidates))
   coder = Automaton.of(dictionary) else panic("the search found patterns that conflict")
-  kept = encoder.drop_forced(coder, input) else panic("the search found a pattern that occurs")
+  kept = encoder.drop_forced(coder, surveyed) else panic("the search found a pattern that occurs")
 
   var header = List<u8>()
   leb128.put(edit header, u64(input.size))

@@ -121,3 +121,8 @@ test "so is every forged stream with two bytes of trie and kept bits" {
     expect_refused_or_sound(envelope.seal([9, u8(rest / 256), u8(rest % 256)]))
   }
 }
+
+test "long inputs come back, under any limit" (seed: u32, limit: PatternSize) {
+  input = bits_of(wordy_digits(seed, 17_000) + wordy_digits(seed ^ 1, 17_000))
+  expect decompress(compress(input, limit)) == input
+}

@@ -1,7 +1,10 @@
+import ./bit_string { Bits }
 import ./decoder { restore_forced }
 import ./encoder { drop_forced }
+import ./phrases
 import ./samples { all_digits, bits_of, patterns_of, repeating_digits, wordy_digits }
 import ./search
+import ./survey { Survey }
 
 fn automaton_for(words: [Text]) -> Automaton? { Automaton.of(Trie.of(patterns_of(words.sorted()))) }
 
@@ -16,10 +19,19 @@ fn plainly_kept(digits: Str, words: [Text]) -> Text {
   kept
 }
 
+// This also expects the same answer when the input is coded by its phrases, as a long one is.
+fn kept_bits_of(automaton: Automaton, digits: Str) -> Bits? {
+  input = bits_of(digits)
+  kept = drop_forced(automaton, Survey.of(input, 56))
+  phrased = Survey { input, width: 56, layout: :phrased(phrases.cut_into(input, 56, 200)) }
+  expect drop_forced(automaton, phrased) == kept
+  kept
+}
+
 // Expects the input to be coded as just the `kept` digits, and to be restored from just those.
 fn expect_coded(digits: Str, words: [Text], kept: Str) {
   automaton = automaton_for(words) else panic("these patterns are sound")
-  expect drop_forced(automaton, bits_of(digits)) == bits_of(kept)
+  expect kept_bits_of(automaton, digits) == bits_of(kept)
 
   // The kept bits needn't start at a whole byte, and what follows them isn't read.
   stored = bits_of("101{kept}1").bytes
@@ -47,14 +59,14 @@ test "an input is refused exactly when a pattern occurs in it" {
   automaton = automaton_for(words) else panic("these patterns are sound")
   for digits in all_digits(9) {
     is_clear = not words.any(word => digits.contains(word))
-    expect (drop_forced(automaton, bits_of(digits)) is not none) == is_clear
+    expect (kept_bits_of(automaton, digits) is not none) == is_clear
   }
 }
 
 test "any choice of absent patterns matches the plain version" (seed: u32, size: u8, choice: u64) {
   digits = wordy_digits(seed, 2 * Int(size))
   var words = List<Text>()
-  for i, found in search.find_absent(bits_of(digits), 56, 1) {
+  for i, found in search.find_absent(Survey.of(bits_of(digits), 56), 1) {
     if (choice >> (i % 64)) & 1 == 0 { words.push("{found.pattern}") }
   }
 
@@ -75,7 +87,7 @@ test "a pattern inside another is refused, and so is a dead end" {
 test "an input that repeats matches the plain version" (seed: u32, choice: u64) {
   digits = repeating_digits(seed)
   var words = List<Text>()
-  for i, found in search.find_absent(bits_of(digits), 56, 1).first_items(64) {
+  for i, found in search.find_absent(Survey.of(bits_of(digits), 56), 1).first_items(64) {
     if (choice >> i) & 1 == 0 { words.push("{found.pattern}") }
   }
 
@@ -84,5 +96,5 @@ test "an input that repeats matches the plain version" (seed: u32, choice: u64) 
 
 test "a pattern is noticed where two repeats meet" {
   automaton = automaton_for(["11"]) else panic("this pattern is sound")
-  expect drop_forced(automaton, bits_of("1{"0".repeat(500)}1".repeat(9))) is none
+  expect kept_bits_of(automaton, "1{"0".repeat(500)}1".repeat(9)) is none
 }

@@ -83,6 +83,15 @@ pub fn Writer.repeat(edit self, period: Size, count: Size) {
   }
 }
 
+pub fn Writer.clear(edit self) { (@size, @unfinished) = (0, 0) }
+
+// Returns what's been written, from the highest bit down.
+pub fn Writer.first_word(self) -> u64 {
+  require @size < 64
+
+  top_bits(@bytes.load_be64(0), @size)
+}
+
 pub inline fn Writer.finish(take self) -> Bits { Bits.first(@bytes, @size) }
 
 // Returns just the first `size` bits.

@@ -1,7 +1,7 @@
-// Counts keys in a table of a fixed size.
+// Numbers keys and counts them, with a table of a fixed size.
 //
-// A key that finds no room evicts another, whose count so far goes to the caller. That keeps the
-// work for each key constant, even on input that's chosen to collide.
+// A key that finds no room takes another's slot, and that one gets a new number if it comes again.
+// That keeps the work for each key constant, even on input that's chosen to collide.
 
 import hint
 
@@ -12,41 +12,44 @@ pub const spread: u64 = 0x9e37_79b9_7f4a_7c15
 
 pub data Counted<K: Plain + Equal> { key: K, count: Int }
 
-// A slot is empty if its count is 0.
-pub type Counter<K: Plain + Equal> { slots: List<Counted<K>>, shift: Int where 0 < it < 64 }
-
-// Returns a counter with 2^`slot_bits` slots. `blank` may be any key.
-pub fn Counter.new(slot_bits: Int, blank: K) -> Counter<K> {
-  require 1 <= slot_bits <= 32
-
-  slots = List.filled((1 << slot_bits) + max_probes, Counted { key: blank, count: 0 })
-  Counter { slots, shift: 64 - slot_bits }
+// A key's number is its place in `entries`. Empty slots have the number 0, which is a blank key's.
+pub type Counter<K: Plain + Equal> {
+  pub readonly entries: List<Counted<K>>,
+  slots: List<u32>,
+  shift: Int where 0 < it < 64,
 }
 
-// Equal keys have to come with the same `digest`.
-pub inline fn Counter.add(edit self, key: K, digest: u64, count: Int, evict: fn(Counted<K>)) {
+// Returns a counter with more than `room` slots, and at most twice that. `blank` may be any key.
+pub fn Counter.new(room: Size, blank: K) -> Counter<K> {
+  slot_bits = u64(room | 1).bit_width()
+  var entries: List<Counted<K>> = [Counted { key: blank, count: 0 }]
+  entries.reserve(room / 4)
+  Counter { entries, slots: List.filled((1 << slot_bits) + max_probes, 0), shift: 64 - slot_bits }
+}
+
+// Returns the key's number. Equal keys should come with the same `digest`. The caller has to keep
+// the entries under 2^32.
+pub inline fn Counter.add(edit self, key: K, digest: u64, count: Int) -> u32 {
   home = Int((digest *% spread) >> @shift)
-  if @slots[home].key == key {
-    @slots[home].count += count
-    return
-  }
-
-  // A key that's found further on moves up if it's commoner, so most are found at the first try.
-  hint.cold_path()
-  for at in home..home + max_probes {
-    if @slots[at].count == 0 or @slots[at].key == key {
-      @slots[at] = Counted { key, count: @slots[at].count + count }
-      if @slots[at].count > @slots[home].count { @slots.swap(at, home) }
-      return
+  var at = home
+  while @entries[@slots[at]].key != key {
+    hint.cold_path()
+    if @slots[at] == 0 or at == home + max_probes {
+      @slots[at] = u32(@entries.size)
+      @entries.push(Counted { key, count: 0 })
+      break
     }
+
+    at += 1
   }
 
-  evict(replace(edit @slots[home + max_probes - 1], Counted { key, count }))
+  number = @slots[at]
+  @entries[number].count += count
+  number
 }
 
-// Passes each key that's still in the table to `visit`.
-pub inline fn Counter.each_left(self, visit: fn(Counted<K>)) {
-  for slot in @slots {
-    if slot.count > 0 { visit(slot) }
-  }
+pub fn Counter.clear(edit self) {
+  @slots.fill(0)
+  @entries.truncate(1)
+  @entries[0].count = 0
 }

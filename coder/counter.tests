@@ -1,10 +1,14 @@
-test "nothing is lost when keys are evicted" (keys: List<u8>) {
+test "nothing is lost when keys lose their slots" (keys: List<u8>) {
   var counter = Counter<u8>.new(2, 0), totals = [0; 256], expected = [0; 256]
   for at, key in keys + keys {
-    counter.add(key, key, 1 + at, evicted => { totals[evicted.key] += evicted.count })
+    number = counter.add(key, key, 1 + at)
+    expect counter.entries[number].key == key
     expected[key] += 1 + at
   }
 
-  counter.each_left(left => { totals[left.key] += left.count })
+  for entry in counter.entries { totals[entry.key] += entry.count }
   expect totals == expected
+
+  counter.clear()
+  expect counter.entries.all(entry => entry.count == 0)
 }

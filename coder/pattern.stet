@@ -1,9 +1,12 @@
 // A short run of bits, as listed in an antidictionary.
 
 import ./bit_string { Bit }
-import ./windows
 
-pub const max_size = windows.max_width
+// The search keeps this many bits and a count in one 64-bit word.
+pub const max_size = 56
+
+// A limit on the size of patterns.
+pub type Width = Int where 1 <= it <= max_size
 
 // The pattern's last bit is the lowest bit of `value`, so 0110 has the value 6 and the size 4.
 pub data Pattern { value: u64, size: Int where 0 <= it <= max_size }

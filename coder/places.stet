@@ -26,23 +26,23 @@ type Sample { size: Size, repeats: Size = 1, extra_end: Size = 0 }
 // A place this early may be too near the start to have the context that it has in later repeats.
 const lead_in = pattern.max_size
 
-fn Sample.of(input: Bits) -> Sample {
-  length = period.find(input.bytes, input.size) else return Sample { size: input.size }
-  rest = input.size - lead_in
+fn Sample.of(surveyed: Survey) -> Sample {
+  :repeating(length) = surveyed.layout else return Sample { size: surveyed.input.size }
+  rest = surveyed.input.size - lead_in
   Sample { size: lead_in + length, repeats: rest / length, extra_end: lead_in + rest % length }
 }
 
 // Returns none if the input is too long or too varied to be searched quickly this way.
-fn find_by_places(input: Bits, goal: Goal) -> List<Candidate>? {
-  sample = Sample.of(input)
+fn find_by_places(surveyed: Survey, min_forced_bits: Int) -> List<Candidate>? {
+  sample = Sample.of(surveyed)
   match sample.size.ceil_div(row_places) {
-    0..=3 => search_places<3>(input, sample, goal)
-    4 => search_places<4>(input, sample, goal)
-    5..=6 => search_places<6>(input, sample, goal)
-    7..=10 => search_places<10>(input, sample, goal)
-    11..=16 => search_places<16>(input, sample, goal)
-    17..=32 => search_places<32>(input, sample, goal)
-    33..=64 => search_places<64>(input, sample, goal)
+    0..=3 => search_places<3>(surveyed, sample, min_forced_bits)
+    4 => search_places<4>(surveyed, sample, min_forced_bits)
+    5..=6 => search_places<6>(surveyed, sample, min_forced_bits)
+    7..=10 => search_places<10>(surveyed, sample, min_forced_bits)
+    11..=16 => search_places<16>(surveyed, sample, min_forced_bits)
+    17..=32 => search_places<32>(surveyed, sample, min_forced_bits)
+    33..=64 => search_places<64>(surveyed, sample, min_forced_bits)
     else => none
   }
 }
@@ -55,18 +55,22 @@ type Branch {
   padding: u16 = 0,   // Records are packed, and this one is quicker to copy at 16 bytes.
 }
 
-simd fn search_places<rows>(input: Bits, sample: Sample, goal: Goal) -> List<Candidate>? {
-  words = words_of<rows>(input.bytes)
+simd fn search_places<rows>(
+  surveyed: Survey,
+  sample: Sample,
+  min_forced_bits: Int,
+) -> List<Candidate>? {
+  words = words_of<rows>(surveyed.input.bytes)
   followers = shifted<rows>(words, 0)
   everywhere = first_places<rows>(sample.size)
   root = Branch { count: u16(sample.size), ones: count_common(everywhere, followers) }
-  var findings = Findings<rows>.new(sample, goal)
+  var findings = Findings<rows>.new(sample, min_forced_bits)
   if findings.judge(root, 0, everywhere) == 0 { return findings.finish() }
 
   // The first `live` of these are the contexts that both bits follow.
   var sets = List.filled(32, everywhere), branches = List.filled(32, root), live: Size = 1
   var splits = List.filled(32, u16(0))
-  for size in 0..goal.max_size - 1 {
+  for size in 0..surveyed.width - 1 {
     earlier = shifted<rows>(words, size + 1)
     split_count = lengthen(sets[..live], edit branches[..live], earlier, size, edit splits[..live])
     if split_count == 0 { continue }
@@ -146,14 +150,14 @@ type Findings<rows> {
 
 const blank = Candidate { pattern: pattern.empty, forced_bits: 0 }
 
-inline fn Findings.new(sample: Sample, goal: Goal) -> Findings<rows> {
+inline fn Findings.new(sample: Sample, min_forced_bits: Int) -> Findings<rows> {
   Findings {
     found: List.filled(96, blank),
     count: 0,
     sample,
     extra: first_places<rows>(sample.extra_end),
-    min_forced_bits: goal.min_forced_bits,
-    min_places: goal.min_forced_bits.ceil_div(sample.repeats + Int(sample.extra_end > 0)),
+    min_forced_bits,
+    min_places: min_forced_bits.ceil_div(sample.repeats + Int(sample.extra_end > 0)),
   }
 }
 

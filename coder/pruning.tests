@@ -1,4 +1,5 @@
 import ./samples { bits_of, patterns_of, wordy_digits }
+import ./survey { Survey }
 
 fn pruned(pairs: [(Text, Int)]) -> List<Text> {
   candidates = pairs.map(((word, forced_bits)) => {
@@ -36,7 +37,8 @@ test "a good pattern doesn't carry a poor one" {
 }
 
 test "no other choice saves more" (seed: u32, size: u8, counts: [u8; 8]) {
-  found = search.find_absent(bits_of(wordy_digits(seed, size)), 12, 1).first_items(8).list()
+  found =
+    search.find_absent(Survey.of(bits_of(wordy_digits(seed, size)), 12), 1).first_items(8).list()
   candidates =
     List.filled_by(found.size, i => { Candidate { ..found[i], forced_bits: counts[i] % 24 } })
 
@@ -61,6 +63,6 @@ test "no other choice saves more" (seed: u32, size: u8, counts: [u8; 8]) {
 
 test "a pattern that forces too few bits would never have been kept" (seed: u32, size: u16) {
   input = bits_of(wordy_digits(seed, size % each(8, 60, 1000)))
-  likely = search.find_absent(input, 56, min_forced_bits(input.size))
-  expect prune(likely) == prune(search.find_absent(input, 56, 1))
+  likely = search.find_absent(Survey.of(input, 56), min_forced_bits(input.size))
+  expect prune(likely) == prune(search.find_absent(Survey.of(input, 56), 1))
 }

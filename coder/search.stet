@@ -13,23 +13,23 @@ part places, tallies
 
 import ./bit_string { Bit, Bits }
 import ./bit_writer
-import ./pattern { Pattern }
-import ./period
-import ./windows { Tally, Width }
+import ./pattern { Pattern, Width }
+import ./phrases
+import ./survey { Survey }
+import ./windows { Tally }
 
 // An absent pattern, and how many bits of the input it forces. No bit is forced by two of them.
 pub data Candidate { pattern: Pattern, forced_bits: Int }
 
-// Returns each shortest absent pattern of at most `max_size` bits that forces at least
+// Returns each shortest absent pattern within the survey's width that forces at least
 // `min_forced_bits` bits, in alphabetical order.
-pub fn find_absent(input: Bits, max_size: Width, min_forced_bits: Int) -> List<Candidate> {
+pub fn find_absent(surveyed: Survey, min_forced_bits: Int) -> List<Candidate> {
   require min_forced_bits >= 1
 
-  goal = Goal { max_size, min_forced_bits }
-  in_order(find_by_places(input, goal) else find_by_tallies(input, goal))
+  in_order(
+    find_by_places(surveyed, min_forced_bits) else find_by_tallies(surveyed, min_forced_bits)
+  )
 }
-
-type Goal { max_size: Width, min_forced_bits: Int }
 
 // A short list is sorted by counting the keys below each, which vectors do without a branch.
 simd fn in_order(take found: List<Candidate>) -> List<Candidate> {

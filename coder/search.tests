@@ -4,8 +4,9 @@ import ./samples { all_digits, bits_of, repeating_digits, wordy_digits }
 // This also expects the search by tallies to agree, whichever one the input was given.
 fn found(digits: Str, max_size: Width, min_forced_bits: Int = 1) -> List<(Text, Int)> {
   input = bits_of(digits)
-  candidates = find_absent(input, max_size, min_forced_bits)
-  expect candidates == in_order(find_by_tallies(input, Goal { max_size, min_forced_bits }))
+  surveyed = Survey.of(input, max_size)
+  candidates = find_absent(surveyed, min_forced_bits)
+  expect candidates == in_order(find_by_tallies(surveyed, min_forced_bits))
   candidates.map(c => ("{c.pattern}", c.forced_bits))
 }
 
@@ -67,7 +68,7 @@ test "the two searches agree at the limit of each size of set" {
 test "an input with too many contexts is left to the tallies" {
   var rng = random.new(1)
   noise = Bits.of_bytes(rng.bytes(3000))
-  expect find_by_places(noise, Goal { max_size: 56, min_forced_bits: 1 }) is none
+  expect find_by_places(Survey.of(noise, 56), 1) is none
   expect found("{noise}", 56).is_sorted() and found("{noise}"[..3000], 56).is_sorted()
 }
 

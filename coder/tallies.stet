@@ -13,17 +13,24 @@ type Followers { zeros: Int, ones: Int }
 type Context { bits: Pattern, early_places: u64, tallied: Followers }
 
 type Search {
-  goal: Goal,
+  max_size: Width,
+  min_forced_bits: Int,
   early_ones: u64,  // The early places that hold a 1.
   found: List<Candidate> = [],
 }
 
-fn find_by_tallies(input: Bits, goal: Goal) -> List<Candidate> {
-  early_count = min(goal.max_size - 1, input.size)
-  var search = Search { goal, early_ones: 0 }
+fn find_by_tallies(surveyed: Survey, min_forced_bits: Int) -> List<Candidate> {
+  input = surveyed.input
+  max_size = surveyed.width
+  early_count = min(max_size - 1, input.size)
+  var search = Search { max_size, min_forced_bits, early_ones: 0 }
   for at in 0..early_count { search.early_ones |= u64(input.bit(at)) << at }
 
-  var tallies = windows.tally(input, goal.max_size)
+  var tallies = match surveyed.layout {
+    :phrased(parts) => windows.tally(parts, max_size)
+    :short | :repeating(_) => windows.tally(phrases.cut(input, max_size), max_size)
+  }
+
   tallied = followers_of(tallies)
   early_places = (u64(1) << early_count) - 1
   search.explore(Context { bits: pattern.empty, early_places, tallied }, edit tallies)
@@ -37,7 +44,7 @@ fn Search.explore(edit self, context: Context, edit tallies: [Tally]) {
 
   zeros = context.tallied.zeros + (context.early_places & ~@early_ones).count_ones()
   ones = context.tallied.ones + (context.early_places & @early_ones).count_ones()
-  if max(zeros, ones) < @goal.min_forced_bits { return }
+  if max(zeros, ones) < @min_forced_bits { return }
   if zeros == 0 or ones == 0 {
     absent = context.bits.followed_by(if zeros == 0 { 0 } else { 1 })
     @found.push(Candidate { pattern: absent, forced_bits: zeros + ones })
@@ -45,7 +52,7 @@ fn Search.explore(edit self, context: Context, edit tallies: [Tally]) {
   }
 
   distance = context.bits.size + 1
-  if distance >= @goal.max_size { return }
+  if distance >= @max_size { return }
 
   // A place with no bit that far before it drops out of both halves, as the shifts bring in zeros.
   (middle, after_one) = partition(edit tallies, distance)
@@ -72,7 +79,7 @@ fn Search.explore(edit self, context: Context, edit tallies: [Tally]) {
 // second group starts, and how its windows end. That bit is hard to predict, so nothing branches on
 // it.
 simd fn partition(edit tallies: [Tally], distance: Int) -> (Size, Followers) {
-  require 0 <= distance < windows.max_width
+  require 0 <= distance < pattern.max_size
 
   var middle: Size = 0
   for at in 0..tallies.size {

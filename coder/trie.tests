@@ -1,5 +1,6 @@
 import ./samples { bits_of, patterns_of, wordy_digits }
 import ./search
+import ./survey { Survey }
 
 fn read_from(digits: Str) -> Trie? { Trie.read(bits_of(digits.replace(" ", "")).bytes) }
 
@@ -17,7 +18,7 @@ test "a bare root has no patterns" {
 
 test "patterns read back the same" (seed: u32, size: u8) {
   input = bits_of(wordy_digits(seed, 4 * Int(size)))
-  patterns = search.find_absent(input, pattern.max_size, 1).map(found => found.pattern)
+  patterns = search.find_absent(Survey.of(input, pattern.max_size), 1).map(found => found.pattern)
   trie = read_from("{Trie.of(patterns).stored}") else panic("it was just written")
   expect trie.patterns() == patterns.sorted_by(listed => (listed.size, listed.value))
 }

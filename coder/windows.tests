@@ -1,8 +1,8 @@
 import ./samples { bits_of, noise_digits, wordy_digits }
 
-fn totals(digits: Str, width: Width, min_shared: Size = 1 << 21) -> Map<Text, Int> {
+fn totals(digits: Str, width: Width, part_size: Size = 1 << 20) -> Map<Text, Int> {
   var counts = Map<Text, Int>()
-  for counted in tally(bits_of(digits), width, min_shared) {
+  for counted in tally(phrases.cut_into(bits_of(digits), width, part_size), width, most: 5000) {
     counts.get_or_insert(Int(counted.window()).to_radix(2, width), 0) += counted.count()
   }
 
@@ -24,12 +24,12 @@ test "each window is counted once" (seed: u32, size: u8, width: Width) {
   digits = wordy_digits(seed, 4 * Int(size))
   var expected = Map<Text, Int>()
   for end in width..=digits.size { expected.increment(digits[end - width..end]) }
-  expect totals(digits, width) == expected and totals(digits, width, min_shared: 0) == expected
+  expect totals(digits, width) == expected and totals(digits, width, part_size: 99) == expected
 }
 
 test "so is each window of noise, which overfills the tables" {
   digits = noise_digits(1, 30_000)
   var expected = Map<Text, Int>()
   for end in 56..=digits.size { expected.increment(digits[end - 56..end]) }
-  expect totals(digits, 56, min_shared: 0) == expected
+  expect totals(digits, 56, part_size: 9000) == expected
 }
