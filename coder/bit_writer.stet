@@ -14,7 +14,7 @@ pub type PutSize = Int where 0 <= it <= max_put
 pub type Writer { bytes: List<u8>, pub readonly size: Size = 0, unfinished: u64 = 0 }
 
 // Returns an empty writer, which won't have to grow until it has more than `room` bits.
-pub fn Writer.new(room: Size) -> Writer { Writer { bytes: List.filled(room / 8 + 8, 0) } }
+pub fn Writer.new(room: Size) -> Writer { Writer { bytes: List.filled(room / 8 + 32, 0) } }
 
 // Writes the top `count` bits of `word`, whose other bits have to be zeros.
 pub inline fn Writer.put(edit self, word: u64, count: PutSize) {
@@ -81,6 +81,41 @@ pub fn Writer.repeat(edit self, period: Size, count: Size) {
       @size += available.round_down(8)
     }
   }
+}
+
+// Some bits from the highest down, and then zeros.
+pub type Clip = [u64; 4]
+
+// A clip has room for this many bits after those of an unfinished byte.
+pub const max_clip = 248
+
+// Returns a copy of the last `count` bits that were written.
+pub inline fn Writer.clip(self, count: u8) -> Clip {
+  require count <= max_clip, count <= @size
+
+  var clip = [u64(0); 4]
+  for done in 0..Int(count) by 32 {
+    half = top_bits(bits.peek_at(@bytes, @size - count + done), min(count - done, 32))
+    clip[done / 64] |= half >> (done % 64)
+  }
+
+  clip
+}
+
+// Writes a clip that has `count` bits.
+pub inline fn Writer.put_clip(edit self, clip: Clip, count: u8) {
+  (at, used) = (@size / 8, @size % 8)
+  if at + 32 > @bytes.size { @bytes = grown(@bytes.take(), 2 * at + 32) }
+
+  edit room = @bytes[at..at + 32]
+  var carried = @unfinished
+  for k in 0..4 {
+    room.store_be64(8 * k, carried | (clip[k] >> used))
+    carried = (clip[k] <<% 1) <<% (63 - used)
+  }
+
+  @unfinished = u64(room[(used + count) / 8]) << 56
+  @size += count
 }
 
 pub fn Writer.clear(edit self) { (@size, @unfinished) = (0, 0) }

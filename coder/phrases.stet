@@ -39,7 +39,7 @@ pub fn cut_into(input: Bits, width: Width, part_size: Size) -> List<Part> {
     size = min(part_size, input.size - start)
     var sequence = List<u32>()
     sequence.reserve(size / 40)
-    parts.push(Part { phrases: Counter<Phrase>.new(min(size / 32, 30_000), Phrase {}), sequence })
+    parts.push(Part { phrases: Counter<Phrase>.new(min(size / 32, 16_000), Phrase {}), sequence })
   }
 
   parts.parallel_each((number, edit part) => {
@@ -52,17 +52,23 @@ pub fn cut_into(input: Bits, width: Width, part_size: Size) -> List<Part> {
 
 simd fn Part.read(edit self, bytes: [u8], width: Width, start: Size, end: Size) {
   mask = (u64(1) << (width - 1)) - 1
+
+  // The parts lie side by side, so pushing to a field would make the cores fight for its cache
+  // line.
+  var sequence = @sequence.take()
   var at: Int = start, before = (bits.peek_at(bytes, start - (width - 1)) >> 1) >> (64 - width)
   while at < end {
-    bytes.prefetch(at / 8 + 512)
+    bytes.prefetch((at >> 3) + 512)
     ahead = bits.peek_at(bytes, at)
     size = min(phrase_size(ahead), end - at)
     own = ahead >> (64 - size)
     phrase = Phrase { before, marked: ((own <<% 1) | 1) <<% (63 - size) }
-    @sequence.push(@phrases.add(phrase, phrase.digest(), 1))
+    sequence.push(@phrases.add(phrase, phrase.digest(), 1))
     before = ((before <<% size) | own) & mask
     at += size
   }
+
+  @sequence = sequence
 }
 
 // A phrase ends after the last 1010 that ends in its last 32 bits, if there is one. Cutting by
