@@ -16,23 +16,8 @@ pub type Trie { pub readonly stored: Bits }
 
 pub fn Trie.node_count(self) -> Size { @stored.size / bits_per_node }
 
-pub fn Trie.has_child(self, node: Size, bit: Bit) -> Bool {
+fn Trie.has_child(self, node: Size, bit: Bit) -> Bool {
   @stored.bit(bits_per_node * node + bit) == 1
-}
-
-// Returns each node's two bits as a number, of which the higher bit is for the child 0. A few
-// leaves follow the last node, so that a caller can look ahead.
-pub fn Trie.shapes(self) -> List<u8> {
-  var shapes = List.filled(4 * @stored.bytes.size + 4, u8(0))
-  for at, byte in @stored.bytes {
-    wide = u32(byte)
-    shapes.store_le32(
-      4 * at,
-      ((wide >> 6) | (wide << 4) | (wide << 14) | (wide << 24)) & 0x0303_0303,
-    )
-  }
-
-  shapes
 }
 
 // The patterns have to be in alphabetical order, and none may be empty or the start of another.
