@@ -109,11 +109,29 @@ simd fn unpack_bytes(bytes: [u8], first: Carry, edit letters: [Ascii]) -> (Size,
   (count, Int(carries & 56))
 }
 
+// Counting needs less than a Reading. For each byte, this has a field of ten bits for each carry.
+// Its lowest six say where the next carry's field is, and the others how many letters are finished.
+const countings: [u64; 256] = arrays.map(readings, reading => {
+  var fields: u64 = 0
+  for k in 0..carried_bits.size {
+    next = (reading.carries >> (8 * k)) % 256 / 8
+    fields |= (64 * u64(reading.finished[k].count) + 10 * next) << (10 * k)
+  }
+
+  fields
+})
+
 // Returns what `unpack_bytes` would.
 simd fn count_letters(bytes: [u8], first: Carry) -> (Size, Carry) {
-  var carries = u64(first), count: Size = 0
-  for byte in bytes { count += read_byte(byte, edit carries).count }
-  (count, Int(carries & 56))
+  require bytes.size < 1 << 32
+
+  var field = u64(first / 8 * 10), total: u64 = 0
+  for byte in bytes {
+    field = countings[byte] >> Int(field & 63)
+    total += field & (15 * 64)
+  }
+
+  (Size(total / 64), Int(field & 63) / 10 * 8)
 }
 
 // Returns none unless the bits repeat, and each repeat ends where a code does.
