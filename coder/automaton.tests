@@ -4,7 +4,7 @@ import ./encoder { drop_forced }
 import ./phrases
 import ./samples { all_digits, bits_of, patterns_of, repeating_digits, wordy_digits }
 import ./search
-import ./survey { Survey }
+import ./survey { Layout, Survey }
 
 fn automaton_for(words: [Text]) -> Automaton? { Automaton.of(Trie.of(patterns_of(words.sorted()))) }
 
@@ -23,8 +23,11 @@ fn plainly_kept(digits: Str, words: [Text]) -> Text {
 fn kept_bits_of(automaton: Automaton, digits: Str) -> Bits? {
   input = bits_of(digits)
   kept = drop_forced(automaton, Survey.of(input, 56))
-  phrased = Survey { input, width: 56, layout: :phrased(phrases.cut_into(input, 56, 200)) }
-  expect drop_forced(automaton, phrased) == kept
+  for part_size in [200, 5000] {
+    layout = Layout.phrased(phrases.cut_into(input, 56, part_size))
+    expect drop_forced(automaton, Survey { input, width: 56, layout }) == kept
+  }
+
   kept
 }
 

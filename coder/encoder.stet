@@ -35,15 +35,26 @@ fn drop_by_phrases(coder: Automaton, input: Bits, width: Width, parts: [Part]) -
   _ = try follow(coder.steps, input.bytes, input.size, start, min(width - 1, input.size), edit kept)
 
   var pieces: List<Bits> = [kept.finish()]
-  for piece in take parallel.map(parts, part => drop_in_part(coder, width, part)) {
+  for piece in take parallel.map(parts, part => drop_in_part(coder, input, width, part)) {
     pieces.push(try piece)
   }
 
   bit_writer.join(pieces)
 }
 
+fn drop_in_part(coder: Automaton, input: Bits, width: Width, part: Part) -> Bits? {
+  if 3 * part.phrases.entries.size < part.sequence.size {
+    return drop_in_phrases(coder, width, part)
+  }
+
+  // The phrases seldom repeat, so it's quicker to follow the part from end to end.
+  var kept = Writer.new((part.end - part.start) / 4)
+  _ = try follow_stretch(coder, input.bytes, part.start, part.end, width, edit kept)
+  kept.finish()
+}
+
 // Follows each different phrase once, and then strings their kept bits together.
-simd fn drop_in_part(coder: Automaton, width: Width, part: Part) -> Bits? {
+simd fn drop_in_phrases(coder: Automaton, width: Width, part: Part) -> Bits? {
   // Each of these has a phrase's kept bits from the highest down, and their count in the lowest
   // byte.
   var codes = List<u64>(), total: Size = 0, scratch = Writer.new(128)
@@ -68,20 +79,24 @@ inline fn drop_in_phrase(
   var bytes = [u8(0); 24]
   bytes.store_be64(0, phrase.before)
   bytes.store_be64(8, phrase.marked)
-  end = 64 + phrase.size()
-
-  // The bits before the phrase bring the automaton to the state that it has in the input.
-  start = try follow(
-    coder.steps,
-    bytes,
-    end,
-    Cursor { state: coder.start, at: 65 - width },
-    64,
-    edit kept,
-  )
-  kept.clear()
-  _ = try follow(coder.steps, bytes, end, start, end, edit kept)
+  _ = try follow_stretch(coder, bytes, 64, 64 + phrase.size(), width, edit kept)
   kept.first_word() | u64(kept.size)
+}
+
+// Leaves `kept` with just the bits that are kept from `start` up to `end`. The bits before `start`
+// bring the automaton to the state that it would have had there.
+inline fn follow_stretch(
+  coder: Automaton,
+  bytes: [u8],
+  start: Size,
+  end: Size,
+  width: Width,
+  edit kept: Writer,
+) -> Cursor? {
+  before = Cursor { state: coder.start, at: start - (width - 1) }
+  first = try follow(coder.steps, bytes, end, before, start, edit kept)
+  kept.clear()
+  follow(coder.steps, bytes, end, first, end, edit kept)
 }
 
 // Follows the first repeat of an input whose period is `length`. If that ends in the state that it

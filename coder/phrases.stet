@@ -19,7 +19,7 @@ pub inline fn Phrase.size(self) -> Int { max(63 - @marked.trailing_zeros(), 0) }
 pub inline fn Phrase.digest(self) -> u64 { @before ^ (@marked *% counter.spread).rotate_left(32) }
 
 // A stretch of the input, for one core to work on. `sequence` has its phrases' numbers, in order.
-pub data Part { phrases: Counter<Phrase>, sequence: List<u32> }
+pub data Part { start: Size, end: Size, phrases: Counter<Phrase>, sequence: List<u32> }
 
 // Parts don't share their phrases, so a few large ones are best.
 const min_part_size = 1 << 19
@@ -39,19 +39,20 @@ pub fn cut_into(input: Bits, width: Width, part_size: Size) -> List<Part> {
     size = min(part_size, input.size - start)
     var sequence = List<u32>()
     sequence.reserve(size / 40)
-    parts.push(Part { phrases: Counter<Phrase>.new(min(size / 32, 16_000), Phrase {}), sequence })
+    parts.push(Part {
+      start,
+      end: start + size,
+      phrases: Counter<Phrase>.new(min(size / 32, 16_000), Phrase {}),
+      sequence,
+    })
   }
 
-  parts.parallel_each((number, edit part) => {
-    start = width - 1 + number * part_size
-    part.read(input.bytes, width, start, min(start + part_size, input.size))
-  })
-
+  parts.parallel_each((_, edit part) => part.read(input.bytes, width))
   parts
 }
 
-simd fn Part.read(edit self, bytes: [u8], width: Width, start: Size, end: Size) {
-  mask = (u64(1) << (width - 1)) - 1
+simd fn Part.read(edit self, bytes: [u8], width: Width) {
+  (start, end) = (@start, @end)
 
   // The parts lie side by side, so pushing to a field would make the cores fight for its cache
   // line.
@@ -61,21 +62,44 @@ simd fn Part.read(edit self, bytes: [u8], width: Width, start: Size, end: Size) 
     bytes.prefetch((at >> 3) + 512)
     ahead = bits.peek_at(bytes, at)
     size = min(phrase_size(ahead), end - at)
-    own = ahead >> (64 - size)
-    phrase = Phrase { before, marked: ((own <<% 1) | 1) <<% (63 - size) }
+    phrase = Phrase.of(before, ahead, size)
     sequence.push(@phrases.add(phrase, phrase.digest(), 1))
-    before = ((before <<% size) | own) & mask
+    before = slide(before, ahead, size, width)
     at += size
   }
 
   @sequence = sequence
 }
 
-// A phrase ends after the last 1010 that ends in its last 32 bits, if there is one. Cutting by
-// content means that a stretch of lace is cut the same way wherever it comes. Any bits would give
-// the same answers, but in the notation these come about once in each stitch.
+// A phrase ends at the last cut in its last 32 bits, if there is one.
 inline fn phrase_size(ahead: u64) -> Int {
-  falls = (ahead >> 1) & ~ahead
-  ends = u32.wrap((falls & (falls >> 2)) >> (64 - max_size))
-  max_size - ends.trailing_zeros() % 32
+  max_size - u32.wrap(cuts_in(ahead) >> (64 - max_size)).trailing_zeros() % 32
+}
+
+// Marks the last bit of each 1010. Cutting by content means that a stretch of lace is cut the same
+// way wherever it comes. Any bits would give the same answers, but in the notation these come about
+// once in each stitch.
+inline fn cuts_in(word: u64) -> u64 {
+  falls = (word >> 1) & ~word
+  falls & (falls >> 2)
+}
+
+// Removes the phrase's bits up to its first cut, and returns them as a phrase of their own.
+pub inline fn Phrase.take_piece(edit self, width: Width) -> Phrase {
+  require @size() > 0
+
+  size = min(cuts_in(@marked).leading_zeros() + 1, @size())
+  piece = Phrase.of(@before, @marked, size)
+  (@before, @marked) = (slide(@before, @marked, size, width), @marked <<% size)
+  piece
+}
+
+// Returns the phrase that has the first `size` bits of `ahead`.
+inline fn Phrase.of(before: u64, ahead: u64, size: Int) -> Phrase {
+  Phrase { before, marked: ((ahead >> (63 - size)) | 1) <<% (63 - size) }
+}
+
+// Returns the bits that come before the phrase after that one.
+inline fn slide(before: u64, ahead: u64, size: Int, width: Width) -> u64 {
+  ((before <<% size) | (ahead >> (64 - size))) & ((u64(1) << (width - 1)) - 1)
 }

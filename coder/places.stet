@@ -17,7 +17,7 @@ type Places<rows> = [Row; rows]
 
 // Input unlike lace has far more contexts. Once their sets would outgrow the processor's cache,
 // counting windows is quicker.
-const max_rows_in_use = 1 << 14
+const max_rows_in_use = 1 << 13
 
 // The places that are searched, which are the first `size`. If the input repeats, each of them
 // after the lead-in stands for `repeats` places, and one more if it's before `extra_end`.

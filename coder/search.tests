@@ -1,5 +1,5 @@
 import random
-import ./samples { all_digits, bits_of, repeating_digits, wordy_digits }
+import ./samples { all_digits, bits_of, noise_digits, repeating_digits, wordy_digits }
 
 // This also expects the search by tallies to agree, whichever one the input was given.
 fn found(digits: Str, max_size: Width, min_forced_bits: Int = 1) -> List<(Text, Int)> {
@@ -74,4 +74,17 @@ test "an input with too many contexts is left to the tallies" {
 
 test "the two searches agree on an input that repeats" (seed: u32, max_size: Width, least: u8) {
   expect found(repeating_digits(seed), each(max_size, 56), 1 + Int(least % 12)).is_sorted()
+}
+
+test "the patterns from both halves of a shared search are kept" {
+  set_time_limit(120s)
+
+  // This is noise, but for its lack of 00000 and 11111.
+  var digits = ""
+  for digit in noise_digits(1, 150_000).chars {
+    if not digits.ends_with("{digit}".repeat(4)) { digits.push_char(digit) }
+  }
+
+  expect digits.size > min_shared_tallies + 56
+  expect found(digits, 56, 100).map(pair => pair.0) == ["00000", "11111"]
 }

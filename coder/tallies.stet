@@ -4,6 +4,8 @@
 
 part of search
 
+import parallel
+
 // How many times a context is followed by each bit.
 type Followers { zeros: Int, ones: Int }
 
@@ -39,7 +41,7 @@ fn find_by_tallies(surveyed: Survey, min_forced_bits: Int) -> List<Candidate> {
 
 // Finds the patterns that end in this context and one more bit. `tallies` has the context's
 // windows.
-fn Search.explore(edit self, context: Context, edit tallies: [Tally]) {
+simd fn Search.explore(edit self, context: Context, edit tallies: [Tally]) {
   decreases pattern.max_size - context.bits.size
 
   zeros = context.tallied.zeros + (context.early_places & ~@early_ones).count_ones()
@@ -71,14 +73,29 @@ fn Search.explore(edit self, context: Context, edit tallies: [Tally]) {
     tallied: after_one,
   }
 
-  @explore(with_zero, edit tallies[..middle])
-  @explore(with_one, edit tallies[middle..])
+  if tallies.size < min_shared_tallies {
+    @explore(with_zero, edit tallies[..middle])
+    @explore(with_one, edit tallies[middle..])
+    return
+  }
+
+  fresh = Search { max_size: @max_size, min_forced_bits: @min_forced_bits, early_ones: @early_ones }
+  halves = parallel.map_parts(edit tallies, [0, middle, tallies.size], (side, edit half) => {
+    var search = copy fresh
+    search.explore(if side == 0 { with_zero } else { with_one }, edit half)
+    search.found
+  })
+
+  for found in take halves { @found.append(found) }
 }
+
+// A context with this many tallies has its halves searched on different cores.
+const min_shared_tallies = 1 << 17
 
 // Moves the tallies that have a 0 at `distance` in front of those that have a 1. Returns where the
 // second group starts, and how its windows end. That bit is hard to predict, so nothing branches on
 // it.
-simd fn partition(edit tallies: [Tally], distance: Int) -> (Size, Followers) {
+inline fn partition(edit tallies: [Tally], distance: Int) -> (Size, Followers) {
   require 0 <= distance < pattern.max_size
 
   var middle: Size = 0

@@ -3,6 +3,7 @@
 // Lace repeats itself, so a few thousand tallies can stand for millions of windows, and the search
 // only has to sort those.
 
+import parallel
 import ./bit_string { Bit }
 import ./counter { Counted, Counter }
 import ./pattern { Width }
@@ -24,39 +25,61 @@ pub fn Tally.bit(self, distance: Int) -> Bit {
   Int((@word >> (8 + distance)) & 1)
 }
 
-// Beyond this many different keys, a counter would mostly be waiting for memory.
-const max_counted = 1 << 18
-
 // Returns tallies that count each window that ends in the parts once. Equal windows may be spread
 // over several tallies.
-pub simd fn tally(parts: [Part], width: Width, most: Size = max_counted) -> List<Tally> {
-  var merged =
-    Counter<Phrase>.new(min(parts.sum(part => part.phrases.entries.size), most), Phrase {})
-  for part in parts {
-    for entry in part.phrases.entries { _ = merged.add(entry.key, entry.key.digest(), entry.count) }
+pub fn tally(parts: [Part], width: Width, batch_size: Size = 1 << 12) -> List<Tally> {
+  require batch_size > 0
+
+  var counters = parallel.map(parts, part => count_pieces(part.phrases.entries, width))
+  var pieces = counters.pop() else return []
+  for other in take counters {
+    for entry in other.entries { _ = pieces.add(entry.key, entry.key.digest(), entry.count) }
   }
 
-  var windows = Counter<u64>.new(min(12 * merged.entries.size, 2 * most), 0)
+  // One table for all the windows of a noisy input would mostly be waiting for memory. Taking just
+  // a few batches at a time avoids holding all the tallies twice.
   var tallies = List<Tally>()
-  mask = (u64(1) << width) - 1
-  for Counted { key: phrase, count } in merged.entries {
-    var window = phrase.before, rest = phrase.marked
-    for _ in 0..phrase.size() {
-      (window, rest) = (((window <<% 1) | (rest >> 63)) & mask, rest <<% 1)
-      _ = windows.add(window, window, count)
-    }
-
-    if windows.entries.size > most {
-      add_tallies(edit tallies, windows.entries)
-      windows.clear()
+  batches = pieces.entries.chunks(batch_size).list()
+  for group in batches.chunks(16) {
+    for more in take parallel.map(group, batch => tally_pieces(batch, width)) {
+      tallies.append(more)
     }
   }
 
-  add_tallies(edit tallies, windows.entries)
   tallies
 }
 
-inline fn add_tallies(edit tallies: List<Tally>, windows: [Counted<u64>]) {
+// Phrases that differ still share most of their pieces.
+simd fn count_pieces(phrases: [Counted<Phrase>], width: Width) -> Counter<Phrase> {
+  var pieces = Counter<Phrase>.new(min(phrases.size, 100_000), Phrase {})
+  for entry in phrases {
+    var rest = copy entry.key
+    while rest.size() > 0 {
+      piece = rest.take_piece(width)
+      _ = pieces.add(piece, piece.digest(), entry.count)
+    }
+  }
+
+  pieces
+}
+
+simd fn tally_pieces(pieces: [Counted<Phrase>], width: Width) -> List<Tally> {
+  var windows = Counter<u64>.new(pieces.sum(piece => piece.key.size()), 0)
+  mask = (u64(1) << width) - 1
+  for Counted { key: piece, count } in pieces {
+    var window = piece.before, rest = piece.marked
+    for _ in 0..piece.size() {
+      (window, rest) = (((window <<% 1) | (rest >> 63)) & mask, rest <<% 1)
+      _ = windows.add(window, window, count)
+    }
+  }
+
+  tallies_of(windows.entries)
+}
+
+inline fn tallies_of(windows: [Counted<u64>]) -> List<Tally> {
+  var tallies = List<Tally>()
+  tallies.reserve(windows.size)
   for window in windows {
     var left = u64(window.count)
     while left > 0 {
@@ -66,4 +89,6 @@ inline fn add_tallies(edit tallies: List<Tally>, windows: [Counted<u64>]) {
       left -= digit << (5 * place)
     }
   }
+
+  tallies
 }

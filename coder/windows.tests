@@ -2,7 +2,7 @@ import ./samples { bits_of, noise_digits, wordy_digits }
 
 fn totals(digits: Str, width: Width, part_size: Size = 1 << 20) -> Map<Text, Int> {
   var counts = Map<Text, Int>()
-  for counted in tally(phrases.cut_into(bits_of(digits), width, part_size), width, most: 5000) {
+  for counted in tally(phrases.cut_into(bits_of(digits), width, part_size), width, batch_size: 50) {
     counts.get_or_insert(Int(counted.window()).to_radix(2, width), 0) += counted.count()
   }
 
