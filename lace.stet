@@ -42,7 +42,7 @@ pub type PatternSize = Int where 1 <= it <= longest_pattern
 // Returns a stream that `decompress` turns back into the input. A lower `max_pattern_size` is
 // quicker, and usually saves less.
 pub fn compress(input: Bits, max_pattern_size: PatternSize = longest_pattern) -> List<u8> {
-  tested claim envelope.is_intact(result)
+  claim envelope.is_intact(result)
 
   surveyed = Survey.of(input, max_pattern_size)
   candidates = search.find_absent(surveyed, pruning.min_forced_bits(input.size))
@@ -59,8 +59,8 @@ pub fn compress(input: Bits, max_pattern_size: PatternSize = longest_pattern) ->
 // pass `max_bits` if the stream may come from someone you don't trust.
 pub fn decompress(stream: [u8], max_bits: Size = system.default_decode_limit) -> Bits
     fails Refusal {
-  tested claim if not envelope.is_intact(stream) { fails }
-  tested claim if succeeds { result.size <= max_bits }
+  claim if not envelope.is_intact(stream) { fails }
+  claim if succeeds { result.size <= max_bits }
 
   body = read_body(stream)
   if body.input_size > max_bits { fail :too_large(body.input_size) }
@@ -77,7 +77,7 @@ pub fn decompress(stream: [u8], max_bits: Size = system.default_decode_limit) ->
 // Returns the patterns that a stream lists as absent from its input, shortest first. It tests the
 // stream's size and checksum, but doesn't decode it.
 pub fn absent_patterns(stream: [u8]) -> List<Pattern> fails Refusal {
-  tested claim if not envelope.is_intact(stream) { fails }
+  claim if not envelope.is_intact(stream) { fails }
 
   read_body(stream).dictionary.patterns()
 }

@@ -1,5 +1,8 @@
 import random
-import ./coder/samples { all_digits, bits_of, wordy_digits }
+import ./bench/pieces
+import ./coder/samples { all_digits, bits_of, repeating_digits, wordy_digits }
+import ./notation
+import ./plain { plain_body }
 
 // Returns a stream with a good checksum, whose body has this size and these digits.
 fn forged(input_size: u64, digits: Str) -> List<u8> {
@@ -125,4 +128,25 @@ test "so is every forged stream with two bytes of trie and kept bits" {
 test "long inputs come back, under any limit" (seed: u32, limit: PatternSize) {
   input = bits_of(wordy_digits(seed, 17_000) + wordy_digits(seed ^ 1, 17_000))
   expect decompress(compress(input, limit)) == input
+}
+
+fn expect_as_plain(digits: Str, limit: PatternSize) {
+  stream = forged(u64(digits.size), plain_body(digits, limit))
+  expect compress(bits_of(digits), limit) == stream and decompress(stream) == bits_of(digits)
+}
+
+test "short inputs give the plain version's stream" (seed: u32, size: u16, limit: PatternSize) {
+  expect_as_plain(wordy_digits(seed, size % 1000), limit)
+}
+
+test "so do inputs that repeat" {
+  expect_as_plain(repeating_digits(u32(each(0..12))), each(9, 56))
+}
+
+test "so do a motif, an edging and a strip" {
+  set_time_limit(120s)
+  var rng = random.new(1)
+  (rows, repeats) = each((12, 1), (9, 6), (300, 1))
+  instructions = pieces.rows(edit rng, rows, is_mixed: each(false, true)).repeat(repeats)
+  expect_as_plain("{notation.to_bits(instructions)}", longest_pattern)
 }

@@ -10,7 +10,7 @@ fn is_refused(stream: [u8], max_bits: Size) -> Bool {
 
 // A stream is refused if any of its end is missing.
 pub fn refuses_cut_stream(input: Bits, limit: PatternSize, max_bits: Size, size: Size) -> Bool {
-  tested claim result
+  claim result
 
   stream = lace.compress(input, limit)
   if size >= stream.size { return true }
@@ -28,7 +28,7 @@ pub fn refuses_changed_byte(
   at: Size,
   byte: u8,
 ) -> Bool {
-  tested claim result
+  claim result
 
   var stream = lace.compress(input, limit)
   if at >= stream.size or stream[at] == byte { return true }

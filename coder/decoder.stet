@@ -12,7 +12,7 @@ type Cursor { state: State, at: Size }
 // Returns `size` bits, and where the kept bits ended. Those start at the bit `start` of `kept`.
 // Returns none if there are too few of them.
 pub fn restore_forced(coder: Automaton, kept: [u8], start: Size, size: Size) -> (Bits, Size)? {
-  tested claim if result is some((restored, _)) { restored.size == size }
+  claim if result is some((restored, _)) { restored.size == size }
 
   // The size may be false, so this makes no more room than a step for each kept bit could fill.
   var output = Writer.new(min(size, max_run * 8 * kept.size) + max_run)

@@ -1,0 +1,63 @@
+// The plain version of `compress`, which works on digits and shares no code with the fast one.
+
+// Returns the digits of the trie and of the kept bits.
+pub fn plain_body(digits: Str, max_size: Int) -> Text {
+  var candidates = List<Absent>()
+  find_absent(digits, "", List.filled_by(digits.size, at => at), max_size, edit candidates)
+  chosen = prune_below(candidates, "").0
+
+  var body = stored_trie(chosen)
+  forced = Set.of(chosen.flat_map(absent => absent.forced_places))
+  for at in 0..digits.size {
+    if not forced.has(at) { body.add(digits[at..at + 1]) }
+  }
+
+  body
+}
+
+type Absent { word: Text, forced_places: List<Int> }
+
+// `places` are those that follow the context.
+fn find_absent(digits: Str, context: Str, places: [Int], max_size: Int, edit found: List<Absent>) {
+  if places.is_empty() or context.size >= max_size { return }
+  for digit in "01".bytes {
+    if places.all(at => digits[at] != digit) {
+      found.push(Absent { word: "{context}{Char(digit)}", forced_places: places })
+      return
+    }
+  }
+
+  for digit in "01".bytes {
+    narrower = places.filter(at => at > context.size and digits[at - context.size - 1] == digit)
+    find_absent(digits, "{Char(digit)}{context}", narrower, max_size, edit found)
+  }
+}
+
+// Returns the patterns that are worth keeping below a node of the trie, and what they save.
+fn prune_below(candidates: [Absent], path: Str) -> (List<Absent>, Int) {
+  if candidates is [only] and only.word == path { return ([only], only.forced_places.size) }
+  var chosen = List<Absent>(), total = 0
+  for child in ["{path}0", "{path}1"] {
+    members = candidates.filter(absent => absent.word.starts_with(child))
+    if members.is_empty() { continue }
+    (kept, saved) = prune_below(members, child)
+    if saved > 2 {
+      chosen.append(kept)
+      total += saved - 2
+    }
+  }
+
+  (chosen, total)
+}
+
+fn stored_trie(chosen: [Absent]) -> Text {
+  var paths: List<Text> = [""], stored = ""
+  while stored.size < 2 * paths.size {
+    child = "{paths[stored.size / 2]}{stored.size % 2}"
+    exists = chosen.any(absent => absent.word.starts_with(child))
+    stored.add(if exists { "1" } else { "0" })
+    if exists { paths.push(child) }
+  }
+
+  stored
+}
