@@ -7,7 +7,6 @@ pub module
 
 part packing, unpacking
 
-import arrays
 import parallel
 import ./coder/bit_writer { Writer }
 import ./coder/period

@@ -10,13 +10,15 @@ const block_words = block_size / 16
 inline fn slot_of(letter: u8) -> Int { Int((letter >> 1) & 15) }
 
 // A slot with no letter of its own gets another slot's, which nothing that lands in it can equal.
-const slot_symbols: [Symbol; 16] = arrays.filled_by(slot => {
-  Symbol.all.first_where(symbol => slot_of(symbol.letter) == slot) else Symbol.cross
-})
+fn by_slot(column: fn(Symbol) -> u8) -> [u8; 16] {
+  var slots = [column(:cross); 16]
+  for symbol in Symbol.all { slots[slot_of(symbol.letter)] = column(symbol) }
+  slots
+}
 
-const slot_letters: [u8; 16] = arrays.map(slot_symbols, symbol => u8(symbol.letter))
-const slot_sizes: [u8; 16] = arrays.map(slot_symbols, symbol => symbol.code_size)
-const slot_numbers: [u8; 16] = arrays.map(slot_symbols, symbol => u8(Int(symbol)))
+const slot_letters = by_slot(symbol => symbol.letter)
+const slot_sizes = by_slot(symbol => symbol.code_size)
+const slot_numbers = by_slot(symbol => u8(Int(symbol)))
 
 // Returns a table of each pair of symbols, whose index has three bits for the number of each.
 fn by_pair(column: fn(Symbol, Symbol) -> u8) -> [u8; 64] {

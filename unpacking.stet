@@ -20,17 +20,21 @@ type Finished {
   count: u32 where it <= max_letters_per_byte = 0,
 }
 
-const readings: [Reading; 256] = arrays.filled_by(byte => {
-  var reading = Reading { finished: [Finished {}; 8], carries: 0 }
-  for carry in 0..8 * carried_bits.size by 8 {
-    var letters = List<Ascii>()
-    reading.carries |= u64(unpack_bits(u8(byte), 8, carry, edit letters)) << carry
-    reading.finished[carry / 8].letters[..letters.size].copy_from(letters)
-    reading.finished[carry / 8].count = u32(letters.size)
+const readings = make_readings()
+
+fn make_readings() -> [Reading; 256] {
+  var all = [Reading { finished: [Finished {}; 8], carries: 0 }; 256]
+  for byte, edit reading in all {
+    for carry in 0..8 * carried_bits.size by 8 {
+      var letters = List<Ascii>()
+      reading.carries |= u64(unpack_bits(u8(byte), 8, carry, edit letters)) << carry
+      reading.finished[carry / 8].letters[..letters.size].copy_from(letters)
+      reading.finished[carry / 8].count = u32(letters.size)
+    }
   }
 
-  reading
-})
+  all
+}
 
 // Adds the letters that a byte's first `count` bits finish, and returns the next carry.
 fn unpack_bits(byte: u8, count: Int, carry: Carry, edit letters: List<Ascii>) -> Carry {
@@ -111,15 +115,19 @@ simd fn unpack_bytes(bytes: [u8], first: Carry, edit letters: [Ascii]) -> (Size,
 
 // Counting needs less than a Reading. For each byte, this has a field of ten bits for each carry.
 // Its lowest six say where the next carry's field is, and the others how many letters are finished.
-const countings: [u64; 256] = arrays.map(readings, reading => {
-  var fields: u64 = 0
-  for k in 0..carried_bits.size {
-    next = (reading.carries >> (8 * k)) % 256 / 8
-    fields |= (64 * u64(reading.finished[k].count) + 10 * next) << (10 * k)
+const countings = make_countings()
+
+fn make_countings() -> [u64; 256] {
+  var all = [u64(0); 256]
+  for byte, reading in readings {
+    for k in 0..carried_bits.size {
+      next = (reading.carries >> (8 * k)) % 256 / 8
+      all[byte] |= (64 * u64(reading.finished[k].count) + 10 * next) << (10 * k)
+    }
   }
 
-  fields
-})
+  all
+}
 
 // Returns what `unpack_bytes` would.
 simd fn count_letters(bytes: [u8], first: Carry) -> (Size, Carry) {

@@ -1,6 +1,5 @@
 // Builds a bit string, up to a word at a time.
 
-import hint
 import cursor/bits
 import ./bit_string { Bits }
 
@@ -32,7 +31,6 @@ pub inline fn Writer.put_wide(edit self, word: u64, count: Int) {
   if count <= max_put {
     @put(word, count)
   } else {
-    hint.cold_path()
     @put(top_bits(word, 32), 32)
     @put(word <<% 32, count - 32)
   }
@@ -42,7 +40,6 @@ pub inline fn Writer.put_wide(edit self, word: u64, count: Int) {
 fn grown(take bytes: List<u8>, size: Int) -> List<u8> {
   claim result.size >= size
 
-  hint.no_inline()
   bytes.grow_to(size, 0)
   bytes
 }

@@ -3,8 +3,6 @@
 // A key that finds no room takes another's slot, and that one gets a new number if it comes again.
 // That keeps the work for each key constant, even on input that's chosen to collide.
 
-import hint
-
 const max_probes = 4
 
 // This is 2^64 divided by the golden ratio, which spreads similar keys over the slots.
@@ -33,7 +31,6 @@ pub inline fn Counter.add(edit self, key: K, digest: u64, count: Int) -> u32 {
   home = Int((digest *% spread) >> @shift)
   var at = home
   while @entries[@slots[at]].key != key {
-    hint.cold_path()
     if @slots[at] == 0 or at == home + max_probes {
       @slots[at] = u32(@entries.size)
       @entries.push(Counted { key, count: 0 })

@@ -74,6 +74,7 @@ simd fn Search.explore(edit self, context: Context, edit tallies: [Tally]) {
   }
 
   if tallies.size < min_shared_tallies {
+    // allow(may-not-terminate): each call adds a bit to the context, so it's at most 56 deep.
     @explore(with_zero, edit tallies[..middle])
     @explore(with_one, edit tallies[middle..])
     return
@@ -82,6 +83,8 @@ simd fn Search.explore(edit self, context: Context, edit tallies: [Tally]) {
   fresh = Search { max_size: @max_size, min_forced_bits: @min_forced_bits, early_ones: @early_ones }
   halves = parallel.map_parts(edit tallies, [0, middle, tallies.size], (side, edit half) => {
     var search = copy fresh
+
+    // allow(may-not-terminate): this adds a bit too.
     search.explore(if side == 0 { with_zero } else { with_one }, edit half)
     search.found
   })
