@@ -71,13 +71,14 @@ simd fn follow_bytes(
   start: Cursor,
   size: Size,
   edit output: Writer,
+  page_limit: u16 = max_pages,
 ) -> Cursor {
   if kept.size - start.at / 8 < 1024 + 8 * steps.size { return start }
 
   first = follow(steps, kept, start, start.at.round_up(8), size, edit output)
   if output.size >= size { return first }
 
-  var pages = Pages { numbers: List.filled(steps.size, none) }
+  var pages = Pages { limit: page_limit, numbers: List.filled(steps.size, none) }
   var page = pages.open(first.state) else return first
   var at = first.at / 8
   loop {
@@ -127,6 +128,7 @@ inline fn replay(
 }
 
 type Pages {
+  limit: u16,
   numbers: List<u16?>,  // Each state's page.
   states: List<State> = [],
   memories: List<[Memory; 256]> = [],
@@ -135,7 +137,7 @@ type Pages {
 
 // Returns a state's page, or none if it has none and there's no room for another.
 fn Pages.open(edit self, state: State) -> u16? {
-  if @numbers[state] is none and @states.size < max_pages {
+  if @numbers[state] is none and @states.size < @limit {
     @numbers[state] = u16(@states.size)
     @states.push(state)
     @memories.push([Memory {}; 256])

@@ -36,3 +36,12 @@ test "so do kept bits that repeat" (seed: u32, start: u8, size: u16) {
   expect restore_forced(coder, kept, start, size % 9000)
     == plainly_restored(coder, kept, start, size % 9000)
 }
+
+test "decoding can carry on from where the pages ran out" {
+  coder = each_automaton()
+  var rng = random.new(1), output = Writer.new(0)
+  (kept, start) = (rng.bytes(3000), Cursor { state: coder.start, at: 0 })
+  stopped = follow_bytes(coder.steps, kept, start, 20_000, edit output, page_limit: u16(each(0..3)))
+  end = follow(coder.steps, kept, stopped, 8 * kept.size, 20_000, edit output).at
+  expect plainly_restored(coder, kept, 0, 20_000) == (output.finish_at(20_000), end)
+}
