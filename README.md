@@ -32,17 +32,27 @@ The notation has `C` for a cross, `T` for a twist, `P` for a pin, `<` and `>` fo
 A few bytes can stand for any number of forced bits, and `max_bits` has no limit by default. **Pass it whenever a stream may come from someone you don't trust.** The checksum finds accidents, and not forgery. The format is described at the top of lace.stet.
 
 ## Speed
-Both directions take constant work for each bit. These are rough times on one core, from test/megabytes.stet and slow/large_dictionaries.stet.
+Both directions take constant work for each bit. bench/archive.stet times an archive of made-up lace, one piece after another. On four cores with AVX-512 it takes about 0.7 s, and peaks at 57 MB, of which 52 MB are the caller's own texts and bits.
+
+| Pieces | Characters | `to_bits` | `compress` | `decompress` | `to_text` |
+|-|-:|-:|-:|-:|-:|
+| 10 long strips | 198 million | 35 ms | 80 ms | 45 ms | 50 ms |
+| 2,000 edgings | 108 million | 8 ms | 95 ms | 40 ms | 8 ms |
+| 20,000 motifs | 16 million | 9 ms | 220 ms | 65 ms | 11 ms |
+
+A long input is shared among the cores, unless `STET_CORES` is 1, and the answers are the same either way. The archive takes about 1.2 s on one core, and about as long on four without AVX-512.
+
+These are rough times for other input, from test/megabytes.stet and slow/large_dictionaries.stet.
 
 | 4 MB of | Compressed size | Compress | Decompress |
 |-|-:|-:|-:|
-| Made-up lace, as the notation's bits | 286 KB | 0.2 s | 0.03 s |
-| Zeros | 21 bytes | 0.1 s | 0.01 s |
-| Noise | 21 bytes more | 5 s | 0.2 s |
-| One block of noise, 32 times | 689 KB | 5 s | 1.3 s |
-| Noise with one bit in eight set | 3.9 MB | 11 s | 4.5 s |
+| Made-up lace, as the notation's bits | 286 KB | 7 ms | 4 ms |
+| Zeros | 21 bytes | 1 ms | 6 ms |
+| Noise | 21 bytes more | 1.6 s | 40 ms |
+| One block of noise, 32 times | 689 KB | 0.9 s | 0.6 s |
+| Noise with one bit in eight set | 3.9 MB | 3.4 s | 4.7 s |
 
-Lace repeats itself, so compressing it takes only a few times its size in memory, and 400 MB takes about 15 s. Input that seldom repeats, such as noise, takes about 75 times its size.
+Lace repeats itself, so compressing a long strip takes not much more than its own size in memory. Input that seldom repeats, such as noise, takes about 85 times its size.
 
 ## What's proved
 - A stream is refused unless it starts as this format's do, has the size that it states, and passes its checksum. `compress` always returns one that does all three.
@@ -51,8 +61,8 @@ Lace repeats itself, so compressing it takes only a few times its size in memory
 - No stream can crash the code that tests its size and checksum.
 
 ## What's only checked or tested
-- That no listed pattern occurs in the input is checked on every call of `compress`, which would panic before it returned such a stream. It's also tested by a plain search.
+- That no listed pattern occurs in the input is checked on every call of `compress`, which would panic before it returned such a stream. The check passes over each stretch that repeats an earlier one, and finding those is only tested. The patterns' absence is also tested by a plain search.
 - That everything comes back bit for bit, at its exact length, is tested on every input of up to 10 bits, on generated ones, and on the megabytes above. It isn't proved, and nor is it proved that `decompress` accepts anything.
-- The search and the automaton are tested against plain versions, and pruning against every other choice of up to eight patterns.
+- Whole streams are tested against a plain `compress` (plain.tests). The search, the encoder and the decoder are each tested against plain versions too, and pruning against every other choice of up to eight patterns.
 - That a forged stream with a good checksum can't crash the decoder is tested, on every two bytes of trie and kept bits, and on real streams with bits flipped.
-- The notation's round trip is tested, and the speed is only measured.
+- The notation is tested for its round trip and against plain versions, and the speed is only measured.
