@@ -94,7 +94,7 @@ simd fn unpack_bytes(bytes: [u8], first: Carry, edit letters: [Ascii]) -> (Size,
     edit room = letters[count..count + 32]
     var used = 0
     for k in 0..8 {
-      invariant 0 <= used <= 4 * k
+      invariant 0 <= used <= 4 * k  // So each store stays inside the room.
 
       finished = read_byte(bytes[at + k], edit carries)
       room[used..used + 4].copy_from(finished.letters)
