@@ -3,6 +3,7 @@
 ## Open questions
 - The spec lists the shortest absent patterns "up to a length limit", and names no limit. Here the caller chooses one from 1 to 56 bits, since the search keeps a window and its count in one 64-bit word. Is that long enough for real patterns?
 - The spec doesn't say what the checksum covers. Here it covers the compressed stream, so that damage is found before anything is decoded.
+- Rules 1 and 5 pull against each other, since 23 bytes can honestly stand for 2^40 zeros, and a package can't ask how much memory is left. So `max_bits` is 2^31 (256 MiB) by default, and a larger input only comes back if the caller raises it. A caller who allows more bits than there's memory for can still run out. Is that the right default?
 
 ## Rules that must always hold
 1. Whatever I compress comes back bit for bit and at its exact length, even if it's empty or ends in forced bits.

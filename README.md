@@ -29,7 +29,7 @@ demo/main.stet is a longer example. To build and run it, use `stet run demo/main
 
 The notation has `C` for a cross, `T` for a twist, `P` for a pin, `<` and `>` for a step to the next pair, spaces and line feeds. Any other character is refused.
 
-A few bytes can stand for any number of forced bits, and `max_bits` has no limit by default. **Pass it whenever a stream may come from someone you don't trust.** The checksum finds accidents, and not forgery. The format is described at the top of lace.stet.
+A few bytes can stand for any number of forced bits, so `decompress` refuses a stream of more than `max_bits`. That's 2^31 bits (256 MiB) unless you pass another limit. **Never pass more than you have memory for.** The checksum finds accidents, and not forgery. The format is described at the top of lace.stet.
 
 ## Speed
 Both directions take constant work for each bit. bench/archive.stet times an archive of made-up lace, one piece after another. On four cores with AVX-512 it takes about 0.7 s, and peaks at 57 MB, of which 52 MB are the caller's own texts and bits.

@@ -13,7 +13,6 @@
 pub module
 
 import leb128
-import system
 import cursor/bits
 import ./coder/automaton { Automaton }
 import ./coder/bit_string
@@ -55,10 +54,12 @@ pub fn compress(input: Bits, max_pattern_size: PatternSize = longest_pattern) ->
   envelope.seal(bit_writer.join([Bits.of_bytes(header), dictionary.stored, kept]).bytes)
 }
 
+// This many bits fill 256 MiB, which is some 800 million characters of lace.
+pub const default_max_bits = 1 << 31
+
 // Returns the bits that were compressed. A few bytes can stand for any number of forced bits, so
-// pass `max_bits` if the stream may come from someone you don't trust.
-pub fn decompress(stream: [u8], max_bits: Size = system.default_decode_limit) -> Bits
-    fails Refusal {
+// `max_bits` should be no more than there's memory for.
+pub fn decompress(stream: [u8], max_bits: Size = default_max_bits) -> Bits fails Refusal {
   claim if not envelope.is_intact(stream) { fails }
   claim if succeeds { result.size <= max_bits }
 

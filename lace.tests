@@ -90,15 +90,23 @@ test "a stream may hold as many bits as the caller allows, and no more" {
   expect decompress(forged(1 << 50, "01 00"), max_bits: 1 << 20) fails :too_large(_)
 }
 
+test "a few bytes can't fill the memory of a caller who gave no limit" {
+  expect forged(1 << 40, "01 00").size == 23
+  size = each(default_max_bits + 1, 1 << 40, 1 << 56)
+  expect decompress(forged(u64(size), "01 00")) fails :too_large(_)
+}
+
 test "a good checksum doesn't excuse a malformed body" {
   expect decompress(forged(4, "00 1011")) == bits_of("1011")
 
   expect decompress(envelope.seal(each("", "a"))) fails :malformed  // There's no size, or no trie.
   expect decompress(forged(~u64(0), "00")) fails :malformed
   expect decompress(forged(1, "11 00 00")) fails :malformed             // Both bits are forbidden.
-  expect decompress(forged(1 << 50, "00 1011")) fails :malformed        // The bits run out.
   expect decompress(forged(3, "00 1011")) fails :malformed              // A bit is left over.
   expect decompress(forged(4, "00 1011 00 00000000")) fails :malformed  // So is a byte.
+
+  // The bits run out.
+  expect decompress(forged(1 << 50, "00 1011"), max_bits: 1 << 50) fails :malformed
 }
 
 fn expect_refused_or_sound(stream: [u8]) {
