@@ -1,11 +1,27 @@
 // A string of bits whose length needn't be a whole number of bytes.
 
 import cursor/bits
+import ./digits { is_set, stretch }
 
 // The first bit is the highest bit of the first byte. The last byte is padded with zeros, so two
 // strings are equal exactly when they have the same bits.
 pub type Bits { pub readonly bytes: List<u8>, pub readonly size: Size }
   where bytes.size == (size + 7) / 8
+  claim every at in @size..8 * @bytes.size { not is_set(@bytes, at) }
+
+pub spec fn Bits.digits(self) -> [Bool] { stretch(@bytes, 0, @size) }
+
+pub proof fn equal_by_digits(a: Bits, b: Bits) {
+  claim (a == b) == (a.digits() == b.digits())
+
+  if a.digits() == b.digits() {
+    prove every at in 0..a.size {
+      a.digits()[at] == is_set(a.bytes, at) and b.digits()[at] == is_set(b.bytes, at)
+    }
+
+    digits.same_bytes(a.bytes, b.bytes)
+  }
+}
 
 pub Bits is Equal
 
@@ -28,7 +44,7 @@ pub fn Bits.of_bytes(take bytes: List<u8>) -> Bits { Bits { size: 8 * bytes.size
 // Returns the first `size` bits of the bytes.
 pub fn Bits.first(take bytes: List<u8>, size: Size) -> Bits {
   require size <= 8 * bytes.size
-  claim result.size == size
+  claim result.size == size and result.digits() == stretch(bytes, 0, size)
 
   bytes.truncate((size + 7) / 8)
   if size % 8 != 0 { bytes[size / 8] &= ~(u8(0xff) >> (size % 8)) }
@@ -44,6 +60,7 @@ pub fn Bits.parse(digits: Str) -> Bits? {
 
 pub fn Bits.bit(self, at: Size) -> Bit {
   require at < @size
+  claim (result == 1) == @digits()[at]
 
   Int((@bytes[at / 8] >> (7 - at % 8)) & 1)
 }
