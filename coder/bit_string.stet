@@ -46,8 +46,10 @@ pub fn Bits.first(take bytes: List<u8>, size: Size) -> Bits {
   require size <= 8 * bytes.size
   claim result.size == size and result.digits() == stretch(bytes, 0, size)
 
+  proof digits.bits_of_bytes(bytes)
   bytes.truncate((size + 7) / 8)
   if size % 8 != 0 { bytes[size / 8] &= ~(u8(0xff) >> (size % 8)) }
+  proof digits.bits_of_bytes(bytes)
   Bits { bytes, size }
 }
 
@@ -62,5 +64,6 @@ pub fn Bits.bit(self, at: Size) -> Bit {
   require at < @size
   claim (result == 1) == @digits()[at]
 
+  proof digits.bit_of_byte(@bytes, at)
   Int((@bytes[at / 8] >> (7 - at % 8)) & 1)
 }

@@ -39,3 +39,17 @@ test "the last bits can be repeated for any count" (seed: u32, size: u8, back: u
   for _ in 0..count % 2000 { digits.push(digits[digits.size - period]) }
   expect writer.finish() == bits_of("{digits}01")
 }
+
+test "a clip of any size can be put at any place" {
+  digits = noise_digits(1, 300)
+  var source = Writer.new(0)
+  source.append(bits_of(digits).bytes, 0, digits.size)
+  used = each(0..9)
+  for count in 0..=max_clip {
+    var writer = Writer.new(0)
+    writer.put(top_bits(u64.max_value(), used), used)
+    writer.put_clip(source.clip(u8(count)), u8(count))
+    writer.put(1 << 62, 2)
+    expect writer.finish() == bits_of("{"1".repeat(used)}{digits.last_bytes(count)}01")
+  }
+}

@@ -3,7 +3,11 @@
 import cursor/bits
 
 // Whether a bit is 1. Those past the end are 0.
-pub spec fn is_set(bytes: [u8], at: Int) -> Bool { bits.bit_at(bytes, at) == 1 }
+pub spec fn is_set(bytes: [u8], at: Int) -> Bool {
+  opaque
+
+  bits.bit_at(bytes, at) == 1
+}
 
 // The bits from `start` up to `end`.
 pub spec fn stretch(bytes: [u8], start: Int, end: Int) -> [Bool] {
@@ -27,7 +31,26 @@ pub spec fn top(word: u64, count: Int) -> [Bool] {
 
 // Whether a word has only zeros below its `count` highest bits.
 pub spec fn is_clean(word: u64, count: Int) -> Bool {
-  count >= 64 or (count >= 0 and word <<% count == 0)
+  every k in 0..64 { k < count or not has_bit(word, 63 - k) }
+}
+
+pub proof fn shifted_left(word: u64, count: Int) {
+  require 0 <= count < 64
+  claim every k in 0..64 {
+    has_bit(word <<% count, 63 - k) == has_bit(word, 63 - k - count)
+  }
+}
+
+// Returns `used` bits of one word, and then as many of another's as there's room for.
+pub inline fn follow_with(first: u64, used: Int, second: u64) -> u64 {
+  require 0 <= used < 64
+  proved require is_clean(first, used)
+  claim every k in 0..64 {
+    has_bit(result, 63 - k)
+      == if k < used { has_bit(first, 63 - k) } else { has_bit(second, 63 - k + used) }
+  }
+
+  first | (second >> used)
 }
 
 pub proof fn stretches_join(bytes: [u8], start: Int, middle: Int, end: Int) {
@@ -35,19 +58,110 @@ pub proof fn stretches_join(bytes: [u8], start: Int, middle: Int, end: Int) {
   claim stretch(bytes, start, end) == stretch(bytes, start, middle) + stretch(bytes, middle, end)
 }
 
-pub proof fn bits_of_byte(bytes: [u8], at: Int) {
-  require 0 <= at < 8 * bytes.size
-  claim is_set(bytes, at) == has_bit(bytes[at / 8], 7 - at % 8)
+pub proof fn bit_of_byte(bytes: [u8], at: Int) {
+  require at >= 0
+  claim is_set(bytes, at) == (at / 8 < bytes.size and has_bit(bytes[at / 8], 7 - at % 8))
+
+  unfold is_set(bytes, at)
+}
+
+pub proof fn bits_of_bytes(bytes: [u8]) {
+  claim every at in 0..8 * bytes.size {
+    is_set(bytes, at) == has_bit(bytes[at / 8], 7 - at % 8)
+  } by {
+    bit_of_byte(bytes, at)
+  }
+}
+
+// Bytes that are the same have the same bits.
+pub proof fn bytes_agree(a: [u8], i: Int, b: [u8], j: Int, count: Int) {
+  require 0 <= i, 0 <= j, 0 <= count, i + count <= a.size, j + count <= b.size
+  require every k in 0..count { a[i + k] == b[j + k] }
+  claim every at in 8 * i..8 * (i + count) { is_set(a, at) == is_set(b, at + 8 * (j - i)) } by {
+    bit_of_byte(a, at)
+    bit_of_byte(b, at + 8 * (j - i))
+    prove a[i + (at / 8 - i)] == b[j + (at / 8 - i)]
+  }
+}
+
+proof fn bit_of_word(bytes: [u8], at: Int, k: Int) {
+  require 0 <= at, at + 8 <= bytes.size, 0 <= k < 64
+  claim has_bit(bytes.load_be64(at), 63 - k) == has_bit(bytes[at + k / 8], 7 - k % 8) by {
+    cases k / 8
+  }
+}
+
+pub proof fn bits_of_word(bytes: [u8], at: Int) {
+  require 0 <= at, at + 8 <= bytes.size
+  claim every i in 8 * at..8 * at + 64 {
+    is_set(bytes, i) == has_bit(bytes.load_be64(at), 8 * at + 63 - i)
+  } by {
+    bit_of_byte(bytes, i)
+    bit_of_word(bytes, at, i - 8 * at)
+  }
+}
+
+// Returns at least 57 bits from `at` on, from the highest down.
+pub inline fn peek(bytes: [u8], at: Int) -> u64 {
+  require at >= 0
+  claim every k in 0..64 - at % 8 { has_bit(result, 63 - k) == is_set(bytes, at + k) } by {
+    unfold is_set(bytes, at + k)
+  }
+
+  bits.peek_at(bytes, at)
 }
 
 pub proof fn same_byte(a: [u8], i: Int, b: [u8], j: Int) {
   require 0 <= i < a.size, 0 <= j < b.size
   require every k in 0..8 { is_set(a, 8 * i + k) == is_set(b, 8 * j + k) }
   claim a[i] == b[j]
+
+  prove every k in 0..8 { has_bit(a[i], 7 - k) == has_bit(b[j], 7 - k) } by {
+    bit_of_byte(a, 8 * i + k)
+    bit_of_byte(b, 8 * j + k)
+  }
 }
 
 pub proof fn same_bytes(a: [u8], b: [u8]) {
   require a.size == b.size, every at in 0..8 * a.size { is_set(a, at) == is_set(b, at) }
   claim a == b
   prove every i in 0..a.size { a[i] == b[i] } by { same_byte(a, i, b, i) }
+}
+
+// Whether each bit is the same as the one that's `period` bits before it.
+pub spec fn repeats(text: [Bool], period: Int) -> Bool {
+  period >= 0 and every at in period..text.size { text[at] == text[at - period] }
+}
+
+// Each bit of a text that repeats is one of its first `period`.
+pub proof fn repeats_first(text: [Bool], period: Int, at: Int) {
+  require repeats(text, period), period > 0, 0 <= at < text.size
+  decreases at
+  claim text[at] == text[at % period]
+
+  if at >= period {
+    repeats_first(text, period, at - period)
+    prove (at - period) % period == at % period
+  }
+}
+
+// A text goes on repeating if it's copied from a whole number of periods back.
+pub proof fn repeats_on(text: [Bool], longer: [Bool], period: Int) {
+  require repeats(text, period), 0 < period <= text.size
+  require text.size <= longer.size <= 2 * text.size - text.size % period
+  require longer == text + text[text.size % period..text.size % period + longer.size - text.size]
+  claim repeats(longer, period)
+
+  back = text.size - text.size % period
+  prove back % period == 0 and back >= period
+  prove every at in text.size..longer.size { longer[at] == longer[at - period] } by {
+    prove longer[at] == text[at - back]
+    if at - period < text.size {
+      repeats_first(text, period, at - period)
+      repeats_first(text, period, at - back)
+      prove (at - period) % period == (at - back) % period
+    } else {
+      prove longer[at - period] == text[at - back - period]
+    }
+  }
 }
