@@ -29,6 +29,16 @@ pub spec fn top(word: u64, count: Int) -> [Bool] {
   range_list(0, max(count, 0)).map(i => has_bit(word, 63 - i))
 }
 
+// A word's lowest bits, with the highest of them first.
+pub spec fn low(word: u64, count: Int) -> [Bool] {
+  opaque
+
+  claim result.size == max(count, 0)
+  claim every i in 0..result.size { result[i] == has_bit(word, count - 1 - i) }
+
+  range_list(0, max(count, 0)).map(i => has_bit(word, count - 1 - i))
+}
+
 // Whether a word has only zeros below its `count` highest bits.
 pub spec fn is_clean(word: u64, count: Int) -> Bool {
   every k in 0..64 { k < count or not has_bit(word, 63 - k) }

@@ -1,6 +1,7 @@
 // A short run of bits, as listed in an antidictionary.
 
 import ./bit_string { Bit }
+import ./digits
 
 // The search keeps this many bits and a count in one 64-bit word.
 pub const max_size = 56
@@ -17,6 +18,11 @@ pub Pattern is Shown {
   }
 }
 
+pub spec fn Pattern.digits(self) -> [Bool] { digits.low(@value, @size) }
+
+// Whether `value` has no bits besides the pattern's.
+internal spec fn Pattern.fits(self) -> Bool { @value >> @size == 0 }
+
 internal const empty = Pattern { value: 0, size: 0 }
 
 pub fn Pattern.bit(self, at: Int) -> Bit {
@@ -27,6 +33,8 @@ pub fn Pattern.bit(self, at: Int) -> Bit {
 
 internal fn Pattern.followed_by(self, bit: Bit) -> Pattern {
   require @size < max_size
+  claim if @fits() { result.fits() }
+  claim result.digits() == @digits() + [bit == 1]
 
   Pattern { value: (@value << 1) | u64(bit), size: @size + 1 }
 }

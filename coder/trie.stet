@@ -3,20 +3,71 @@
 // The nodes are listed a level at a time, from the root. Each takes two bits, which say whether it
 // has a child for 0 and one for 1. A root with no children stands for no patterns at all.
 
-import cursor/bits
+part proofs/trie
+
 import ./bit_string { Bit, Bits }
-import ./bit_writer { Writer, top_bits }
+import ./bit_writer { top_bits }
+import ./digits { is_set, peek, stretch }
 import ./pattern { Pattern }
 
 pub const bits_per_node = 2
 
 // The nodes are kept as they're stored, so the children of one node come just after those of the
-// node before it.
-pub type Trie { pub readonly stored: Bits }
+// node before it. `depth` is the size of the longest pattern.
+pub type Trie { pub readonly stored: Bits, pub readonly depth: Int }
+  where stored.size >= bits_per_node and 0 <= depth <= pattern.max_size
+  // It has a root, and just the nodes that those above them call for.
+  claim is_last_level(@stored.bytes, @depth) and @stored.size == level_end(@stored.bytes, @depth)
+
+// How many of the first bits are 1.
+pub spec fn ones(bytes: [u8], end: Int) -> Int {
+  claim result >= 0
+
+  if end <= 0 { 0 } else { ones(bytes, end - 1) + Int(is_set(bytes, end - 1)) }
+}
+
+// The bit at which a level ends. Down to there, each node but the root has a 1 in a level above.
+pub spec fn level_end(bytes: [u8], depth: Int) -> Int {
+  decreases max(depth + 1, 0)
+  claim result >= 0 and result % 2 == 0
+
+  if depth < 0 { 0 } else { 2 + 2 * ones(bytes, level_end(bytes, depth - 1)) }
+}
+
+pub spec fn is_last_level(bytes: [u8], depth: Int) -> Bool {
+  depth >= 0
+    and level_end(bytes, depth + 1) == level_end(bytes, depth)
+    and every above in 0..depth { level_end(bytes, above + 1) != level_end(bytes, above) }
+}
+
+// The place of a node's edge for a bit is twice the node's number, plus that bit.
+pub spec fn Trie.has_edge(self, place: Int) -> Bool { is_set(@stored.bytes, place) }
+
+pub spec fn Trie.child(self, place: Int) -> Int { ones(@stored.bytes, place) + 1 }
+
+pub spec fn Trie.is_leaf(self, node: Int) -> Bool {
+  node > 0 and not @has_edge(2 * node) and not @has_edge(2 * node + 1)
+}
+
+// The node that a word leads to from the root, or -1 if it leaves the trie.
+pub spec fn Trie.node_of(self, word: [Bool]) -> Int {
+  decreases word.size
+
+  if word.size == 0 { return 0 }
+  parent = @node_of(word[..word.size - 1])
+  place = 2 * parent + Int(word[word.size - 1])
+  if parent >= 0 and @has_edge(place) { @child(place) } else { -1 }
+}
+
+// Whether a word is one of the patterns.
+pub spec fn Trie.lists(self, word: [Bool]) -> Bool { @is_leaf(@node_of(word)) }
 
 pub fn Trie.node_count(self) -> Size { @stored.size / bits_per_node }
 
 fn Trie.has_child(self, node: Size, bit: Bit) -> Bool {
+  require node < @node_count()
+  claim result == @has_edge(2 * node + bit)
+
   @stored.bit(bits_per_node * node + bit) == 1
 }
 
@@ -49,7 +100,7 @@ pub simd fn Trie.of(patterns: [Pattern]) -> Trie {
     }
   }
 
-  Trie { stored: Bits.first(bytes, bits_per_node * node_count) }
+  Trie.read(bytes) else panic("the patterns are in order, so they make a trie")
 }
 
 inline fn parting_depth(patterns: [Pattern], at: Size) -> Int {
@@ -58,37 +109,108 @@ inline fn parting_depth(patterns: [Pattern], at: Size) -> Int {
 
 // Returns the patterns, shortest first, and in alphabetical order among those of one size.
 pub fn Trie.patterns(self) -> List<Pattern> {
+  claim never panics
+  claim every listed in result { @lists(listed.digits()) }
+
   var paths: List<Pattern> = [pattern.empty], leaves = List<Pattern>()
   for node in 0..@node_count() {
+    invariant paths.size == ones(@stored.bytes, 2 * node) + 1
+    invariant every at, path in paths { path.fits() and @node_of(path.digits()) == at }
+    invariant every listed in leaves { @lists(listed.digits()) }
+
+    proof child_is_later_in(@stored.bytes, @depth, 2 * node)
     (path, known) = (paths[node], paths.size)
-    for bit in 0..2 {
-      if @has_child(node, bit) { paths.push(path.followed_by(bit)) }
+    proof {
+      word_is_short(self, path.digits())
+      node_of_longer(self, path.digits(), false)
+      node_of_longer(self, path.digits(), true)
+      prove ones(@stored.bytes, 2 * node + 1) == known - 1 + Int(@has_edge(2 * node))
+      prove ones(@stored.bytes, 2 * node + 2)
+        == ones(@stored.bytes, 2 * node + 1) + Int(@has_edge(2 * node + 1))
     }
 
+    if @has_child(node, 0) { paths.push(path.followed_by(0)) }
+    if @has_child(node, 1) { paths.push(path.followed_by(1)) }
     if paths.size == known and node > 0 { leaves.push(path) }
   }
 
   leaves
 }
 
+// Whether the bytes start with this trie.
+pub spec fn Trie.starts(self, bytes: [u8]) -> Bool {
+  @stored.size <= 8 * bytes.size and @stored.digits() == stretch(bytes, 0, @stored.size)
+}
+
+pub spec fn is_read_from(bytes: [u8], read: Trie?) -> Bool {
+  if read is some(trie) {
+    trie.starts(bytes)
+      and is_last_level(bytes, trie.depth)
+      and trie.stored.size == level_end(bytes, trie.depth)
+  } else {
+    every depth in 0..pattern.max_size + 1 {
+      not is_last_level(bytes, depth) or level_end(bytes, depth) > 8 * bytes.size
+    }
+  }
+}
+
 // Reads the trie that the bytes start with. Returns none if they run out, or if a pattern is longer
 // than any may be.
 pub simd fn Trie.read(bytes: [u8]) -> Trie? {
+  claim never panics
+  claim is_read_from(bytes, result)
+
   // A level has a node for each 1 in the level above.
-  var size: Size = 0, level_size = 1
-  for _ in 0..=pattern.max_size {
+  var size: Size = 0, level_size: Size = 1
+  for depth in 0..pattern.max_size + 1 {
+    invariant size == level_end(bytes, depth - 1)
+      and size + 2 * level_size == level_end(bytes, depth)
+    invariant every above in 0..depth { level_end(bytes, above + 1) != level_end(bytes, above) }
+
     end = size + bits_per_node * level_size
-    if end > 8 * bytes.size { return none }
-    level_size = 0
-    for at in size..end by 56 {
-      level_size += top_bits(bits.peek_at(bytes, at), min(end - at, 56)).count_ones()
+    if end > 8 * bytes.size {
+      prove every lower in depth..pattern.max_size + 1 { level_end(bytes, lower) >= end } by {
+        levels_grow(bytes, depth, lower)
+      }
+
+      return none
     }
 
-    size = end
+    (size, level_size) = (end, count_ones(bytes, size, end))
     if level_size == 0 {
-      return Trie { stored: Bits.first(copy bytes[..size.ceil_div(8)], size) }
+      stored = Bits.first(copy bytes[..size.ceil_div(8)], size)
+      proof {
+        digits.bytes_agree(bytes[..size.ceil_div(8)], 0, bytes, 0, size.ceil_div(8))
+        prove every at in 0..size {
+          stored.digits()[at] == is_set(stored.bytes, at)
+            and stored.digits()[at] == is_set(bytes, at)
+        }
+
+        same_shape(bytes, stored.bytes, depth)
+      }
+
+      return Trie { stored, depth }
     }
   }
 
   none
+}
+
+inline fn count_ones(bytes: [u8], start: Size, end: Size) -> Size {
+  require start <= end
+  claim result == ones(bytes, end) - ones(bytes, start)
+
+  var count: Size = 0, at = start
+  while at < end {
+    invariant start <= at <= end and count <= at - start
+    invariant count == ones(bytes, at) - ones(bytes, start)
+
+    (ahead, more) = (peek(bytes, at), min(end - at, 56))
+    proof ones_of_word(bytes, at, ahead, more)
+    proof ones_grow(bytes, at, at + more)
+    count += top_bits(ahead, more).count_ones()
+    at += more
+  }
+
+  count
 }

@@ -1,0 +1,172 @@
+// Lemmas about the levels of a stored trie, and about the words that lead through it.
+
+part of trie
+
+pub proof fn ones_grow(bytes: [u8], start: Int, end: Int) {
+  require 0 <= start <= end
+  decreases end
+  claim 0 <= ones(bytes, end) - ones(bytes, start) <= end - start
+
+  if start < end { ones_grow(bytes, start, end - 1) }
+}
+
+proof fn one_more_bit(word: u64, count: Int) {
+  require 0 <= count < 56
+  claim top_bits(word, count + 1).count_ones()
+      == top_bits(word, count).count_ones() + Int(has_bit(word, 63 - count)) by {
+    cases count
+  }
+}
+
+proof fn ones_of_word(bytes: [u8], at: Int, word: u64, count: Int) {
+  require 0 <= at, 0 <= count <= 56
+  require every k in 0..count { has_bit(word, 63 - k) == is_set(bytes, at + k) }
+  decreases count
+  claim top_bits(word, count).count_ones() == ones(bytes, at + count) - ones(bytes, at)
+
+  if count > 0 {
+    ones_of_word(bytes, at, word, count - 1)
+    one_more_bit(word, count - 1)
+  }
+}
+
+proof fn levels_grow(bytes: [u8], upper: Int, lower: Int) {
+  require -1 <= upper <= lower
+  decreases lower - upper
+  claim level_end(bytes, upper) <= level_end(bytes, lower)
+
+  if upper < lower {
+    levels_grow(bytes, upper, lower - 1)
+    level_grows(bytes, lower)
+  }
+}
+
+proof fn level_grows(bytes: [u8], depth: Int) {
+  require depth >= 0
+  decreases depth
+  claim level_end(bytes, depth - 1) <= level_end(bytes, depth)
+
+  if depth > 0 {
+    level_grows(bytes, depth - 1)
+    ones_grow(bytes, level_end(bytes, depth - 2), level_end(bytes, depth - 1))
+  }
+}
+
+proof fn same_ones(a: [u8], b: [u8], end: Int) {
+  require every at in 0..end { is_set(a, at) == is_set(b, at) }
+  decreases max(end, 0)
+  claim ones(a, end) == ones(b, end)
+
+  if end > 0 { same_ones(a, b, end - 1) }
+}
+
+proof fn same_level(a: [u8], b: [u8], depth: Int, size: Int) {
+  require depth >= -1, level_end(a, depth - 1) <= size
+  require every at in 0..size { is_set(a, at) == is_set(b, at) }
+  decreases depth + 1
+  claim level_end(a, depth) == level_end(b, depth)
+
+  if depth >= 0 {
+    if depth > 0 { level_grows(a, depth - 1) }
+    same_level(a, b, depth - 1, size)
+    same_ones(a, b, level_end(a, depth - 1))
+  }
+}
+
+// A trie's shape doesn't depend on the bits that come after it.
+proof fn same_shape(a: [u8], b: [u8], depth: Int) {
+  require is_last_level(a, depth)
+  require every at in 0..level_end(a, depth) { is_set(a, at) == is_set(b, at) }
+  claim is_last_level(b, depth) and level_end(b, depth) == level_end(a, depth)
+
+  prove every d in -1..depth + 2 { level_end(a, d) == level_end(b, d) } by {
+    if d >= 0 { levels_grow(a, d - 1, depth) }
+    same_level(a, b, d, level_end(a, depth))
+  }
+}
+
+// Bytes start with no more than one trie, and `read` finds it.
+pub proof fn reads_back(trie: Trie, bytes: [u8], read: Trie?) {
+  require trie.starts(bytes), is_read_from(bytes, read)
+  claim read == some(trie)
+
+  prove every at in 0..trie.stored.size { is_set(trie.stored.bytes, at) == is_set(bytes, at) } by {
+    prove trie.stored.digits()[at] == stretch(bytes, 0, trie.stored.size)[at]
+  }
+
+  same_shape(trie.stored.bytes, bytes, trie.depth)
+  if read is some(other) {
+    prove other.depth == trie.depth
+    bit_string.equal_by_digits(other.stored, trie.stored)
+  }
+}
+
+proof fn child_is_later_in(bytes: [u8], depth: Int, place: Int) {
+  require depth >= 0, 0 <= place < level_end(bytes, depth)
+  decreases depth
+  claim place / 2 <= ones(bytes, place)
+
+  if depth > 0 and place < level_end(bytes, depth - 1) {
+    child_is_later_in(bytes, depth - 1, place)
+  } else if depth > 0 {
+    ones_grow(bytes, level_end(bytes, depth - 1), place)
+  }
+}
+
+// Each node but the root is the child of one that comes before it.
+pub proof fn child_is_later(trie: Trie, place: Int) {
+  require 0 <= place, trie.has_edge(place)
+  claim place < trie.stored.size and place / 2 < trie.child(place) < trie.node_count()
+
+  bytes = trie.stored.bytes
+  digits.bit_of_byte(bytes, place)
+  child_is_later_in(bytes, trie.depth, place)
+  ones_grow(bytes, place + 1, trie.stored.size)
+}
+
+// A word leads to the level that its size gives.
+proof fn level_of_word(trie: Trie, word: [Bool]) {
+  require trie.node_of(word) >= 0
+  decreases word.size
+
+  spec bytes = trie.stored.bytes
+  claim level_end(bytes, word.size - 1) <= 2 * trie.node_of(word) < level_end(bytes, word.size)
+  claim word.size <= trie.depth and trie.node_of(word) < trie.node_count()
+
+  if word.size > 0 {
+    level_of_word(trie, word[..word.size - 1])
+    place = 2 * trie.node_of(word[..word.size - 1]) + Int(word[word.size - 1])
+    ones_grow(bytes, level_end(bytes, word.size - 2), place)
+    ones_grow(bytes, place + 1, level_end(bytes, word.size - 1))
+    child_is_later(trie, place)
+  }
+}
+
+// No word is longer than the trie is deep, and one that's as long ends at a leaf.
+pub proof fn word_is_short(trie: Trie, word: [Bool]) {
+  require trie.node_of(word) >= 0
+  claim trie.node_of(word) < trie.node_count() and word.size <= trie.depth
+  claim (trie.node_of(word) == 0) == (word.size == 0)
+  claim if word.size == trie.depth and word.size > 0 { trie.lists(word) }
+
+  level_of_word(trie, word)
+  prove every bit: Bool {
+    if trie.has_edge(2 * trie.node_of(word) + Int(bit)) { word.size < trie.depth }
+  } by {
+    node_of_longer(trie, word, bit)
+    level_of_word(trie, word + [bit])
+  }
+
+  if word.size == trie.depth {
+    prove not trie.has_edge(2 * trie.node_of(word) + Int(false))
+    prove not trie.has_edge(2 * trie.node_of(word) + Int(true))
+  }
+}
+
+pub proof fn node_of_longer(trie: Trie, word: [Bool], bit: Bool) {
+  spec place = 2 * trie.node_of(word) + Int(bit)
+  claim trie.node_of(word + [bit])
+    == if trie.node_of(word) >= 0 and trie.has_edge(place) { trie.child(place) } else { -1 }
+
+  prove (word + [bit])[..word.size] == word
+}
