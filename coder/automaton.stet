@@ -13,6 +13,7 @@ import masks
 import ./bit_string { Bit }
 import ./bit_writer
 import ./pattern
+import ./model
 import ./trie { Trie }
 
 // A longer run goes on in the next step.
