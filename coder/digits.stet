@@ -138,6 +138,29 @@ pub proof fn same_bytes(a: [u8], b: [u8]) {
   prove every i in 0..a.size { a[i] == b[i] } by { same_byte(a, i, b, i) }
 }
 
+// Returns the 64 bits from a byte on, with the first of them lowest.
+pub inline fn first_lowest(bytes: [u8], start: Size) -> u64 {
+  require start <= bytes.size
+  claim every k in 0..64 { has_bit(result, k) == is_set(bytes, 8 * start + k) }
+
+  word = bytes[start..].load_le64_padded()
+  prove every k in 0..64 {
+    has_bit(word.swap_bytes().reverse_bits(), k) == is_set(bytes, 8 * start + k)
+  } by {
+    bit_of_byte(bytes, 8 * start + k)
+    bytes_turned_round(word, k)
+    prove u8.wrap(word >> (8 * (k / 8))) == (bytes.get(start + k / 8) else 0)
+  }
+
+  word.swap_bytes().reverse_bits()
+}
+
+proof fn bytes_turned_round(word: u64, k: Int) {
+  require 0 <= k < 64
+  claim has_bit(word.swap_bytes().reverse_bits(), k)
+    == has_bit(u8.wrap(word >> (8 * (k / 8))), 7 - k % 8) by bits
+}
+
 // Whether each bit is the same as the one that's `period` bits before it.
 pub spec fn repeats(text: [Bool], period: Int) -> Bool {
   period >= 0 and every at in period..text.size { text[at] == text[at - period] }
