@@ -1,10 +1,16 @@
 // Follows the automaton by the kept bits, and puts the forced bits back.
 
-import cursor/bits
-import ./automaton { Automaton, State, Step, kept_bits, max_run }
+part proofs/decoder
+
+import ./automaton { Automaton, State, kept_bits, max_run }
 import ./bit_string { Bits }
 import ./bit_writer { Clip, Writer, max_clip }
+import ./digits { peek, repeats, stretch }
+import ./model { is_state }
 import ./period
+import ./trie { Trie }
+
+must only panic explicitly
 
 // Where the decoder is in the automaton and in the kept bits.
 type Cursor { state: State, at: Size }
@@ -12,43 +18,103 @@ type Cursor { state: State, at: Size }
 // Returns `size` bits, and where the kept bits ended. Those start at the bit `start` of `kept`.
 // Returns none if there are too few of them.
 pub fn restore_forced(coder: Automaton, kept: [u8], start: Size, size: Size) -> (Bits, Size)? {
-  claim if result is some((restored, _)) { restored.size == size }
+  require start <= 8 * kept.size
+
+  // Whatever the kept bits are, it gives the plain decoder's answer.
+  spec plain = model.restored(coder.dictionary, stretch(kept, start, 8 * kept.size), size)
+  spec needed = model.encoded(coder.dictionary, plain)
+  claim (result is not none) == (start + needed.size <= 8 * kept.size)
+  claim if result is some((restored, end)) {
+    restored.size == size
+      and restored.digits() == plain
+      and model.accepts(coder.dictionary, plain)
+      and end == start + needed.size
+      and needed == stretch(kept, start, end)
+  }
 
   // The size may be false, so this makes no more room than a step for each kept bit could fill.
-  var output = Writer.new(min(size, max_run * 8 * kept.size) + max_run)
-  var cursor = Cursor { state: coder.start, at: start }
-  cursor = skip_repeats(coder.steps, kept, cursor, size, edit output)
-  cursor = follow_bytes(coder.steps, kept, cursor, size, edit output)
-  end = follow(coder.steps, kept, cursor, 8 * kept.size, size, edit output).at
+  var output = Writer.new(min(size, max_run * 8 * kept.size))
+  first = Cursor { state: coder.start, at: start }
+  prove output.written() == []
+  repeated = skip_repeats(coder, kept, first, size, edit output)
+  spec after_repeats = output.written()
+  replayed = follow_bytes(coder, kept, repeated, size, edit output)
+  spec after_bytes = output.written()
+  last = follow(coder, kept, replayed, 8 * kept.size, size, edit output)
+  proof {
+    goes_on(coder.dictionary, kept, size, first, [], repeated, after_repeats, replayed, after_bytes)
+    goes_on(coder.dictionary, kept, size, first, [], replayed, after_bytes, last, output.written())
+    ends_as_plain(coder.dictionary, kept, size, first, last, output.written())
+  }
+
   if output.size < size { return none }
 
   // The input may have ended partway through a run.
-  (output.finish_at(size), end)
+  (output.finish_at(size), last.at)
 }
 
 // If the kept bits repeat, this follows their first repeat. If that ends in the state that it began
 // in, the others would take just the same steps, so their output is copied.
 fn skip_repeats(
-  steps: [Step],
+  coder: Automaton,
   kept: [u8],
   start: Cursor,
   size: Size,
   edit output: Writer,
 ) -> Cursor {
+  proved require can_start(coder.dictionary, kept, start)
+  claim advances(
+    coder.dictionary,
+    kept,
+    size,
+    start,
+    (old output).written(),
+    result,
+    output.written(),
+  )
+
+  spec before = output.written()
+  proof stays(coder.dictionary, kept, size, start, before)
+
   // The first bits were kept before the automaton had a full memory, and the last byte is padded.
   skipped = (start.at + automaton.memory).ceil_div(8)
   middle = kept.slice(skipped, kept.size - 1) else return start
   length = period.find(middle, 8 * middle.size) else return start
 
-  first = follow(steps, kept, start, 8 * skipped, size, edit output)
+  first = follow(coder, kept, start, 8 * skipped, size, edit output)
   restored_before = output.size
-  second = follow(steps, kept, first, first.at + length, size, edit output)
+  spec lead_in = output.written()
+  second = follow(coder, kept, first, first.at + length, size, edit output)
+  spec once = output.written()
+  proof goes_on(coder.dictionary, kept, size, start, before, first, lead_in, second, once)
   if second.state != first.state or output.size >= size { return second }
 
+  proof what_was_written(coder.dictionary, kept, size, first, lead_in, second, once)
   restored_each = output.size - restored_before
-  repeats = min(8 * middle.size / length - 1, (size - output.size) / restored_each)
-  output.repeat(restored_each, repeats * restored_each)
-  Cursor { state: second.state, at: second.at + repeats * length }
+  count = min(8 * middle.size / length - 1, (size - output.size) / restored_each)
+  prove count >= 0
+    and (count + 1) * length <= 8 * middle.size
+    and count * restored_each <= size - output.size
+  output.repeat(restored_each, count * restored_each)
+  last = Cursor { state: second.state, at: second.at + count * length }
+  proof {
+    repeats_inside(kept, skipped, kept.size - 1, last.at, length)
+    repeats_advance(
+      coder.dictionary,
+      kept,
+      size,
+      first,
+      lead_in,
+      second,
+      once,
+      last,
+      output.written(),
+      count,
+    )
+    goes_on(coder.dictionary, kept, size, start, before, first, lead_in, last, output.written())
+  }
+
+  last
 }
 
 // What one byte of kept bits did, the first time that it came in some state.
@@ -66,40 +132,79 @@ const max_pages = 4096
 // state. A byte is followed through the automaton the first time, and after that its output is
 // copied.
 simd fn follow_bytes(
-  steps: [Step],
+  coder: Automaton,
   kept: [u8],
   start: Cursor,
   size: Size,
   edit output: Writer,
   page_limit: u16 = max_pages,
 ) -> Cursor {
-  if kept.size - start.at / 8 < 1024 + 8 * steps.size { return start }
+  proved require can_start(coder.dictionary, kept, start)
+  claim advances(
+    coder.dictionary,
+    kept,
+    size,
+    start,
+    (old output).written(),
+    result,
+    output.written(),
+  )
 
-  first = follow(steps, kept, start, start.at.round_up(8), size, edit output)
+  spec origin = output.written()
+  proof stays(coder.dictionary, kept, size, start, origin)
+  if kept.size - start.at / 8 < 1024 + 8 * coder.steps.size { return start }
+
+  first = follow(coder, kept, start, start.at.round_up(8), size, edit output)
   if output.size >= size { return first }
 
-  var pages = Pages { limit: page_limit, numbers: List.filled(steps.size, none) }
-  var page = pages.open(first.state) else return first
-  var at = first.at / 8
+  var pages = Pages { limit: page_limit, numbers: List.filled(coder.steps.size, none) }
+  var page = pages.open(first.state, coder.dictionary) else return first
+  var at: Size = first.at / 8
   loop {
-    (at, page) = replay(pages, kept, at, page, size, edit output)
-    before = Cursor { state: pages.states[page], at: 8 * at }
+    invariant pages.are_right(coder.dictionary) and page < pages.states.size and at <= kept.size
+    invariant advances(
+      coder.dictionary,
+      kept,
+      size,
+      start,
+      origin,
+      pages.cursor(page, at),
+      output.written(),
+    )
+    decreases kept.size - at
+
+    spec (was, so_far) = (pages.cursor(page, at), output.written())
+    (at, page) = replay(pages, kept, at, page, size, edit output, coder.dictionary)
+    before = pages.cursor(page, at)
+    spec replayed = output.written()
+    proof goes_on(coder.dictionary, kept, size, start, origin, was, so_far, before, replayed)
     if at == kept.size { return before }
 
     from = output.size
-    after = follow(steps, kept, before, 8 * at + 8, size, edit output)
+    after = follow(coder, kept, before, 8 * at + 8, size, edit output)
+    proof goes_on(
+      coder.dictionary,
+      kept,
+      size,
+      start,
+      origin,
+      before,
+      replayed,
+      after,
+      output.written(),
+    )
     if output.size >= size { return after }
-    next_page = pages.open(after.state) else return after
+    next_page = pages.open(after.state, coder.dictionary) else return after
     if output.size - from <= max_clip {
-      memory = Memory {
-        clip: u32(pages.clips.size),
-        next_page,
-        size: u8(output.size - from),
-        is_known: true,
+      count = u8(output.size - from)
+      clip = output.clip(count)
+      proof {
+        what_was_written(coder.dictionary, kept, size, before, replayed, after, output.written())
+        byte_of(kept, at)
+        unfold is_right(coder.dictionary, before.state, kept[at], clip, count, after.state)
       }
 
-      pages.memories[page][kept[at]] = memory
-      pages.clips.push(output.clip(memory.size))
+      pages.remember(page, kept[at], clip, count, next_page, coder.dictionary)
     }
 
     (at, page) = (at + 1, next_page)
@@ -115,11 +220,58 @@ inline fn replay(
   first_page: u16,
   size: Size,
   edit output: Writer,
+  dictionary: ProofOnly<Trie>,
 ) -> (Size, u16) {
+  proved require pages.are_right(dictionary)
+    and first_page < pages.states.size
+    and start <= kept.size
+  spec from = pages.cursor(first_page, start)
+  claim start <= result.0 <= kept.size and result.1 < pages.states.size
+  claim advances(
+    dictionary,
+    kept,
+    size,
+    from,
+    (old output).written(),
+    pages.cursor(result.1, result.0),
+    output.written(),
+  )
+
+  spec origin = output.written()
+  proof stays(dictionary, kept, size, from, origin)
   var page = first_page
   for at in start..kept.size {
+    invariant page < pages.states.size
+    invariant advances(
+      dictionary,
+      kept,
+      size,
+      from,
+      origin,
+      pages.cursor(page, at),
+      output.written(),
+    )
+
     memory = pages.memories[page][kept[at]]
     if not memory.is_known or output.size + max_clip >= size { return (at, page) }
+    prove pages.remembers(dictionary, page, kept[at])
+    spec (here, there) = (pages.cursor(page, at), pages.cursor(memory.next_page, at + 1))
+    spec (so_far, text) =
+      (output.written(), bit_writer.clip_text(pages.clips[memory.clip], memory.size))
+    proof {
+      unfold is_right(
+        dictionary,
+        here.state,
+        kept[at],
+        pages.clips[memory.clip],
+        memory.size,
+        there.state,
+      )
+      byte_of(kept, at)
+      writes(dictionary, kept, size, here, so_far, there, text)
+      goes_on(dictionary, kept, size, from, origin, here, so_far, there, so_far + text)
+    }
+
     output.put_clip(pages.clips[memory.clip], memory.size)
     page = memory.next_page
   }
@@ -135,39 +287,133 @@ type Pages {
   clips: List<Clip> = [],
 }
 
+inline fn Pages.cursor(self, page: u16, at: Size) -> Cursor {
+  require page < @states.size, at <= 1 << 48
+
+  Cursor { state: @states[page], at: 8 * at }
+}
+
 // Returns a state's page, or none if it has none and there's no room for another.
-fn Pages.open(edit self, state: State) -> u16? {
+fn Pages.open(edit self, state: State, dictionary: ProofOnly<Trie>) -> u16? {
+  proved require @are_right(dictionary) and is_state(dictionary, state)
+  claim @are_right(dictionary) and (old @states).is_prefix_of(@states)
+  claim if result is some(page) { page < @states.size and @states[page] == state }
+
   if @numbers[state] is none and @states.size < @limit {
     @numbers[state] = u16(@states.size)
     @states.push(state)
     @memories.push([Memory {}; 256])
+    prove every page in 0..@states.size {
+      every byte in 0..256 { @remembers(dictionary, page, byte) }
+    } by {
+      prove if page < old @states.size { (old self).remembers(dictionary, page, byte) }
+    }
   }
 
   @numbers[state]
 }
 
+inline fn Pages.remember(
+  edit self,
+  page: u16,
+  byte: u8,
+  clip: Clip,
+  size: u8,
+  next_page: u16,
+  dictionary: ProofOnly<Trie>,
+) {
+  proved require @are_right(dictionary) and page < @states.size and next_page < @states.size
+  proved require is_right(dictionary, @states[page], byte, clip, size, @states[next_page])
+  claim @are_right(dictionary) and @states == old @states
+
+  // Forgetting a byte only costs time.
+  number = u32.of(@clips.size) else return
+  @memories[page][byte] = Memory { clip: number, next_page, size, is_known: true }
+  @clips.push(clip)
+}
+
 // Takes steps until the output has at least `size` bits, or the kept bit at `end` is needed.
 simd fn follow(
-  steps: [Step],
+  coder: Automaton,
   kept: [u8],
   from: Cursor,
   end: Size,
   size: Size,
   edit output: Writer,
 ) -> Cursor {
+  require from.at <= end <= 8 * kept.size
+  proved require is_state(coder.dictionary, from.state)
+  claim advances(
+    coder.dictionary,
+    kept,
+    size,
+    from,
+    (old output).written(),
+    result,
+    output.written(),
+  )
+  claim result.at <= end and (output.size >= size or (result.at == end and result.state % 2 == 0))
+
+  spec origin = output.written()
+  proof stays(coder.dictionary, kept, size, from, origin)
   var state = from.state, at = from.at
   loop {
-    var ahead = bits.peek_at(kept, at)
+    invariant at <= end
+    invariant advances(
+      coder.dictionary,
+      kept,
+      size,
+      from,
+      origin,
+      Cursor { state, at },
+      output.written(),
+    )
+    decreases end - at
+
+    var ahead = peek(kept, at)
     stop = min(at + 56, end)
+    spec began = at
     while output.size < size {
-      step = steps[state | Int(ahead >> 63)]
+      invariant began <= at <= stop
+      invariant every k in 0..stop - at { has_bit(ahead, 63 - k) == digits.is_set(kept, at + k) }
+      invariant advances(
+        coder.dictionary,
+        kept,
+        size,
+        from,
+        origin,
+        Cursor { state, at },
+        output.written(),
+      )
+      decreases size - output.size
+
+      spec (here, so_far) = (Cursor { state, at }, output.written())
+      step = coder.step(state, Int(ahead >> 63))
       if kept_bits(state) == 1 {
         if at >= stop { break }
+        prove has_bit(ahead, 63 - 0) == (ahead >> 63 == 1)
+        prove stretch(kept, at, at + 1) == [ahead >> 63 == 1]
+        proof digits.shifted_left(ahead, 1)
         (at, ahead) = (at + 1, ahead <<% 1)
       }
 
       output.put(step.run(), step.run_size())
       state = step.next
+      proof {
+        prove model.kept(coder.dictionary, here.state, step.digits()) == stretch(kept, here.at, at)
+        writes(coder.dictionary, kept, size, here, so_far, Cursor { state, at }, step.digits())
+        goes_on(
+          coder.dictionary,
+          kept,
+          size,
+          from,
+          origin,
+          here,
+          so_far,
+          Cursor { state, at },
+          output.written(),
+        )
+      }
     }
 
     if output.size >= size or at >= end { return Cursor { state, at } }

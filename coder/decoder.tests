@@ -1,6 +1,6 @@
 import random
+import cursor/bits
 import ./samples { bits_of, patterns_of, repeating_digits }
-import ./trie { Trie }
 
 // The plain version takes every step, and copies nothing.
 fn plainly_restored(coder: Automaton, kept: [u8], start: Size, size: Size) -> (Bits, Size)? {
@@ -41,7 +41,7 @@ test "decoding can carry on from where the pages ran out" {
   coder = each_automaton()
   var rng = random.new(1), output = Writer.new(0)
   (kept, start) = (rng.bytes(3000), Cursor { state: coder.start, at: 0 })
-  stopped = follow_bytes(coder.steps, kept, start, 20_000, edit output, page_limit: u16(each(0..3)))
-  end = follow(coder.steps, kept, stopped, 8 * kept.size, 20_000, edit output).at
+  stopped = follow_bytes(coder, kept, start, 20_000, edit output, page_limit: u16(each(0..3)))
+  end = follow(coder, kept, stopped, 8 * kept.size, 20_000, edit output).at
   expect plainly_restored(coder, kept, 0, 20_000) == (output.finish_at(20_000), end)
 }

@@ -1,8 +1,10 @@
 // Notices a bit string that's one repeat worked over and over, as an edging is. The work for one
 // repeat can then stand for all of them.
 
-import cursor/bits
 import ./bit_writer { byte_between, top_bits }
+import ./digits { is_set, peek, repeats, stretch }
+
+must only panic explicitly
 
 // A shorter string is quicker to work through than to test.
 const min_size = 1024
@@ -22,6 +24,8 @@ const lanes = 32
 // found.
 pub simd fn find(bytes: [u8], size: Size) -> Size? {
   require size <= 8 * bytes.size
+  claim if result is some(period) { min_period <= period <= size / 2 and size >= min_size }
+  claim if result is some(period) { repeats(stretch(bytes, 0, size), period) }
 
   if size < min_size { return none }
   longest = min(size / 2, max_period)
@@ -31,6 +35,9 @@ pub simd fn find(bytes: [u8], size: Size) -> Size? {
     for lane in 0..lanes by 8 {
       var left = likely.load_be64(lane)
       while left != 0 {
+        invariant 0 <= false_leads <= max_false_leads
+        decreases max_false_leads - false_leads
+
         period = 8 * (first + lane) + left.leading_zeros()
         if period > longest or false_leads == max_false_leads { return none }
         if has_period(bytes, size, period) { return period }
@@ -67,19 +74,56 @@ inline fn sift(bytes: [u8], first: Size) -> [u8; lanes]? {
 }
 
 inline fn has_period(bytes: [u8], size: Size, period: Size) -> Bool {
+  require period < size <= 8 * bytes.size
+  claim if result { repeats(stretch(bytes, 0, size), period) }
+
   whole = (size - period - 1) / 8
   (earlier, later) = (bytes[..whole], bytes[period / 8..period / 8 + whole + 1])
   var wrong: u8 = 0
   for at, byte in earlier {
+    invariant if wrong == 0 {
+      every i in 0..at {
+        earlier[i] == byte_between(later[i], later[i + 1], period % 8)
+      }
+    }
+
     wrong |= byte ^ byte_between(later[at], later[at + 1], period % 8)
   }
 
-  ends = bits.peek_at(bytes, 8 * whole) ^ bits.peek_at(bytes, 8 * whole + period)
-  wrong == 0 and top_bits(ends, size - period - 8 * whole) == 0
+  prove if wrong == 0 {
+    every at in 0..8 * whole { is_set(bytes, at) == is_set(bytes, at + period) }
+  } by {
+    prove every at in 0..8 * whole { is_set(bytes, at) == is_set(bytes, at + period) } by {
+      prove earlier[at / 8] == byte_between(later[at / 8], later[at / 8 + 1], period % 8)
+      digits.bit_of_byte(bytes, at)
+      bit_writer.bit_between(bytes, period / 8 + at / 8, period % 8, at % 8)
+    }
+  }
+
+  wrong == 0 and are_same(bytes, 8 * whole, 8 * whole + period, size - period - 8 * whole)
+}
+
+inline fn are_same(bytes: [u8], first: Size, second: Size, count: Int) -> Bool {
+  require 0 <= count <= 8
+  claim if result {
+    every at in first..first + count { is_set(bytes, at) == is_set(bytes, at - first + second) }
+  }
+
+  (a, b) = (top_bits(peek(bytes, first), count), top_bits(peek(bytes, second), count))
+  prove every at in first..first + count {
+    is_set(bytes, at) == has_bit(a, 63 - (at - first))
+      and is_set(bytes, at - first + second) == has_bit(b, 63 - (at - first))
+  }
+
+  a == b
 }
 
 // Returns a period of a text, in bytes, as `find` does of bits.
 pub fn find_in_bytes(text: [u8]) -> Size? {
+  claim if result is some(period) {
+    0 < period <= text.size and text[period..] == text[..text.size - period]
+  }
+
   if text.size < min_size { return none }
   start = text[..256]
   near = text[..min(text.size / 2, max_period) + start.size]
