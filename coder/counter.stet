@@ -15,7 +15,9 @@ pub type Counter<K: Plain + Equal> {
   pub readonly entries: List<Counted<K>>,
   slots: List<u32>,
   shift: Int where 0 < it < 64,
-}
+} where entries.size > 0
+  claim @slots.size == (1 << (64 - @shift)) + max_probes
+  claim every number in @slots { number < @entries.size }
 
 // Returns a counter with more than `room` slots, and at most twice that. `blank` may be any key.
 pub fn Counter.new(room: Size, blank: K) -> Counter<K> {
@@ -28,9 +30,18 @@ pub fn Counter.new(room: Size, blank: K) -> Counter<K> {
 // Returns the key's number. Equal keys should come with the same `digest`. The caller has to keep
 // the entries under 2^32.
 pub inline fn Counter.add(edit self, key: K, digest: u64, count: Int) -> u32 {
+  claim result < @entries.size and @entries[result].key == key
+
+  // No number changes its key.
+  claim @entries.size >= old @entries.size
+  claim every i in 0..old @entries.size { identical(@entries[i].key, old @entries[i].key) }
+
   home = Int((digest *% spread) >> @shift)
   var at = home
   while @entries[@slots[at]].key != key {
+    invariant home <= at <= home + max_probes
+    decreases home + max_probes - at
+
     if @slots[at] == 0 or at == home + max_probes {
       @slots[at] = u32(@entries.size)
       @entries.push(Counted { key, count: 0 })
