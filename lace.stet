@@ -46,6 +46,7 @@ pub fn compress(input: Bits, max_pattern_size: PatternSize = longest_pattern) ->
   surveyed = Survey.of(input, max_pattern_size)
   candidates = search.find_absent(surveyed, pruning.min_forced_bits(input.size))
   dictionary = Trie.of(pruning.prune(candidates))
+  if dictionary.depth > max_pattern_size { panic("the search found a pattern that's too long") }
   coder = Automaton.of(dictionary) else panic("the search found patterns that conflict")
   kept = encoder.drop_forced(coder, surveyed) else panic("the search found a pattern that occurs")
 

@@ -64,7 +64,7 @@ pub spec fn Part.is_spelled(self, bytes: [u8], width: Int) -> Bool {
 pub spec fn are_adjacent(parts: [Part], start: Int, end: Int) -> Bool {
   end == (if parts.size == 0 { start } else { parts[parts.size - 1].end })
     and every i in 0..parts.size {
-      start <= parts[i].start <= parts[i].end <= end
+      start <= parts[i].start < parts[i].end <= end
         and parts[i].start == if i == 0 { start } else { parts[i - 1].end }
     }
 }
