@@ -13,13 +13,15 @@
 pub module
 
 import leb128
-import cursor/bits
 import ./coder/automaton { Automaton }
 import ./coder/bit_string
 import ./coder/bit_writer
 import ./coder/decoder
+import ./coder/digits { is_set, peek }
 import ./coder/encoder
 import ./coder/envelope
+import ./coder/format { opens, stands_for }
+import ./coder/model
 import ./coder/pattern
 import ./coder/pruning
 import ./coder/refusal
@@ -42,6 +44,9 @@ pub type PatternSize = Int where 1 <= it <= longest_pattern
 // quicker, and usually saves less.
 pub fn compress(input: Bits, max_pattern_size: PatternSize = longest_pattern) -> List<u8> {
   claim envelope.is_intact(result)
+  claim any dictionary: Trie {
+    stands_for(result, dictionary, input) and dictionary.depth <= max_pattern_size
+  }
 
   surveyed = Survey.of(input, max_pattern_size)
   candidates = search.find_absent(surveyed, pruning.min_forced_bits(input.size))
@@ -50,9 +55,14 @@ pub fn compress(input: Bits, max_pattern_size: PatternSize = longest_pattern) ->
   coder = Automaton.of(dictionary) else panic("the search found patterns that conflict")
   kept = encoder.drop_forced(coder, surveyed) else panic("the search found a pattern that occurs")
 
-  var header = List<u8>()
-  leb128.put(edit header, u64(input.size))
-  envelope.seal(bit_writer.join([Bits.of_bytes(header), dictionary.stored, kept]).bytes)
+  var size_bytes = List<u8>()
+  leb128.put(edit size_bytes, u64(input.size))
+  header = Bits.of_bytes(size_bytes)
+  spec (stated, listed) = (header, dictionary)
+  body = bit_writer.join([header, dictionary.stored, kept])
+  stream = envelope.seal(body.bytes)
+  proof format.is_written(stream, body, stated, listed, input)
+  stream
 }
 
 // This many bits fill 256 MiB, which is some 800 million characters of lace.
@@ -63,23 +73,84 @@ pub const default_max_bits = 1 << 31
 pub fn decompress(stream: [u8], max_bits: Size = default_max_bits) -> Bits fails Refusal {
   claim if not envelope.is_intact(stream) { fails }
   claim if succeeds { result.size <= max_bits }
+  claim never panics
+  claim terminates
+
+  // It accepts just the streams that stand for some bits, and returns those.
+  claim if succeeds {
+    any dictionary: Trie { stands_for(stream, dictionary, result) }
+  }
+
+  claim every dictionary: Trie, input: Bits {
+    if stands_for(stream, dictionary, input) and input.size <= max_bits {
+      succeeds and result == input
+    }
+  }
 
   body = read_body(stream)
   if body.input_size > max_bits { fail :too_large(body.input_size) }
-  coder = Automaton.of(body.dictionary) else fail :malformed
-  (input, end) = decoder.restore_forced(
-    coder, body.bytes, body.dictionary.stored.size, body.input_size,
-  ) else fail :malformed
+  input = restore(body.dictionary, body.bytes, body.input_size) else fail :malformed
+  prove stands_for(stream, body.dictionary, input)
+  input
+}
+
+fn restore(dictionary: Trie, bytes: [u8], size: Size) -> Bits? {
+  require dictionary.stored.size <= 8 * bytes.size
+  claim if result is some(input) {
+    input.size == size and format.codes(bytes, dictionary, input)
+  }
+
+  claim every input: Bits {
+    if input.size == size and format.codes(bytes, dictionary, input) { result == some(input) }
+  }
+
+  spec plain =
+    model.restored(dictionary, digits.stretch(bytes, dictionary.stored.size, 8 * bytes.size), size)
+  prove every input: Bits {
+    if input.size == size and format.codes(bytes, dictionary, input) { input.digits() == plain }
+  } by {
+    format.is_restored(bytes, dictionary, input)
+  }
+
+  coder = try Automaton.of(dictionary)
+  (restored, end) = try decoder.restore_forced(coder, bytes, dictionary.stored.size, size)
+  prove every input: Bits {
+    if input.digits() == plain { input == restored }
+  } by {
+    bit_string.equal_by_digits(input, restored)
+  }
 
   // Bits that are left over mean that the size is wrong, and that some of the input would be lost.
-  if end.ceil_div(8) < body.bytes.size or bits.peek_at(body.bytes, end) != 0 { fail :malformed }
-  input
+  if is_padding(bytes, end) { restored } else { none }
+}
+
+fn is_padding(bytes: [u8], start: Size) -> Bool {
+  require start <= 8 * bytes.size
+  claim result
+    == (bytes.size == (start + 7) / 8
+      and every at in start..8 * bytes.size { not is_set(bytes, at) })
+
+  if start.ceil_div(8) < bytes.size { return false }
+  rest = bit_writer.top_bits(peek(bytes, start), 8 * bytes.size - start)
+  prove every at in start..8 * bytes.size { is_set(bytes, at) == has_bit(rest, 63 - (at - start)) }
+  prove if rest != 0 {
+    has_bit(rest, 63 - rest.leading_zeros()) and is_set(bytes, start + rest.leading_zeros())
+  }
+
+  rest == 0
 }
 
 // Returns the patterns that a stream lists as absent from its input, shortest first. It tests the
 // stream's size and checksum, but doesn't decode it.
 pub fn absent_patterns(stream: [u8]) -> List<Pattern> fails Refusal {
   claim if not envelope.is_intact(stream) { fails }
+  claim never panics
+  claim terminates
+  claim every size: Size, dictionary: Trie {
+    if opens(stream, size, dictionary) {
+      succeeds and every listed in result { dictionary.lists(listed.digits()) }
+    }
+  }
 
   read_body(stream).dictionary.patterns()
 }
@@ -88,10 +159,27 @@ pub fn absent_patterns(stream: [u8]) -> List<Pattern> fails Refusal {
 type Body { input_size: Size, dictionary: Trie, bytes: [u8] }
 
 fn read_body(stream: [u8]) -> Body fails Refusal {
+  claim if succeeds {
+    opens(stream, result.input_size, result.dictionary) and result.bytes == format.payload(stream)
+  }
+
+  claim every size: Size, dictionary: Trie {
+    if opens(stream, size, dictionary) {
+      succeeds and result.input_size == size and result.dictionary == dictionary
+    }
+  }
+
   bytes = envelope.open(stream)
   var at = 0
   stated_size = leb128.read(bytes, edit at) else fail :malformed
   input_size = Size.of(stated_size) else fail :malformed
-  dictionary = Trie.read(bytes[at..]) else fail :malformed
-  Body { input_size, dictionary, bytes: bytes[at..] }
+  found = Trie.read(bytes[at..])
+  prove bytes[0..] == bytes and bytes[at..] == format.payload(stream)
+  prove every dictionary: Trie {
+    if dictionary.starts(bytes[at..]) { found == some(dictionary) }
+  } by {
+    trie.reads_back(dictionary, bytes[at..], found)
+  }
+
+  Body { input_size, dictionary: found else fail :malformed, bytes: bytes[at..] }
 }

@@ -1,7 +1,70 @@
 // Laws about `compress` and `decompress` together, which hold for every input.
 
 import ./coder/envelope
-import ./lace { Bits, PatternSize }
+import ./coder/format { stands_for }
+import ./coder/model
+import ./coder/trie { Trie }
+import ./lace { Bits, Pattern, PatternSize, Refusal }
+
+// Whatever is compressed comes back, bit for bit and at its exact length.
+pub fn comes_back(input: Bits, limit: PatternSize, max_bits: Size) -> Bits fails Refusal {
+  require input.size <= max_bits
+  claim succeeds and result == input
+
+  lace.decompress(lace.compress(input, limit), max_bits)
+}
+
+spec fn is_absent(word: [Bool], text: [Bool]) -> Bool {
+  every at in 0..text.size - word.size + 1 { text[at..at + word.size] != word }
+}
+
+proof fn listed_is_absent(stream: [u8], dictionary: Trie, input: Bits, listed: Pattern) {
+  require stands_for(stream, dictionary, input), dictionary.lists(listed.digits())
+  claim is_absent(listed.digits(), input.digits()) and 1 <= listed.size <= dictionary.depth
+
+  trie.word_is_short(dictionary, listed.digits())
+  prove every at in 0..input.size - listed.size + 1 {
+    input.digits()[at..at + listed.size] != listed.digits()
+  } by {
+    model.patterns_are_absent(dictionary, input.digits(), at, at + listed.size)
+  }
+}
+
+// Every listed pattern is absent from the input, and within the limit.
+pub fn lists_absent_patterns(input: Bits, limit: PatternSize) -> List<Pattern> fails Refusal {
+  claim succeeds and every listed in result {
+    is_absent(listed.digits(), input.digits()) and listed.size <= limit
+  }
+
+  stream = lace.compress(input, limit)
+  prove every dictionary: Trie, listed: Pattern {
+    if stands_for(stream, dictionary, input) and dictionary.lists(listed.digits()) {
+      is_absent(listed.digits(), input.digits()) and listed.size <= dictionary.depth
+    }
+  } by {
+    listed_is_absent(stream, dictionary, input, listed)
+  }
+
+  lace.absent_patterns(stream)
+}
+
+// Nor can a forged stream list a pattern that occurs in the bits that it gives.
+pub fn output_avoids_patterns(stream: [u8], max_bits: Size) -> (Bits, List<Pattern>) fails Refusal {
+  claim if succeeds {
+    every listed in result.1 { is_absent(listed.digits(), result.0.digits()) }
+  }
+
+  output = lace.decompress(stream, max_bits)
+  prove every dictionary: Trie, listed: Pattern {
+    if stands_for(stream, dictionary, output) and dictionary.lists(listed.digits()) {
+      is_absent(listed.digits(), output.digits())
+    }
+  } by {
+    listed_is_absent(stream, dictionary, output, listed)
+  }
+
+  (output, lace.absent_patterns(stream))
+}
 
 fn is_refused(stream: [u8], max_bits: Size) -> Bool {
   _ = lace.decompress(stream, max_bits) catch _ { return true }
