@@ -5,11 +5,13 @@
 
 pub module
 
-part packing, unpacking
+part packing, unpacking, proofs/packing
 
 import parallel
 import ./coder/bit_writer { Writer }
+import ./coder/digits { is_clean, is_set, top }
 import ./coder/period
+import ./codes { are_letters, code_of, is_letter, packed }
 import ./lace { Bits }
 
 // No code is the start of another, and any four bits start with one of them.
@@ -39,9 +41,19 @@ pub UnfinishedMove is Shown {
 }
 
 pub fn to_bits(instructions: Str) -> Bits fails UnknownCharacter {
+  claim succeeds == are_letters(instructions.bytes)
+  claim if succeeds { result.digits() == packed(instructions.bytes) }
+
   letters = instructions.bytes
-  if period.find_in_bytes(letters) is some(length) { return pack_repeats(letters, length) }
-  if letters.size < min_shared_letters { pack(letters, 0) } else { pack_in_parts(letters, 1 << 16) }
+  input = if period.find_in_bytes(letters) is some(length) {
+    pack_repeats(letters, length)
+  } else if letters.size < min_shared_letters {
+    pack(letters)
+  } else {
+    pack_in_parts(letters, 1 << 16)
+  }
+
+  input else fail UnknownCharacter { offset: first_unknown(letters) }
 }
 
 pub fn to_text(input: Bits) -> Text fails UnfinishedMove {

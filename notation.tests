@@ -105,6 +105,11 @@ test "parts of any size give the same answers" (seed: u32, size: u16, part_size:
   expect Text.of(unpack_in_parts(input, 1 + part_size % 40)) == instructions
 }
 
+test "an unknown letter is noticed in any part" (seed: u32, at: u8, part_size: u8) {
+  instructions = any_instructions(seed, at) + "?" + any_instructions(seed, 9)
+  expect pack_in_parts(instructions, 1 + Int(part_size)) is none
+}
+
 test "any bits are read as the plain version reads them" (flags: List<Bool>, copies: u8) {
   input = bits_of(digits_of(flags).repeat(1 + copies % 20))
   if plain_to_text(input) is some(instructions) {

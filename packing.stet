@@ -38,28 +38,78 @@ const pair_sizes = by_pair((first, second) => first.code_size + second.code_size
 // Returns the code in the top bits of a byte.
 fn Symbol.top_code(self) -> u8 { @code << (8 - @code_size) }
 
-// `offset` is where the letters start in their text.
-simd fn pack(letters: [u8], offset: Size) -> Bits fails UnknownCharacter {
+// This is 0 for a letter, and not for any other byte.
+inline fn mismatch(byte: u8) -> u8 { byte ^ slot_letters[slot_of(byte)] }
+
+fn first_unknown(letters: [u8]) -> Size {
+  letters.find_where(letter => mismatch(letter) != 0) else letters.size
+}
+
+// Whether this is the letters' codes, or none because one of them is unknown.
+spec fn is_packing(input: Bits?, letters: [u8]) -> Bool {
+  (input is not none) == are_letters(letters)
+    and if input is some(bits) { bits.digits() == packed(letters) }
+}
+
+simd fn pack(letters: [u8]) -> Bits? {
+  claim is_packing(result, letters)
+
   // The last block is filled out with crosses, whose codes are cut off again at the end.
-  padding = letters.size.round_up(block_size) - letters.size
+  (blocks, rest) = (letters.size.ceil_div(block_size), letters.size % block_size)
+  padding = blocks * block_size - letters.size
   var last = [u8(Symbol.cross.letter); block_size]
-  last[..letters.size % block_size].copy_from(letters.last_items(letters.size % block_size))
+  last[..rest].copy_from(letters.last_items(rest))
+  spec padded = letters + last[block_size - padding..]
 
   var writer = Writer.new(max_code_size * (letters.size + padding))
   var words = [u64(0); block_words], sizes = [u64(0); block_words]
-  for at in 0..letters.size by block_size {
-    block = if at + block_size <= letters.size { letters[at..at + block_size] } else { last[..] }
-    if not code_block(block, edit words, edit sizes) {
-      unknown = block.find_where(letter => letter != slot_letters[slot_of(letter)])
-        else panic("a block was refused, so it has an unknown letter")
-      fail UnknownCharacter { offset: offset + at + unknown }
-    }
+  for number in 0..blocks {
+    invariant every i in 0..block_size * number { is_letter(padded[i]) }
+    invariant writer.written() == packed(padded[..block_size * number])
 
-    for k in 0..block_words { writer.put_wide(words[k], Int(sizes[k])) }
+    at = block_size * number
+    block = if at + block_size <= letters.size { letters[at..at + block_size] } else { last[..] }
+    prove block == padded[at..at + block_size]
+    if not code_block(block, edit words, edit sizes) { return none }
+    put_words(edit writer, words, sizes, proof_only(block))
+    proof codes.packed_join(padded, 0, at, at + block_size)
+    prove every i in at..at + block_size { is_letter(padded[i]) } by {
+      prove padded[i] == block[i - at]
+    }
+  }
+
+  proof {
+    codes.packed_join(padded, 0, letters.size, padded.size)
+    codes.crosses_are_short(padded, letters.size, padded.size)
+    prove padded[..letters.size] == letters
   }
 
   size = writer.size - padding * Symbol.cross.code_size
   writer.finish_at(size)
+}
+
+inline fn put_words(
+  edit writer: Writer,
+  words: [u64; block_words],
+  sizes: [u64; block_words],
+  block: ProofOnly<List<u8>>,
+) {
+  proved require block.size == block_size
+  proved require every k in 0..block_words { is_packed(block, 16 * k, 16, words[k], sizes[k]) }
+  claim writer.written() == (old writer).written() + packed(block)
+
+  for k in 0..block_words {
+    invariant writer.written() == (old writer).written() + packed(block[..16 * k])
+
+    proof {
+      unfold is_packed(block, 16 * k, 16, words[k], sizes[k])
+      codes.packed_join(block, 0, 16 * k, 16 * k + 16)
+    }
+
+    writer.put_wide(words[k], Int(sizes[k]))
+  }
+
+  prove block[..block_size] == block
 }
 
 // Looks up the codes of each two letters, and then joins neighbors until they fill words. Each
@@ -70,79 +120,224 @@ inline fn code_block(
   edit sizes: [u64; block_words],
 ) -> Bool {
   require block.size == block_size
-
-  var codes = [u8(0); block_size / 2], counts = [u8(0); block_size / 2], wrong: u8 = 0
-  for k in 0..block_size / 2 {
-    (first, second) = (block[2 * k], block[2 * k + 1])
-    wrong |= (first ^ slot_letters[slot_of(first)]) | (second ^ slot_letters[slot_of(second)])
-    pair = Int(((slot_numbers[slot_of(first)] <<% 3) | slot_numbers[slot_of(second)]) & 63)
-    (codes[k], counts[k]) = (pair_codes[pair], pair_sizes[pair])
+  claim result == are_letters(block)
+  claim if result {
+    every k in 0..block_words { is_packed(block, 16 * k, 16, words[k], sizes[k]) }
   }
 
+  var tops = [u8(0); block_size / 2], counts = [u8(0); block_size / 2], wrong: u8 = 0
+  for k in 0..block_size / 2 {
+    invariant (wrong == 0) == every i in 0..2 * k { is_letter(block[i]) }
+    invariant if wrong == 0 {
+      every j in 0..k { has_two(block, tops, counts, j) }
+    }
+
+    (first, second) = (block[2 * k], block[2 * k + 1])
+    proof {
+      slot_is_right(first)
+      slot_is_right(second)
+      if is_letter(first) and is_letter(second) { pair_is_packed(block, 2 * k) }
+    }
+
+    wrong |= mismatch(first) | mismatch(second)
+    pair = pair_of(first, second)
+    (tops[k], counts[k]) = (pair_codes[pair], pair_sizes[pair])
+  }
+
+  if wrong != 0 { return false }
+
   for k in 0..block_size / 4 {
-    (code, count) = (codes.load_le16(2 * k), counts.load_le16(2 * k))
-    codes.store_le16(2 * k, (code <<% 8) | ((code & 0xff00) >> Int(count & 15)))
-    counts.store_le16(2 * k, (count & 15) + (count >> 8))
+    invariant every j in 0..k { has_four(block, tops, counts, j) }
+    invariant every j in 2 * k..block_size / 2 { has_two(block, tops, counts, j) }
+
+    proof twos_join(block, tops, counts, k)
+    (code, count) = join_twos(tops.load_le16(2 * k), counts.load_le16(2 * k))
+    tops.store_le16(2 * k, code)
+    counts.store_le16(2 * k, count)
   }
 
   for k in 0..block_size / 8 {
-    (code, count) = (codes.load_le32(4 * k), counts.load_le32(4 * k))
-    codes.store_le32(4 * k, (code <<% 16) | ((code & 0xffff_0000) >> Int(count & 31)))
-    counts.store_le32(4 * k, (count & 31) + (count >> 16))
+    invariant every j in 0..k { has_eight(block, tops, counts, j) }
+    invariant every j in 2 * k..block_size / 4 { has_four(block, tops, counts, j) }
+
+    proof fours_join(block, tops, counts, k)
+    (code, count) = join_fours(tops.load_le32(4 * k), counts.load_le32(4 * k))
+    tops.store_le32(4 * k, code)
+    counts.store_le32(4 * k, count)
   }
 
   for k in 0..block_words {
-    (code, count) = (codes.load_le64(8 * k), counts.load_le64(8 * k))
-    words[k] = (code <<% 32) | ((code & 0xffff_ffff_0000_0000) >> Int(count & 63))
-    sizes[k] = (count & 63) + (count >> 32)
+    invariant every j in 0..k { is_packed(block, 16 * j, 16, words[j], sizes[j]) }
+
+    proof eights_join(block, tops, counts, k)
+    (words[k], sizes[k]) = join_eights(tops.load_le64(8 * k), counts.load_le64(8 * k))
   }
 
-  wrong == 0
+  true
+}
+
+inline fn pair_of(first: u8, second: u8) -> Int {
+  Int(((slot_numbers[slot_of(first)] <<% 3) | slot_numbers[slot_of(second)]) & 63)
+}
+
+// Each of these joins the codes in the halves of a number, of which the lower comes first.
+inline fn join_twos(code: u16, count: u16) -> (u16, u16) {
+  ((code <<% 8) | ((code & 0xff00) >> Int(count & 15)), (count & 15) + (count >> 8))
+}
+
+inline fn join_fours(code: u32, count: u32) -> (u32, u32) {
+  ((code <<% 16) | ((code & 0xffff_0000) >> Int(count & 31)), (count & 31) + (count >> 16))
+}
+
+inline fn join_eights(code: u64, count: u64) -> (u64, u64) {
+  (
+    (code <<% 32) | ((code & 0xffff_ffff_0000_0000) >> Int(count & 63)),
+    (count & 63) + (count >> 32),
+  )
 }
 
 // Packs letters that repeat after each `length` of them.
-fn pack_repeats(letters: [u8], length: Size) -> Bits fails UnknownCharacter {
-  once = pack(letters[..length], 0)
-  size = letters.size / length * once.size + packed_size(letters[..letters.size % length])
+fn pack_repeats(letters: [u8], length: Size) -> Bits? {
+  require 0 < length <= letters.size
+  proved require letters[length..] == letters[..letters.size - length]
+  claim is_packing(result, letters)
+
+  once = try pack(letters[..length])
+  proof {
+    codes.size_of_repeats(letters, length, letters.size)
+    codes.codes_repeat(letters, length)
+    codes.codes_are_long(letters, 0, length)
+    prove letters[..letters.size] == letters
+  }
+
+  size = letters.size / length * once.size + try packed_size(letters[..letters.size % length])
   var writer = Writer.new(size)
   writer.append(once.bytes, 0, once.size)
+  prove writer.written() == once.digits()
   writer.repeat(once.size, size - once.size)
+  prove writer.written()[0..] == writer.written()
+  proof digits.same_repeats(writer.written(), packed(letters), once.size)
   writer.finish()
 }
 
-// Shares the letters among the cores. The parts are measured first, so that each can be written
-// straight to its place.
-fn pack_in_parts(letters: [u8], part_size: Size) -> Bits fails UnknownCharacter {
+// Returns where each part starts, and then where the last one ends.
+fn cuts_of(size: Size, part_size: Size) -> List<Size> {
   require part_size > 0
+  claim result.size > 0 and result[0] == 0 and result[result.size - 1] == size
+  claim every k in 0..result.size { result[k] <= size }
+  claim every k in 1..result.size { result[k - 1] < result[k] <= result[k - 1] + part_size }
 
-  starts = running_totals(parallel.map(letters.chunks(part_size).list(), packed_size))
+  var cuts: List<Size> = [0], at: Size = 0
+  while at < size {
+    invariant at <= size and cuts.size > 0 and cuts[0] == 0 and cuts[cuts.size - 1] == at
+    invariant every k in 0..cuts.size { cuts[k] <= size }
+    invariant every k in 1..cuts.size { cuts[k - 1] < cuts[k] <= cuts[k - 1] + part_size }
+
+    at = min(at + part_size, size)
+    cuts.push(at)
+  }
+
+  cuts
+}
+
+// Shares the letters among the cores. The parts are checked and measured first, so that each can be
+// written straight to its place.
+fn pack_in_parts(letters: [u8], part_size: Size) -> Bits? {
+  require part_size > 0
+  claim is_packing(result, letters)
+
+  cuts = cuts_of(letters.size, part_size)
+  sizes =
+    parallel.filled_by(cuts.size - 1, part => packed_size(letters[cuts[part]..cuts[part + 1]]))
+  var starts: List<Size> = [0]
+  for part, size in sizes {
+    invariant starts.size == part + 1 and every i in 0..cuts[part] { is_letter(letters[i]) }
+    invariant every k in 0..part + 1 { starts[k] == packed(letters[..cuts[k]]).size }
+
+    spec own = letters[cuts[part]..cuts[part + 1]]
+    prove size == packed_size(own)
+    proof codes.packed_join(letters, 0, cuts[part], cuts[part + 1])
+    starts.push(starts[part] + try size)
+    prove every i in cuts[part]..cuts[part + 1] { is_letter(letters[i]) } by {
+      prove letters[i] == own[i - cuts[part]]
+    }
+  }
+
   size = starts[starts.size - 1]
+  prove letters[..letters.size] == letters and size == packed(letters).size
   var bytes = List.filled(size.ceil_div(8), u8(0))
+  bounds: List<Int> = starts.map(start => start.ceil_div(8))
+  parallel.parts(edit bytes, bounds, (part, edit target) => {
+    invariant every at in 0..min(8 * bounds[part], size) {
+      has_bit(bytes[at / 8], 7 - at % 8) == packed(letters)[at]
+    }
 
-  // A part writes each byte that starts in it, and four more letters finish the last of those.
-  parallel.parts(edit bytes, starts.map(start => start.ceil_div(8)), (part, edit target) => {
-    offset = part * part_size
-    packed = pack(letters[offset..].first_items(part_size + 4), offset)
-    bit_writer.fill_from(packed.bytes, starts[part].round_up(8) - starts[part], edit target)
+    pack_part(letters, cuts[part], cuts[part + 1], starts[part], edit target)
   })
 
+  proof digits.bits_of_bytes(bytes)
   Bits.first(bytes, size)
 }
 
-simd fn packed_size(letters: [u8]) -> Int {
-  var total = 0
-  for chunk in letters.chunks(1 << 13) {
-    var size: u16 = 0
-    for letter in chunk { size += slot_sizes[slot_of(letter)] & 7 }
-    total += size
+// A part writes each byte that starts in it, and four more letters finish the last of those. Its
+// own codes begin at the bit `first`.
+fn pack_part(letters: [u8], start: Size, end: Size, first: Size, edit target: [u8]) {
+  require start <= end <= letters.size
+  proved require are_letters(letters) and first == packed(letters[..start]).size
+  proved require target.size == (packed(letters[..end]).size + 7) / 8 - (first + 7) / 8
+  spec skipped = (first + 7) / 8
+  spec all = packed(letters)
+  claim every at in 8 * skipped..min(8 * (skipped + target.size), all.size) {
+    has_bit(target[at / 8 - skipped], 7 - at % 8) == all[at]
   }
 
-  total
+  further = min(end + 4, letters.size)
+  own = pack(letters[start..further]) else panic("the letters have been checked")
+  bit_writer.fill_from(own.bytes, first.round_up(8) - first, edit target)
+  proof {
+    part_of_packed(letters, start, further)
+    codes.packed_join(letters, 0, end, further)
+    codes.codes_are_long(letters, end, further)
+    prove letters[..letters.size] == letters
+    prove min(8 * (skipped + target.size), all.size) <= first + own.size
+    prove every at in 8 * skipped..min(8 * (skipped + target.size), all.size) {
+      has_bit(target[at / 8 - skipped], 7 - at % 8) == all[at]
+    } by {
+      digits.bit_of_byte(target, at - 8 * skipped)
+      prove all[at] == own.digits()[at - first]
+    }
+  }
 }
 
-// Returns where each part starts, and then where the last one ends.
-fn running_totals(sizes: [Int]) -> List<Int> {
-  var totals: List<Int> = [0]
-  for part, size in sizes { totals.push(totals[part] + size) }
-  totals
+// Returns none if a letter is unknown.
+simd fn packed_size(letters: [u8]) -> Size? {
+  claim (result is not none) == are_letters(letters)
+  claim if result is some(size) { size == packed(letters).size }
+
+  var total: Size = 0, start: Size = 0
+  while start < letters.size {
+    invariant start <= letters.size
+      and total <= 4 * start
+      and total == packed(letters[..start]).size
+    invariant every i in 0..start { is_letter(letters[i]) }
+
+    chunk = letters[start..].first_items(1 << 13)
+    var size: u16 = 0, wrong: u8 = 0
+    for at, letter in chunk {
+      invariant size <= 7 * at
+        and (wrong == 0) == every i in start..start + at { is_letter(letters[i]) }
+      invariant if wrong == 0 { total + size == packed(letters[..start + at]).size }
+
+      proof slot_is_right(letter)
+      proof codes.one_more(letters, 0, start + at)
+      size += slot_sizes[slot_of(letter)] & 7
+      wrong |= mismatch(letter)
+    }
+
+    if wrong != 0 { return none }
+    (total, start) = (total + size, start + chunk.size)
+  }
+
+  prove letters[..letters.size] == letters
+  total
 }

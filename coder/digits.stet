@@ -198,3 +198,16 @@ pub proof fn repeats_on(text: [Bool], longer: [Bool], period: Int) {
     }
   }
 }
+
+// Two texts that repeat are the same if their first repeats are.
+pub proof fn same_repeats(a: [Bool], b: [Bool], period: Int) {
+  require repeats(a, period), repeats(b, period), 0 < period <= a.size, a.size == b.size
+  require a[..period] == b[..period]
+  claim a == b
+
+  prove every at in 0..a.size { a[at] == b[at] } by {
+    repeats_first(a, period, at)
+    repeats_first(b, period, at)
+    prove a[..period][at % period] == b[..period][at % period]
+  }
+}
