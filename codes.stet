@@ -122,3 +122,147 @@ pub proof fn codes_repeat(letters: [u8], length: Int) {
     all[at] == rest[at - once.size] and all[at - once.size] == rest[at - once.size]
   }
 }
+
+// The plain reader gathers a code behind a 1, which marks its size. This is the letter that a whole
+// code stands for.
+pub spec fn letter_of(gathered: Int) -> u8? {
+  match gathered {
+    0b1_00 => 'C'
+    0b1_01 => 'T'
+    0b1_100 => 'P'
+    0b1_101 => ' '
+    0b1_1100 => '<'
+    0b1_1101 => '>'
+    0b1_111 => '\n'
+    else => none
+  }
+}
+
+// What it has gathered after some more bits. That's 1 at the end of a code.
+pub spec fn left_after(gathered: Int, bits: [Bool]) -> Int {
+  opaque
+
+  decreases bits.size
+  claim bits.size > 0 or result == gathered
+
+  if bits.size == 0 { return gathered }
+  longer = 2 * left_after(gathered, bits[..bits.size - 1]) + Int(bits[bits.size - 1])
+  if letter_of(longer) is none { longer } else { 1 }
+}
+
+// The letters that it finishes on the way.
+pub spec fn unpacked(gathered: Int, bits: [Bool]) -> [u8] {
+  opaque
+
+  decreases bits.size
+  claim bits.size > 0 or result == []
+
+  if bits.size == 0 { return [] }
+  before = bits[..bits.size - 1]
+  longer = 2 * left_after(gathered, before) + Int(bits[bits.size - 1])
+  if letter_of(longer) is some(letter) {
+    unpacked(gathered, before) + [letter]
+  } else {
+    unpacked(gathered, before)
+  }
+}
+
+pub proof fn one_more_bit(gathered: Int, bits: [Bool], at: Int) {
+  require 0 <= at < bits.size
+
+  spec longer = 2 * left_after(gathered, bits[..at]) + Int(bits[at])
+  claim left_after(gathered, bits[..at + 1]) == if letter_of(longer) is none { longer } else { 1 }
+  claim unpacked(gathered, bits[..at + 1])
+    == if letter_of(longer) is some(letter) {
+      unpacked(gathered, bits[..at]) + [letter]
+    } else {
+      unpacked(gathered, bits[..at])
+    }
+
+  prove bits[..at + 1][..at] == bits[..at]
+  unfold left_after(gathered, bits[..at + 1])
+  unfold unpacked(gathered, bits[..at + 1])
+}
+
+pub proof fn readings_join(gathered: Int, first: [Bool], second: [Bool]) {
+  decreases second.size
+
+  spec middle = left_after(gathered, first)
+  claim left_after(gathered, first + second) == left_after(middle, second)
+  claim unpacked(gathered, first + second) == unpacked(gathered, first) + unpacked(middle, second)
+
+  if second.size == 0 {
+    prove first + second == first
+  } else {
+    (last, all) = (second.size - 1, first + second)
+    readings_join(gathered, first, second[..last])
+    one_more_bit(middle, second, last)
+    one_more_bit(gathered, all, all.size - 1)
+    prove all[..all.size - 1] == first + second[..last]
+    prove all[..all.size] == all and second[..second.size] == second
+  }
+}
+
+proof fn code_reads_back(letter: u8) {
+  require is_letter(letter)
+  claim left_after(1, code_of(letter)) == 1 and unpacked(1, code_of(letter)) == [letter]
+
+  code = code_of(letter)
+  one_more_bit(1, code, 0)
+  one_more_bit(1, code, 1)
+  if code.size > 2 { one_more_bit(1, code, 2) }
+  if code.size > 3 { one_more_bit(1, code, 3) }
+  prove code[..code.size] == code
+}
+
+// The plain reader undoes the plain writer.
+pub proof fn letters_read_back(letters: [u8]) {
+  require are_letters(letters)
+  decreases letters.size
+  claim left_after(1, packed(letters)) == 1 and unpacked(1, packed(letters)) == letters
+
+  if letters.size > 0 {
+    (before, last) = (letters[..letters.size - 1], letters[letters.size - 1])
+    letters_read_back(before)
+    code_reads_back(last)
+    readings_join(1, packed(before), code_of(last))
+    unfold packed(letters)
+    prove before + [last] == letters
+  }
+}
+
+// The bits of a code that isn't finished.
+pub spec fn started(gathered: Int) -> [Bool] {
+  match gathered {
+    0b1_0 => [false]
+    0b1_1 => [true]
+    0b1_10 => [true, false]
+    0b1_11 => [true, true]
+    0b1_110 => [true, true, false]
+    else => []
+  }
+}
+
+// The plain writer undoes the plain reader, but for a code that isn't finished.
+pub proof fn bits_read_back(bits: [Bool]) {
+  decreases bits.size
+
+  spec left = left_after(1, bits)
+  claim (left == 1 or started(left).size > 0) and are_letters(unpacked(1, bits))
+  claim packed(unpacked(1, bits)) + started(left) == bits
+
+  if bits.size > 0 {
+    (before, bit) = (bits[..bits.size - 1], bits[bits.size - 1])
+    bits_read_back(before)
+    one_more_bit(1, bits, bits.size - 1)
+    prove bits[..bits.size] == bits and before + [bit] == bits
+    (earlier, gathered) = (unpacked(1, before), left_after(1, before))
+    if letter_of(2 * gathered + Int(bit)) is some(letter) {
+      prove is_letter(letter) and code_of(letter) == started(gathered) + [bit]
+      prove (earlier + [letter])[..earlier.size] == earlier
+      unfold packed(earlier + [letter])
+    } else {
+      prove started(left) == started(gathered) + [bit]
+    }
+  }
+}

@@ -5,13 +5,13 @@
 
 pub module
 
-part packing, unpacking, proofs/packing
+part packing, unpacking, proofs/packing, proofs/unpacking
 
 import parallel
 import ./coder/bit_writer { Writer }
-import ./coder/digits { is_clean, is_set, top }
+import ./coder/digits { is_clean, low, stretch, top }
 import ./coder/period
-import ./codes { are_letters, code_of, is_letter, packed }
+import ./codes { are_letters, code_of, is_letter, left_after, packed, unpacked }
 import ./lace { Bits }
 
 // No code is the start of another, and any four bits start with one of them.
@@ -57,6 +57,9 @@ pub fn to_bits(instructions: Str) -> Bits fails UnknownCharacter {
 }
 
 pub fn to_text(input: Bits) -> Text fails UnfinishedMove {
+  claim succeeds == (left_after(1, input.digits()) == 1)
+  claim if succeeds { result.bytes == unpacked(1, input.digits()) }
+
   if unpack_repeats(input) is some(letters) { return Text.of(letters) }
   is_short = input.size < 2 * min_shared_letters
   Text.of(if is_short { unpack(input.bytes, input.size) } else { unpack_in_parts(input, 1 << 15) })

@@ -1,9 +1,12 @@
-// Laws about `compress` and `decompress` together, which hold for every input.
+// Laws about several of the package's calls together, which hold for every input.
 
+import ./coder/bit_string
 import ./coder/envelope
 import ./coder/format { stands_for }
 import ./coder/model
 import ./coder/trie { Trie }
+import ./codes { are_letters }
+import ./notation { UnfinishedMove, UnknownCharacter }
 import ./lace { Bits, Pattern, PatternSize, Refusal }
 
 // Whatever is compressed comes back, bit for bit and at its exact length.
@@ -98,4 +101,25 @@ pub fn refuses_changed_byte(
   proof envelope.changed_byte_is_noticed(stream, at, byte)
   stream[at] = byte
   is_refused(stream, max_bits)
+}
+
+// Instructions read back the same, and only an unknown character is refused.
+pub fn instructions_come_back(instructions: Str) -> Text fails UnknownCharacter | UnfinishedMove {
+  claim succeeds == are_letters(instructions.bytes)
+  claim if succeeds { result == instructions }
+
+  input = notation.to_bits(instructions)
+  proof codes.letters_read_back(instructions.bytes)
+  notation.to_text(input)
+}
+
+// So do any bits that `to_text` accepts.
+pub fn bits_come_back(input: Bits) -> Bits? fails UnknownCharacter {
+  claim succeeds and if result is some(again) { again == input }
+
+  instructions = notation.to_text(input) catch _ { return none }
+  proof codes.bits_read_back(input.digits())
+  again = notation.to_bits(instructions)
+  proof bit_string.equal_by_digits(again, input)
+  again
 }

@@ -200,7 +200,7 @@ simd fn follow_bytes(
       clip = output.clip(count)
       proof {
         what_was_written(coder.dictionary, kept, size, before, replayed, after, output.written())
-        byte_of(kept, at)
+        digits.byte_of(kept, at)
         unfold is_right(coder.dictionary, before.state, kept[at], clip, count, after.state)
       }
 
@@ -267,7 +267,7 @@ inline fn replay(
         memory.size,
         there.state,
       )
-      byte_of(kept, at)
+      digits.byte_of(kept, at)
       writes(dictionary, kept, size, here, so_far, there, text)
       goes_on(dictionary, kept, size, from, origin, here, so_far, there, so_far + text)
     }

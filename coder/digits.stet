@@ -75,6 +75,15 @@ pub proof fn bit_of_byte(bytes: [u8], at: Int) {
   unfold is_set(bytes, at)
 }
 
+pub proof fn byte_of(bytes: [u8], at: Int) {
+  require 0 <= at < bytes.size
+  claim stretch(bytes, 8 * at, 8 * at + 8) == low(u64(bytes[at]), 8)
+
+  prove every k in 0..8 { is_set(bytes, 8 * at + k) == has_bit(bytes[at], 7 - k) } by {
+    bit_of_byte(bytes, 8 * at + k)
+  }
+}
+
 pub proof fn bits_of_bytes(bytes: [u8]) {
   claim every at in 0..8 * bytes.size {
     is_set(bytes, at) == has_bit(bytes[at / 8], 7 - at % 8)

@@ -224,15 +224,6 @@ spec fn Pages.are_right(self, dictionary: Trie) -> Bool {
     }
 }
 
-proof fn byte_of(kept: [u8], at: Int) {
-  require 0 <= at < kept.size
-  claim stretch(kept, 8 * at, 8 * at + 8) == digits.low(u64(kept[at]), 8)
-
-  prove every k in 0..8 { digits.is_set(kept, 8 * at + k) == has_bit(kept[at], 7 - k) } by {
-    digits.bit_of_byte(kept, 8 * at + k)
-  }
-}
-
 // An advance from the start that can go no further has the plain decoder's answer.
 proof fn ends_as_plain(
   dictionary: Trie,
