@@ -343,6 +343,7 @@ simd fn follow(
 ) -> Cursor {
   require from.at <= end <= 8 * kept.size
   proved require is_state(coder.dictionary, from.state)
+  claim terminates
   claim advances(
     coder.dictionary,
     kept,

@@ -318,6 +318,7 @@ simd fn follow(
 ) -> Cursor? {
   require end <= size <= 8 * bytes.size
   proved require from.is_reached(coder.dictionary, bytes, size)
+  claim terminates
   claim if result is some(to) {
     advances(coder.dictionary, bytes, size, from, (old kept).written(), to, kept.written())
       and end <= to.at <= max(from.at, end + max_run)

@@ -76,6 +76,15 @@ test "the two searches agree on an input that repeats" (seed: u32, max_size: Wid
   expect found(repeating_digits(seed), each(max_size, 56), 1 + Int(least % 12)).is_sorted()
 }
 
+test "sharing any of the contexts finds the same patterns" (
+  seed: u32,
+  max_size: Width,
+  min_shared: u8,
+) {
+  surveyed = Survey.of(bits_of(wordy_digits(seed, 600)), max_size)
+  expect in_order(find_by_tallies(surveyed, 1, min_shared % 40)) == find_absent(surveyed, 1)
+}
+
 test "the patterns from both halves of a shared search are kept" {
   set_time_limit(120s)
 

@@ -21,7 +21,14 @@ type Search {
   found: List<Candidate> = [],
 }
 
-fn find_by_tallies(surveyed: Survey, min_forced_bits: Int) -> List<Candidate> {
+// A context with this many tallies has its halves searched on different cores.
+const min_shared_tallies = 1 << 17
+
+fn find_by_tallies(
+  surveyed: Survey,
+  min_forced_bits: Int,
+  min_shared: Size = min_shared_tallies,
+) -> List<Candidate> {
   input = surveyed.input
   max_size = surveyed.width
   early_count = min(max_size - 1, input.size)
@@ -35,26 +42,91 @@ fn find_by_tallies(surveyed: Survey, min_forced_bits: Int) -> List<Candidate> {
 
   tallied = followers_of(tallies)
   early_places = (u64(1) << early_count) - 1
-  search.explore(Context { bits: pattern.empty, early_places, tallied }, edit tallies)
-  search.found
+  search.explore_in_rounds(
+    Context { bits: pattern.empty, early_places, tallied },
+    edit tallies,
+    min_shared,
+  )
+}
+
+// Shares the search among the cores. Each round splits every context that has `min_shared` tallies,
+// and explores the others to their ends.
+simd fn Search.explore_in_rounds(
+  self,
+  root: Context,
+  edit tallies: [Tally],
+  min_shared: Size,
+) -> List<Candidate> {
+  // The tallies between each two bounds belong to one context, or to none if that's finished.
+  var contexts: List<Context?> = [root], bounds: List<Int> = [0, tallies.size]
+  var found = List<Candidate>()
+  for _ in 0..@max_size {
+    outcomes = parallel.map_parts(edit tallies, bounds, (part, edit own) => {
+      var search = copy self, halves: Halves? = none
+      if contexts[part] is some(context) {
+        if own.size < min_shared {
+          search.explore(context, edit own)
+        } else {
+          halves = search.split(context, edit own)
+        }
+      }
+
+      (search.found, halves)
+    })
+
+    var next_bounds: List<Int> = [0]
+    contexts.clear()
+    for part, (more, halves) in take outcomes {
+      found.append(more)
+      if halves is some(both) {
+        contexts.push(both.with_zero)
+        next_bounds.push(bounds[part] + both.middle)
+      }
+
+      contexts.push(halves?.with_one)
+      next_bounds.push(bounds[part + 1])
+    }
+
+    if next_bounds.size == bounds.size { break }
+    bounds = next_bounds
+  }
+
+  found
 }
 
 // Finds the patterns that end in this context and one more bit. `tallies` has the context's
 // windows.
 simd fn Search.explore(edit self, context: Context, edit tallies: [Tally]) {
   decreases pattern.max_size - context.bits.size
+  claim terminates
+
+  halves = @split(context, edit tallies) else return
+  @explore(halves.with_zero, edit tallies[..halves.middle])
+  @explore(halves.with_one, edit tallies[halves.middle..])
+}
+
+// A context with each bit before it. The second one's tallies start at `middle`.
+type Halves { with_zero: Context, with_one: Context, middle: Size }
+
+// Adds the context's pattern if just one bit follows it. Returns its halves if they're worth
+// searching.
+inline fn Search.split(edit self, context: Context, edit tallies: [Tally]) -> Halves? {
+  claim if result is some(halves) {
+    halves.with_zero.bits.size == context.bits.size + 1
+      and halves.with_one.bits.size == context.bits.size + 1
+  }
 
   zeros = context.tallied.zeros + (context.early_places & ~@early_ones).count_ones()
   ones = context.tallied.ones + (context.early_places & @early_ones).count_ones()
-  if max(zeros, ones) < @min_forced_bits { return }
+  if max(zeros, ones) < @min_forced_bits { return none }
   if zeros == 0 or ones == 0 {
     absent = context.bits.followed_by(if zeros == 0 { 0 } else { 1 })
     @found.push(Candidate { pattern: absent, forced_bits: zeros + ones })
-    return
+    return none
   }
 
   distance = context.bits.size + 1
-  if distance >= @max_size { return }
+  if distance >= @max_size { return none }
 
   // A place with no bit that far before it drops out of both halves, as the shifts bring in zeros.
   (middle, after_one) = partition(edit tallies, distance)
@@ -73,27 +145,8 @@ simd fn Search.explore(edit self, context: Context, edit tallies: [Tally]) {
     tallied: after_one,
   }
 
-  if tallies.size < min_shared_tallies {
-    // allow(may-not-terminate): each call adds a bit to the context, so it's at most 56 deep.
-    @explore(with_zero, edit tallies[..middle])
-    @explore(with_one, edit tallies[middle..])
-    return
-  }
-
-  fresh = Search { max_size: @max_size, min_forced_bits: @min_forced_bits, early_ones: @early_ones }
-  halves = parallel.map_parts(edit tallies, [0, middle, tallies.size], (side, edit half) => {
-    var search = copy fresh
-
-    // allow(may-not-terminate): this adds a bit too.
-    search.explore(if side == 0 { with_zero } else { with_one }, edit half)
-    search.found
-  })
-
-  for found in take halves { @found.append(found) }
+  Halves { with_zero, with_one, middle }
 }
-
-// A context with this many tallies has its halves searched on different cores.
-const min_shared_tallies = 1 << 17
 
 // Moves the tallies that have a 0 at `distance` in front of those that have a 1. Returns where the
 // second group starts, and how its windows end. That bit is hard to predict, so nothing branches on

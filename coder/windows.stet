@@ -51,10 +51,14 @@ pub fn tally(parts: [Part], width: Width, batch_size: Size = 1 << 12) -> List<Ta
 
 // Phrases that differ still share most of their pieces.
 simd fn count_pieces(phrases: [Counted<Phrase>], width: Width) -> Counter<Phrase> {
+  claim terminates
+
   var pieces = Counter<Phrase>.new(min(phrases.size, 100_000), Phrase {})
   for entry in phrases {
     var rest = copy entry.key
     while rest.size() > 0 {
+      decreases rest.size()
+
       piece = rest.take_piece(width)
       _ = pieces.add(piece, piece.digest(), entry.count)
     }
@@ -83,6 +87,8 @@ inline fn tallies_of(windows: [Counted<u64>]) -> List<Tally> {
   for window in windows {
     var left = u64(window.count)
     while left > 0 {
+      decreases left
+
       place = min((left.bit_width() - 1) / 5, 7)
       digit = min(left >> (5 * place), 31)
       tallies.push(Tally { word: (window.key << 8) | (u64(place) << 5) | digit })
