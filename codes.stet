@@ -266,3 +266,12 @@ pub proof fn bits_read_back(bits: [Bool]) {
     }
   }
 }
+
+pub proof fn letters_are_few(bits: [Bool]) {
+  claim 2 * unpacked(1, bits).size <= bits.size
+
+  letters = unpacked(1, bits)
+  bits_read_back(bits)
+  codes_are_long(letters, 0, letters.size)
+  prove letters[0..letters.size] == letters
+}

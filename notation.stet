@@ -41,6 +41,8 @@ pub UnfinishedMove is Shown {
 }
 
 pub fn to_bits(instructions: Str) -> Bits fails UnknownCharacter {
+  claim never panics
+  claim terminates
   claim succeeds == are_letters(instructions.bytes)
   claim if succeeds { result.digits() == packed(instructions.bytes) }
 
@@ -57,6 +59,8 @@ pub fn to_bits(instructions: Str) -> Bits fails UnknownCharacter {
 }
 
 pub fn to_text(input: Bits) -> Text fails UnfinishedMove {
+  claim never panics
+  claim terminates
   claim succeeds == (left_after(1, input.digits()) == 1)
   claim if succeeds { result.bytes == unpacked(1, input.digits()) }
 

@@ -222,16 +222,12 @@ fn pack_repeats(letters: [u8], length: Size) -> Bits? {
 
 // Returns where each part starts, and then where the last one ends.
 fn cuts_of(size: Size, part_size: Size) -> List<Size> {
-  require part_size > 0
-  claim result.size > 0 and result[0] == 0 and result[result.size - 1] == size
-  claim every k in 0..result.size { result[k] <= size }
-  claim every k in 1..result.size { result[k - 1] < result[k] <= result[k - 1] + part_size }
+  require 0 < part_size < 1 << 32
+  claim are_cuts(result, size)
 
   var cuts: List<Size> = [0], at: Size = 0
   while at < size {
-    invariant at <= size and cuts.size > 0 and cuts[0] == 0 and cuts[cuts.size - 1] == at
-    invariant every k in 0..cuts.size { cuts[k] <= size }
-    invariant every k in 1..cuts.size { cuts[k - 1] < cuts[k] <= cuts[k - 1] + part_size }
+    invariant at <= size and are_cuts(cuts, at)
 
     at = min(at + part_size, size)
     cuts.push(at)
@@ -243,26 +239,11 @@ fn cuts_of(size: Size, part_size: Size) -> List<Size> {
 // Shares the letters among the cores. The parts are checked and measured first, so that each can be
 // written straight to its place.
 fn pack_in_parts(letters: [u8], part_size: Size) -> Bits? {
-  require part_size > 0
+  require 0 < part_size < 1 << 32
   claim is_packing(result, letters)
 
   cuts = cuts_of(letters.size, part_size)
-  sizes =
-    parallel.filled_by(cuts.size - 1, part => packed_size(letters[cuts[part]..cuts[part + 1]]))
-  var starts: List<Size> = [0]
-  for part, size in sizes {
-    invariant starts.size == part + 1 and every i in 0..cuts[part] { is_letter(letters[i]) }
-    invariant every k in 0..part + 1 { starts[k] == packed(letters[..cuts[k]]).size }
-
-    spec own = letters[cuts[part]..cuts[part + 1]]
-    prove size == packed_size(own)
-    proof codes.packed_join(letters, 0, cuts[part], cuts[part + 1])
-    starts.push(starts[part] + try size)
-    prove every i in cuts[part]..cuts[part + 1] { is_letter(letters[i]) } by {
-      prove letters[i] == own[i - cuts[part]]
-    }
-  }
-
+  starts = try starts_of(letters, cuts)
   size = starts[starts.size - 1]
   prove letters[..letters.size] == letters and size == packed(letters).size
   var bytes = List.filled(size.ceil_div(8), u8(0))
@@ -277,6 +258,36 @@ fn pack_in_parts(letters: [u8], part_size: Size) -> Bits? {
 
   proof digits.bits_of_bytes(bytes)
   Bits.first(bytes, size)
+}
+
+// Returns how many bits come before each cut, or none if a letter is unknown.
+fn starts_of(letters: [u8], cuts: [Size]) -> List<Size>? {
+  proved require are_cuts(cuts, letters.size)
+  claim (result is not none) == are_letters(letters)
+  claim if result is some(starts) {
+    starts.size == cuts.size
+      and are_bounds(starts, 4 * letters.size)
+      and every k in 0..cuts.size { starts[k] == packed(letters[..cuts[k]]).size }
+  }
+
+  sizes =
+    parallel.filled_by(cuts.size - 1, part => packed_size(letters[cuts[part]..cuts[part + 1]]))
+  var starts: List<Size> = [0]
+  for part, size in sizes {
+    invariant starts.size == part + 1 and every i in 0..cuts[part] { is_letter(letters[i]) }
+    invariant every k in 0..part + 1 { starts[k] == packed(letters[..cuts[k]]).size }
+    invariant are_bounds(starts, starts[part])
+
+    spec own = letters[cuts[part]..cuts[part + 1]]
+    prove size == packed_size(own)
+    proof codes.packed_join(letters, 0, cuts[part], cuts[part + 1])
+    starts.push(starts[part] + try size)
+    prove every i in cuts[part]..cuts[part + 1] { is_letter(letters[i]) } by {
+      prove letters[i] == own[i - cuts[part]]
+    }
+  }
+
+  starts
 }
 
 // A part writes each byte that starts in it, and four more letters finish the last of those. Its

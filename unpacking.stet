@@ -136,8 +136,9 @@ fn unpack(bytes: [u8], size: Size) -> List<Ascii> fails UnfinishedMove {
   claim if succeeds { result == unpacked(1, stretch(bytes, 0, size)) }
 
   var letters = List<Ascii>.filled(max_letters_per_byte * size.ceil_div(8), 0)
-  (count, carry) = unpack_bytes(bytes[..size / 8], 0, edit letters)
   proof one_more_part(bytes, 0, size / 8)
+  proof codes.letters_are_few(bits_to(bytes, size / 8))
+  (count, carry) = unpack_bytes(bytes[..size / 8], 0, edit letters)
   letters.truncate(count)
   unpack_end(bytes, size, carry, edit letters)
   letters
@@ -170,8 +171,9 @@ fn unpack_end(bytes: [u8], size: Size, carry: Carry, edit letters: List<Ascii>)
 // The lowest byte of `carries` is the carry.
 inline fn read_byte(byte: u8, edit carries: u64) -> read Finished {
   proved require is_carry(Int(carries % 256))
-  claim identical(result, tables.readings[byte].finished[Int(old carries % 256) / 8])
-  claim carries % 256 == tables.readings[byte].next(Int(old carries % 256) / 8)
+  spec k = Int(old carries % 64) / 8
+  claim identical(result, tables.readings[byte].finished[k])
+  claim carries % 256 == tables.readings[byte].next(k)
 
   carry = Int(carries & 56)
   prove carry == carries % 256 and carries & 63 == carry
@@ -182,6 +184,7 @@ inline fn read_byte(byte: u8, edit carries: u64) -> read Finished {
 // Writes the letters that the bytes finish, and returns how many there are and the last carry.
 simd fn unpack_bytes(bytes: [u8], first: Carry, edit letters: [Ascii]) -> (Size, Carry) {
   proved require is_carry(first)
+  proved require unpacked(gathered(first), bits_to(bytes, bytes.size)).size <= letters.size
   claim result.0 <= letters.size
     and reads(first, bits_to(bytes, bytes.size), letters[..result.0], result.1)
 
@@ -217,6 +220,7 @@ simd fn unpack_bytes(bytes: [u8], first: Carry, edit letters: [Ascii]) -> (Size,
       and reads(first, bits_to(bytes, later), letters[..count], Int(carries % 256))
 
     proof one_more_byte(bytes, later, first, Int(carries % 256))
+    proof letters_grow(bytes, first, later + 1)
     spec before = letters[..count]
     finished = read_byte(bytes[later], edit carries)
     for k in 0..Int(finished.count) {
@@ -267,6 +271,12 @@ fn unpack_repeats(input: Bits) -> List<Ascii>? {
   last = unpack(input.bytes, input.size % length) catch _ { return none }
   repeats = input.size / length
   var letters = List<Ascii>()
+  proof {
+    codes.letters_are_few(stretch(input.bytes, 0, length))
+    codes.letters_are_few(stretch(input.bytes, 0, input.size % length))
+    prove repeats * once.size <= repeats * length <= input.size
+  }
+
   letters.reserve_exact(repeats * once.size + last.size)
   spec bits = input.digits()
   prove bits[..length] == stretch(input.bytes, 0, length)
@@ -318,13 +328,10 @@ fn unpack_in_parts(input: Bits, part_size: Size) -> List<Ascii> fails Unfinished
 
 // Returns the carry at each cut, and how many letters are finished before it.
 fn measure_parts(bytes: [u8], cuts: [Size]) -> (List<Carry>, List<Int>) {
-  require cuts.size > 0, cuts[0] == 0
-  proved require every k in 1..cuts.size {
-    cuts[k - 1] < cuts[k] <= bytes.size and cuts[k] - cuts[k - 1] < 1 << 32
-  }
-
+  proved require are_cuts(cuts, cuts.last() else 0) and cuts[cuts.size - 1] <= bytes.size
   claim result.0.size == cuts.size and result.1.size == cuts.size
   claim every k in 0..cuts.size { counts(0, bits_to(bytes, cuts[k]), result.1[k], result.0[k]) }
+  claim are_bounds(result.1, 4 * bytes.size)
 
   // A reader that starts in the middle of a code soon falls into step, so a part's carry can be
   // guessed from the bytes just before it. A part whose guess was wrong is measured again.
@@ -337,6 +344,7 @@ fn measure_parts(bytes: [u8], cuts: [Size]) -> (List<Carry>, List<Int>) {
   for part, (guess, counted) in guesses {
     invariant carries.size == part + 1 and starts.size == part + 1
     invariant every k in 0..part + 1 { counts(0, bits_to(bytes, cuts[k]), starts[k], carries[k]) }
+    invariant are_bounds(starts, 4 * bytes.size)
 
     own = bytes[cuts[part]..cuts[part + 1]]
     (count, carry) = if guess == carries[part] {
@@ -347,6 +355,7 @@ fn measure_parts(bytes: [u8], cuts: [Size]) -> (List<Carry>, List<Int>) {
 
     prove counts(carries[part], bits_to(own, own.size), count, carry)
     proof one_more_part(bytes, cuts[part], cuts[part + 1])
+    proof codes.letters_are_few(bits_to(bytes, cuts[part + 1]))
     carries.push(carry)
     starts.push(starts[part] + count)
   }

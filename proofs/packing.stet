@@ -157,3 +157,18 @@ proof fn part_of_packed(letters: [u8], start: Int, end: Int) {
   codes.packed_join(letters, 0, start, end)
   codes.packed_join(letters, 0, end, letters.size)
 }
+
+// Whether these rise from 0 to `end`, in steps that are short enough to count letters in.
+spec fn are_cuts(cuts: [Int], end: Int) -> Bool {
+  are_bounds(cuts, end)
+    and cuts[cuts.size - 1] == end
+    and every k in 1..cuts.size { cuts[k] - cuts[k - 1] < 1 << 32 }
+}
+
+// Whether these start at 0, never fall, and are at most `limit`.
+spec fn are_bounds(bounds: [Int], limit: Int) -> Bool {
+  bounds.size > 0
+    and bounds[0] == 0
+    and (every k in 0..bounds.size { 0 <= bounds[k] <= bounds[bounds.size - 1] <= limit })
+    and every k in 1..bounds.size { bounds[k - 1] <= bounds[k] }
+}

@@ -74,6 +74,15 @@ proof fn one_more_byte(bytes: [u8], at: Int, first: Int, carry: Int) {
   codes.readings_join(gathered(first), bits_to(bytes, at), low(u64(bytes[at]), 8))
 }
 
+proof fn letters_grow(bytes: [u8], first: Int, end: Int) {
+  require 0 <= end <= bytes.size
+  claim unpacked(gathered(first), bits_to(bytes, end)).size
+    <= unpacked(gathered(first), bits_to(bytes, bytes.size)).size
+
+  digits.stretches_join(bytes, 0, 8 * end, 8 * bytes.size)
+  codes.readings_join(gathered(first), bits_to(bytes, end), stretch(bytes, 8 * end, 8 * bytes.size))
+}
+
 // Reading some of the bytes carries on from reading those before them.
 proof fn one_more_part(bytes: [u8], start: Int, end: Int) {
   require 0 <= start <= end <= bytes.size
