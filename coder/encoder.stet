@@ -13,6 +13,8 @@ import ./phrases { Part, Phrase }
 import ./survey { Survey }
 import ./trie { Trie }
 
+must only panic explicitly
+
 // Where the encoder is in the automaton and in the input, and where it started.
 type Cursor { state: State, at: Size, origin: ProofOnly<Size> }
 
@@ -144,7 +146,7 @@ simd fn drop_in_phrases(coder: Automaton, bytes: [u8], width: Width, part: Part)
     }
 
     codes.push(try drop_in_phrase(coder, width, entry.key, edit scratch))
-    total += scratch.size * entry.count
+    total = add_copies(total, scratch.size, entry.count) else panic("a part's counts are in range")
   }
 
   var kept = Writer.new(total)
@@ -184,6 +186,10 @@ simd fn drop_in_phrases(coder: Automaton, bytes: [u8], width: Width, part: Part)
   }
 
   kept.finish()
+}
+
+inline fn add_copies(total: Size, size: Size, count: Int) -> Size? {
+  Size.of(try total.checked_add(try size.checked_mul(count)))
 }
 
 inline fn drop_in_phrase(
@@ -285,6 +291,8 @@ fn skip_repeats(
 
   count = (input.size - second.at) / length
   kept_each = kept.size - kept_before
+  proof keeps_no_more(coder.dictionary, input.bytes, input.size, first, lead_in, second, once)
+  prove 0 <= count * kept_each <= count * length <= input.size
   kept.repeat(kept_each, count * kept_each)
   last = Cursor { ..second, at: second.at + count * length }
   proof {

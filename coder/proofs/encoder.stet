@@ -138,6 +138,28 @@ proof fn same_top(a: u64, b: u64, count: Int) {
   prove every k in 0..count { has_bit(a, 63 - k) == has_bit(b, 63 - k) }
 }
 
+proof fn keeps_no_more(
+  dictionary: Trie,
+  bytes: [u8],
+  size: Int,
+  from: Cursor,
+  before: [Bool],
+  to: Cursor,
+  now: [Bool],
+) {
+  require from.is_reached(dictionary, bytes, size), from.at <= to.at <= size
+  require advances(dictionary, bytes, size, from, before, to, now)
+  claim now.size - before.size <= to.at - from.at
+
+  digits.stretches_join(bytes, from.origin, from.at, to.at)
+  model.join_runs(
+    dictionary,
+    model.start(dictionary),
+    stretch(bytes, from.origin, from.at),
+    stretch(bytes, from.at, to.at),
+  )
+}
+
 // Input that repeats keeps bits that repeat.
 proof fn repeats_advance(
   dictionary: Trie,
