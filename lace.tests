@@ -1,6 +1,8 @@
 import random
 import ./bench/pieces
-import ./coder/samples { all_digits, bits_of, repeating_digits, wordy_digits }
+import ./coder/samples {
+  all_digits, bits_of, noise_digits, patterns_of, repeating_digits, wordy_digits,
+}
 import ./notation
 import ./plain { plain_body }
 
@@ -131,6 +133,47 @@ test "so is every forged stream with two bytes of trie and kept bits" {
   for rest in 0..1 << 16 {
     expect_refused_or_sound(envelope.seal([9, u8(rest / 256), u8(rest % 256)]))
   }
+}
+
+// Returns a stream whose trie has these patterns, and whose kept bits are any digits at all.
+fn forged_with(words: [Text], kept: Str, input_size: Int) -> List<u8> {
+  forged(u64(input_size), "{Trie.of(patterns_of(words.sorted())).stored}{kept}")
+}
+
+// The plain version keeps no state. It returns `size` digits, and how many kept digits they took.
+fn plainly_restored(words: [Text], kept: Str, size: Size) -> (Text, Size) {
+  var digits = "", used: Size = 0
+  while digits.size < size {
+    if words.first_where(word => digits.ends_with(word[..word.size - 1])) is some(word) {
+      digits.add(if word.ends_with("0") { "1" } else { "0" })
+    } else {
+      digits.add(if used < kept.size { kept[used..used + 1] } else { "0" })
+      used += 1
+    }
+  }
+
+  (digits, used)
+}
+
+// Whole bytes are only decoded at once if there are over a thousand of them, and repeats are only
+// skipped if the kept bits repeat.
+test "a long forged stream is accepted just when its size fits its kept bits" {
+  set_time_limit(120s)
+  choices: List<List<Text>> = [[], ["11"], ["000", "10101", "11"], ["101", "1001", "10001", "11"]]
+  words = choices[each(0..4)]
+  kept = if each(false, true) { noise_digits(1, 20_000) } else { noise_digits(2, 100).repeat(200) }
+  (digits, used) = plainly_restored(words, kept, 19_000)
+  expect decompress(forged_with(words, kept[..used], 19_000)) == bits_of(digits)
+
+  expect decompress(forged_with(words, kept[..used - 8], 19_000)) fails :malformed
+  expect decompress(forged_with(words, kept[..used] + "1", 19_000)) fails :malformed
+  expect decompress(forged_with(words, kept, each(0, 9000, default_max_bits))) fails :malformed
+}
+
+test "a long stream's trie can be anything" (trie_start: [u8; 3], seed: u32, size: u16) {
+  kept = if seed % 2 == 0 { noise_digits(seed, 12_000) } else { repeating_digits(seed) }
+  trie_digits = "{Bits.of_bytes(trie_start.list())}"[..seed % 24]
+  expect_refused_or_sound(forged(size % 20_000, "{trie_digits}{"0".repeat(seed % 40)}{kept}"))
 }
 
 test "long inputs come back, under any limit" (seed: u32, limit: PatternSize) {
