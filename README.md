@@ -55,14 +55,22 @@ These are rough times for other input, from test/megabytes.stet and slow/large_d
 Lace repeats itself, so compressing a long strip takes not much more than its own size in memory. Input that seldom repeats, such as noise, takes about 85 times its size.
 
 ## What's proved
-- A stream is refused unless it starts as this format's do, has the size that it states, and passes its checksum. `compress` always returns one that does all three.
-- A stream from `compress` is refused if any of its end is missing, or if any one of its bytes has changed (proved.stet).
-- `decompress` never returns more than `max_bits` bits.
-- No stream can crash the code that tests its size and checksum.
+These hold for every input, and for each fast path that an input might take. The laws that join several calls are in proved.stet.
 
-## What's only checked or tested
-- That no listed pattern occurs in the input is checked on every call of `compress`, which would panic before it returned such a stream. The check passes over each stretch that repeats an earlier one, and finding those is only tested. The patterns' absence is also tested by a plain search.
-- That everything comes back bit for bit, at its exact length, is tested on every input of up to 10 bits, on generated ones, and on the megabytes above. It isn't proved, and nor is it proved that `decompress` accepts anything.
-- Whole streams are tested against a plain `compress` (plain.tests). The search, the encoder and the decoder are each tested against plain versions too, and pruning against every other choice of up to eight patterns.
-- That a forged stream with a good checksum can't crash the decoder is tested, on every two bytes of trie and kept bits, and on real streams with bits flipped.
-- The notation is tested for its round trip and against plain versions, and the speed is only measured.
+- **The round trip.** If `compress` returns a stream, `decompress` accepts it and returns the same bits at the same length, as long as `max_bits` allows that many.
+- **Every pattern that `absent_patterns` lists for such a stream is absent from the input,** and is within the limit. The search isn't proved. Instead its answer is checked on every call of `compress`, which would panic before it returned a wrong stream. That check is proved to catch every occurrence, even in the repeats and phrases that it doesn't read bit by bit.
+- **No stream can crash or hang `decompress` or `absent_patterns`,** even one that's forged, and `decompress` never returns more than `max_bits` bits. This leaves out running out of memory, which only `max_bits` guards against.
+- `decompress` accepts just the streams that stand for some bits within `max_bits` (coder/format.stet), and returns those bits. Even a forged stream can't list a pattern that occurs in them.
+- A stream is refused unless it starts as this format's do, has the size that it states, and passes its checksum. So a stream from `compress` is refused if any of its end is missing, or if any one of its bytes has changed.
+- **The notation's round trip.** `to_bits` accepts just the texts of its seven characters, and `to_text` gives each of them back. Any bits that `to_text` accepts come back too. Neither can crash or hang, short of running out of memory.
+- Two `Bits` are equal exactly when they have the same bits.
+
+The encoder and the decoder are proved against a model that takes one bit at a time (coder/model.stet), and so is the notation (codes.stet). The longer proofs are in coder/proofs/ and proofs/.
+
+## What's only tested
+- **That `compress` returns, and doesn't panic.** Each of its loops and its one recursion is proved to end, and no guard in the automaton or the encoder can fail. But it would panic if the search gave a wrong pattern, if the encoder refused an input that has none of the patterns, or if a guard failed in cutting and counting phrases, searching, pruning or building the trie. It's run on every input of up to 10 bits, on generated ones, and on the megabytes above.
+- **That it compresses at all.** A stream with no patterns would satisfy every proof. That the search finds all the shortest absent patterns, with no shorter one inside them, is tested against a plain search. That each kept pattern pays for itself is tested against every other choice of up to eight patterns. Whole streams are tested against a plain `compress` (plain.tests).
+- That `absent_patterns` leaves out none of a stream's patterns, and lists them shortest first.
+- Which `Refusal` a bad stream gets, and which offset an unknown character gets.
+- `Bits.parse`, and the printing of bits and patterns as digits.
+- The speed, the constant work for each bit and the use of memory are only measured.
