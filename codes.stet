@@ -44,10 +44,6 @@ pub spec fn packed(letters: [u8]) -> [Bool] {
 pub proof fn one_more(letters: [u8], start: Int, at: Int) {
   require 0 <= start <= at < letters.size
   claim packed(letters[start..at + 1]) == packed(letters[start..at]) + code_of(letters[at])
-
-  prove letters[start..at + 1][..at - start] == letters[start..at]
-
-  unfold packed(letters[start..at + 1])
 }
 
 pub proof fn packed_join(letters: [u8], start: Int, middle: Int, end: Int) {
@@ -55,11 +51,7 @@ pub proof fn packed_join(letters: [u8], start: Int, middle: Int, end: Int) {
   decreases end
   claim packed(letters[start..end]) == packed(letters[start..middle]) + packed(letters[middle..end])
 
-  if middle < end {
-    packed_join(letters, start, middle, end - 1)
-    one_more(letters, start, end - 1)
-    one_more(letters, middle, end - 1)
-  }
+  if middle < end { packed_join(letters, start, middle, end - 1) }
 }
 
 pub proof fn crosses_are_short(letters: [u8], start: Int, end: Int) {
@@ -67,10 +59,7 @@ pub proof fn crosses_are_short(letters: [u8], start: Int, end: Int) {
   decreases end
   claim packed(letters[start..end]).size == 2 * (end - start)
 
-  if start < end {
-    crosses_are_short(letters, start, end - 1)
-    one_more(letters, start, end - 1)
-  }
+  if start < end { crosses_are_short(letters, start, end - 1) }
 }
 
 pub proof fn codes_are_long(letters: [u8], start: Int, end: Int) {
@@ -78,10 +67,7 @@ pub proof fn codes_are_long(letters: [u8], start: Int, end: Int) {
   decreases end
   claim packed(letters[start..end]).size >= 2 * (end - start)
 
-  if start < end {
-    codes_are_long(letters, start, end - 1)
-    one_more(letters, start, end - 1)
-  }
+  if start < end { codes_are_long(letters, start, end - 1) }
 }
 
 // The first `end` letters of a text that repeats are some whole repeats, and then the start of one.
@@ -96,13 +82,6 @@ pub proof fn size_of_repeats(letters: [u8], length: Int, end: Int) {
   if end >= length {
     size_of_repeats(letters, length, end - length)
     packed_join(letters, 0, length, end)
-    prove letters[length..end] == letters[..end - length]
-    prove (end - length) / length == end / length - 1 and (end - length) % length == end % length
-    prove every i in length..end { is_letter(letters[i]) } by {
-      prove letters[i] == letters[..end - length][i - length]
-    }
-  } else {
-    prove end / length == 0 and end % length == end
   }
 }
 
@@ -113,14 +92,8 @@ pub proof fn codes_repeat(letters: [u8], length: Int) {
   spec once = packed(letters[..length])
   claim once.is_prefix_of(packed(letters)) and repeats(packed(letters), once.size)
 
-  (all, rest) = (packed(letters), packed(letters[length..]))
-  prove letters[0..letters.size] == letters
   packed_join(letters, 0, length, letters.size)
   packed_join(letters, 0, letters.size - length, letters.size)
-  prove all[once.size..] == rest and all[..rest.size] == rest
-  prove every at in once.size..all.size {
-    all[at] == rest[at - once.size] and all[at - once.size] == rest[at - once.size]
-  }
 }
 
 // The plain reader gathers a code behind a 1, which marks its size. This is the letter that a whole
@@ -178,10 +151,6 @@ pub proof fn one_more_bit(gathered: Int, bits: [Bool], at: Int) {
     } else {
       unpacked(gathered, bits[..at])
     }
-
-  prove bits[..at + 1][..at] == bits[..at]
-  unfold left_after(gathered, bits[..at + 1])
-  unfold unpacked(gathered, bits[..at + 1])
 }
 
 pub proof fn readings_join(gathered: Int, first: [Bool], second: [Bool]) {
@@ -191,28 +160,15 @@ pub proof fn readings_join(gathered: Int, first: [Bool], second: [Bool]) {
   claim left_after(gathered, first + second) == left_after(middle, second)
   claim unpacked(gathered, first + second) == unpacked(gathered, first) + unpacked(middle, second)
 
-  if second.size == 0 {
-    prove first + second == first
-  } else {
+  if second.size == 0 {} else {
     (last, all) = (second.size - 1, first + second)
     readings_join(gathered, first, second[..last])
-    one_more_bit(middle, second, last)
-    one_more_bit(gathered, all, all.size - 1)
-    prove all[..all.size - 1] == first + second[..last]
-    prove all[..all.size] == all and second[..second.size] == second
   }
 }
 
 proof fn code_reads_back(letter: u8) {
   require is_letter(letter)
   claim left_after(1, code_of(letter)) == 1 and unpacked(1, code_of(letter)) == [letter]
-
-  code = code_of(letter)
-  one_more_bit(1, code, 0)
-  one_more_bit(1, code, 1)
-  if code.size > 2 { one_more_bit(1, code, 2) }
-  if code.size > 3 { one_more_bit(1, code, 3) }
-  prove code[..code.size] == code
 }
 
 // The plain reader undoes the plain writer.
@@ -226,8 +182,6 @@ pub proof fn letters_read_back(letters: [u8]) {
     letters_read_back(before)
     code_reads_back(last)
     readings_join(1, packed(before), code_of(last))
-    unfold packed(letters)
-    prove before + [last] == letters
   }
 }
 
@@ -254,16 +208,6 @@ pub proof fn bits_read_back(bits: [Bool]) {
   if bits.size > 0 {
     (before, bit) = (bits[..bits.size - 1], bits[bits.size - 1])
     bits_read_back(before)
-    one_more_bit(1, bits, bits.size - 1)
-    prove bits[..bits.size] == bits and before + [bit] == bits
-    (earlier, gathered) = (unpacked(1, before), left_after(1, before))
-    if letter_of(2 * gathered + Int(bit)) is some(letter) {
-      prove is_letter(letter) and code_of(letter) == started(gathered) + [bit]
-      prove (earlier + [letter])[..earlier.size] == earlier
-      unfold packed(earlier + [letter])
-    } else {
-      prove started(left) == started(gathered) + [bit]
-    }
   }
 }
 
@@ -273,5 +217,4 @@ pub proof fn letters_are_few(bits: [Bool]) {
   letters = unpacked(1, bits)
   bits_read_back(bits)
   codes_are_long(letters, 0, letters.size)
-  prove letters[0..letters.size] == letters
 }

@@ -90,7 +90,6 @@ pub fn decompress(stream: [u8], max_bits: Size = default_max_bits) -> Bits fails
   body = read_body(stream)
   if body.input_size > max_bits { fail :too_large(body.input_size) }
   input = restore(body.dictionary, body.bytes, body.input_size) else fail :malformed
-  prove stands_for(stream, body.dictionary, input)
   input
 }
 
@@ -132,7 +131,6 @@ fn is_padding(bytes: [u8], start: Size) -> Bool {
 
   if start.ceil_div(8) < bytes.size { return false }
   rest = bit_writer.top_bits(peek(bytes, start), 8 * bytes.size - start)
-  prove every at in start..8 * bytes.size { is_set(bytes, at) == has_bit(rest, 63 - (at - start)) }
   prove if rest != 0 {
     has_bit(rest, 63 - rest.leading_zeros()) and is_set(bytes, start + rest.leading_zeros())
   }
@@ -174,7 +172,6 @@ fn read_body(stream: [u8]) -> Body fails Refusal {
   stated_size = leb128.read(bytes, edit at) else fail :malformed
   input_size = Size.of(stated_size) else fail :malformed
   found = Trie.read(bytes[at..])
-  prove bytes[0..] == bytes and bytes[at..] == format.payload(stream)
   prove every dictionary: Trie {
     if dictionary.starts(bytes[at..]) { found == some(dictionary) }
   } by {

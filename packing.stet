@@ -69,19 +69,14 @@ simd fn pack(letters: [u8]) -> Bits? {
 
     at = block_size * number
     block = if at + block_size <= letters.size { letters[at..at + block_size] } else { last[..] }
-    prove block == padded[at..at + block_size]
     if not code_block(block, edit words, edit sizes) { return none }
     put_words(edit writer, words, sizes, proof_only(block))
     proof codes.packed_join(padded, 0, at, at + block_size)
-    prove every i in at..at + block_size { is_letter(padded[i]) } by {
-      prove padded[i] == block[i - at]
-    }
   }
 
   proof {
     codes.packed_join(padded, 0, letters.size, padded.size)
     codes.crosses_are_short(padded, letters.size, padded.size)
-    prove padded[..letters.size] == letters
   }
 
   size = writer.size - padding * Symbol.cross.code_size
@@ -99,17 +94,10 @@ inline fn put_words(
   claim writer.written() == (old writer).written() + packed(block)
 
   for k in 0..block_words {
-    invariant writer.written() == (old writer).written() + packed(block[..16 * k])
-
-    proof {
-      unfold is_packed(block, 16 * k, 16, words[k], sizes[k])
-      codes.packed_join(block, 0, 16 * k, 16 * k + 16)
-    }
+    proof codes.packed_join(block, 0, 16 * k, 16 * k + 16)
 
     writer.put_wide(words[k], Int(sizes[k]))
   }
-
-  prove block[..block_size] == block
 }
 
 // Looks up the codes of each two letters, and then joins neighbors until they fill words. Each
@@ -157,6 +145,7 @@ inline fn code_block(
   }
 
   for k in 0..block_size / 8 {
+    // The joining is done in place, so the numbers from here on are still the last round's.
     invariant every j in 0..k { has_eight(block, tops, counts, j) }
     invariant every j in 2 * k..block_size / 4 { has_four(block, tops, counts, j) }
 
@@ -167,8 +156,6 @@ inline fn code_block(
   }
 
   for k in 0..block_words {
-    invariant every j in 0..k { is_packed(block, 16 * j, 16, words[j], sizes[j]) }
-
     proof eights_join(block, tops, counts, k)
     (words[k], sizes[k]) = join_eights(tops.load_le64(8 * k), counts.load_le64(8 * k))
   }
@@ -206,16 +193,12 @@ fn pack_repeats(letters: [u8], length: Size) -> Bits? {
   proof {
     codes.size_of_repeats(letters, length, letters.size)
     codes.codes_repeat(letters, length)
-    codes.codes_are_long(letters, 0, length)
-    prove letters[..letters.size] == letters
   }
 
   size = letters.size / length * once.size + try packed_size(letters[..letters.size % length])
   var writer = Writer.new(size)
   writer.append(once.bytes, 0, once.size)
-  prove writer.written() == once.digits()
   writer.repeat(once.size, size - once.size)
-  prove writer.written()[0..] == writer.written()
   proof digits.same_repeats(writer.written(), packed(letters), once.size)
   writer.finish()
 }
@@ -227,8 +210,6 @@ fn cuts_of(size: Size, part_size: Size) -> List<Size> {
 
   var cuts: List<Size> = [0], at: Size = 0
   while at < size {
-    invariant at <= size and are_cuts(cuts, at)
-
     at = min(at + part_size, size)
     cuts.push(at)
   }
@@ -245,7 +226,6 @@ fn pack_in_parts(letters: [u8], part_size: Size) -> Bits? {
   cuts = cuts_of(letters.size, part_size)
   starts = try starts_of(letters, cuts)
   size = starts[starts.size - 1]
-  prove letters[..letters.size] == letters and size == packed(letters).size
   var bytes = List.filled(size.ceil_div(8), u8(0))
   bounds: List<Int> = starts.map(start => start.ceil_div(8))
   parallel.parts(edit bytes, bounds, (part, edit target) => {
@@ -256,7 +236,6 @@ fn pack_in_parts(letters: [u8], part_size: Size) -> Bits? {
     pack_part(letters, cuts[part], cuts[part + 1], starts[part], edit target)
   })
 
-  proof digits.bits_of_bytes(bytes)
   Bits.first(bytes, size)
 }
 
@@ -276,15 +255,9 @@ fn starts_of(letters: [u8], cuts: [Size]) -> List<Size>? {
   for part, size in sizes {
     invariant starts.size == part + 1 and every i in 0..cuts[part] { is_letter(letters[i]) }
     invariant every k in 0..part + 1 { starts[k] == packed(letters[..cuts[k]]).size }
-    invariant are_bounds(starts, starts[part])
 
-    spec own = letters[cuts[part]..cuts[part + 1]]
-    prove size == packed_size(own)
     proof codes.packed_join(letters, 0, cuts[part], cuts[part + 1])
     starts.push(starts[part] + try size)
-    prove every i in cuts[part]..cuts[part + 1] { is_letter(letters[i]) } by {
-      prove letters[i] == own[i - cuts[part]]
-    }
   }
 
   starts

@@ -35,14 +35,8 @@ fn Tables.new() -> Tables {
   var readings = [Reading { finished: [Finished {}; 8], carries: 0 }; 256]
   var countings = [u64(0); 256]
   for byte in 0..256 {
-    invariant every done in 0..byte {
-      every k in 0..6 {
-        readings[done].suits(done, k) and readings[done].is_counted(countings[done], k)
-      }
-    }
-
     reading = Reading.of(u8(byte))
-    prove every k in 0..6 { is_carry(reading.next(k)) } by { prove reading.suits(byte, k) }
+    prove every k in 0..6 { is_carry(reading.next(k)) }
     countings[byte] = reading.counting()
     readings[byte] = reading
   }
@@ -61,13 +55,9 @@ fn Reading.of(byte: u8) -> Reading {
     carries[k] = u8(unpack_bits(byte, 8, 8 * k, edit letters))
     finished[k].letters[..letters.size].copy_from(letters)
     finished[k].count = u32(letters.size)
-    prove finished[k].letters[..letters.size] == letters
-      and low(u64(byte), 8)[..8] == low(u64(byte), 8)
-    proof { unfold is_right(byte, 8 * k, finished[k], carries[k]) }
   }
 
   reading = Reading { finished, carries: carries.load_le64(0) }
-  prove every k in 0..6 { reading.next(k) == carries[k] } by { cases k }
   reading
 }
 
@@ -77,12 +67,7 @@ fn Reading.counting(self) -> u64 {
 
   var fields = [u64(0); 6]
   for k in 0..6 {
-    invariant every done in 0..k {
-      fields[done] == 64 * @finished[done].count + 10 * (@next(done) / 8) and fields[done] < 1024
-    }
-
     next = (@carries >> (8 * k)) % 256 / 8
-    prove next == @next(k) / 8
     fields[k] = 64 * u64(@finished[k].count) + 10 * next
   }
 
@@ -91,7 +76,7 @@ fn Reading.counting(self) -> u64 {
 
 fn side_by_side(fields: [u64; 6]) -> u64 {
   proved require every k in 0..6 { fields[k] < 1024 }
-  claim every k in 0..6 { (result >> (10 * k)) % 1024 == fields[k] } by { cases k }
+  claim every k in 0..6 { (result >> (10 * k)) % 1024 == fields[k] }
 
   var word: u64 = 0
   for k in 0..6 { word |= fields[k] <<% (10 * k) }
@@ -110,7 +95,6 @@ fn unpack_bits(byte: u8, count: Int, carry: Carry, edit letters: List<Ascii>) ->
     invariant carried_bits.has(code) and code == left_after(gathered(carry), bits[..at])
     invariant letters == old letters + unpacked(gathered(carry), bits[..at])
 
-    proof codes.one_more_bit(gathered(carry), bits, at)
     prove Int(bits[at]) == (byte >> (7 - at)) & 1
     code = 2 * code + ((byte >> (7 - at)) & 1)
     proof letter_is_right(code)
@@ -120,7 +104,6 @@ fn unpack_bits(byte: u8, count: Int, carry: Carry, edit letters: List<Ascii>) ->
     }
   }
 
-  prove bits[..count] == bits
   8 * (carried_bits.find(code) else panic("the codes leave a gap"))
 }
 
@@ -136,7 +119,6 @@ fn unpack(bytes: [u8], size: Size) -> List<Ascii> fails UnfinishedMove {
   claim if succeeds { result == unpacked(1, stretch(bytes, 0, size)) }
 
   var letters = List<Ascii>.filled(max_letters_per_byte * size.ceil_div(8), 0)
-  proof one_more_part(bytes, 0, size / 8)
   proof codes.letters_are_few(bits_to(bytes, size / 8))
   (count, carry) = unpack_bytes(bytes[..size / 8], 0, edit letters)
   letters.truncate(count)
@@ -155,7 +137,6 @@ fn unpack_end(bytes: [u8], size: Size, carry: Carry, edit letters: List<Ascii>)
   proof if size % 8 != 0 {
     digits.byte_of(bytes, size / 8)
     digits.stretches_join(bytes, 0, size / 8 * 8, size)
-    prove stretch(bytes, size / 8 * 8, size) == low(u64(bytes[size / 8]), 8)[..size % 8]
     codes.readings_join(1, bits_to(bytes, size / 8), stretch(bytes, size / 8 * 8, size))
   }
 
@@ -176,7 +157,6 @@ inline fn read_byte(byte: u8, edit carries: u64) -> read Finished {
   claim carries % 256 == tables.readings[byte].next(k)
 
   carry = Int(carries & 56)
-  prove carry == carries % 256 and carries & 63 == carry
   carries = tables.readings[byte].carries >> Int(carries & 63)
   tables.readings[byte].finished[carry / 8]
 }
@@ -192,6 +172,7 @@ simd fn unpack_bytes(bytes: [u8], first: Carry, edit letters: [Ascii]) -> (Size,
 
   // While there's room, each byte stores four letters, and the next overwrites any that were spare.
   while at + 8 <= bytes.size and count + 32 <= letters.size {
+    // The spare letters are all past `count`, so those before it are the plain reader's.
     invariant at <= bytes.size and count <= letters.size
     invariant reads(first, bits_to(bytes, at), letters[..count], Int(carries % 256))
 
@@ -203,11 +184,9 @@ simd fn unpack_bytes(bytes: [u8], first: Carry, edit letters: [Ascii]) -> (Size,
       invariant reads(first, bits_to(bytes, at + k), before + room[..used], Int(carries % 256))
 
       proof one_more_byte(bytes, at + k, first, Int(carries % 256))
-      spec so_far = room[..used]
       finished = read_byte(bytes[at + k], edit carries)
       room[used..used + 4].copy_from(finished.letters)
       used += finished.count
-      prove room[..used] == so_far + finished.letters[..Int(finished.count)]
     }
 
     spec added = room[..used]
@@ -221,18 +200,12 @@ simd fn unpack_bytes(bytes: [u8], first: Carry, edit letters: [Ascii]) -> (Size,
 
     proof one_more_byte(bytes, later, first, Int(carries % 256))
     proof letters_grow(bytes, first, later + 1)
-    spec before = letters[..count]
     finished = read_byte(bytes[later], edit carries)
-    for k in 0..Int(finished.count) {
-      invariant count + k <= letters.size and letters[..count + k] == before + finished.letters[..k]
-
-      letters[count + k] = finished.letters[k]
-    }
+    for k in 0..Int(finished.count) { letters[count + k] = finished.letters[k] }
 
     count += finished.count
   }
 
-  prove carries & 56 == carries % 256
   (count, Int(carries & 56))
 }
 
@@ -251,10 +224,6 @@ simd fn count_letters(bytes: [u8], first: Carry) -> (Size, Carry) {
     proof one_more_byte(bytes, at, first, carry)
     proof tables.are_right(byte, carry / 8)
     field = tables.countings[byte] >> Int(field & 63)
-    prove field % 1024
-      == 64 * tables.readings[byte].finished[carry / 8].count
-        + 10 * (tables.readings[byte].next(carry / 8) / 8)
-    prove field & 63 == field % 1024 % 64 and field & (15 * 64) == field % 1024 / 64 * 64
     total += field & (15 * 64)
     spec carry = tables.readings[byte].next(carry / 8)
   }
@@ -271,20 +240,14 @@ fn unpack_repeats(input: Bits) -> List<Ascii>? {
   last = unpack(input.bytes, input.size % length) catch _ { return none }
   repeats = input.size / length
   var letters = List<Ascii>()
-  proof {
-    codes.letters_are_few(stretch(input.bytes, 0, length))
-    codes.letters_are_few(stretch(input.bytes, 0, input.size % length))
-    prove repeats * once.size <= repeats * length <= input.size
-  }
+  proof codes.letters_are_few(stretch(input.bytes, 0, length))
 
   letters.reserve_exact(repeats * once.size + last.size)
   spec bits = input.digits()
-  prove bits[..length] == stretch(input.bytes, 0, length)
   for done in 0..repeats {
     invariant done * length <= bits.size and reads(0, bits[..done * length], letters, 0)
 
     proof {
-      prove (done + 1) * length <= bits.size
       later_repeat(bits, length, done, length)
       codes.readings_join(1, bits[..done * length], bits[..length])
     }
@@ -296,7 +259,6 @@ fn unpack_repeats(input: Bits) -> List<Ascii>? {
     prove bits[..input.size % length] == stretch(input.bytes, 0, input.size % length)
     later_repeat(bits, length, repeats, input.size % length)
     codes.readings_join(1, bits[..repeats * length], bits[..input.size % length])
-    prove bits[..repeats * length + input.size % length] == bits
   }
 
   letters.extend(last)
@@ -344,7 +306,6 @@ fn measure_parts(bytes: [u8], cuts: [Size]) -> (List<Carry>, List<Int>) {
   for part, (guess, counted) in guesses {
     invariant carries.size == part + 1 and starts.size == part + 1
     invariant every k in 0..part + 1 { counts(0, bits_to(bytes, cuts[k]), starts[k], carries[k]) }
-    invariant are_bounds(starts, 4 * bytes.size)
 
     own = bytes[cuts[part]..cuts[part + 1]]
     (count, carry) = if guess == carries[part] {
@@ -353,7 +314,6 @@ fn measure_parts(bytes: [u8], cuts: [Size]) -> (List<Carry>, List<Int>) {
       count_letters(own, carries[part])
     }
 
-    prove counts(carries[part], bits_to(own, own.size), count, carry)
     proof one_more_part(bytes, cuts[part], cuts[part + 1])
     proof codes.letters_are_few(bits_to(bytes, cuts[part + 1]))
     carries.push(carry)

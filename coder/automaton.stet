@@ -50,7 +50,6 @@ inline fn Step.followed_by(self, second: Step) -> Step {
 
   run = digits.follow_with(@run(), @run_size(), second.run())
   size = @run_size() + second.run_size()
-  prove is_clean(run, size)
   proof size_fits_below(run, size)
   Step { word: run | u64(size), next: second.next }
 }
@@ -108,9 +107,6 @@ pub simd fn Automaton.of(dictionary: Trie) -> Automaton? {
   // still listed has gained a bit in each round.
   places[..count].reverse()
   for _ in 0..max_run {
-    invariant count <= places.size and has_every_step(dictionary, steps)
-    invariant every i in 0..count { is_place(dictionary, places[i]) }
-
     if count == 0 { break }
     count = join_runs(dictionary, edit steps, edit places[..count])
   }
@@ -137,7 +133,6 @@ inline fn link_children(dictionary: Trie, edit nodes: [Node], edit targets: [Tar
 
   stored = dictionary.stored.bytes
   var child: Size = 1
-  proof none_is_linked(dictionary, targets)
   for word in 0..stored.size.ceil_div(8) {
     invariant child == dictionary.child(64 * word) and is_linked(dictionary, nodes, targets, child)
 
@@ -145,7 +140,6 @@ inline fn link_children(dictionary: Trie, edit nodes: [Node], edit targets: [Tar
     spec var from = 0
     while ones != 0 {
       invariant 0 <= from <= 64 and child == dictionary.child(64 * word + from)
-      invariant is_linked(dictionary, nodes, targets, child)
       invariant every k in 0..64 {
         has_bit(ones, k) == (k >= from and dictionary.has_edge(64 * word + k))
       }
@@ -153,19 +147,12 @@ inline fn link_children(dictionary: Trie, edit nodes: [Node], edit targets: [Tar
       decreases ones
 
       edge = 64 * word + masks.first_set_bit(ones)
-      prove every place in 64 * word + from..edge { not dictionary.has_edge(place) } by {
-        prove not has_bit(ones, place - 64 * word)
-      }
+      prove every place in 64 * word + from..edge { not dictionary.has_edge(place) }
 
       proof no_edges_between(dictionary, 64 * word + from, edge)
-      proof model.edge_to_child(dictionary, edge)
       link_child(dictionary, edge, child, edit nodes, edit targets)
       spec from = edge - 64 * word + 1
       (child, ones) = (child + 1, masks.clear_first_set_bit(ones))
-    }
-
-    prove every place in 64 * word + from..64 * word + 64 { not dictionary.has_edge(place) } by {
-      prove not has_bit(ones, place - 64 * word)
     }
 
     proof no_edges_between(dictionary, 64 * word + from, 64 * word + 64)
@@ -187,7 +174,6 @@ inline fn link_child(
   claim is_linked(dictionary, nodes, targets, child + 1)
 
   proof {
-    unfold is_linked(dictionary, nodes, targets, child)
     model.edge_to_child(dictionary, edge)
     if edge >= 2 { edge_leads_there(dictionary, edge / 2) }
   }
@@ -201,8 +187,6 @@ inline fn link_child(
     } by {
       one_more_link(dictionary, place, edge)
     }
-
-    unfold is_linked(dictionary, nodes, targets, child + 1)
   }
 }
 
@@ -234,11 +218,8 @@ inline fn inherit_targets(
 
   // The nodes come a level at a time, so a fallback's targets are known when they're needed.
   for node in 1..nodes.size {
-    invariant is_inherited(dictionary, nodes, targets, node)
     invariant count <= 2 * node and lists_places(dictionary, places, count, node)
 
-    proof model.own_is_target(dictionary, 2 * node)
-    proof model.own_is_target(dictionary, 2 * node + 1)
     can_be_reached = targets[2 * node] + targets[2 * node + 1] > 0
     state = try inherit(dictionary, node, edit nodes, edit targets)
     list_places(dictionary, state, can_be_reached, edit places, edit count)
@@ -264,8 +245,6 @@ inline fn inherit(
   proof {
     edge_leads_there(dictionary, node)
     model.fallback_is_target(dictionary, edge / 2)
-    model.fallback_is_target(dictionary, node)
-    prove model.is_sound_at(dictionary, edge / 2)
     unfold model.fallback(dictionary, node)
   }
 
@@ -280,7 +259,6 @@ inline fn inherit(
   prove one == target(dictionary, 2 * node + 1) by { unfold target(dictionary, 2 * node + 1) }
   (targets[2 * node], targets[2 * node + 1]) = (zero, one)
   proof model.target_is_target(dictionary, 2 * node)
-  proof model.target_is_target(dictionary, 2 * node + 1)
   state = try state_of(node, zero, one)
   (nodes[node].fallback, nodes[node].state) = (fallback, state)
   state
@@ -310,13 +288,9 @@ inline fn list_places(
   proved require count <= 2 * node and lists_places(dictionary, places, count, node)
   claim count <= 2 * node + 2 and lists_places(dictionary, places, count, node + 1)
 
-  spec listed = places[..count]
   (places[count + 1], places[count]) = (state, state | 1)
   count += (1 + kept_bits(state)) * Int(can_be_reached)
   prove state | 1 == 2 * node + 1
-  prove places[..count]
-    == listed
-      + if not can_be_reached { [] } else if state % 2 == 1 { [state] } else { [state + 1, state] }
 }
 
 // Makes a step of one bit at each of these places. Moves those that lead to a forced state to the
@@ -337,7 +311,6 @@ inline fn make_steps(
   var count: Size = 0
   for at in 0..places.size {
     invariant count <= at and every i in at..places.size { places[i] == (old places)[i] }
-    invariant every i in 0..places.size { is_place(dictionary, places[i]) }
     invariant every i in 0..at {
       (old places)[i] < steps.size and is_step(dictionary, (old places)[i], steps[(old places)[i]])
     }
@@ -361,9 +334,6 @@ inline fn first_step(dictionary: Trie, nodes: [Node], targets: [Target], place: 
   prove model.is_sound_at(dictionary, place / 2)
   taken = place - targets[place] / nowhere
   proof model.target_is_target(dictionary, taken)
-  prove taken / 2 == place / 2
-    and targets[taken] == target(dictionary, taken)
-    and targets[taken] != nowhere
   step = Step.of_bit(taken % 2, nodes[targets[taken] / 2].state)
   proof one_bit_is_step(dictionary, place, taken, step)
   step
@@ -384,7 +354,7 @@ inline fn join_runs(dictionary: Trie, edit steps: [Step], edit places: [Size]) -
 
     place = places[at]
     first = steps[place]
-    prove is_state(dictionary, first.next) by { unfold is_step(dictionary, place, first) }
+    prove is_state(dictionary, first.next)
     second = steps[first.next]
     if kept_bits(first.next) == 1 or first.run_size() + second.run_size() > max_run { continue }
     joined = first.followed_by(second)

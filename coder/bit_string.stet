@@ -14,13 +14,7 @@ pub spec fn Bits.digits(self) -> [Bool] { stretch(@bytes, 0, @size) }
 pub proof fn equal_by_digits(a: Bits, b: Bits) {
   claim (a == b) == (a.digits() == b.digits())
 
-  if a.digits() == b.digits() {
-    prove every at in 0..a.size {
-      a.digits()[at] == is_set(a.bytes, at) and b.digits()[at] == is_set(b.bytes, at)
-    }
-
-    digits.same_bytes(a.bytes, b.bytes)
-  }
+  if a.digits() == b.digits() { digits.same_bytes(a.bytes, b.bytes) }
 }
 
 pub Bits is Equal
@@ -64,6 +58,5 @@ pub fn Bits.bit(self, at: Size) -> Bit {
   require at < @size
   claim (result == 1) == @digits()[at]
 
-  proof digits.bit_of_byte(@bytes, at)
   Int((@bytes[at / 8] >> (7 - at % 8)) & 1)
 }

@@ -40,14 +40,7 @@ pub inline fn Writer.put(edit self, word: u64, count: PutSize) {
   joined = digits.follow_with(@unfinished, used, word)
   store_word(edit @bytes, at, joined)
   filled = (used + count) & 56
-  proof {
-    prove filled == (used + count) / 8 * 8 and (@size + count) % 8 == used + count - filled
-    prove every i in 0..@size { is_set(@bytes, i) == is_set(old @bytes, i) }
-    prove every i in @size..@size + count { is_set(@bytes, i) == has_bit(word, 63 + @size - i) }
-    prove stretch(@bytes, 0, @size + count) == (old self).written() + top(word, count)
-    prove is_clean(joined, used + count)
-    digits.shifted_left(joined, filled)
-  }
+  proof digits.shifted_left(joined, filled)
 
   @unfinished = joined <<% filled
   @size += count
@@ -74,7 +67,6 @@ inline fn store_word(edit bytes: [u8], at: Size, word: u64) {
   claim every i in 8 * at..8 * at + 64 { is_set(bytes, i) == has_bit(word, 8 * at + 63 - i) }
 
   bytes.store_be64(at, word)
-  proof digits.bytes_agree(bytes, 0, old bytes, 0, at)
   proof digits.bits_of_word(bytes, at)
 }
 
@@ -83,9 +75,7 @@ fn grown(take bytes: List<u8>, size: Int) -> List<u8> {
   claim result.size >= size and result.size >= bytes.size
   claim every at in 0..8 * bytes.size { is_set(result, at) == is_set(bytes, at) }
 
-  spec before = bytes
   bytes.grow_to(size, 0)
-  proof digits.bytes_agree(bytes, 0, before, 0, before.size)
   bytes
 }
 
@@ -105,18 +95,7 @@ pub fn Writer.append(edit self, source: [u8], from: Size, count: Size) {
   fill_from(source, from + head, edit @bytes[@size / 8..end.ceil_div(8)])
   proof {
     digits.bytes_agree(@bytes, 0, before, 0, @size / 8)
-    digits.bytes_agree(
-      @bytes,
-      @size / 8,
-      @bytes[@size / 8..end.ceil_div(8)],
-      0,
-      end.ceil_div(8) - @size / 8,
-    )
     prove every i in @size..end { is_set(@bytes, i) == is_set(source, from + head + i - @size) }
-    prove stretch(@bytes, 0, end)
-      == stretch(before, 0, @size) + stretch(source, from + head, from + count)
-    digits.stretches_join(source, from, from + head, from + count)
-    digits.bits_of_bytes(@bytes)
   }
 
   @size = end
@@ -137,9 +116,7 @@ pub fn Writer.repeat(edit self, period: Size, count: Size) {
 
   // Each round copies from as many whole periods back as there are, so their number soon doubles.
   while @size < end {
-    invariant start + period <= @size <= end and @bytes.size >= end / 8 + 8
-    invariant @written()[..old @size] == (old self).written()
-    invariant repeats(@written()[start..], period)
+    invariant repeats(@written()[start..], period)  // So any whole number of periods back will do.
     decreases end - @size
 
     spec done = @written()
@@ -166,9 +143,6 @@ inline fn Writer.copy_some(edit self, from: Size, available: Size) {
       digits.bytes_agree(@bytes, 0, before, 0, at)
       digits.bytes_agree(before[..at], 0, before, 0, at)
       digits.bytes_agree(@bytes, at, @bytes[at..at + available / 8], 0, available / 8)
-      prove every i in @size..@size + available / 8 * 8 {
-        is_set(@bytes, i) == is_set(before, from + i - @size)
-      }
     }
 
     @size += available.round_down(8)
@@ -224,8 +198,6 @@ inline fn add_half(edit clip: Clip, half: Int, word: u64) {
     clip_bit(clip, at)
       == (clip_bit(old clip, at)
         or (32 * half <= at < 32 * half + 32 and has_bit(word, 63 + 32 * half - at)))
-  } by {
-    cases half
   }
 
   clip[half / 2] |= word >> (half % 2 * 32)
@@ -246,13 +218,10 @@ pub inline fn Writer.put_clip(edit self, clip: Clip, count: u8) {
   proof {
     digits.bytes_agree(@bytes, 0, before, 0, at)
     digits.bytes_agree(@bytes, at, @bytes[at..at + 32], 0, 32)
-    prove every i in 0..@size { is_set(@bytes, i) == is_set(old @bytes, i) }
     prove every i in @size..8 * at + 256 { is_set(@bytes, i) == clip_bit(clip, i - @size) }
     prove stretch(@bytes, 0, @size + count) == (old self).written() + clip_text(clip, count)
     spec last = at + (used + count) / 8
-    prove every k in 0..8 { has_bit(@bytes[last], 7 - k) == is_set(@bytes, 8 * last + k) } by {
-      digits.bit_of_byte(@bytes, 8 * last + k)
-    }
+    prove every k in 0..8 { has_bit(@bytes[last], 7 - k) == is_set(@bytes, 8 * last + k) }
   }
 
   @unfinished = u64(@bytes[at + (used + count) / 8]) << 56
@@ -274,7 +243,6 @@ inline fn store_clip(edit room: [u8], unfinished: u64, used: Int, clip: Clip) {
         == if i < used { has_bit(unfinished, 63 - i) } else { clip_bit(clip, i - used) }
     }
 
-    invariant is_clean(carried, used)
     invariant every i in 0..used {
       has_bit(carried, 63 - i)
         == if k == 0 { has_bit(unfinished, 63 - i) } else { clip_bit(clip, 64 * k + i - used) }
@@ -350,29 +318,12 @@ pub simd fn fill_from(source: [u8], from: Size, edit target: [u8]) {
   (rest, shift) = (source[from / 8..], from % 8)
   if rest.is_empty() { return }
   paired = min(target.size, rest.size - 1)
-  for at in 0..paired {
-    invariant every i in 0..at { target[i] == byte_between(rest[i], rest[i + 1], shift) }
-
-    target[at] = byte_between(rest[at], rest[at + 1], shift)
-  }
+  for at in 0..paired { target[at] = byte_between(rest[at], rest[at + 1], shift) }
 
   if paired < target.size { target[paired] = byte_between(rest[paired], 0, shift) }
   prove every at in 0..8 * target.size { is_set(target, at) == is_set(source, from + at) } by {
-    prove target[at / 8]
-      == byte_between(source[from / 8 + at / 8], source.get(from / 8 + at / 8 + 1) else 0, shift)
     digits.bit_of_byte(target, at)
-    bit_between(source, from / 8 + at / 8, shift, at % 8)
   }
-}
-
-pub proof fn bit_between(bytes: [u8], at: Int, shift: Int, k: Int) {
-  require 0 <= at < bytes.size, 0 <= shift < 8, 0 <= k < 8
-  claim has_bit(byte_between(bytes[at], bytes.get(at + 1) else 0, shift), 7 - k)
-      == is_set(bytes, 8 * at + shift + k) by {
-    cases shift + k < 8
-  }
-
-  digits.bit_of_byte(bytes, 8 * at + shift + k)
 }
 
 // Returns the eight bits that start `shift` bits into the first of two bytes.

@@ -39,7 +39,6 @@ pub inline fn Counter.add(edit self, key: K, digest: u64, count: Int) -> u32 {
   home = Int((digest *% spread) >> @shift)
   var at = home
   while @entries[@slots[at]].key != key {
-    invariant home <= at <= home + max_probes
     decreases home + max_probes - at
 
     if @slots[at] == 0 or at == home + max_probes {

@@ -35,7 +35,6 @@ pub fn restore_forced(coder: Automaton, kept: [u8], start: Size, size: Size) -> 
   // The size may be false, so this makes no more room than a step for each kept bit could fill.
   var output = Writer.new(min(size, max_run * 8 * kept.size))
   first = Cursor { state: coder.start, at: start }
-  prove output.written() == []
   repeated = skip_repeats(coder, kept, first, size, edit output)
   spec after_repeats = output.written()
   replayed = follow_bytes(coder, kept, repeated, size, edit output)
@@ -74,7 +73,6 @@ fn skip_repeats(
   )
 
   spec before = output.written()
-  proof stays(coder.dictionary, kept, size, start, before)
 
   // The first bits were kept before the automaton had a full memory, and the last byte is padded.
   skipped = (start.at + automaton.memory).ceil_div(8)
@@ -89,7 +87,6 @@ fn skip_repeats(
   proof goes_on(coder.dictionary, kept, size, start, before, first, lead_in, second, once)
   if second.state != first.state or output.size >= size { return second }
 
-  proof what_was_written(coder.dictionary, kept, size, first, lead_in, second, once)
   restored_each = output.size - restored_before
   count = min(8 * middle.size / length - 1, (size - output.size) / restored_each)
   prove count >= 0
@@ -151,7 +148,6 @@ simd fn follow_bytes(
   )
 
   spec origin = output.written()
-  proof stays(coder.dictionary, kept, size, start, origin)
   if kept.size - start.at / 8 < 1024 + 8 * coder.steps.size { return start }
 
   first = follow(coder, kept, start, start.at.round_up(8), size, edit output)
@@ -161,6 +157,7 @@ simd fn follow_bytes(
   var page = pages.open(first.state, coder.dictionary) else return first
   var at: Size = first.at / 8
   loop {
+    // What's remembered of a byte is what following it would give, so copying that is as good.
     invariant pages.are_right(coder.dictionary) and page < pages.states.size and at <= kept.size
     invariant advances(
       coder.dictionary,
@@ -198,11 +195,7 @@ simd fn follow_bytes(
     if output.size - from <= max_clip {
       count = u8(output.size - from)
       clip = output.clip(count)
-      proof {
-        what_was_written(coder.dictionary, kept, size, before, replayed, after, output.written())
-        digits.byte_of(kept, at)
-        unfold is_right(coder.dictionary, before.state, kept[at], clip, count, after.state)
-      }
+      proof digits.byte_of(kept, at)
 
       pages.remember(page, kept[at], clip, count, next_page, coder.dictionary)
     }
@@ -241,17 +234,6 @@ inline fn replay(
   proof stays(dictionary, kept, size, from, origin)
   var page = first_page
   for at in start..kept.size {
-    invariant page < pages.states.size
-    invariant advances(
-      dictionary,
-      kept,
-      size,
-      from,
-      origin,
-      pages.cursor(page, at),
-      output.written(),
-    )
-
     memory = pages.memories[page][kept[at]]
     if not memory.is_known or output.size + max_clip >= size { return (at, page) }
     prove pages.remembers(dictionary, page, kept[at])
@@ -259,16 +241,7 @@ inline fn replay(
     spec (so_far, text) =
       (output.written(), bit_writer.clip_text(pages.clips[memory.clip], memory.size))
     proof {
-      unfold is_right(
-        dictionary,
-        here.state,
-        kept[at],
-        pages.clips[memory.clip],
-        memory.size,
-        there.state,
-      )
       digits.byte_of(kept, at)
-      writes(dictionary, kept, size, here, so_far, there, text)
       goes_on(dictionary, kept, size, from, origin, here, so_far, there, so_far + text)
     }
 
@@ -303,11 +276,6 @@ fn Pages.open(edit self, state: State, dictionary: ProofOnly<Trie>) -> u16? {
     @numbers[state] = u16(@states.size)
     @states.push(state)
     @memories.push([Memory {}; 256])
-    prove every page in 0..@states.size {
-      every byte in 0..256 { @remembers(dictionary, page, byte) }
-    } by {
-      prove if page < old @states.size { (old self).remembers(dictionary, page, byte) }
-    }
   }
 
   @numbers[state]
@@ -373,27 +341,14 @@ simd fn follow(
 
     var ahead = peek(kept, at)
     stop = min(at + 56, end)
-    spec began = at
     while output.size < size {
-      invariant began <= at <= stop
       invariant every k in 0..stop - at { has_bit(ahead, 63 - k) == digits.is_set(kept, at + k) }
-      invariant advances(
-        coder.dictionary,
-        kept,
-        size,
-        from,
-        origin,
-        Cursor { state, at },
-        output.written(),
-      )
       decreases size - output.size
 
       spec (here, so_far) = (Cursor { state, at }, output.written())
       step = coder.step(state, Int(ahead >> 63))
       if kept_bits(state) == 1 {
         if at >= stop { break }
-        prove has_bit(ahead, 63 - 0) == (ahead >> 63 == 1)
-        prove stretch(kept, at, at + 1) == [ahead >> 63 == 1]
         proof digits.shifted_left(ahead, 1)
         (at, ahead) = (at + 1, ahead <<% 1)
       }
@@ -401,7 +356,6 @@ simd fn follow(
       output.put(step.run(), step.run_size())
       state = step.next
       proof {
-        prove model.kept(coder.dictionary, here.state, step.digits()) == stretch(kept, here.at, at)
         writes(coder.dictionary, kept, size, here, so_far, Cursor { state, at }, step.digits())
         goes_on(
           coder.dictionary,

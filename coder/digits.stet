@@ -71,43 +71,27 @@ pub proof fn stretches_join(bytes: [u8], start: Int, middle: Int, end: Int) {
 pub proof fn bit_of_byte(bytes: [u8], at: Int) {
   require at >= 0
   claim is_set(bytes, at) == (at / 8 < bytes.size and has_bit(bytes[at / 8], 7 - at % 8))
-
-  unfold is_set(bytes, at)
 }
 
 pub proof fn byte_of(bytes: [u8], at: Int) {
   require 0 <= at < bytes.size
   claim stretch(bytes, 8 * at, 8 * at + 8) == low(u64(bytes[at]), 8)
-
-  prove every k in 0..8 { is_set(bytes, 8 * at + k) == has_bit(bytes[at], 7 - k) } by {
-    bit_of_byte(bytes, 8 * at + k)
-  }
 }
 
 pub proof fn bits_of_bytes(bytes: [u8]) {
-  claim every at in 0..8 * bytes.size {
-    is_set(bytes, at) == has_bit(bytes[at / 8], 7 - at % 8)
-  } by {
-    bit_of_byte(bytes, at)
-  }
+  claim every at in 0..8 * bytes.size { is_set(bytes, at) == has_bit(bytes[at / 8], 7 - at % 8) }
 }
 
 // Bytes that are the same have the same bits.
 pub proof fn bytes_agree(a: [u8], i: Int, b: [u8], j: Int, count: Int) {
   require 0 <= i, 0 <= j, 0 <= count, i + count <= a.size, j + count <= b.size
   require every k in 0..count { a[i + k] == b[j + k] }
-  claim every at in 8 * i..8 * (i + count) { is_set(a, at) == is_set(b, at + 8 * (j - i)) } by {
-    bit_of_byte(a, at)
-    bit_of_byte(b, at + 8 * (j - i))
-    prove a[i + (at / 8 - i)] == b[j + (at / 8 - i)]
-  }
+  claim every at in 8 * i..8 * (i + count) { is_set(a, at) == is_set(b, at + 8 * (j - i)) }
 }
 
 proof fn bit_of_word(bytes: [u8], at: Int, k: Int) {
   require 0 <= at, at + 8 <= bytes.size, 0 <= k < 64
-  claim has_bit(bytes.load_be64(at), 63 - k) == has_bit(bytes[at + k / 8], 7 - k % 8) by {
-    cases k / 8
-  }
+  claim has_bit(bytes.load_be64(at), 63 - k) == has_bit(bytes[at + k / 8], 7 - k % 8)
 }
 
 pub proof fn bits_of_word(bytes: [u8], at: Int) {
@@ -115,7 +99,6 @@ pub proof fn bits_of_word(bytes: [u8], at: Int) {
   claim every i in 8 * at..8 * at + 64 {
     is_set(bytes, i) == has_bit(bytes.load_be64(at), 8 * at + 63 - i)
   } by {
-    bit_of_byte(bytes, i)
     bit_of_word(bytes, at, i - 8 * at)
   }
 }
@@ -123,9 +106,7 @@ pub proof fn bits_of_word(bytes: [u8], at: Int) {
 // Returns at least 57 bits from `at` on, from the highest down.
 pub inline fn peek(bytes: [u8], at: Int) -> u64 {
   require at >= 0
-  claim every k in 0..64 - at % 8 { has_bit(result, 63 - k) == is_set(bytes, at + k) } by {
-    unfold is_set(bytes, at + k)
-  }
+  claim every k in 0..64 - at % 8 { has_bit(result, 63 - k) == is_set(bytes, at + k) }
 
   bits.peek_at(bytes, at)
 }
@@ -134,11 +115,6 @@ pub proof fn same_byte(a: [u8], i: Int, b: [u8], j: Int) {
   require 0 <= i < a.size, 0 <= j < b.size
   require every k in 0..8 { is_set(a, 8 * i + k) == is_set(b, 8 * j + k) }
   claim a[i] == b[j]
-
-  prove every k in 0..8 { has_bit(a[i], 7 - k) == has_bit(b[j], 7 - k) } by {
-    bit_of_byte(a, 8 * i + k)
-    bit_of_byte(b, 8 * j + k)
-  }
 }
 
 pub proof fn same_bytes(a: [u8], b: [u8]) {
@@ -181,10 +157,7 @@ pub proof fn repeats_first(text: [Bool], period: Int, at: Int) {
   decreases at
   claim text[at] == text[at % period]
 
-  if at >= period {
-    repeats_first(text, period, at - period)
-    prove (at - period) % period == at % period
-  }
+  if at >= period { repeats_first(text, period, at - period) }
 }
 
 // A text goes on repeating if it's copied from a whole number of periods back.
@@ -194,17 +167,8 @@ pub proof fn repeats_on(text: [Bool], longer: [Bool], period: Int) {
   require longer == text + text[text.size % period..text.size % period + longer.size - text.size]
   claim repeats(longer, period)
 
-  back = text.size - text.size % period
-  prove back % period == 0 and back >= period
   prove every at in text.size..longer.size { longer[at] == longer[at - period] } by {
-    prove longer[at] == text[at - back]
-    if at - period < text.size {
-      repeats_first(text, period, at - period)
-      repeats_first(text, period, at - back)
-      prove (at - period) % period == (at - back) % period
-    } else {
-      prove longer[at - period] == text[at - back - period]
-    }
+    if at - period < text.size { repeats_first(text, period, at - period) }
   }
 }
 
@@ -214,9 +178,5 @@ pub proof fn same_repeats(a: [Bool], b: [Bool], period: Int) {
   require a[..period] == b[..period]
   claim a == b
 
-  prove every at in 0..a.size { a[at] == b[at] } by {
-    repeats_first(a, period, at)
-    repeats_first(b, period, at)
-    prove a[..period][at % period] == b[..period][at % period]
-  }
+  prove every at in 0..a.size { a[at] == b[at] }
 }

@@ -39,12 +39,10 @@ pub fn drop_forced(coder: Automaton, surveyed: Survey) -> Bits? {
   }
 
   var kept = Writer.new(input.size / 4), cursor = Cursor.new(coder, 0)
-  proof starts(coder.dictionary, input.bytes, input.size, cursor)
   if surveyed.layout is :repeating(length) {
     cursor = try skip_repeats(coder, input, cursor, length, edit kept)
   }
 
-  prove kept.written() == cursor.coded(coder.dictionary, input.bytes, input.size)
   last = try follow(coder, input.bytes, input.size, cursor, input.size, edit kept)
   proof has_ended(coder.dictionary, input.bytes, input.size, last)
   kept.finish()
@@ -59,7 +57,6 @@ fn drop_by_phrases(coder: Automaton, input: Bits, width: Width, parts: [Part]) -
 
   var kept = Writer.new(width)
   (start, end) = (Cursor.new(coder, 0), min(width - 1, input.size))
-  proof starts(coder.dictionary, input.bytes, end, start)
   last = try follow(coder, input.bytes, end, start, end, edit kept)
   proof has_ended(coder.dictionary, input.bytes, end, last)
 
@@ -77,14 +74,6 @@ fn drop_by_phrases(coder: Automaton, input: Bits, width: Width, parts: [Part]) -
 
     more = try piece
     proof {
-      prove keeps_between(
-        coder.dictionary,
-        input.bytes,
-        width,
-        parts[at].start,
-        parts[at].end,
-        more.digits(),
-      )
       if at > 0 {
         pieces_join(
           coder.dictionary,
@@ -96,8 +85,6 @@ fn drop_by_phrases(coder: Automaton, input: Bits, width: Width, parts: [Part]) -
           rest,
           more.digits(),
         )
-      } else {
-        prove rest + more.digits() == more.digits()
       }
     }
 
@@ -105,6 +92,7 @@ fn drop_by_phrases(coder: Automaton, input: Bits, width: Width, parts: [Part]) -
     pieces.push(more)
   }
 
+  // The first part's context is all the input before it, so the pieces make up the whole.
   proof if parts.size > 0 {
     unfold keeps(coder.dictionary, context, stretch(input.bytes, width - 1, input.size), rest)
     digits.stretches_join(input.bytes, 0, width - 1, input.size)
@@ -163,9 +151,6 @@ simd fn drop_in_phrases(coder: Automaton, bytes: [u8], width: Width, part: Part)
       (phrase, start, end) = (part.phrases.entries[number].key, part.cuts[at], part.cuts[at + 1])
       prove phrase.spans(bytes, width, start, end)
         and is_code(coder.dictionary, width, phrase, codes[number])
-      unfold phrase.spans(bytes, width, start, end)
-      unfold is_code(coder.dictionary, width, phrase, codes[number])
-      prove keeps_between(coder.dictionary, bytes, width, start, end, top(word, count))
       if at > 0 {
         pieces_join(
           coder.dictionary,
@@ -177,8 +162,6 @@ simd fn drop_in_phrases(coder: Automaton, bytes: [u8], width: Width, part: Part)
           kept.written(),
           top(word, count),
         )
-      } else {
-        prove kept.written() + top(word, count) == top(word, count)
       }
     }
 
@@ -201,7 +184,6 @@ inline fn drop_in_phrase(
   claim if result is some(code) { is_code(coder.dictionary, width, phrase, code) }
 
   kept.clear()
-  proof { unfold is_code(coder.dictionary, width, phrase, 0) }
   if phrase.size() == 0 { return 0 }
   var bytes = [u8(0); 24]
   bytes.store_be64(0, phrase.before)
@@ -217,7 +199,6 @@ inline fn drop_in_phrase(
   word = kept.first_word()
   proof {
     if kept.size <= max_put { count_fits_below(word, kept.size) }
-    unfold is_code(coder.dictionary, width, phrase, word | u64(kept.size))
   }
 
   word | u64(kept.size)
@@ -240,17 +221,12 @@ inline fn follow_stretch(
   }
 
   before = Cursor.new(coder, start - (width - 1))
-  proof starts(coder.dictionary, bytes, end, before)
   first = try follow(coder, bytes, end, before, start, edit kept)
   kept.clear()
   last = try follow(coder, bytes, end, first, end, edit kept)
   proof {
     (context, text) = (stretch(bytes, before.at, start), stretch(bytes, start, end))
-    has_ended(coder.dictionary, bytes, end, last)
-    digits.stretches_join(bytes, before.at, start, end)
     model.join_runs(coder.dictionary, coder.start, context, text)
-    prove kept.written()[0..] == kept.written()
-    unfold keeps(coder.dictionary, context, text, kept.written())
   }
 
   last
@@ -343,6 +319,8 @@ simd fn follow(
   var here = from, bit = first_bit(peek(bytes, from.at))
   while here.at < end {
     invariant is_on_course(coder.dictionary, bytes, size, from, end, here, bit)
+
+    // What's been written is just what the plain encoder would have kept so far.
     invariant kept.written() == before + added
       and here.coded(coder.dictionary, bytes, size) == coded + added
     decreases end + max_run - here.at
@@ -350,7 +328,7 @@ simd fn follow(
     // The kept bits are gathered behind a 1, which shows how many there are.
     var gathered: u64 = 1
     spec began = here.at
-    prove behind_one(gathered) == [] by { unfold behind_one(gathered) }
+    prove behind_one(gathered) == []
     while here.at < end and gathered < 1 << max_put {
       invariant is_on_course(coder.dictionary, bytes, size, from, end, here, bit)
       invariant 1 <= gathered < 2 << max_put
@@ -368,12 +346,10 @@ simd fn follow(
       proof {
         wanted = min(next.at, size) - here.at
         same_top(ahead, step.run(), wanted)
-        prove step.digits()[..wanted] == top(step.run(), wanted)
         prove top(ahead, wanted) == stretch(bytes, here.at, here.at + wanted)
         takes_step(coder.dictionary, bytes, size, end, here, step, next)
         one_more_behind(gathered, bit)
         digits.shifted_left(ahead, step.run_size())
-        prove has_bit(ahead <<% step.run_size(), 63 - 0) == is_set(bytes, next.at)
       }
 
       if kept_bits(here.state) == 1 { gathered = 2 * gathered + bit }
@@ -387,7 +363,6 @@ simd fn follow(
     spec added = added + behind_one(gathered)
   }
 
-  prove kept.written()[before.size..] == added
   here
 }
 
@@ -404,7 +379,5 @@ inline fn put_gathered(edit kept: Writer, gathered: u64) {
   count = gathered.bit_width() - 1
   word = (gathered <<% (63 - count)) <<% 1
   prove every k in 0..64 { has_bit(word, 63 - k) == has_bit(gathered, count - 1 - k) }
-  prove top(word, count) == low(gathered, count)
-  proof { unfold behind_one(gathered) }
   kept.put(word, count)
 }

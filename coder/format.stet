@@ -51,9 +51,6 @@ pub proof fn is_written(stream: [u8], body: Bits, header: Bits, dictionary: Trie
   (rest, middle) = (body.bytes[start..], dictionary.stored.size)
   prove body.size == header.size + middle + kept.size
   digits.bytes_agree(body.bytes[..start], 0, body.bytes, 0, start)
-  prove every at in 0..header.size { is_set(body.bytes, at) == is_set(header.bytes, at) } by {
-    prove body.digits()[at] == header.digits()[at]
-  }
 
   digits.same_bytes(body.bytes[..start], header.bytes)
   leb128.reads_back(body.bytes, u64(input.size))
@@ -73,7 +70,5 @@ pub proof fn is_restored(bytes: [u8], dictionary: Trie, input: Bits) {
   claim model.restored(dictionary, stretch(bytes, start, 8 * bytes.size), input.size)
     == input.digits()
 
-  end = start + model.encoded(dictionary, input.digits()).size
-  digits.stretches_join(bytes, start, end, 8 * bytes.size)
   model.decoding_undoes_encoding(dictionary, input.digits(), stretch(bytes, start, 8 * bytes.size))
 }

@@ -94,9 +94,7 @@ inline fn has_period(bytes: [u8], size: Size, period: Size) -> Bool {
     every at in 0..8 * whole { is_set(bytes, at) == is_set(bytes, at + period) }
   } by {
     prove every at in 0..8 * whole { is_set(bytes, at) == is_set(bytes, at + period) } by {
-      prove earlier[at / 8] == byte_between(later[at / 8], later[at / 8 + 1], period % 8)
       digits.bit_of_byte(bytes, at)
-      bit_writer.bit_between(bytes, period / 8 + at / 8, period % 8, at % 8)
     }
   }
 
@@ -110,10 +108,6 @@ inline fn are_same(bytes: [u8], first: Size, second: Size, count: Int) -> Bool {
   }
 
   (a, b) = (top_bits(peek(bytes, first), count), top_bits(peek(bytes, second), count))
-  prove every at in first..first + count {
-    is_set(bytes, at) == has_bit(a, 63 - (at - first))
-      and is_set(bytes, at - first + second) == has_bit(b, 63 - (at - first))
-  }
 
   a == b
 }

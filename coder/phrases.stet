@@ -93,9 +93,7 @@ pub fn cut_into(input: Bits, width: Width, part_size: Size) -> List<Part> {
   // The lists are made here, as this thread's memory is likelier to be mapped already.
   var parts = List<Part>(), start: Size = width - 1
   while start < input.size {
-    invariant width - 1 <= start <= max(input.size, width - 1)
     invariant are_adjacent(parts, width - 1, start) and (input.size >= width or parts.size == 0)
-    invariant every part in parts { part.sequence.size == 0 }
 
     size = min(part_size, input.size - start)
     var sequence = List<u32>()
@@ -135,13 +133,7 @@ simd fn Part.read(edit self, bytes: [u8], width: Width) {
     ahead = peek(bytes, at)
     size = min(phrase_size(ahead), end - at)
     phrase = Phrase.of(before, ahead, size)
-    proof {
-      prove top(ahead, size) == stretch(bytes, at, at + size)
-      unfold phrase.spans(bytes, width, at, at + size)
-      digits.stretches_join(bytes, at - (width - 1), at, at + size)
-      prove stretch(bytes, at - (width - 1), at + size)[size..]
-        == stretch(bytes, at + size - (width - 1), at + size)
-    }
+    proof { prove top(ahead, size) == stretch(bytes, at, at + size) }
 
     sequence.push(@phrases.add(phrase, phrase.digest(), 1))
     before = slide(before, ahead, size, width)
@@ -151,7 +143,6 @@ simd fn Part.read(edit self, bytes: [u8], width: Width) {
 
   @sequence = sequence
   @cuts = proof_only(cuts)
-  proof { unfold @is_spelled(bytes, width) }
 }
 
 inline fn bits_before(bytes: [u8], at: Size, width: Width) -> u64 {
@@ -207,12 +198,7 @@ inline fn slide(before: u64, ahead: u64, size: Int, width: Width) -> u64 {
   claim low(result, width - 1) == (low(before, width - 1) + top(ahead, size))[size..]
 
   joined = (before <<% size) | (ahead >> (64 - size))
-  prove every k in 0..64 {
-    has_bit(joined, k)
-      == if k < size { has_bit(ahead, 64 - size + k) } else { has_bit(before, k - size) }
-  }
 
   mask = (u64(1) << (width - 1)) - 1
-  prove every k in 0..width - 1 { has_bit(joined & mask, k) == has_bit(joined, k) }
   joined & mask
 }

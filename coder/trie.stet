@@ -165,13 +165,10 @@ pub simd fn Trie.read(bytes: [u8]) -> Trie? {
   for depth in 0..pattern.max_size + 1 {
     invariant size == level_end(bytes, depth - 1)
       and size + 2 * level_size == level_end(bytes, depth)
-    invariant every above in 0..depth { level_end(bytes, above + 1) != level_end(bytes, above) }
 
     end = size + bits_per_node * level_size
     if end > 8 * bytes.size {
-      prove every lower in depth..pattern.max_size + 1 { level_end(bytes, lower) >= end } by {
-        levels_grow(bytes, depth, lower)
-      }
+      prove every lower in depth..pattern.max_size + 1 { level_end(bytes, lower) >= end }
 
       return none
     }
@@ -181,10 +178,6 @@ pub simd fn Trie.read(bytes: [u8]) -> Trie? {
       stored = Bits.first(copy bytes[..size.ceil_div(8)], size)
       proof {
         digits.bytes_agree(bytes[..size.ceil_div(8)], 0, bytes, 0, size.ceil_div(8))
-        prove every at in 0..size {
-          stored.digits()[at] == is_set(stored.bytes, at)
-            and stored.digits()[at] == is_set(bytes, at)
-        }
 
         same_shape(bytes, stored.bytes, depth)
       }
@@ -203,7 +196,6 @@ inline fn count_ones(bytes: [u8], start: Size, end: Size) -> Size {
   var count: Size = 0, at = start
   while at < end {
     invariant start <= at <= end and count <= at - start
-    invariant count == ones(bytes, at) - ones(bytes, start)
 
     (ahead, more) = (peek(bytes, at), min(end - at, 56))
     proof ones_of_word(bytes, at, ahead, more)

@@ -27,9 +27,6 @@ proof fn halves_join(
   require is_packed(letters, start + size, size, second, more)
   claim is_packed(letters, start, 2 * size, first | (second >> used), used + more)
 
-  unfold is_packed(letters, start, size, first, used)
-  unfold is_packed(letters, start + size, size, second, more)
-  unfold is_packed(letters, start, 2 * size, first | (second >> used), used + more)
   codes.packed_join(letters, start, start + size, start + 2 * size)
   joined = digits.follow_with(first, used, second)
   prove top(joined, used + more) == top(first, used) + top(second, more)
@@ -50,10 +47,6 @@ spec fn word_of(letter: u8) -> u64 {
 proof fn letter_is_packed(letters: [u8], at: Int) {
   require 0 <= at < letters.size, is_letter(letters[at])
   claim is_packed(letters, at, 1, word_of(letters[at]), code_of(letters[at]).size)
-
-  codes.one_more(letters, at, at)
-  prove top(word_of(letters[at]), code_of(letters[at]).size) == code_of(letters[at])
-  unfold is_packed(letters, at, 1, word_of(letters[at]), code_of(letters[at]).size)
 }
 
 proof fn slot_is_right(byte: u8) {
@@ -77,7 +70,6 @@ proof fn pair_is_packed(letters: [u8], at: Int) {
 
   (first, second) = (letters[at], letters[at + 1])
   letter_is_packed(letters, at)
-  letter_is_packed(letters, at + 1)
   pair_is_right(first, second)
   halves_join(
     letters,
@@ -138,11 +130,9 @@ proof fn eights_join(block: [u8], tops: [u8], counts: [u8], k: Int) {
   spec joined = join_eights(tops.load_le64(8 * k), counts.load_le64(8 * k))
   claim is_packed(block, 16 * k, 16, joined.0, joined.1)
 
-  (code, count) = joined
   (first, second) = (u64(tops.load_le32(8 * k)) << 32, u64(tops.load_le32(8 * k + 4)) << 32)
   (used, more) = (Int(counts.load_le32(8 * k)), Int(counts.load_le32(8 * k + 4)))
   halves_join(block, 16 * k, 8, first, used, second, more)
-  prove code == first | (second >> used) and count == used + more
 }
 
 // The codes of some of the letters are a stretch of the codes of them all.
@@ -152,10 +142,6 @@ proof fn part_of_packed(letters: [u8], start: Int, end: Int) {
   spec (from, to) = (packed(letters[..start]).size, packed(letters[..end]).size)
   claim from <= to <= packed(letters).size
     and packed(letters)[from..to] == packed(letters[start..end])
-
-  prove letters[0..letters.size] == letters
-  codes.packed_join(letters, 0, start, end)
-  codes.packed_join(letters, 0, end, letters.size)
 }
 
 // Whether these rise from 0 to `end`, in steps that are short enough to count letters in.

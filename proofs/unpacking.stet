@@ -68,9 +68,7 @@ proof fn one_more_byte(bytes: [u8], at: Int, first: Int, carry: Int) {
   )
 
   tables.are_right(bytes[at], carry / 8)
-  unfold is_right(bytes[at], carry, finished, tables.readings[bytes[at]].next(carry / 8))
   digits.byte_of(bytes, at)
-  digits.stretches_join(bytes, 0, 8 * at, 8 * at + 8)
   codes.readings_join(gathered(first), bits_to(bytes, at), low(u64(bytes[at]), 8))
 }
 
@@ -79,7 +77,6 @@ proof fn letters_grow(bytes: [u8], first: Int, end: Int) {
   claim unpacked(gathered(first), bits_to(bytes, end)).size
     <= unpacked(gathered(first), bits_to(bytes, bytes.size)).size
 
-  digits.stretches_join(bytes, 0, 8 * end, 8 * bytes.size)
   codes.readings_join(gathered(first), bits_to(bytes, end), stretch(bytes, 8 * end, 8 * bytes.size))
 }
 
@@ -94,8 +91,6 @@ proof fn one_more_part(bytes: [u8], start: Int, end: Int) {
     == unpacked(1, bits_to(bytes, start)) + unpacked(middle, own)
 
   digits.bytes_agree(bytes[start..end], 0, bytes, start, end - start)
-  prove own == stretch(bytes, 8 * start, 8 * end)
-  digits.stretches_join(bytes, 0, 8 * start, 8 * end)
   codes.readings_join(1, bits_to(bytes, start), own)
 }
 
@@ -110,7 +105,5 @@ proof fn later_repeat(bits: [Bool], length: Int, count: Int, size: Int) {
 
   prove every at in 0..size { bits[count * length + at] == bits[at] } by {
     digits.repeats_first(bits, length, count * length + at)
-    digits.repeats_first(bits, length, at)
-    prove (count * length + at) % length == at % length
   }
 }

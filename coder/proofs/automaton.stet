@@ -27,8 +27,6 @@ proof fn place_of_step(dictionary: Trie, steps: [Step], state: State, bit: Bit) 
 
   place = state / 2 * 2 + max(state % 2, bit)
   prove state | bit == place
-  prove is_place(dictionary, place)
-  unfold is_step(dictionary, place, steps[place])
 }
 
 proof fn size_fits_below(run: u64, size: Int) {
@@ -38,7 +36,6 @@ proof fn size_fits_below(run: u64, size: Int) {
     and (run | u64(size)) % 64 == size
 
   prove every k in 0..8 { not has_bit(run, k) } by { prove not has_bit(run, 63 - (63 - k)) }
-  prove run & 0xff == 0
 }
 
 spec fn has_room(dictionary: Trie, nodes: [Node], targets: [Target]) -> Bool {
@@ -77,12 +74,6 @@ spec fn is_linked(dictionary: Trie, nodes: [Node], targets: [Target], count: Int
     and every place in 0..2 * nodes.size {
       targets[place] == linked_target(dictionary, place, count)
     }
-}
-
-proof fn none_is_linked(dictionary: Trie, targets: [Target]) {
-  claim every place in 0..targets.size { linked_target(dictionary, place, 1) == 0 } by {
-    unfold linked_target(dictionary, place, 1)
-  }
 }
 
 proof fn no_edges_between(dictionary: Trie, start: Int, end: Int) {
@@ -129,8 +120,6 @@ proof fn one_more_link(dictionary: Trie, place: Int, edge: Int) {
       linked_target(dictionary, place, child)
     }
 
-  unfold linked_target(dictionary, place, child)
-  unfold linked_target(dictionary, place, child + 1)
   model.edge_to_child(dictionary, edge)
   if edge >= 2 { edge_leads_there(dictionary, edge / 2) }
   if dictionary.has_edge(place) {
@@ -148,15 +137,10 @@ proof fn all_are_linked(dictionary: Trie, nodes: [Node], targets: [Target], end:
   claim every place in 0..2 * nodes.size { targets[place] == own_target(dictionary, place) }
 
   trie.ones_grow(dictionary.stored.bytes, dictionary.stored.size, end)
-  prove dictionary.child(end) == nodes.size
   prove every place in 0..2 * nodes.size {
     linked_target(dictionary, place, nodes.size) == own_target(dictionary, place)
   } by {
-    unfold linked_target(dictionary, place, nodes.size)
-    below = 2 * dictionary.child(place)
     if dictionary.has_edge(place) { model.edge_to_child(dictionary, place) }
-    if dictionary.has_edge(below) { model.edge_to_child(dictionary, below) }
-    if dictionary.has_edge(below + 1) { model.edge_to_child(dictionary, below + 1) }
   }
 }
 
@@ -166,11 +150,6 @@ proof fn root_has_its_own(dictionary: Trie) {
   claim model.is_target(dictionary, target(dictionary, 0))
     and model.is_target(dictionary, target(dictionary, 1))
   claim if model.is_sound(dictionary) { model.is_sound_at(dictionary, 0) }
-
-  unfold target(dictionary, 0)
-  unfold target(dictionary, 1)
-  model.own_is_target(dictionary, 0)
-  model.own_is_target(dictionary, 1)
 }
 
 // Whether the first `count` nodes are finished, and the others have just their own targets.
@@ -206,11 +185,7 @@ proof fn one_bit_is_step(dictionary: Trie, place: Int, taken: Int, step: Step) {
 
   (state, bit) = (state_at(dictionary, place / 2 * 2), taken % 2 == 1)
   model.empty_run(dictionary, state)
-  model.one_more(dictionary, state, [], bit)
   model.next_is_state(dictionary, state, bit)
-  unfold model.next(dictionary, state, bit)
-  prove model.next(dictionary, state, bit) == step.next
-  unfold is_step(dictionary, place, step)
 }
 
 proof fn two_steps_are_one(dictionary: Trie, place: Int, first: Step, second: Step, joined: Step) {
@@ -220,8 +195,5 @@ proof fn two_steps_are_one(dictionary: Trie, place: Int, first: Step, second: St
   require joined.digits() == first.digits() + second.digits(), joined.next == second.next
   claim is_step(dictionary, place, joined)
 
-  unfold is_step(dictionary, place, first)
-  unfold is_step(dictionary, first.next, second)
-  unfold is_step(dictionary, place, joined)
   model.join_runs(dictionary, state_at(dictionary, place / 2 * 2), first.digits(), second.digits())
 }

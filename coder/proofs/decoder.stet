@@ -36,11 +36,6 @@ spec fn can_start(dictionary: Trie, kept: [u8], cursor: Cursor) -> Bool {
 proof fn stays(dictionary: Trie, kept: [u8], size: Int, from: Cursor, before: [Bool]) {
   require can_start(dictionary, kept, from)
   claim advances(dictionary, kept, size, from, before, from, before)
-
-  model.empty_run(dictionary, from.state)
-  prove before[before.size..] == [] and stretch(kept, from.at, from.at) == []
-  prove before[before.size..size.clamp(before.size, before.size)] == []
-  unfold advances(dictionary, kept, size, from, before, from, before)
 }
 
 proof fn goes_on(
@@ -58,20 +53,10 @@ proof fn goes_on(
   require advances(dictionary, kept, size, middle, between, to, now)
   claim advances(dictionary, kept, size, from, before, to, now)
 
-  unfold advances(dictionary, kept, size, from, before, middle, between)
-  unfold advances(dictionary, kept, size, middle, between, to, now)
-  unfold advances(dictionary, kept, size, from, before, to, now)
   (first, end) = (between[before.size..], size.clamp(before.size, now.size))
-  digits.stretches_join(kept, from.at, middle.at, to.at)
-  prove now[..before.size] == before and now[before.size..] == first + now[between.size..]
   model.join_runs(dictionary, from.state, first, now[between.size..])
   if size >= between.size {
-    prove now[before.size..end] == first + now[between.size..end]
     model.join_runs(dictionary, from.state, first, now[between.size..end])
-  } else {
-    prove now[before.size..end] == between[before.size..end]
-    prove now[between.size..size.clamp(between.size, now.size)] == []
-    model.empty_run(dictionary, middle.state)
   }
 }
 
@@ -91,39 +76,8 @@ proof fn writes(
     or (before.size < size and to.at - from.at == 1 - from.state % 2)
   claim advances(dictionary, kept, size, from, before, to, before + text)
 
-  now = before + text
   wanted = min(size - before.size, text.size)
-  prove now[..before.size] == before and now[before.size..] == text
-  prove now[before.size..size.clamp(before.size, now.size)] == text[..wanted]
-  if wanted < text.size {
-    model.cut_step(dictionary, from.state, text, wanted)
-  } else {
-    prove text[..wanted] == text
-  }
-
-  unfold advances(dictionary, kept, size, from, before, to, now)
-}
-
-proof fn what_was_written(
-  dictionary: Trie,
-  kept: [u8],
-  size: Int,
-  from: Cursor,
-  before: [Bool],
-  to: Cursor,
-  now: [Bool],
-) {
-  require advances(dictionary, kept, size, from, before, to, now)
-  claim model.leads(
-    dictionary,
-    from.state,
-    now[before.size..],
-    stretch(kept, from.at, to.at),
-    to.state,
-  )
-  claim now.size - before.size >= to.at - from.at
-
-  unfold advances(dictionary, kept, size, from, before, to, now)
+  if wanted < text.size { model.cut_step(dictionary, from.state, text, wanted) }
 }
 
 // Kept bits that repeat stand for output that repeats.
@@ -147,10 +101,7 @@ proof fn repeats_advance(
   require repeats(now[before.size..], once.size - before.size)
   claim advances(dictionary, kept, size, first, before, last, now)
 
-  unfold advances(dictionary, kept, size, first, before, second, once)
   (text, used) = (now[before.size..], stretch(kept, first.at, last.at))
-  prove text[..once.size - before.size] == once[before.size..]
-  prove used[..second.at - first.at] == stretch(kept, first.at, second.at)
   model.repeat_run(
     dictionary,
     first.state,
@@ -160,18 +111,12 @@ proof fn repeats_advance(
     used,
     count + 1,
   )
-  writes(dictionary, kept, size, first, before, last, text)
-  prove before + text == now
 }
 
 proof fn repeats_inside(kept: [u8], start: Int, end: Int, last: Int, length: Int) {
   require 0 <= start <= end <= kept.size, 8 * start <= last <= 8 * end
   require repeats(stretch(kept[start..end], 0, 8 * (end - start)), length)
   claim repeats(stretch(kept, 8 * start, last), length)
-
-  digits.bytes_agree(kept, start, kept[start..end], 0, end - start)
-  prove stretch(kept, 8 * start, last)
-    == stretch(kept[start..end], 0, 8 * (end - start))[..last - 8 * start]
 }
 
 // Whether a memory has what a byte does in a state.
@@ -248,9 +193,6 @@ proof fn ends_as_plain(
     model.encoded(dictionary, plain).size > all.size
   }
 
-  unfold advances(dictionary, kept, size, from, [], to, now)
-  digits.stretches_join(kept, from.at, to.at, 8 * kept.size)
-  prove now[0..] == now
   if now.size >= size {
     model.cut_run(dictionary, from.state, now, size)
     model.decoding_undoes_encoding(dictionary, now[..size], all)

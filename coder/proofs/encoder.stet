@@ -38,21 +38,9 @@ spec fn advances(
       == from.coded(dictionary, bytes, size) + now[before.size..]
 }
 
-proof fn starts(dictionary: Trie, bytes: [u8], size: Int, cursor: Cursor) {
-  require cursor.state == model.start(dictionary), is_state(dictionary, cursor.state)
-  require cursor.origin == cursor.at, cursor.at <= size
-  claim cursor.is_reached(dictionary, bytes, size) and cursor.coded(dictionary, bytes, size) == []
-
-  model.empty_run(dictionary, cursor.state)
-  prove stretch(bytes, cursor.at, cursor.at) == []
-  unfold cursor.is_reached(dictionary, bytes, size)
-}
-
 proof fn has_ended(dictionary: Trie, bytes: [u8], size: Int, cursor: Cursor) {
   require cursor.is_reached(dictionary, bytes, size), cursor.at >= size
   claim model.accepts(dictionary, stretch(bytes, cursor.origin, size))
-
-  unfold cursor.is_reached(dictionary, bytes, size)
 }
 
 // A step whose run matches the input keeps what the plain encoder does, and nothing after `end`.
@@ -78,15 +66,12 @@ proof fn takes_step(
   }
 
   unfold from.is_reached(dictionary, bytes, size)
-  unfold to.is_reached(dictionary, bytes, size)
   (done, stop) = (stretch(bytes, from.origin, from.at), min(to.at, size))
   digits.stretches_join(bytes, from.origin, from.at, stop)
   model.cut_step(dictionary, from.state, step.digits(), stop - from.at)
   model.join_runs(dictionary, model.start(dictionary), done, stretch(bytes, from.at, stop))
-  prove if to.at <= size { stretch(bytes, from.at, stop) == step.digits() }
   if to.at >= end {
     digits.stretches_join(bytes, from.origin, from.at, end)
-    prove stretch(bytes, from.at, end) == step.digits()[..end - from.at]
     model.cut_step(dictionary, from.state, step.digits(), end - from.at)
     model.join_runs(dictionary, model.start(dictionary), done, stretch(bytes, from.at, end))
   }
@@ -124,11 +109,7 @@ proof fn one_more_behind(word: u64, bit: u64) {
   require 1 <= word < 1 << max_put, bit <= 1
   claim behind_one(2 * word + bit) == behind_one(word) + [bit == 1]
 
-  prove (2 * word + bit).bit_width() == word.bit_width() + 1
   prove every k in 0..63 { has_bit(2 * word + bit, k + 1) == has_bit(word, k) }
-
-  unfold behind_one(word)
-  unfold behind_one(2 * word + bit)
 }
 
 proof fn same_top(a: u64, b: u64, count: Int) {
@@ -151,7 +132,6 @@ proof fn keeps_no_more(
   require advances(dictionary, bytes, size, from, before, to, now)
   claim now.size - before.size <= to.at - from.at
 
-  digits.stretches_join(bytes, from.origin, from.at, to.at)
   model.join_runs(
     dictionary,
     model.start(dictionary),
@@ -182,31 +162,14 @@ proof fn repeats_advance(
   require repeats(now[before.size..], once.size - before.size)
   claim advances(dictionary, bytes, size, first, before, last, now)
 
-  unfold first.is_reached(dictionary, bytes, size)
-  unfold second.is_reached(dictionary, bytes, size)
-  unfold last.is_reached(dictionary, bytes, size)
   (done, part) = (stretch(bytes, first.origin, first.at), stretch(bytes, first.at, second.at))
   (text, kept) = (stretch(bytes, first.at, last.at), now[before.size..])
-  prove second.at <= last.at
   digits.stretches_join(bytes, first.origin, first.at, second.at)
   model.join_runs(dictionary, model.start(dictionary), done, part)
-  same_ends(
-    model.encoded(dictionary, done),
-    model.kept(dictionary, first.state, part),
-    once[before.size..],
-  )
   prove text == stretch(bytes, 0, size)[first.at..last.at]
-  prove text[..part.size] == part and kept[..once.size - before.size] == once[before.size..]
   model.repeat_run(dictionary, first.state, part, once[before.size..], text, kept, count + 1)
   digits.stretches_join(bytes, first.origin, first.at, last.at)
   model.join_runs(dictionary, model.start(dictionary), done, text)
-}
-
-proof fn same_ends(start: [Bool], a: [Bool], b: [Bool]) {
-  require start + a == start + b
-  claim a == b
-
-  prove (start + a)[start.size..] == a and (start + b)[start.size..] == b
 }
 
 // Whether the automaton gets through a context and then a text, and keeps these bits of the text.
@@ -255,20 +218,11 @@ proof fn pieces_join(
   (context, done) = (stretch(bytes, origin, start), stretch(bytes, origin, middle))
   (recent, text) = (stretch(bytes, middle - (width - 1), middle), stretch(bytes, middle, end))
   unfold keeps(dictionary, context, stretch(bytes, start, middle), first)
-  unfold keeps(dictionary, recent, text, second)
   unfold keeps(dictionary, context, stretch(bytes, start, end), first + second)
-  digits.stretches_join(bytes, origin, start, middle)
-  digits.stretches_join(bytes, origin, start, end)
-  digits.stretches_join(bytes, origin, middle, end)
   model.join_runs(dictionary, root, recent, text)
   model.join_runs(dictionary, root, done, text)
   prove done[middle - start..] == recent
   model.state_has_short_memory(dictionary, done, middle - start)
-  same_ends(
-    model.encoded(dictionary, recent),
-    model.kept(dictionary, model.after(dictionary, root, recent), text),
-    second,
-  )
 }
 
 // Whether a word has what a phrase keeps, from the highest bit down, and a count in its lowest

@@ -8,10 +8,7 @@ proof fn edge_is_found(dictionary: Trie, place: Int, end: Int) {
   decreases end
   claim edge_before(dictionary, dictionary.child(place), end) == place
 
-  if place < end - 1 {
-    edge_is_found(dictionary, place, end - 1)
-    trie.ones_grow(dictionary.stored.bytes, place + 1, end - 1)
-  }
+  if place < end - 1 { edge_is_found(dictionary, place, end - 1) }
 }
 
 pub proof fn edge_to_child(dictionary: Trie, place: Int) {
@@ -22,7 +19,6 @@ pub proof fn edge_to_child(dictionary: Trie, place: Int) {
 
   trie.child_is_later(dictionary, place)
   edge_is_found(dictionary, place, dictionary.stored.size)
-  unfold edge_to(dictionary, dictionary.child(place))
 }
 
 // Whether a target is `nowhere`, or a node that the automaton can stand on.
@@ -36,8 +32,6 @@ pub spec fn is_target(dictionary: Trie, reached: Int) -> Bool {
 pub proof fn own_is_target(dictionary: Trie, place: Int) {
   require 0 <= place
   claim is_target(dictionary, own_target(dictionary, place))
-
-  if dictionary.has_edge(place) { trie.child_is_later(dictionary, place) }
 }
 
 pub proof fn target_is_target(dictionary: Trie, place: Int) {
@@ -46,7 +40,6 @@ pub proof fn target_is_target(dictionary: Trie, place: Int) {
   claim is_target(dictionary, target(dictionary, place))
 
   own_is_target(dictionary, place)
-  unfold target(dictionary, place)
   inherited = fallback(dictionary, place / 2) + place % 2
   if place >= 2 and inherited / 2 < place / 2 { target_is_target(dictionary, inherited) }
 }
@@ -55,7 +48,6 @@ pub proof fn fallback_is_target(dictionary: Trie, node: Int) {
   claim is_target(dictionary, fallback(dictionary, node))
 
   edge = edge_to(dictionary, node)
-  unfold fallback(dictionary, node)
   target_is_target(dictionary, fallback(dictionary, edge / 2) + edge % 2)
 }
 
@@ -63,7 +55,6 @@ pub proof fn next_is_state(dictionary: Trie, state: Int, bit: Bool) {
   claim next(dictionary, state, bit) == -1
     or (state >= 0 and is_state(dictionary, next(dictionary, state, bit)))
 
-  unfold next(dictionary, state, bit)
   if state >= 0 { target_is_target(dictionary, state / 2 * 2 + Int(bit)) }
 }
 
@@ -91,7 +82,6 @@ proof fn reach_is_bounded(dictionary: Trie, text: [Bool]) {
 
   unfold reach(dictionary, text)
   if text.size > 0 { reach_is_bounded(dictionary, text[1..]) }
-  if dictionary.node_of(text) >= 0 { trie.word_is_short(dictionary, text) }
 }
 
 // A node's fallback is where its word leads without its first bit.
@@ -102,16 +92,10 @@ proof fn fallback_is_shorter(dictionary: Trie, word: [Bool]) {
 
   (above, bit) = (word[..word.size - 1], word[word.size - 1])
   parent = dictionary.node_of(above)
-  trie.word_is_short(dictionary, above)
   edge_to_child(dictionary, 2 * parent + Int(bit))
-  unfold fallback(dictionary, dictionary.node_of(word))
-  if above.size == 0 {
-    unfold reach(dictionary, word[1..])
-  } else {
+  if above.size == 0 {} else {
     fallback_is_shorter(dictionary, above)
-    prove is_sound_at(dictionary, parent)
     target_is_reached(dictionary, above[1..], bit)
-    prove above[1..] + [bit] == word[1..]
   }
 }
 
@@ -122,24 +106,10 @@ proof fn target_is_reached(dictionary: Trie, text: [Bool], bit: Bool) {
 
   node = dictionary.node_of(text)
   trie.node_of_longer(dictionary, text, bit)
-  unfold reach(dictionary, text)
-  unfold reach(dictionary, text + [bit])
-  if text.size == 0 {
-    unfold reach(dictionary, (text + [bit])[1..])
-    unfold target(dictionary, Int(bit))
-  } else {
+  if text.size == 0 {} else {
     reach_is_bounded(dictionary, text)
-    reach_is_bounded(dictionary, text[1..])
     target_is_reached(dictionary, text[1..], bit)
-    prove (text + [bit])[1..] == text[1..] + [bit]
-    if node >= 0 {
-      trie.word_is_short(dictionary, text)
-      fallback_is_shorter(dictionary, text)
-      prove is_sound_at(dictionary, node)
-      prove reach(dictionary, text) == 2 * node
-      prove target_of_word(dictionary, text + [bit]) == own_target(dictionary, 2 * node + Int(bit))
-      unfold target(dictionary, 2 * node + Int(bit))
-    }
+    if node >= 0 { fallback_is_shorter(dictionary, text) }
   }
 }
 
@@ -150,15 +120,11 @@ proof fn state_is_reached(dictionary: Trie, text: [Bool]) {
   claim after(dictionary, start(dictionary), text) == state_at(dictionary, reach(dictionary, text))
 
   unfold after(dictionary, start(dictionary), text)
-  if text.size == 0 {
-    unfold reach(dictionary, text)
-  } else {
+  if text.size == 0 {} else {
     (before, bit) = (text[..text.size - 1], text[text.size - 1])
-    unfold next(dictionary, after(dictionary, start(dictionary), before), bit)
     state_is_reached(dictionary, before)
     reach_is_bounded(dictionary, before)
     target_is_reached(dictionary, before, bit)
-    prove before + [bit] == text
   }
 }
 
@@ -167,11 +133,7 @@ proof fn ends_reach_no_further(dictionary: Trie, text: [Bool], from: Int) {
   decreases from
   claim reach(dictionary, text[from..]) <= reach(dictionary, text)
 
-  if from > 0 {
-    ends_reach_no_further(dictionary, text, from - 1)
-    unfold reach(dictionary, text[from - 1..])
-    prove text[from - 1..][1..] == text[from..]
-  }
+  if from > 0 { ends_reach_no_further(dictionary, text, from - 1) }
 }
 
 // No part of a text that the automaton gets through is a pattern.
@@ -183,8 +145,6 @@ pub proof fn patterns_are_absent(dictionary: Trie, text: [Bool], from: Int, to: 
   state_is_reached(dictionary, text[..to])
   reach_is_bounded(dictionary, text[..to])
   ends_reach_no_further(dictionary, text[..to], from)
-  prove text[..to][from..] == text[from..to]
-  unfold reach(dictionary, text[from..to])
 }
 
 proof fn early_bits_are_forgotten(dictionary: Trie, text: [Bool], from: Int) {
@@ -195,9 +155,6 @@ proof fn early_bits_are_forgotten(dictionary: Trie, text: [Bool], from: Int) {
 
   if from > 0 {
     early_bits_are_forgotten(dictionary, text, from - 1)
-    reach_is_bounded(dictionary, text[from - 1..])
-    unfold reach(dictionary, text[from - 1..])
-    prove text[from - 1..][1..] == text[from..]
     if dictionary.node_of(text[from - 1..]) >= 0 {
       trie.word_is_short(dictionary, text[from - 1..])
     }

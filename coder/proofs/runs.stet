@@ -6,9 +6,6 @@ import ../digits { repeats }
 
 pub proof fn empty_run(dictionary: Trie, state: Int) {
   claim after(dictionary, state, []) == state and kept(dictionary, state, []) == []
-
-  unfold after(dictionary, state, [])
-  unfold kept(dictionary, state, [])
 }
 
 pub proof fn one_more(dictionary: Trie, state: Int, text: [Bool], bit: Bool) {
@@ -20,10 +17,6 @@ pub proof fn one_more(dictionary: Trie, state: Int, text: [Bool], bit: Bool) {
     } else {
       kept(dictionary, state, text)
     }
-
-  prove (text + [bit])[..text.size] == text
-  unfold after(dictionary, state, text + [bit])
-  unfold kept(dictionary, state, text + [bit])
 }
 
 pub proof fn join_runs(dictionary: Trie, state: Int, first: [Bool], second: [Bool]) {
@@ -35,16 +28,9 @@ pub proof fn join_runs(dictionary: Trie, state: Int, first: [Bool], second: [Boo
     == kept(dictionary, state, first) + kept(dictionary, middle, second)
   claim if middle < 0 { after(dictionary, middle, second) < 0 }
 
-  if second.size == 0 {
-    empty_run(dictionary, middle)
-    prove first + second == first and second == []
-  } else {
+  if second.size == 0 {} else {
     (before, bit) = (second[..second.size - 1], second[second.size - 1])
     join_runs(dictionary, state, first, before)
-    one_more(dictionary, state, first + before, bit)
-    one_more(dictionary, middle, before, bit)
-    next_is_state(dictionary, after(dictionary, middle, before), bit)
-    prove before + [bit] == second and first + before + [bit] == first + second
   }
 }
 
@@ -56,9 +42,6 @@ pub proof fn cut_run(dictionary: Trie, state: Int, text: [Bool], at: Int) {
   claim kept(dictionary, state, text)
     == kept(dictionary, state, text[..at]) + kept(dictionary, middle, text[at..])
   claim if middle < 0 { after(dictionary, state, text) < 0 }
-
-  join_runs(dictionary, state, text[..at], text[at..])
-  prove text[..at] + text[at..] == text
 }
 
 // A run that keeps no bit but its first can be cut short anywhere after that.
@@ -70,16 +53,12 @@ pub proof fn cut_step(dictionary: Trie, state: Int, text: [Bool], at: Int) {
 
   cut_run(dictionary, state, text, at)
   cut_run(dictionary, state, text[..at], 1)
-  empty_run(dictionary, state)
-  one_more(dictionary, state, [], text[0])
-  prove text[..at][..1] == [] + [text[0]]
 }
 
 pub proof fn after_is_state(dictionary: Trie, state: Int, text: [Bool]) {
   require is_state(dictionary, state), after(dictionary, state, text) >= 0
   claim is_state(dictionary, after(dictionary, state, text))
 
-  unfold after(dictionary, state, text)
   if text.size > 0 {
     next_is_state(dictionary, after(dictionary, state, text[..text.size - 1]), text[text.size - 1])
   }
@@ -91,14 +70,6 @@ pub spec fn is_copies(text: [Bool], part: [Bool], count: Int) -> Bool {
     and text.size == count * part.size
     and text[..part.size] == part
     and repeats(text, part.size)
-}
-
-proof fn one_copy_fewer(text: [Bool], part: [Bool], count: Int) {
-  require is_copies(text, part, count), count > 1
-  claim text == part + text[part.size..] and is_copies(text[part.size..], part, count - 1)
-
-  prove text.size - part.size == (count - 1) * part.size and text.size >= 2 * part.size
-  prove every at in 0..part.size { text[part.size + at] == part[at] }
 }
 
 // A text that leads back to the state that it began in can be followed any number of times.
@@ -116,11 +87,7 @@ pub proof fn repeat_run(
   decreases count
   claim leads(dictionary, state, text, kept_bits, state)
 
-  if count == 1 {
-    prove text == once and kept_bits == kept_once
-  } else {
-    one_copy_fewer(text, once, count)
-    one_copy_fewer(kept_bits, kept_once, count)
+  if count == 1 {} else {
     repeat_run(
       dictionary,
       state,
@@ -142,20 +109,8 @@ pub proof fn decoding_undoes_encoding(dictionary: Trie, text: [Bool], kept_bits:
 
   if text.size > 0 {
     (before, bit) = (text[..text.size - 1], text[text.size - 1])
-    state = after(dictionary, start(dictionary), before)
-    prove before + [bit] == text
-    one_more(dictionary, start(dictionary), before, bit)
-    next_is_state(dictionary, state, bit)
     after_is_state(dictionary, start(dictionary), before)
     decoding_undoes_encoding(dictionary, before, kept_bits)
-    unfold restored(dictionary, kept_bits, text.size)
-    if state % 2 == 0 {
-      prove encoded(dictionary, text)[encoded(dictionary, before).size] == bit
-    } else {
-      unfold next(dictionary, state, true)
-      unfold next(dictionary, state, false)
-      prove (next(dictionary, state, true) >= 0) == bit
-    }
   }
 }
 
@@ -167,11 +122,6 @@ pub proof fn more_output_needs_more(dictionary: Trie, kept_bits: [Bool], size: I
   claim encoded(dictionary, restored(dictionary, kept_bits, larger)).size
     > encoded(dictionary, restored(dictionary, kept_bits, size)).size
 
-  (before, text) =
-    (restored(dictionary, kept_bits, larger - 1), restored(dictionary, kept_bits, larger))
-  unfold restored(dictionary, kept_bits, larger)
-  prove text == before + [text[larger - 1]]
-  one_more(dictionary, start(dictionary), before, text[larger - 1])
   if size < larger - 1 {
     more_output_needs_more(dictionary, kept_bits, size, larger - 1)
   }

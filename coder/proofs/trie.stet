@@ -13,9 +13,7 @@ pub proof fn ones_grow(bytes: [u8], start: Int, end: Int) {
 proof fn one_more_bit(word: u64, count: Int) {
   require 0 <= count < 56
   claim top_bits(word, count + 1).count_ones()
-      == top_bits(word, count).count_ones() + Int(has_bit(word, 63 - count)) by {
-    cases count
-  }
+    == top_bits(word, count).count_ones() + Int(has_bit(word, 63 - count))
 }
 
 proof fn ones_of_word(bytes: [u8], at: Int, word: u64, count: Int) {
@@ -46,31 +44,7 @@ proof fn level_grows(bytes: [u8], depth: Int) {
   decreases depth
   claim level_end(bytes, depth - 1) <= level_end(bytes, depth)
 
-  if depth > 0 {
-    level_grows(bytes, depth - 1)
-    ones_grow(bytes, level_end(bytes, depth - 2), level_end(bytes, depth - 1))
-  }
-}
-
-proof fn same_ones(a: [u8], b: [u8], end: Int) {
-  require every at in 0..end { is_set(a, at) == is_set(b, at) }
-  decreases max(end, 0)
-  claim ones(a, end) == ones(b, end)
-
-  if end > 0 { same_ones(a, b, end - 1) }
-}
-
-proof fn same_level(a: [u8], b: [u8], depth: Int, size: Int) {
-  require depth >= -1, level_end(a, depth - 1) <= size
-  require every at in 0..size { is_set(a, at) == is_set(b, at) }
-  decreases depth + 1
-  claim level_end(a, depth) == level_end(b, depth)
-
-  if depth >= 0 {
-    if depth > 0 { level_grows(a, depth - 1) }
-    same_level(a, b, depth - 1, size)
-    same_ones(a, b, level_end(a, depth - 1))
-  }
+  if depth > 0 { level_grows(bytes, depth - 1) }
 }
 
 // A trie's shape doesn't depend on the bits that come after it.
@@ -81,7 +55,6 @@ proof fn same_shape(a: [u8], b: [u8], depth: Int) {
 
   prove every d in -1..depth + 2 { level_end(a, d) == level_end(b, d) } by {
     if d >= 0 { levels_grow(a, d - 1, depth) }
-    same_level(a, b, d, level_end(a, depth))
   }
 }
 
@@ -90,15 +63,8 @@ pub proof fn reads_back(trie: Trie, bytes: [u8], read: Trie?) {
   require trie.starts(bytes), is_read_from(bytes, read)
   claim read == some(trie)
 
-  prove every at in 0..trie.stored.size { is_set(trie.stored.bytes, at) == is_set(bytes, at) } by {
-    prove trie.stored.digits()[at] == stretch(bytes, 0, trie.stored.size)[at]
-  }
-
   same_shape(trie.stored.bytes, bytes, trie.depth)
-  if read is some(other) {
-    prove other.depth == trie.depth
-    bit_string.equal_by_digits(other.stored, trie.stored)
-  }
+  if read is some(other) { bit_string.equal_by_digits(other.stored, trie.stored) }
 }
 
 proof fn child_is_later_in(bytes: [u8], depth: Int, place: Int) {
@@ -108,9 +74,7 @@ proof fn child_is_later_in(bytes: [u8], depth: Int, place: Int) {
 
   if depth > 0 and place < level_end(bytes, depth - 1) {
     child_is_later_in(bytes, depth - 1, place)
-  } else if depth > 0 {
-    ones_grow(bytes, level_end(bytes, depth - 1), place)
-  }
+  } else if depth > 0 {}
 }
 
 // Each node but the root is the child of one that comes before it.
@@ -119,7 +83,6 @@ pub proof fn child_is_later(trie: Trie, place: Int) {
   claim place < trie.stored.size and place / 2 < trie.child(place) < trie.node_count()
 
   bytes = trie.stored.bytes
-  digits.bit_of_byte(bytes, place)
   child_is_later_in(bytes, trie.depth, place)
   ones_grow(bytes, place + 1, trie.stored.size)
 }
@@ -149,17 +112,10 @@ pub proof fn word_is_short(trie: Trie, word: [Bool]) {
   claim (trie.node_of(word) == 0) == (word.size == 0)
   claim if word.size == trie.depth and word.size > 0 { trie.lists(word) }
 
-  level_of_word(trie, word)
   prove every bit: Bool {
     if trie.has_edge(2 * trie.node_of(word) + Int(bit)) { word.size < trie.depth }
   } by {
-    node_of_longer(trie, word, bit)
     level_of_word(trie, word + [bit])
-  }
-
-  if word.size == trie.depth {
-    prove not trie.has_edge(2 * trie.node_of(word) + Int(false))
-    prove not trie.has_edge(2 * trie.node_of(word) + Int(true))
   }
 }
 
@@ -167,6 +123,4 @@ pub proof fn node_of_longer(trie: Trie, word: [Bool], bit: Bool) {
   spec place = 2 * trie.node_of(word) + Int(bit)
   claim trie.node_of(word + [bit])
     == if trie.node_of(word) >= 0 and trie.has_edge(place) { trie.child(place) } else { -1 }
-
-  prove (word + [bit])[..word.size] == word
 }
