@@ -74,6 +74,16 @@ fn drop_by_phrases(coder: Automaton, input: Bits, width: Width, parts: [Part]) -
 
     more = try piece
     proof {
+      // The piece is this part's, and it carries on from those before it.
+      prove keeps_between(
+        coder.dictionary,
+        input.bytes,
+        width,
+        parts[at].start,
+        parts[at].end,
+        more.digits(),
+      )
+      if at == 0 { prove rest + more.digits() == more.digits() }
       if at > 0 {
         pieces_join(
           coder.dictionary,
