@@ -49,8 +49,8 @@ fn find_by_tallies(
   )
 }
 
-// Shares the search among the cores. Each round splits every context that has `min_shared` tallies,
-// and explores the others to their ends.
+// Shares the search among the cores. Each round splits every context that has `min_shared` tallies.
+// When there are none, a last round explores the others, at about the same cost for each tally.
 simd fn Search.explore_in_rounds(
   self,
   root: Context,
@@ -63,34 +63,38 @@ simd fn Search.explore_in_rounds(
   for _ in 0..@max_size {
     outcomes = parallel.map_parts(edit tallies, bounds, (part, edit own) => {
       var search = copy self, halves: Halves? = none
-      if contexts[part] is some(context) {
-        if own.size < min_shared {
-          search.explore(context, edit own)
-        } else {
-          halves = search.split(context, edit own)
-        }
+      if own.size >= min_shared and contexts[part] is some(context) {
+        halves = search.split(context, edit own)
       }
 
       (search.found, halves)
     })
 
-    var next_bounds: List<Int> = [0]
-    contexts.clear()
+    var next_contexts = List<Context?>(), next_bounds: List<Int> = [0]
     for part, (more, halves) in take outcomes {
       found.append(more)
       if halves is some(both) {
-        contexts.push(both.with_zero)
+        next_contexts.push(both.with_zero)
         next_bounds.push(bounds[part] + both.middle)
       }
 
-      contexts.push(halves?.with_one)
+      is_waiting = bounds[part + 1] - bounds[part] < min_shared
+      next_contexts.push(if is_waiting { contexts[part] } else { halves?.with_one })
       next_bounds.push(bounds[part + 1])
     }
 
-    if next_bounds.size == bounds.size { break }
-    bounds = next_bounds
+    is_last = next_bounds.size == bounds.size
+    (contexts, bounds) = (next_contexts, next_bounds)
+    if is_last { break }
   }
 
+  rest = parallel.map_parts(edit tallies, bounds, (part, edit own) => {
+    var search = copy self
+    if contexts[part] is some(context) { search.explore(context, edit own) }
+    search.found
+  })
+
+  for more in take rest { found.append(more) }
   found
 }
 
