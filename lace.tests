@@ -98,6 +98,18 @@ test "a few bytes can't fill the memory of a caller who gave no limit" {
   expect decompress(forged(u64(size), "01 00")) fails :too_large(_)
 }
 
+// Returns the digits of a trie that forbids a 0 after every context of this size.
+fn full_trie(context_size: Size) -> Text {
+  contexts = 1 << context_size
+  "11".repeat(contexts - 1) + "10".repeat(contexts) + "00".repeat(contexts)
+}
+
+test "a few bits can't bring a large trie past the caller's limit" {
+  stream = forged(8, full_trie(14) + "00000000")
+  expect decompress(stream, max_bits: 1000) fails :malformed
+  expect absent_patterns(stream) fails :malformed
+}
+
 test "a good checksum doesn't excuse a malformed body" {
   expect decompress(forged(4, "00 1011")) == bits_of("1011")
 
