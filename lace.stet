@@ -76,6 +76,10 @@ pub fn decompress(stream: [u8], max_bits: Size = default_max_bits) -> Bits fails
   claim never panics
   claim terminates
 
+  // Its tables take memory for each bit of the trie, so the caller's limit covers that too, give or
+  // take the root and the padding.
+  claim before Automaton.of(dictionary) { dictionary.stored.size <= max_bits + 9 }
+
   // It accepts just the streams that stand for some bits, and returns those.
   claim if succeeds {
     any dictionary: Trie { stands_for(stream, dictionary, result) }

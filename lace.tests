@@ -1,4 +1,5 @@
 import random
+import sim
 import ./bench/pieces
 import ./coder/samples {
   all_digits, bits_of, noise_digits, patterns_of, repeating_digits, wordy_digits,
@@ -186,6 +187,21 @@ test "a long stream's trie can be anything" (trie_start: [u8; 3], seed: u32, siz
   kept = if seed % 2 == 0 { noise_digits(seed, 12_000) } else { repeating_digits(seed) }
   trie_digits = "{Bits.of_bytes(trie_start.list())}"[..seed % 24]
   expect_refused_or_sound(forged(size % 20_000, "{trie_digits}{"0".repeat(seed % 40)}{kept}"))
+}
+
+// Each of these parts of a stream may be far larger than the others.
+test "max_bits limits the memory that any stream takes" (seed: u32, size: u16, context_size: u8) {
+  stated_size = each(Int(size % 64), Int(size))
+  trie_digits = each("00", "01 00", "01 01 00", full_trie(context_size % 14))
+  kept = noise_digits(seed, each(0, stated_size / 2, stated_size, 50_000))
+  stream = forged(u64(stated_size), trie_digits + kept)
+  for max_bits in [0, stated_size] {
+    allocated = sim.bytes_allocated(() => {
+      _ = decompress(stream, max_bits) catch _ {}
+    })
+
+    expect allocated <= 4096 + 64 * max_bits
+  }
 }
 
 test "long inputs come back, under any limit" (seed: u32, limit: PatternSize) {
