@@ -10,12 +10,13 @@
 2. Every listed pattern really is absent from my input, is within my length limit, and has no shorter absent pattern inside it.
 3. A pattern is only kept if it saves me more than it costs to store.
 4. A stream that's cut short, or that fails its checksum, is refused.
-5. No stream can crash the decoder, or make it return more bits than I allowed.
+5. No stream can crash the decoder, make it return more bits than I allowed, or make it take memory out of proportion to that limit.
 6. The work for each bit doesn't grow with my input, so a few megabytes take seconds.
 
 ## Other rules
 - A pattern costs two bits for each node that it adds to the trie. Patterns that share nodes are judged together, and a branch that only breaks even is dropped.
 - A shortest absent pattern that forces no bit is never listed.
+- A stream that's longer than it would be with no patterns is refused as malformed. `compress` never writes one.
 - Bytes after the end of a stream are refused, and so are kept bits that are left over.
 - `absent_patterns` tests a stream's size and checksum but doesn't decode it, so it may list the patterns of a forged stream that `decompress` refuses.
 - `notation.to_text` refuses bits that end partway through a move.

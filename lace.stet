@@ -9,6 +9,8 @@
 //   a varint   how many bits the input has, in LEB128
 //   the trie   the patterns (coder/trie.stet)
 //   the rest   the input's bits that aren't forced, padded with zeros to a whole byte
+//
+// The patterns have to pay their way, so a body is never longer than it would be with none.
 
 pub module
 
@@ -44,6 +46,7 @@ pub type PatternSize = Int where 1 <= it <= longest_pattern
 // quicker, and usually saves less.
 pub fn compress(input: Bits, max_pattern_size: PatternSize = longest_pattern) -> List<u8> {
   claim envelope.is_intact(result)
+  claim result.size <= input.bytes.size + 27
   claim any dictionary: Trie {
     stands_for(result, dictionary, input) and dictionary.depth <= max_pattern_size
   }
@@ -54,6 +57,9 @@ pub fn compress(input: Bits, max_pattern_size: PatternSize = longest_pattern) ->
   if dictionary.depth > max_pattern_size { panic("the search found a pattern that's too long") }
   coder = Automaton.of(dictionary) else panic("the search found patterns that conflict")
   kept = encoder.drop_forced(coder, surveyed) else panic("the search found a pattern that occurs")
+  if dictionary.stored.size + kept.size > trie.bits_per_node + input.size {
+    panic("the patterns cost more than they save")
+  }
 
   var size_bytes = List<u8>()
   leb128.put(edit size_bytes, u64(input.size))
@@ -68,8 +74,9 @@ pub fn compress(input: Bits, max_pattern_size: PatternSize = longest_pattern) ->
 // This many bits fill 256 MiB, which is some 800 million characters of lace.
 pub const default_max_bits = 1 << 31
 
-// Returns the bits that were compressed. A few bytes can stand for any number of forced bits, so
-// `max_bits` should be no more than there's memory for.
+// Returns the bits that were compressed. A few bytes can stand for any number of forced bits, and
+// the tables for a large trie can take some 50 bytes for each bit that's allowed, so `max_bits`
+// should be no more than there's memory for.
 pub fn decompress(stream: [u8], max_bits: Size = default_max_bits) -> Bits fails Refusal {
   claim if not envelope.is_intact(stream) { fails }
   claim if succeeds { result.size <= max_bits }
@@ -93,7 +100,7 @@ pub fn decompress(stream: [u8], max_bits: Size = default_max_bits) -> Bits fails
 
   body = read_body(stream)
   if body.input_size > max_bits { fail :too_large(body.input_size) }
-  input = restore(body.dictionary, body.bytes, body.input_size) else fail :malformed
+  input = restore(read_trie(body.bytes), body.bytes, body.input_size) else fail :malformed
   input
 }
 
@@ -154,33 +161,43 @@ pub fn absent_patterns(stream: [u8]) -> List<Pattern> fails Refusal {
     }
   }
 
-  read_body(stream).dictionary.patterns()
+  read_trie(read_body(stream).bytes).patterns()
 }
 
 // `bytes` has the trie and the kept bits.
-type Body { input_size: Size, dictionary: Trie, bytes: [u8] }
+type Body { input_size: Size, bytes: [u8] }
 
 fn read_body(stream: [u8]) -> Body fails Refusal {
   claim if succeeds {
-    opens(stream, result.input_size, result.dictionary) and result.bytes == format.payload(stream)
+    format.states_size(stream, result.input_size) and result.bytes == format.payload(stream)
   }
 
-  claim every size: Size, dictionary: Trie {
-    if opens(stream, size, dictionary) {
-      succeeds and result.input_size == size and result.dictionary == dictionary
-    }
+  claim every size: Size {
+    if format.states_size(stream, size) { succeeds and result.input_size == size }
   }
 
   bytes = envelope.open(stream)
   var at = 0
   stated_size = leb128.read(bytes, edit at) else fail :malformed
   input_size = Size.of(stated_size) else fail :malformed
-  found = Trie.read(bytes[at..])
-  prove every dictionary: Trie {
-    if dictionary.starts(bytes[at..]) { found == some(dictionary) }
-  } by {
-    trie.reads_back(dictionary, bytes[at..], found)
+
+  // Without this, a stream of a few bits could bring a trie whose tables fill the memory.
+  if bytes.size - at > (trie.bits_per_node + input_size).ceil_div(8) { fail :malformed }
+  Body { input_size, bytes: bytes[at..] }
+}
+
+fn read_trie(bytes: [u8]) -> Trie fails Refusal {
+  claim if succeeds { result.starts(bytes) }
+  claim every dictionary: Trie {
+    if dictionary.starts(bytes) { succeeds and result == dictionary }
   }
 
-  Body { input_size, dictionary: found else fail :malformed, bytes: bytes[at..] }
+  found = Trie.read(bytes)
+  prove every dictionary: Trie {
+    if dictionary.starts(bytes) { found == some(dictionary) }
+  } by {
+    trie.reads_back(dictionary, bytes, found)
+  }
+
+  found else fail :malformed
 }

@@ -111,6 +111,13 @@ test "a few bits can't bring a large trie past the caller's limit" {
   expect absent_patterns(stream) fails :malformed
 }
 
+test "a stream may be as long as one with no patterns, and no longer" {
+  // The pattern 11 costs four bits, and saves none of these.
+  expect decompress(forged(10, "01 01 00  0000000000")) == bits_of("0000000000")
+  expect decompress(forged(14, "01 01 00  00000000000000")) fails :malformed
+  expect decompress(forged(15, "01 01 00  000000000000000")) == bits_of("000000000000000")
+}
+
 test "a good checksum doesn't excuse a malformed body" {
   expect decompress(forged(4, "00 1011")) == bits_of("1011")
 
@@ -119,6 +126,9 @@ test "a good checksum doesn't excuse a malformed body" {
   expect decompress(forged(1, "11 00 00")) fails :malformed             // Both bits are forbidden.
   expect decompress(forged(3, "00 1011")) fails :malformed              // A bit is left over.
   expect decompress(forged(4, "00 1011 00 00000000")) fails :malformed  // So is a byte.
+
+  // A byte is left over, though the stream is shorter than one with no patterns.
+  expect decompress(forged(100, "01 00 0000 00000000")) fails :malformed
 
   // The bits run out.
   expect decompress(forged(1 << 50, "00 1011"), max_bits: 1 << 50) fails :malformed
@@ -180,7 +190,9 @@ test "a long forged stream is accepted just when its size fits its kept bits" {
 
   expect decompress(forged_with(words, kept[..used - 8], 19_000)) fails :malformed
   expect decompress(forged_with(words, kept[..used] + "1", 19_000)) fails :malformed
-  expect decompress(forged_with(words, kept, each(0, 9000, default_max_bits))) fails :malformed
+  expect decompress(
+    forged_with(words, kept, each(0, 9000, 20_100, default_max_bits))
+  ) fails :malformed
 }
 
 test "a long stream's trie can be anything" (trie_start: [u8; 3], seed: u32, size: u16) {

@@ -14,13 +14,19 @@ pub spec fn payload(stream: [u8]) -> [u8] {
   body[leb128.end(body, 0)..]
 }
 
-// Whether a stream is intact, and starts with this size and this trie.
-pub spec fn opens(stream: [u8], size: Int, dictionary: Trie) -> Bool {
+// Whether a stream is intact, and starts with this size. Its payload can be no longer than a bare
+// root and all of the input's bits would be.
+pub spec fn states_size(stream: [u8], size: Int) -> Bool {
   body = envelope.body_of(stream)
   envelope.is_intact(stream)
     and leb128.end(body, 0) > 0
     and leb128.first(body) == size
-    and dictionary.starts(payload(stream))
+    and payload(stream).size <= (2 + size + 7) / 8
+}
+
+// Whether it goes on with this trie.
+pub spec fn opens(stream: [u8], size: Int, dictionary: Trie) -> Bool {
+  states_size(stream, size) and dictionary.starts(payload(stream))
 }
 
 // Whether the trie is followed by just the input's kept bits, and then zeros up to a whole byte.
@@ -45,6 +51,7 @@ pub proof fn is_written(stream: [u8], body: Bits, header: Bits, dictionary: Trie
   require model.is_sound(dictionary), model.accepts(dictionary, input.digits())
   require body.digits()
     == header.digits() + dictionary.stored.digits() + model.encoded(dictionary, input.digits())
+  require body.size <= header.size + 2 + input.size
   claim stands_for(stream, dictionary, input)
 
   (start, kept) = (header.bytes.size, model.encoded(dictionary, input.digits()))
