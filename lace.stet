@@ -161,6 +161,13 @@ pub fn absent_patterns(stream: [u8]) -> List<Pattern> fails Refusal {
     }
   }
 
+  // It leaves none out.
+  claim every size: Size, dictionary: Trie, word: [Bool] {
+    if opens(stream, size, dictionary) and dictionary.lists(word) {
+      succeeds and any listed in result { listed.digits() == word }
+    }
+  }
+
   read_trie(read_body(stream).bytes).patterns()
 }
 

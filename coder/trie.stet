@@ -111,12 +111,22 @@ inline fn parting_depth(patterns: [Pattern], at: Size) -> Int {
 pub fn Trie.patterns(self) -> List<Pattern> {
   claim never panics
   claim every listed in result { @lists(listed.digits()) }
+  claim every word: [Bool] {
+    if @lists(word) {
+      any listed in result { listed.digits() == word }
+    }
+  }
 
   var paths: List<Pattern> = [pattern.empty], leaves = List<Pattern>()
   for node in 0..@node_count() {
     invariant paths.size == ones(@stored.bytes, 2 * node) + 1
     invariant every at, path in paths { path.fits() and @node_of(path.digits()) == at }
     invariant every listed in leaves { @lists(listed.digits()) }
+    invariant every done in 0..node {
+      if @is_leaf(done) {
+        any listed in leaves { @node_of(listed.digits()) == done }
+      }
+    }
 
     proof child_is_later_in(@stored.bytes, @depth, 2 * node)
     (path, known) = (paths[node], paths.size)
@@ -134,6 +144,7 @@ pub fn Trie.patterns(self) -> List<Pattern> {
     if paths.size == known and node > 0 { leaves.push(path) }
   }
 
+  proof has_every_word(self, leaves)
   leaves
 }
 

@@ -124,3 +124,46 @@ pub proof fn node_of_longer(trie: Trie, word: [Bool], bit: Bool) {
   claim trie.node_of(word + [bit])
     == if trie.node_of(word) >= 0 and trie.has_edge(place) { trie.child(place) } else { -1 }
 }
+
+// No two words lead to the same node.
+proof fn word_is_unique(trie: Trie, a: [Bool], b: [Bool]) {
+  require trie.node_of(a) >= 0, trie.node_of(a) == trie.node_of(b)
+  decreases a.size
+  claim a == b
+
+  word_is_short(trie, a)
+  word_is_short(trie, b)
+  if a.size > 0 {
+    (above_a, above_b) = (a[..a.size - 1], b[..b.size - 1])
+    first = 2 * trie.node_of(above_a) + Int(a[a.size - 1])
+    second = 2 * trie.node_of(above_b) + Int(b[b.size - 1])
+    if first != second {
+      ones_grow(trie.stored.bytes, min(first, second) + 1, max(first, second))
+    }
+
+    prove first == second
+    word_is_unique(trie, above_a, above_b)
+  }
+}
+
+// So a list that has a word for each leaf has all of the trie's patterns.
+proof fn has_every_word(trie: Trie, leaves: [Pattern]) {
+  require every node in 0..trie.node_count() {
+    if trie.is_leaf(node) {
+      any listed in leaves { trie.node_of(listed.digits()) == node }
+    }
+  }
+
+  claim every word: [Bool] {
+    if trie.lists(word) {
+      any listed in leaves { listed.digits() == word }
+    }
+  } by {
+    word_is_short(trie, word)
+    prove every listed in leaves {
+      if trie.node_of(listed.digits()) == trie.node_of(word) { listed.digits() == word }
+    } by {
+      word_is_unique(trie, word, listed.digits())
+    }
+  }
+}
