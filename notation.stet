@@ -45,6 +45,11 @@ pub fn to_bits(instructions: Str) -> Bits fails UnknownCharacter {
   claim terminates
   claim succeeds == are_letters(instructions.bytes)
   claim if succeeds { result.digits() == packed(instructions.bytes) }
+  claim if fails UnknownCharacter(unknown) {
+    unknown.offset < instructions.size
+      and are_letters(instructions.bytes[..unknown.offset])
+      and not is_letter(instructions.bytes[unknown.offset])
+  }
 
   letters = instructions.bytes
   input = if period.find_in_bytes(letters) is some(length) {

@@ -42,7 +42,9 @@ fn Symbol.top_code(self) -> u8 { @code << (8 - @code_size) }
 inline fn mismatch(byte: u8) -> u8 { byte ^ slot_letters[slot_of(byte)] }
 
 fn first_unknown(letters: [u8]) -> Size {
-  letters.find_where(letter => mismatch(letter) != 0) else letters.size
+  prove every byte: u8 { (mismatch(byte) == 0) == is_letter(byte) } by { slot_is_right(byte) }
+
+  letters.find_where(letter => mismatch(letter) != 0) else panic("packing found an unknown letter")
 }
 
 // Whether this is the letters' codes, or none because one of them is unknown.
