@@ -131,8 +131,6 @@ proof fn word_is_unique(trie: Trie, a: [Bool], b: [Bool]) {
   decreases a.size
   claim a == b
 
-  word_is_short(trie, a)
-  word_is_short(trie, b)
   if a.size > 0 {
     (above_a, above_b) = (a[..a.size - 1], b[..b.size - 1])
     first = 2 * trie.node_of(above_a) + Int(a[a.size - 1])
@@ -141,6 +139,7 @@ proof fn word_is_unique(trie: Trie, a: [Bool], b: [Bool]) {
       ones_grow(trie.stored.bytes, min(first, second) + 1, max(first, second))
     }
 
+    // Each edge has its own child, so both words end in the same edge.
     prove first == second
     word_is_unique(trie, above_a, above_b)
   }
