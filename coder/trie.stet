@@ -118,15 +118,12 @@ pub fn Trie.patterns(self) -> List<Pattern> {
   }
 
   var paths: List<Pattern> = [pattern.empty], leaves = List<Pattern>()
+  proof { unfold covers_leaves(self, leaves, 0) }
   for node in 0..@node_count() {
     invariant paths.size == ones(@stored.bytes, 2 * node) + 1
     invariant every at, path in paths { path.fits() and @node_of(path.digits()) == at }
     invariant every listed in leaves { @lists(listed.digits()) }
-    invariant every done in 0..node {
-      if @is_leaf(done) {
-        any listed in leaves { @node_of(listed.digits()) == done }
-      }
-    }
+    invariant covers_leaves(self, leaves, node)
 
     proof child_is_later_in(@stored.bytes, @depth, 2 * node)
     (path, known) = (paths[node], paths.size)
@@ -141,6 +138,7 @@ pub fn Trie.patterns(self) -> List<Pattern> {
 
     if @has_child(node, 0) { paths.push(path.followed_by(0)) }
     if @has_child(node, 1) { paths.push(path.followed_by(1)) }
+    proof covers_one_more(self, leaves, path, node)
     if paths.size == known and node > 0 { leaves.push(path) }
   }
 

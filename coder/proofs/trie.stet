@@ -145,14 +145,29 @@ proof fn word_is_unique(trie: Trie, a: [Bool], b: [Bool]) {
   }
 }
 
-// So a list that has a word for each leaf has all of the trie's patterns.
-proof fn has_every_word(trie: Trie, leaves: [Pattern]) {
-  require every node in 0..trie.node_count() {
+// Whether the list has a word for each leaf before the node `end`.
+spec fn covers_leaves(trie: Trie, leaves: [Pattern], end: Int) -> Bool {
+  opaque
+
+  every node in 0..end {
     if trie.is_leaf(node) {
       any listed in leaves { trie.node_of(listed.digits()) == node }
     }
   }
+}
 
+proof fn covers_one_more(trie: Trie, leaves: [Pattern], path: Pattern, node: Int) {
+  require covers_leaves(trie, leaves, node), trie.node_of(path.digits()) == node
+  claim covers_leaves(trie, if trie.is_leaf(node) { leaves + [path] } else { leaves }, node + 1)
+
+  unfold covers_leaves(trie, leaves, node)
+  unfold covers_leaves(trie, leaves, node + 1)
+  unfold covers_leaves(trie, leaves + [path], node + 1)
+}
+
+// A list that has a word for each leaf has all of the trie's patterns.
+proof fn has_every_word(trie: Trie, leaves: [Pattern]) {
+  require covers_leaves(trie, leaves, trie.node_count())
   claim every word: [Bool] {
     if trie.lists(word) {
       any listed in leaves { listed.digits() == word }
