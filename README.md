@@ -29,7 +29,9 @@ demo/main.stet is a longer example. To build and run it, use `stet run demo/main
 
 The notation has `C` for a cross, `T` for a twist, `P` for a pin, `<` and `>` for a step to the next pair, spaces and line feeds. Any other character is refused.
 
-A few bytes can stand for any number of forced bits, so `decompress` refuses a stream of more than `max_bits`. That's 2^31 bits (256 MiB) unless you pass another limit. **Never pass more than you have memory for.** The checksum finds accidents, and not forgery. The format is described at the top of lace.stet.
+A few bytes can stand for any number of forced bits, so `decompress` refuses a stream of more than `max_bits`. That's 2^31 bits (256 MiB) unless you pass another limit. The checksum finds accidents, and not forgery. The format is described at the top of lace.stet.
+
+**For a stream that you don't trust, pass a low `max_bits`, or limit the stream's own size.** Decoding lace takes little more memory than its result. But a stream with very many patterns needs tables of up to 350 times its own size, or about 50 bytes for each bit that `max_bits` allows, whichever is less. `absent_patterns` has no `max_bits`, and can take about 100 times the stream's size.
 
 ## Speed
 Both directions take constant work for each bit. bench/archive.stet times an archive of made-up lace, one piece after another. On four cores with AVX-512 it takes about 0.7 s, and peaks at 57 MB, of which 52 MB are the caller's own texts and bits.
@@ -52,25 +54,28 @@ These are rough times for other input, from test/megabytes.stet and slow/large_d
 | One block of noise, 32 times | 689 KB | 0.9 s | 0.6 s |
 | Noise with one bit in eight set | 3.9 MB | 3.4 s | 4.7 s |
 
-Lace repeats itself, so compressing a long strip takes not much more than its own size in memory. Input that seldom repeats, such as noise, takes about 85 times its size.
+Lace repeats itself, so compressing a long strip takes not much more than its own size in memory. Input that seldom repeats, such as noise, takes about 85 times its size. The worst found is noise that's repeated about seven times, which takes about 150 times its size to compress, and as much to decompress.
 
 ## What's proved
 These hold for every input, and for each fast path that an input might take. The laws that join several calls are in proved.stet.
 
 - **The round trip.** If `compress` returns a stream, `decompress` accepts it and returns the same bits at the same length, as long as `max_bits` allows that many.
 - **Every pattern that `absent_patterns` lists for such a stream is absent from the input,** and is within the limit. The search isn't proved. Instead its answer is checked on every call of `compress`, which would panic before it returned a wrong stream. That check is proved to catch every occurrence, even in the repeats and phrases that it doesn't read bit by bit.
-- **No stream can crash or hang `decompress` or `absent_patterns`,** even one that's forged, and `decompress` never returns more than `max_bits` bits. This leaves out running out of memory, which only `max_bits` guards against.
+- `absent_patterns` returns all of a stream's patterns, and no others.
+- A stream is at most 27 bytes longer than its input. That too is checked on every call of `compress`.
+- **No stream can crash or hang `decompress` or `absent_patterns`,** even one that's forged, and `decompress` never returns more than `max_bits` bits. This leaves out running out of memory. It's proved that `decompress` builds no tables for patterns that take more than `max_bits + 9` bits to store, but the bytes that it uses are only tested.
 - `decompress` accepts just the streams that stand for some bits within `max_bits` (coder/format.stet), and returns those bits. Even a forged stream can't list a pattern that occurs in them.
 - A stream is refused unless it starts as this format's do, has the size that it states, and passes its checksum. So a stream from `compress` is refused if any of its end is missing, or if any one of its bytes has changed.
-- **The notation's round trip.** `to_bits` accepts just the texts of its seven characters, and `to_text` gives each of them back. Any bits that `to_text` accepts come back too. Neither can crash or hang, short of running out of memory.
+- **The notation's round trip.** `to_bits` accepts just the texts of its seven characters, and `to_text` gives each of them back. For any other text, `to_bits` reports the first unknown character. Any bits that `to_text` accepts come back too. Neither can crash or hang, short of running out of memory.
 - Two `Bits` are equal exactly when they have the same bits.
 
 The encoder and the decoder are proved against a model that takes one bit at a time (coder/model.stet), and so is the notation (codes.stet). The longer proofs are in coder/proofs/ and proofs/.
 
 ## What's only tested
-- **That `compress` returns, and doesn't panic.** Each of its loops and its one recursion is proved to end, and no guard in the automaton or the encoder can fail. But it would panic if the search gave a wrong pattern, if the encoder refused an input that has none of the patterns, or if a guard failed in cutting and counting phrases, searching, pruning or building the trie. It's run on every input of up to 10 bits, on generated ones, and on the megabytes above.
+- **That `compress` returns, and doesn't panic.** Each of its loops and its one recursion is proved to end, and no guard in the automaton or the encoder can fail. But it would panic if the search gave a wrong pattern, if the kept patterns cost more than they save, if the encoder refused an input that has none of the patterns, or if a guard failed in cutting and counting phrases, searching, pruning or building the trie. It's run on every input of up to 10 bits, on generated ones, and on the megabytes above.
 - **That it compresses at all.** A stream with no patterns would satisfy every proof. That the search finds all the shortest absent patterns, with no shorter one inside them, is tested against a plain search. That each kept pattern pays for itself is tested against every other choice of up to eight patterns. Whole streams are tested against a plain `compress` (plain.tests).
-- That `absent_patterns` leaves out none of a stream's patterns, and lists them shortest first.
-- Which `Refusal` a bad stream gets, and which offset an unknown character gets.
+- That `absent_patterns` lists each pattern once, and the shortest first.
+- Which `Refusal` a bad stream gets.
 - `Bits.parse`, and the printing of bits and patterns as digits.
-- The speed, the constant work for each bit and the use of memory are only measured.
+- That `max_bits` limits the memory that `decompress` takes, which is tested on forged streams.
+- The speed, the constant work for each bit and any other use of memory are only measured.
