@@ -159,10 +159,6 @@ spec fn covers_leaves(trie: Trie, leaves: [Pattern], end: Int) -> Bool {
 proof fn covers_one_more(trie: Trie, leaves: [Pattern], path: Pattern, node: Int) {
   require covers_leaves(trie, leaves, node), trie.node_of(path.digits()) == node
   claim covers_leaves(trie, if trie.is_leaf(node) { leaves + [path] } else { leaves }, node + 1)
-
-  unfold covers_leaves(trie, leaves, node)
-  unfold covers_leaves(trie, leaves, node + 1)
-  unfold covers_leaves(trie, leaves + [path], node + 1)
 }
 
 // A list that has a word for each leaf has all of the trie's patterns.
