@@ -1,19 +1,17 @@
 # Notes
 
-## Open questions
-- The spec lists the shortest absent patterns "up to a length limit", and names no limit. Here the caller chooses one from 1 to 56 bits, since the search keeps a window and its count in one 64-bit word. Is that long enough for real patterns?
-- The spec doesn't say what the checksum covers. Here it covers the compressed stream, so that damage is found before anything is decoded.
-- Rules 1 and 5 pull against each other, since 23 bytes can honestly stand for 2^40 zeros, and a package can't ask how much memory is left. So `max_bits` is 2^31 (256 MiB) by default, and a larger input only comes back if the caller raises it. A caller who allows more bits than there's memory for can still run out. Is that the right default?
-- That default doesn't keep the decoder's tables small. A forged stream of 12.6 MB that states 2^31 bits takes 3.4 GB before it's refused, and 1 GB in `absent_patterns`. Honest streams can be as bad: 4 MB of repeated noise takes 600 MB to decode. Should the number of patterns have a limit too? Such input would then compress less, and some streams that are already written would be refused.
-- The spec sets no limit on memory, and `compress` has none. Input that seldom repeats takes 85 to 150 times its size, so a few hundred megabytes of it would fill most machines. Is that acceptable? The alternative is to compress in blocks, which changes the format.
-
 ## Rules that must always hold
-1. Whatever I compress comes back bit for bit and at its exact length, even if it's empty or ends in forced bits.
+1. Whatever I compress comes back bit for bit and at its exact length, even if it's empty or ends in forced bits. That holds within my limit on bits and the memory available.
 2. Every listed pattern really is absent from my input, is within my length limit, and has no shorter absent pattern inside it.
 3. A pattern is only kept if it saves me more than it costs to store.
 4. A stream that's cut short, or that fails its checksum, is refused.
-5. No stream can crash the decoder, make it return more bits than I allowed, or make it take memory out of proportion to that limit.
-6. The work for each bit doesn't grow with my input, so a few megabytes take seconds.
+5. No stream can crash the decoder, make it return more bits than I allowed, or make it take memory out of proportion to that limit. That holds within my limit and the memory available, so if I allow more bits than there's memory for, it can still run out.
+6. The work for each bit doesn't grow with my input, so a few megabytes take seconds. Nor does it grow with the number of pieces in an album.
+7. Each name in an album gives back its own piece, bit for bit and at its exact length, whatever else is in the album and whatever I took out before.
+8. Every pattern that an album lists is absent from every one of its pieces. Rules 2 and 3 hold for the pieces together, and no occurrence runs from one piece into the next.
+9. A cut or damaged album is refused. A stream isn't accepted as an album, nor an album as a stream.
+10. Rule 5 holds for albums too, with the limit on all the pieces together. Only the list of names may take memory in proportion to the album's own size.
+11. An album is never longer than its pieces' bytes and names, plus 24 bytes a piece, plus 40.
 
 ## Other rules
 - A pattern costs two bits for each node that it adds to the trie. Patterns that share nodes are judged together, and a branch that only breaks even is dropped.
@@ -23,3 +21,8 @@
 - Bytes after the end of a stream are refused, and so are kept bits that are left over.
 - `absent_patterns` tests a stream's size and checksum but doesn't decode it, so it may list the patterns of a forged stream that `decompress` refuses.
 - `notation.to_text` refuses bits that end partway through a move.
+- The same pieces and limit always give the same album, and their order never changes its patterns.
+- A name is text of 1 to 255 bytes, compared byte for byte. The first piece whose name is empty, too long or repeated is reported, by its position from 0.
+- Listing an album's contents decodes no piece. Taking one decodes no other, and its time doesn't grow with their number.
+- An album over the limit is refused as too large, with its pieces' total. A forged total of more than 2^56 bits is malformed, as it is in a stream.
+- Opening an album finds bad names and bad patterns. It also refuses patterns that take more room than all the pieces' bits, and a piece that's stored in more bytes than it has. Any other fault in a piece's kept bits is found when that piece is taken, and the other pieces can still be taken.
