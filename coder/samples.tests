@@ -62,3 +62,16 @@ pub fn repeating_digits(seed: u32) -> Text {
 
   digits
 }
+
+// Cuts digits into pieces, which may be empty, and may be shorter or longer than any pattern.
+pub fn cut_up(digits: Str, seed: u32) -> List<Text> {
+  var rng = random.new(seed), pieces = List<Text>(), at = 0
+  longest = [4, 20, 70, 400][rng.below(4)]
+  while at < digits.size {
+    end = min(at + rng.below(longest + 1), digits.size)
+    pieces.push(digits[at..end])
+    at = end
+  }
+
+  pieces
+}

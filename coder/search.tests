@@ -1,5 +1,5 @@
 import random
-import ./samples { all_digits, bits_of, noise_digits, repeating_digits, wordy_digits }
+import ./samples { all_digits, bits_of, cut_up, noise_digits, repeating_digits, wordy_digits }
 
 // This also expects the search by tallies to agree, whichever one the input was given.
 fn found(digits: Str, max_size: Width, min_forced_bits: Int = 1) -> List<(Text, Int)> {
@@ -11,13 +11,16 @@ fn found(digits: Str, max_size: Width, min_forced_bits: Int = 1) -> List<(Text, 
 }
 
 // The plain version, straight from the definition. Each bit is forced by the pattern that its
-// opposite would complete, if that's absent and the pattern without its first bit isn't.
+// opposite would complete, if that's absent and the pattern without its first bit isn't. A space
+// sets two inputs apart.
 fn plainly_found(digits: Str, max_size: Width, min_forced_bits: Int = 1) -> List<(Text, Int)> {
   var forced = Map<Text, Int>()
   for at in 0..digits.size {
+    if digits[at] == ' ' { continue }
     opposite = if digits[at] == '0' { "1" } else { "0" }
     for start in max(0, at + 1 - max_size)..=at {
       word = "{digits[start..at]}{opposite}"
+      if word.has(' ') { continue }
       if not digits.contains(word) and digits.contains(word[1..]) { forced.increment(word) }
     }
   }
@@ -96,4 +99,42 @@ test "the patterns from both halves of a shared search are kept" {
 
   expect digits.size > min_shared_tallies + 56
   expect found(digits, 56, 100).map(pair => pair.0) == ["00000", "11111"]
+}
+
+fn found_in_all(inputs: [Text], max_size: Width, min_forced_bits: Int = 1) -> List<(Text, Int)> {
+  candidates =
+    find_absent_from_all(inputs.map(digits => bits_of(digits)), max_size, min_forced_bits)
+  candidates.map(c => ("{c.pattern}", c.forced_bits))
+}
+
+test "several inputs, worked by hand" {
+  // Joined, these would have 11 in them.
+  expect found_in_all(["0101", "1010"], 56) == [("00", 3), ("11", 3)]
+  expect found_in_all(["00", "", "00"], 56) == [("1", 4)]
+  expect found_in_all([], 56).is_empty() and found_in_all(["0", "1"], 56).is_empty()
+}
+
+test "every pair of short inputs matches the plain version" {
+  for first in all_digits(4) {
+    for second in all_digits(4) {
+      for max_size in [1, 2, 3, 56] {
+        expect found_in_all([first, second], max_size)
+          == plainly_found("{first} {second}", max_size)
+      }
+    }
+  }
+}
+
+test "so do many inputs, on both sides of the limit" (seed: u32, max_size: Width, least: u8) {
+  inputs = cut_up(wordy_digits(seed, 600), seed)
+  min_forced_bits = 1 + Int(least % 4)
+  expect found_in_all(inputs, max_size, min_forced_bits)
+    == plainly_found(inputs.join(" "), max_size, min_forced_bits)
+}
+
+test "copies of an input force that many times its bits" (seed: u32, max_size: Width, count: u8) {
+  digits = wordy_digits(seed, 300)
+  copies = 1 + Int(count)
+  expect found_in_all(List.filled(copies, digits), max_size)
+    == found(digits, max_size).map(((word, forced_bits)) => (word, copies * forced_bits))
 }

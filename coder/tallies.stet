@@ -1,4 +1,5 @@
-// The search for a long input, which sorts the tallies of its windows among the contexts.
+// The search for a long input, or for several, which sorts the tallies of its windows among the
+// contexts.
 //
 // Each split visits a tally once, and a tally takes part in at most 55 splits.
 
@@ -9,17 +10,25 @@ import parallel
 // How many times a context is followed by each bit.
 type Followers { zeros: Int, ones: Int }
 
-// A context, with where it occurs. Most of those places are in the tallies that are passed along
-// with it. But the input's first few bits don't end a whole window, so `early_places` has a bit for
-// each of those that follows this context, with the first place as the lowest bit.
-type Context { bits: Pattern, early_places: u64, tallied: Followers }
-
-type Search {
-  max_size: Width,
-  min_forced_bits: Int,
-  early_ones: u64,  // The early places that hold a 1.
-  found: List<Candidate> = [],
+// An input's first few bits, which don't end a whole window. The first place is the lowest bit.
+type Head {
+  places: u64,  // The places that follow some context.
+  ones: u64,    // The places that hold a 1.
 }
+
+fn Head.of(input: Bits, width: Width) -> Head {
+  count = min(width - 1, input.size)
+  var ones: u64 = 0
+  for at in 0..count { ones |= u64(input.bit(at)) << at }
+  Head { places: (u64(1) << count) - 1, ones }
+}
+
+// A context, with where it occurs. Most of those places are in the tallies that are passed along
+// with it, and the rest are in `heads`. A head is dropped once it has no places, so that the work
+// for a context doesn't grow with the number of inputs.
+type Context { bits: Pattern, heads: List<Head>, tallied: Followers }
+
+type Search { max_size: Width, min_forced_bits: Int, found: List<Candidate> = [] }
 
 // A context with this many tallies has its halves searched on different cores.
 const min_shared_tallies = 1 << 17
@@ -31,22 +40,22 @@ fn find_by_tallies(
 ) -> List<Candidate> {
   input = surveyed.input
   max_size = surveyed.width
-  early_count = min(max_size - 1, input.size)
-  var search = Search { max_size, min_forced_bits, early_ones: 0 }
-  for at in 0..early_count { search.early_ones |= u64(input.bit(at)) << at }
-
-  var tallies = match surveyed.layout {
+  tallies = match surveyed.layout {
     :phrased(parts) => windows.tally(parts, max_size)
     :short | :repeating(_) => windows.tally(phrases.cut(input, max_size), max_size)
   }
 
-  tallied = followers_of(tallies)
-  early_places = (u64(1) << early_count) - 1
-  search.explore_in_rounds(
-    Context { bits: pattern.empty, early_places, tallied },
-    edit tallies,
-    min_shared,
-  )
+  Search { max_size, min_forced_bits }.run([Head.of(input, max_size)], tallies, min_shared)
+}
+
+fn Search.run(
+  self,
+  take heads: List<Head>,
+  take tallies: List<Tally>,
+  min_shared: Size,
+) -> List<Candidate> {
+  root = Context { bits: pattern.empty, heads, tallied: followers_of(tallies) }
+  @explore_in_rounds(root, edit tallies, min_shared)
 }
 
 // Shares the search among the cores. Each round splits every context that has `min_shared` tallies.
@@ -120,8 +129,12 @@ inline fn Search.split(edit self, context: Context, edit tallies: [Tally]) -> Ha
       and halves.with_one.bits.size == context.bits.size + 1
   }
 
-  zeros = context.tallied.zeros + (context.early_places & ~@early_ones).count_ones()
-  ones = context.tallied.ones + (context.early_places & @early_ones).count_ones()
+  var zeros = context.tallied.zeros, ones = context.tallied.ones
+  for head in context.heads {
+    zeros += (head.places & ~head.ones).count_ones()
+    ones += (head.places & head.ones).count_ones()
+  }
+
   if max(zeros, ones) < @min_forced_bits { return none }
   if zeros == 0 or ones == 0 {
     absent = context.bits.followed_by(if zeros == 0 { 0 } else { 1 })
@@ -132,11 +145,10 @@ inline fn Search.split(edit self, context: Context, edit tallies: [Tally]) -> Ha
   distance = context.bits.size + 1
   if distance >= @max_size { return none }
 
-  // A place with no bit that far before it drops out of both halves, as the shifts bring in zeros.
   (middle, after_one) = partition(edit tallies, distance)
   with_zero = Context {
     bits: context.bits.preceded_by(0),
-    early_places: context.early_places & (~@early_ones <<% distance),
+    heads: narrowed(context.heads, 0, distance),
     tallied: Followers {
       zeros: context.tallied.zeros - after_one.zeros,
       ones: context.tallied.ones - after_one.ones,
@@ -145,11 +157,24 @@ inline fn Search.split(edit self, context: Context, edit tallies: [Tally]) -> Ha
 
   with_one = Context {
     bits: context.bits.preceded_by(1),
-    early_places: context.early_places & (@early_ones <<% distance),
+    heads: narrowed(context.heads, 1, distance),
     tallied: after_one,
   }
 
   Halves { with_zero, with_one, middle }
+}
+
+// Returns the places that have this bit at `distance` before them. A place with no bit that far
+// before it is never among them, as the shift brings in zeros.
+inline fn narrowed(heads: [Head], bit: Bit, distance: Int) -> List<Head> {
+  var left = List<Head>()
+  for head in heads {
+    matching = if bit == 1 { head.ones } else { ~head.ones }
+    places = head.places & (matching <<% distance)
+    if places != 0 { left.push(Head { ..head, places }) }
+  }
+
+  left
 }
 
 // Moves the tallies that have a 0 at `distance` in front of those that have a 1. Returns where the

@@ -25,12 +25,17 @@ pub fn Tally.bit(self, distance: Int) -> Bit {
   Int((@word >> (8 + distance)) & 1)
 }
 
+// The parts are counted in at most this many groups. Many short inputs have a part each, and their
+// repeats are only noticed if they share a table.
+const max_groups = 32
+
 // Returns tallies that count each window that ends in the parts once. Equal windows may be spread
 // over several tallies.
 pub fn tally(parts: [Part], width: Width, batch_size: Size = 1 << 12) -> List<Tally> {
   require batch_size > 0
 
-  var counters = parallel.map(parts, part => count_pieces(part.phrases.entries, width))
+  groups = parts.chunks(max(parts.size.ceil_div(max_groups), 1)).list()
+  var counters = parallel.map(groups, group => count_pieces(group, width))
   var pieces = counters.pop() else return []
   for other in take counters {
     for entry in other.entries { _ = pieces.add(entry.key, entry.key.digest(), entry.count) }
@@ -50,17 +55,20 @@ pub fn tally(parts: [Part], width: Width, batch_size: Size = 1 << 12) -> List<Ta
 }
 
 // Phrases that differ still share most of their pieces.
-simd fn count_pieces(phrases: [Counted<Phrase>], width: Width) -> Counter<Phrase> {
+simd fn count_pieces(parts: [Part], width: Width) -> Counter<Phrase> {
   claim terminates
 
-  var pieces = Counter<Phrase>.new(min(phrases.size, 100_000), Phrase {})
-  for entry in phrases {
-    var rest = copy entry.key
-    while rest.size() > 0 {
-      decreases rest.size()
+  phrase_count = parts.sum(part => part.phrases.entries.size)
+  var pieces = Counter<Phrase>.new(min(phrase_count, 100_000), Phrase {})
+  for part in parts {
+    for entry in part.phrases.entries {
+      var rest = copy entry.key
+      while rest.size() > 0 {
+        decreases rest.size()
 
-      piece = rest.take_piece(width)
-      _ = pieces.add(piece, piece.digest(), entry.count)
+        piece = rest.take_piece(width)
+        _ = pieces.add(piece, piece.digest(), entry.count)
+      }
     }
   }
 
