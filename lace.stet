@@ -45,7 +45,7 @@ pub type PatternSize = Int where 1 <= it <= longest_pattern
 // Returns a stream that `decompress` turns back into the input. A lower `max_pattern_size` is
 // quicker, and usually saves less.
 pub fn compress(input: Bits, max_pattern_size: PatternSize = longest_pattern) -> List<u8> {
-  claim envelope.is_intact(result)
+  claim envelope.is_intact(result, :stream)
   claim result.size <= input.bytes.size + 27
   claim any dictionary: Trie {
     stands_for(result, dictionary, input) and dictionary.depth <= max_pattern_size
@@ -78,7 +78,7 @@ pub const default_max_bits = 1 << 31
 // the tables for a large trie can take some 50 bytes for each bit that's allowed, so `max_bits`
 // should be no more than there's memory for.
 pub fn decompress(stream: [u8], max_bits: Size = default_max_bits) -> Bits fails Refusal {
-  claim if not envelope.is_intact(stream) { fails }
+  claim if not envelope.is_intact(stream, :stream) { fails }
   claim if succeeds { result.size <= max_bits }
   claim never panics
   claim terminates
@@ -152,7 +152,7 @@ fn is_padding(bytes: [u8], start: Size) -> Bool {
 // Returns the patterns that a stream lists as absent from its input, shortest first. It tests the
 // stream's size and checksum, but doesn't decode it.
 pub fn absent_patterns(stream: [u8]) -> List<Pattern> fails Refusal {
-  claim if not envelope.is_intact(stream) { fails }
+  claim if not envelope.is_intact(stream, :stream) { fails }
   claim never panics
   claim terminates
   claim every size: Size, dictionary: Trie {

@@ -82,7 +82,7 @@ pub fn refuses_cut_stream(input: Bits, limit: PatternSize, max_bits: Size, size:
   if size >= stream.size { return true }
 
   // What's left still states the whole stream's size.
-  proof envelope.cut_is_noticed(stream, size)
+  proof envelope.cut_is_noticed(stream, size, :stream)
   is_refused(stream[..size], max_bits)
 }
 
@@ -98,7 +98,7 @@ pub fn refuses_changed_byte(
 
   var stream = lace.compress(input, limit)
   if at >= stream.size or stream[at] == byte { return true }
-  proof envelope.changed_byte_is_noticed(stream, at, byte)
+  proof envelope.changed_byte_is_noticed(stream, at, byte, :stream)
   stream[at] = byte
   is_refused(stream, max_bits)
 }

@@ -18,3 +18,11 @@ test "a refusal gives its reason" {
     expect open(damaged) fails :bad_checksum
   }
 }
+
+test "an album's envelope differs only in its start, and neither kind opens as the other" {
+  album = seal("hi", :album)
+  expect codec.hex(album) == "414c4231" + "0200000000000000" + "6869" + "cd123982"
+  expect open(album, :album) == "hi".bytes
+  expect open(album) fails :not_a_stream
+  expect open(seal("hi"), :album) fails :not_an_album
+}

@@ -18,7 +18,7 @@ pub spec fn payload(stream: [u8]) -> [u8] {
 // root and all of the input's bits would be.
 pub spec fn states_size(stream: [u8], size: Int) -> Bool {
   body = envelope.body_of(stream)
-  envelope.is_intact(stream)
+  envelope.is_intact(stream, :stream)
     and leb128.end(body, 0) > 0
     and leb128.first(body) == size
     and payload(stream).size <= (2 + size + 7) / 8
@@ -46,7 +46,7 @@ pub spec fn stands_for(stream: [u8], dictionary: Trie, input: Bits) -> Bool {
 
 // A body whose bits are a size, a trie and the kept bits is in the format.
 pub proof fn is_written(stream: [u8], body: Bits, header: Bits, dictionary: Trie, input: Bits) {
-  require envelope.is_intact(stream), envelope.body_of(stream) == body.bytes
+  require envelope.is_intact(stream, :stream), envelope.body_of(stream) == body.bytes
   require header.bytes == leb128.encoding(input.size), header.size == 8 * header.bytes.size
   require model.is_sound(dictionary), model.accepts(dictionary, input.digits())
   require body.digits()
