@@ -85,7 +85,7 @@ pub fn decompress(stream: [u8], max_bits: Size = default_max_bits) -> Bits fails
 
   // Its tables take memory for each bit of the trie, so the caller's limit covers that too, give or
   // take the root and the padding.
-  claim before Automaton.of(dictionary) { dictionary.stored.size <= max_bits + 9 }
+  claim before Automaton.of(listed) { listed.stored.size <= max_bits + 9 }
 
   // It accepts just the streams that stand for some bits, and returns those.
   claim if succeeds {
@@ -100,30 +100,35 @@ pub fn decompress(stream: [u8], max_bits: Size = default_max_bits) -> Bits fails
 
   body = read_body(stream)
   if body.input_size > max_bits { fail :too_large(body.input_size) }
-  input = restore(read_trie(body.bytes), body.bytes, body.input_size) else fail :malformed
+  dictionary = read_trie(body.bytes)
+  coder = Automaton.of(dictionary) else fail :malformed
+  input = restore(coder, body.bytes, dictionary.stored.size, body.input_size) else fail :malformed
   input
 }
 
-fn restore(dictionary: Trie, bytes: [u8], size: Size) -> Bits? {
-  require dictionary.stored.size <= 8 * bytes.size
+// Returns the `size` bits whose kept bits fill the bytes from the bit `start` on, if there are any.
+internal fn restore(coder: Automaton, bytes: [u8], start: Size, size: Size) -> Bits? {
+  require start <= 8 * bytes.size
   claim if result is some(input) {
-    input.size == size and format.codes(bytes, dictionary, input)
+    input.size == size and format.codes(bytes, start, coder.dictionary, input)
   }
 
   claim every input: Bits {
-    if input.size == size and format.codes(bytes, dictionary, input) { result == some(input) }
+    if input.size == size and format.codes(bytes, start, coder.dictionary, input) {
+      result == some(input)
+    }
   }
 
-  spec plain =
-    model.restored(dictionary, digits.stretch(bytes, dictionary.stored.size, 8 * bytes.size), size)
+  spec plain = model.restored(coder.dictionary, digits.stretch(bytes, start, 8 * bytes.size), size)
   prove every input: Bits {
-    if input.size == size and format.codes(bytes, dictionary, input) { input.digits() == plain }
+    if input.size == size and format.codes(bytes, start, coder.dictionary, input) {
+      input.digits() == plain
+    }
   } by {
-    format.is_restored(bytes, dictionary, input)
+    format.is_restored(bytes, start, coder.dictionary, input)
   }
 
-  coder = try Automaton.of(dictionary)
-  (restored, end) = try decoder.restore_forced(coder, bytes, dictionary.stored.size, size)
+  (restored, end) = try decoder.restore_forced(coder, bytes, start, size)
   prove every input: Bits {
     if input.digits() == plain { input == restored }
   } by {
@@ -193,7 +198,7 @@ fn read_body(stream: [u8]) -> Body fails Refusal {
   Body { input_size, bytes: bytes[at..] }
 }
 
-fn read_trie(bytes: [u8]) -> Trie fails Refusal {
+internal fn read_trie(bytes: [u8]) -> Trie fails Refusal {
   claim if succeeds { result.starts(bytes) }
   claim every dictionary: Trie {
     if dictionary.starts(bytes) { succeeds and result == dictionary }

@@ -29,19 +29,21 @@ pub spec fn opens(stream: [u8], size: Int, dictionary: Trie) -> Bool {
   states_size(stream, size) and dictionary.starts(payload(stream))
 }
 
-// Whether the trie is followed by just the input's kept bits, and then zeros up to a whole byte.
-pub spec fn codes(bytes: [u8], dictionary: Trie, input: Bits) -> Bool {
+// Whether the bits from `start` on are just the input's kept bits, and then zeros up to a whole
+// byte.
+pub spec fn codes(bytes: [u8], start: Int, dictionary: Trie, input: Bits) -> Bool {
   kept = model.encoded(dictionary, input.digits())
-  end = dictionary.stored.size + kept.size
+  end = start + kept.size
   model.is_sound(dictionary)
     and model.accepts(dictionary, input.digits())
     and bytes.size == (end + 7) / 8
-    and stretch(bytes, dictionary.stored.size, end) == kept
+    and stretch(bytes, start, end) == kept
     and every at in end..8 * bytes.size { not is_set(bytes, at) }
 }
 
 pub spec fn stands_for(stream: [u8], dictionary: Trie, input: Bits) -> Bool {
-  opens(stream, input.size, dictionary) and codes(payload(stream), dictionary, input)
+  opens(stream, input.size, dictionary)
+    and codes(payload(stream), dictionary.stored.size, dictionary, input)
 }
 
 // A body whose bits are a size, a trie and the kept bits is in the format.
@@ -70,10 +72,8 @@ pub proof fn is_written(stream: [u8], body: Bits, header: Bits, dictionary: Trie
 }
 
 // The plain decoder gets the input back from bytes that code it.
-pub proof fn is_restored(bytes: [u8], dictionary: Trie, input: Bits) {
-  require codes(bytes, dictionary, input)
-
-  spec start = dictionary.stored.size
+pub proof fn is_restored(bytes: [u8], start: Size, dictionary: Trie, input: Bits) {
+  require codes(bytes, start, dictionary, input)
   claim model.restored(dictionary, stretch(bytes, start, 8 * bytes.size), input.size)
     == input.digits()
 
