@@ -9,7 +9,9 @@
 //   the entries   each piece's name, size and kept bits, in the maker's order (coder/entries.stet)
 //   the trie      the patterns (coder/trie.stet), padded with zeros to a whole byte
 //
-// Each piece is coded from the automaton's start, so none depends on another.
+// Each piece is coded from the automaton's start, so none depends on another. The patterns have to
+// pay their way, so the trie never takes more bytes than a bare root and all the pieces' bits
+// would.
 
 pub module
 
@@ -98,9 +100,17 @@ pub fn open(stored: [u8], max_bits: Size = lace.default_max_bits) -> Album fails
   total = total_size(listed) else fail :malformed
   if total > max_bits { fail :too_large(total) }
 
+  // Without these, an album of a few bits could fill the memory with its kept bits or its tables.
+  if listed.any(entry => entry.kept.size > entry.size.ceil_div(8)) { fail :malformed }
+  if trie_bytes.size > (trie.bits_per_node + total).ceil_div(8) { fail :malformed }
+
   dictionary = lace.read_trie(trie_bytes)
+  if dictionary.stored.bytes != trie_bytes { fail :malformed }
   coder = Automaton.of(dictionary) else fail :malformed
+
+  // A repeated name would leave the map with fewer pieces than were listed.
   pieces = Map.of(listed, entry => (Text(entry.name), Coded { size: entry.size, kept: entry.kept }))
+  if pieces.size < listed.size or pieces.has("") { fail :malformed }
   Album { dictionary, coder, pieces }
 }
 

@@ -1,4 +1,5 @@
-import ./coder/samples { bits_of }
+import sim
+import ./coder/samples { bits_of, cut_up, full_trie, noise_digits, wordy_digits }
 import ./notation
 
 fn pieces_of(pairs: [(Text, Text)]) -> List<Piece> {
@@ -78,4 +79,120 @@ test "an album may have no pieces" {
   album = open(stored, max_bits: 0)
   expect stored.size <= 40 and album.contents().is_empty() and album.absent_patterns().is_empty()
   expect album.piece(each("", "a")) is none
+}
+
+test "an album that's cut short, added to or changed in any byte is refused" {
+  stored = make(sampler())
+  for size in 0..stored.size { expect open(stored[..size]) fails :truncated }
+  for byte in 0..256 { expect open(stored + [u8(byte)]) fails :trailing_bytes }
+  for at in 0..stored.size {
+    for change in 1..256 {
+      var damaged = copy stored
+      damaged[at] ^= u8(change)
+      if at < 12 { expect open(damaged) fails _ } else { expect open(damaged) fails :bad_checksum }
+    }
+  }
+}
+
+test "an album isn't a stream, and a stream isn't an album" {
+  pieces = sampler()
+  expect lace.decompress(make(pieces)) fails :not_a_stream
+  expect lace.absent_patterns(make(pieces)) fails :not_a_stream
+  expect open(lace.compress(pieces[0].bits)) fails :not_an_album
+}
+
+// Returns an album with a good checksum. Each piece has a name, a size and its kept digits.
+fn forged(pieces: [(Text, Size, Text)], trie_digits: Str) -> List<u8> {
+  kept = pieces.map(piece => bits_of(piece.2))
+  var listed = List<Entry>()
+  for at, (name, size, _) in pieces { listed.push(Entry { name, size, kept: kept[at].bytes }) }
+  envelope.seal(entries.write(listed, bits_of(trie_digits.replace(" ", "")).bytes), :album)
+}
+
+test "the body, worked by hand" {
+  // Only each piece's first bit is kept.
+  expect make(pieces_of([("a", "0101010101"), ("b", "1010101010")]))
+    == forged([("a", 10, "0"), ("b", 10, "1")], "11 10 01 00 00")
+}
+
+test "a good checksum doesn't excuse a bad name or a bad trie" {
+  expect open(forged([("a", 20, "0"), ("b", 0, "")], "01 00")).contents().size == 2
+
+  expect open(forged([("a", 20, "0"), ("a", 0, "")], "01 00")) fails :malformed
+  expect open(forged([("a", 20, "0"), ("", 0, "")], "01 00")) fails :malformed
+  expect open(envelope.seal([1, 1, 0xff, 0, 0, 0], :album)) fails :malformed  // It isn't UTF-8.
+  expect open(envelope.seal("", :album)) fails :malformed
+
+  // The trie is missing, is cut short, forbids both bits, or has a bit or a byte after it.
+  trie_digits = each("", "11 11 11 11", "11 00 00", "01 00 1", "01 00 0000 00000000")
+  expect open(forged([("a", 20, "0")], trie_digits)) fails :malformed
+}
+
+test "a piece whose kept bits don't fit its size is refused when it's taken" {
+  // A piece keeps just its first bit. These run out, leave a bit over, and leave a byte over.
+  kept = each("", "11", "100000000")
+  album = open(forged([("bad", 10, kept), ("good", 4, "1")], "11 10 01 00 00"))
+  expect album.piece("bad") fails :malformed
+  expect album.piece("good") == bits_of("1010")
+}
+
+test "a few bytes can't fill the memory of a caller who gave no limit" {
+  half = lace.default_max_bits / 2
+  expect open(forged([("a", half, ""), ("b", half, "")], "01 00")).contents().size == 2
+  expect open(forged([("a", half, ""), ("b", half + 1, "")], "01 00")) fails :too_large(_)
+  expect open(forged([("a", 1 << 56, ""), ("b", 1, "")], "01 00"), 1 << 56) fails :malformed
+}
+
+test "a piece may take as many bytes as it has, and the trie as many as they all do" {
+  expect open(forged([("a", 9, "000000000")], "00")).piece("a") == bits_of("000000000")
+  expect open(forged([("a", 8, "000000000")], "00")) fails :malformed
+  expect open(forged([("a", 4, ""), ("b", 3, "")], "11 10 01 00 00")).contents().size == 2
+  expect open(forged([("a", 3, ""), ("b", 3, "")], "11 10 01 00 00")) fails :malformed
+}
+
+// The checksum stops random damage before it reaches the reader, so this test seals it in.
+test "a forged album is refused, or its pieces avoid its patterns" (seed: u32, flips: List<u16>) {
+  var body = copy envelope.open(make(numbered(cut_up(wordy_digits(seed, 600), seed))), :album)
+  for flip in flips.first_items(3) { body[flip / 8 % body.size] ^= u8(1) << (flip % 8) }
+  album = open(envelope.seal(body, :album), max_bits: 20_000) catch e {
+    expect e is :malformed | :too_large(_)
+    return
+  }
+
+  words = words_of(album.absent_patterns())
+  for listing in album.contents() {
+    found = album.piece(listing.name) catch :malformed { continue }
+    expect found is some(bits)
+      and bits.size == listing.size
+      and words.all(word => not "{bits}".contains(word))
+  }
+}
+
+fn numbered(texts: [Text]) -> List<Piece> {
+  List.filled_by(texts.size, at => Piece { name: "{at}", bits: bits_of(texts[at]) })
+}
+
+// Each of these parts of an album may be far larger than the others.
+test "max_bits limits the memory that any album takes, but for its names" (
+  seed: u32,
+  size: u16,
+  context_size: u8,
+) {
+  stated_size = each(Int(size % 64), Int(size))
+  trie_digits = each("00", "01 01 00", full_trie(context_size % 14))
+  kept = noise_digits(seed, each(0, stated_size / 2, stated_size, 50_000))
+  blanks = List.filled_by(each(0, 100), at => (Text("{at}"), Size(0), Text("")))
+  stored = forged(blanks + [("a", stated_size, kept)], trie_digits)
+  for max_bits in [0, stated_size] {
+    allocated = sim.bytes_allocated(() => {
+      _ = take_all(stored, max_bits) catch _ {}
+    })
+
+    expect allocated <= 4096 + 64 * max_bits + 400 * blanks.size
+  }
+}
+
+fn take_all(stored: [u8], max_bits: Size) {
+  album = open(stored, max_bits)
+  for listing in album.contents() { _ = album.piece(listing.name) }
 }

@@ -2,7 +2,7 @@ import random
 import sim
 import ./bench/pieces
 import ./coder/samples {
-  all_digits, bits_of, noise_digits, patterns_of, repeating_digits, wordy_digits,
+  all_digits, bits_of, full_trie, noise_digits, patterns_of, repeating_digits, wordy_digits,
 }
 import ./notation
 import ./plain { plain_body }
@@ -97,12 +97,6 @@ test "a few bytes can't fill the memory of a caller who gave no limit" {
   expect forged(1 << 40, "01 00").size == 23
   size = each(default_max_bits + 1, 1 << 40, 1 << 56)
   expect decompress(forged(u64(size), "01 00")) fails :too_large(_)
-}
-
-// Returns the digits of a trie that forbids a 0 after every context of this size.
-fn full_trie(context_size: Size) -> Text {
-  contexts = 1 << context_size
-  "11".repeat(contexts - 1) + "10".repeat(contexts) + "00".repeat(contexts)
 }
 
 test "a few bits can't bring a large trie past the caller's limit" {

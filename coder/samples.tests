@@ -75,3 +75,9 @@ pub fn cut_up(digits: Str, seed: u32) -> List<Text> {
 
   pieces
 }
+
+// Returns the digits of a trie that forbids a 0 after every context of this size.
+pub fn full_trie(context_size: Size) -> Text {
+  contexts = 1 << context_size
+  "11".repeat(contexts - 1) + "10".repeat(contexts) + "00".repeat(contexts)
+}
