@@ -1,6 +1,9 @@
+import random
 import sim
-import ./coder/samples { bits_of, cut_up, full_trie, noise_digits, wordy_digits }
+import ./bench/pieces as lace_pieces
+import ./coder/samples { bits_of, cut_up, full_trie, noise_digits, repeating_digits, wordy_digits }
 import ./notation
+import ./plain { plain_album }
 
 fn pieces_of(pairs: [(Text, Text)]) -> List<Piece> {
   pairs.map(((name, digits)) => Piece { name, bits: bits_of(digits) })
@@ -195,4 +198,57 @@ test "max_bits limits the memory that any album takes, but for its names" (
 fn take_all(stored: [u8], max_bits: Size) {
   album = open(stored, max_bits)
   for listing in album.contents() { _ = album.piece(listing.name) }
+}
+
+fn expect_as_plain(texts: [Text], limit: PatternSize) {
+  (trie_digits, kept) = plain_album(texts, limit)
+  listed = List.filled_by(texts.size, at => (Text("{at}"), Size(texts[at].size), kept[at]))
+  expect make(numbered(texts), limit) == forged(listed, trie_digits)
+  _ = round_trip(numbered(texts), limit)
+}
+
+test "short pieces give the plain version's album" (seed: u32, size: u16, limit: PatternSize) {
+  expect_as_plain(cut_up(wordy_digits(seed, size % 1000), seed), limit)
+}
+
+test "so do pieces that repeat, among others" {
+  seed = u32(each(0..6))
+  digits = repeating_digits(seed)
+  expect_as_plain([digits[..30], digits, "", digits[7..1500], wordy_digits(seed, 90)], each(9, 56))
+}
+
+test "so do motifs and a strip" {
+  set_time_limit(120s)
+  var rng = random.new(1)
+  texts = [2, 12, 300, 1, 12].map(rows => {
+    "{notation.to_bits(lace_pieces.rows(edit rng, rows, is_mixed: false))}"
+  })
+
+  expect_as_plain(texts, 56)
+}
+
+test "the pieces' order never changes the patterns" (seed: u32, limit: PatternSize) {
+  var rng = random.new(seed), pieces = numbered(cut_up(wordy_digits(seed, 3000), seed))
+  words = round_trip(pieces, limit)
+  rng.shuffle(edit pieces)
+  expect round_trip(pieces, limit) == words
+}
+
+test "an album of one piece lists what its stream does" (seed: u32, size: u16, limit: PatternSize) {
+  digits = each(wordy_digits(seed, size % 8), wordy_digits(seed, size), repeating_digits(seed))
+  expect round_trip(numbered([digits]), limit)
+    == words_of(lace.absent_patterns(lace.compress(bits_of(digits), limit)))
+}
+
+test "any pieces come back, avoid the patterns and fit the bound" (
+  contents: List<(List<u8>, u8)>,
+  limit: PatternSize,
+) {
+  texts =
+    contents.map(((bytes, spare)) => { "{Bits.first(bytes, max(8 * bytes.size - spare % 8, 0))}" })
+
+  pieces = numbered(texts)
+  for word in round_trip(pieces, limit) { expect texts.all(digits => not digits.contains(word)) }
+  expect make(pieces, limit).size
+    <= pieces.sum(piece => piece.bits.bytes.size + piece.name.size + 24) + 40
 }

@@ -1,9 +1,10 @@
 // The plain version of `compress`, which works on digits and shares no code with the fast one.
 
-// Returns the digits of the trie and of the kept bits.
+// Returns the digits of the trie and of the kept bits. Spaces may set pieces apart, and are kept.
 pub fn plain_body(digits: Str, max_size: Int) -> Text {
   var candidates = List<Absent>()
-  find_absent(digits, "", List.filled_by(digits.size, at => at), max_size, edit candidates)
+  places = List.filled_by(digits.size, at => at).filter(at => digits[at] != ' ')
+  find_absent(digits, "", places, max_size, edit candidates)
   chosen = prune_below(candidates, "").0
 
   var body = stored_trie(chosen)
@@ -13,6 +14,13 @@ pub fn plain_body(digits: Str, max_size: Int) -> Text {
   }
 
   body
+}
+
+// Returns the digits of an album's trie, and those of each piece's kept bits.
+pub fn plain_album(pieces: [Text], max_size: Int) -> (Text, List<Text>) {
+  body = plain_body(pieces.map(digits => " {digits}").join(""), max_size)
+  parts = body.split(' ').map(part => Text(part))
+  (parts[0], parts[1..].list())
 }
 
 type Absent { word: Text, forced_places: List<Int> }
