@@ -109,13 +109,14 @@ simd fn Search.explore_in_rounds(
 
 // Finds the patterns that end in this context and one more bit. `tallies` has the context's
 // windows.
-simd fn Search.explore(edit self, context: Context, edit tallies: [Tally]) {
+simd fn Search.explore(edit self, take context: Context, edit tallies: [Tally]) {
   decreases pattern.max_size - context.bits.size
   claim terminates
 
   halves = @split(context, edit tallies) else return
-  @explore(halves.with_zero, edit tallies[..halves.middle])
-  @explore(halves.with_one, edit tallies[halves.middle..])
+  Halves { with_zero, with_one, middle } = take halves
+  @explore(with_zero, edit tallies[..middle])
+  @explore(with_one, edit tallies[middle..])
 }
 
 // A context with each bit before it. The second one's tallies start at `middle`.
@@ -123,7 +124,7 @@ type Halves { with_zero: Context, with_one: Context, middle: Size }
 
 // Adds the context's pattern if just one bit follows it. Returns its halves if they're worth
 // searching.
-inline fn Search.split(edit self, context: Context, edit tallies: [Tally]) -> Halves? {
+inline fn Search.split(edit self, take context: Context, edit tallies: [Tally]) -> Halves? {
   claim if result is some(halves) {
     halves.with_zero.bits.size == context.bits.size + 1
       and halves.with_one.bits.size == context.bits.size + 1
@@ -167,13 +168,17 @@ inline fn Search.split(edit self, context: Context, edit tallies: [Tally]) -> Ha
 // Returns the places that have this bit at `distance` before them. A place with no bit that far
 // before it is never among them, as the shift brings in zeros.
 inline fn narrowed(heads: [Head], bit: Bit, distance: Int) -> List<Head> {
-  var left = List<Head>()
+  var left = copy heads, count: Size = 0
   for head in heads {
     matching = if bit == 1 { head.ones } else { ~head.ones }
     places = head.places & (matching <<% distance)
-    if places != 0 { left.push(Head { ..head, places }) }
+    left[count] = Head { ..head, places }
+    count += Int(places != 0)
   }
 
+  // A context may wait a long time for its turn, so it shouldn't hold on to spare room.
+  left.truncate(count)
+  if 2 * count < heads.size { left.shrink_to_fit() }
   left
 }
 
