@@ -252,3 +252,12 @@ test "any pieces come back, avoid the patterns and fit the bound" (
   expect make(pieces, limit).size
     <= pieces.sum(piece => piece.bits.bytes.size + piece.name.size + 24) + 40
 }
+
+test "taking a piece takes no more memory when there are many others" {
+  allocated = [2, 2000].map(count => {
+    album = open(make(numbered(List.filled(count, "0010111".repeat(40)))))
+    sim.bytes_allocated(() => { _ = album.piece("1") })
+  })
+
+  expect allocated[0] == allocated[1]
+}
