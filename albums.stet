@@ -15,11 +15,15 @@
 
 pub module
 
+part proofs/albums
+
 import parallel
 import ./coder/automaton { Automaton }
 import ./coder/encoder
 import ./coder/entries { Entry }
 import ./coder/envelope
+import ./coder/format
+import ./coder/model
 import ./coder/pruning
 import ./coder/search
 import ./coder/survey { Survey }
@@ -50,6 +54,14 @@ pub BadName is Shown {
 // and usually saves less.
 pub fn make(pieces: [Piece], max_pattern_size: PatternSize = lace.longest_pattern) -> List<u8>
     fails BadName {
+  claim succeeds == has_good_names(pieces)
+  claim if fails BadName(bad) { bad.is_first_in(pieces) }
+  claim if succeeds {
+    any dictionary: Trie, listed: [Entry] {
+      stands_for(result, dictionary, listed, pieces) and dictionary.depth <= max_pattern_size
+    }
+  }
+
   check_names(pieces)
   total = pieces.sum(piece => piece.bits.size)
   candidates = search.find_absent_from_all(
@@ -75,8 +87,15 @@ pub fn make(pieces: [Piece], max_pattern_size: PatternSize = lace.longest_patter
 }
 
 fn check_names(pieces: [Piece]) fails BadName {
+  claim succeeds == has_good_names(pieces)
+  claim if fails BadName(bad) { bad.is_first_in(pieces) }
+
   var earlier = Set<Text>()
   for position, piece in pieces {
+    invariant every name in earlier {
+      any at in 0..position { pieces[at].name == name }
+    }
+
     if piece.name.is_empty() { fail BadName { fault: :empty, position } }
     if piece.name.size > longest_name { fail BadName { fault: :too_long, position } }
     if not earlier.add(piece.name) { fail BadName { fault: :repeated, position } }
@@ -84,18 +103,40 @@ fn check_names(pieces: [Piece]) fails BadName {
 }
 
 fn kept_bits(coder: Automaton, input: Bits, width: PatternSize) -> Bits {
+  proved require coder.dictionary.depth <= width
+  claim format.codes(result.bytes, 0, coder.dictionary, input)
+
   encoder.drop_forced(coder, Survey.of(input, width))
     else panic("the search found a pattern that occurs")
 }
 
 // An open album. It has its own copy of what it needs, and nothing that reads it can change it.
 pub type Album { dictionary: Trie, coder: Automaton, pieces: Map<Text, Coded> }
+  claim @coder.dictionary == @dictionary
 
 type Coded { size: Size, kept: List<u8> }
 
 // Opens an album without decoding any piece. `max_bits` limits all the pieces together, and so the
 // memory for the patterns' tables, as it does in `lace.decompress`.
 pub fn open(stored: [u8], max_bits: Size = lace.default_max_bits) -> Album fails Refusal {
+  claim if not envelope.is_intact(stored, :album) { fails }
+  claim if succeeds { result.pieces.values().sum(coded => coded.size) <= max_bits }
+  claim never panics
+  claim terminates
+
+  // As in `lace.decompress`, the caller's limit covers the trie, give or take the root and padding.
+  claim before Automaton.of(found) { found.stored.size <= max_bits + 9 }
+
+  claim every dictionary: Trie, listed: [Entry], pieces: [Piece] {
+    if stands_for(stored, dictionary, listed, pieces) {
+      if total_bits(pieces) <= max_bits {
+        succeeds and result.dictionary == dictionary and result.holds(pieces)
+      } else {
+        fails :too_large(total) and total == total_bits(pieces)
+      }
+    }
+  }
+
   (listed, trie_bytes) = entries.read(envelope.open(stored, :album)) else fail :malformed
   total = total_size(listed) else fail :malformed
   if total > max_bits { fail :too_large(total) }
@@ -116,6 +157,9 @@ pub fn open(stored: [u8], max_bits: Size = lace.default_max_bits) -> Album fails
 
 // Returns none if the total is too large to be a size.
 fn total_size(listed: [Entry]) -> Size? {
+  spec exact = listed.sum(entry => entry.size)
+  claim if result is some(total) { total == exact } else { exact > 1 << 56 }
+
   var total: Size = 0
   for entry in listed { total = try Size.of(total + entry.size) }
   total
@@ -126,14 +170,44 @@ pub data Listing { name: Text, size: Size }
 
 // Lists the pieces, in the order that `make` was given them.
 pub fn Album.contents(self) -> List<Listing> {
+  claim never panics
+  claim terminates
+  claim every pieces: [Piece] {
+    if @holds(pieces) {
+      result.size == pieces.size and every at in 0..pieces.size {
+        result[at].name == pieces[at].name and result[at].size == pieces[at].bits.size
+      }
+    }
+  }
+
   @pieces.map((name, coded) => Listing { name, size: coded.size })
 }
 
 // Returns the patterns that the album lists as absent from every piece, shortest first.
-pub fn Album.absent_patterns(self) -> List<Pattern> { @dictionary.patterns() }
+pub fn Album.absent_patterns(self) -> List<Pattern> {
+  claim never panics
+  claim terminates
+  claim every listed in result { @dictionary.lists(listed.digits()) }
+  claim every word: [Bool] {
+    if @dictionary.lists(word) {
+      any listed in result { listed.digits() == word }
+    }
+  }
+
+  @dictionary.patterns()
+}
 
 // Decodes one piece. Returns none if no piece has this name, and fails if the piece is malformed.
 pub fn Album.piece(self, name: Str) -> Bits? fails Refusal {
+  claim (succeeds and result is none) == not @pieces.has(name)
+  claim if succeeds and result is some(bits) { @has(name, bits) }
+  claim every bits: Bits {
+    if @has(name, bits) { succeeds and result == some(bits) }
+  }
+
+  claim never panics
+  claim terminates
+
   coded = try @pieces.get(name)
   bits = lace.restore(@coder, coded.kept, 0, coded.size) else fail :malformed
   bits

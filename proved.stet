@@ -1,5 +1,6 @@
 // Laws about several of the package's calls together, which hold for every input.
 
+import ./albums { Album, BadName, Listing, Piece, has_good_names, total_bits }
 import ./coder/bit_string
 import ./coder/envelope
 import ./coder/format { stands_for }
@@ -21,8 +22,9 @@ spec fn is_absent(word: [Bool], text: [Bool]) -> Bool {
   every at in 0..text.size - word.size + 1 { text[at..at + word.size] != word }
 }
 
-proof fn listed_is_absent(stream: [u8], dictionary: Trie, input: Bits, listed: Pattern) {
-  require stands_for(stream, dictionary, input), dictionary.lists(listed.digits())
+proof fn listed_is_absent(dictionary: Trie, input: Bits, listed: Pattern) {
+  require model.is_sound(dictionary), model.accepts(dictionary, input.digits())
+  require dictionary.lists(listed.digits())
   claim is_absent(listed.digits(), input.digits()) and 1 <= listed.size <= dictionary.depth
 
   trie.word_is_short(dictionary, listed.digits())
@@ -45,7 +47,7 @@ pub fn lists_absent_patterns(input: Bits, limit: PatternSize) -> List<Pattern> f
       is_absent(listed.digits(), input.digits()) and listed.size <= dictionary.depth
     }
   } by {
-    listed_is_absent(stream, dictionary, input, listed)
+    listed_is_absent(dictionary, input, listed)
   }
 
   lace.absent_patterns(stream)
@@ -63,7 +65,7 @@ pub fn output_avoids_patterns(stream: [u8], max_bits: Size) -> (Bits, List<Patte
       is_absent(listed.digits(), output.digits())
     }
   } by {
-    listed_is_absent(stream, dictionary, output, listed)
+    listed_is_absent(dictionary, output, listed)
   }
 
   (output, lace.absent_patterns(stream))
@@ -101,6 +103,133 @@ pub fn refuses_changed_byte(
   proof envelope.changed_byte_is_noticed(stream, at, byte, :stream)
   stream[at] = byte
   is_refused(stream, max_bits)
+}
+
+// Each name gives back its own piece, bit for bit and at its exact length.
+pub fn piece_comes_back(pieces: [Piece], limit: PatternSize, max_bits: Size, at: Size) -> Bits?
+    fails BadName | Refusal {
+  require at < pieces.size
+  claim succeeds == (has_good_names(pieces) and total_bits(pieces) <= max_bits)
+  claim if succeeds { result == some(pieces[at].bits) }
+
+  albums.open(albums.make(pieces, limit), max_bits).piece(pieces[at].name)
+}
+
+// Any other name is unknown.
+pub fn other_name_is_unknown(
+  pieces: [Piece],
+  limit: PatternSize,
+  max_bits: Size,
+  name: Str,
+) -> Bits? fails BadName | Refusal {
+  require pieces.all(piece => piece.name != name)
+  claim succeeds == (has_good_names(pieces) and total_bits(pieces) <= max_bits)
+  claim if succeeds { result is none }
+
+  albums.open(albums.make(pieces, limit), max_bits).piece(name)
+}
+
+// The contents are each piece's name and length, in the maker's order.
+pub fn lists_every_piece(pieces: [Piece], limit: PatternSize, max_bits: Size) -> List<Listing>
+    fails BadName | Refusal {
+  claim succeeds == (has_good_names(pieces) and total_bits(pieces) <= max_bits)
+  claim if succeeds {
+    result.size == pieces.size and every at in 0..pieces.size {
+      result[at].name == pieces[at].name and result[at].size == pieces[at].bits.size
+    }
+  }
+
+  albums.open(albums.make(pieces, limit), max_bits).contents()
+}
+
+proof fn every_listed_is_absent() {
+  claim every dictionary: Trie, input: Bits, listed: Pattern {
+    if model.is_sound(dictionary)
+        and model.accepts(dictionary, input.digits())
+        and dictionary.lists(listed.digits()) {
+      is_absent(listed.digits(), input.digits())
+    }
+  } by {
+    listed_is_absent(dictionary, input, listed)
+  }
+
+  claim every dictionary: Trie, listed: Pattern {
+    if dictionary.lists(listed.digits()) { listed.size <= dictionary.depth }
+  } by {
+    trie.word_is_short(dictionary, listed.digits())
+  }
+}
+
+// No album, even a forged one, lists a pattern that occurs in a piece that it gives.
+pub fn piece_avoids_patterns(album: Album, name: Str) -> (Bits?, List<Pattern>) fails Refusal {
+  claim if succeeds and result.0 is some(bits) {
+    every listed in result.1 { is_absent(listed.digits(), bits.digits()) }
+  }
+
+  proof every_listed_is_absent()
+  (album.piece(name), album.absent_patterns())
+}
+
+// So every pattern that an album lists is absent from each of its pieces, and is within the limit.
+pub fn album_lists_absent_patterns(
+  pieces: [Piece],
+  limit: PatternSize,
+  max_bits: Size,
+) -> List<Pattern> fails BadName | Refusal {
+  claim succeeds == (has_good_names(pieces) and total_bits(pieces) <= max_bits)
+  claim if succeeds {
+    every listed in result {
+      listed.size <= limit
+        and every piece in pieces { is_absent(listed.digits(), piece.bits.digits()) }
+    }
+  }
+
+  proof every_listed_is_absent()
+  albums.open(albums.make(pieces, limit), max_bits).absent_patterns()
+}
+
+fn is_refused_as_album(stored: [u8], max_bits: Size) -> Bool {
+  _ = albums.open(stored, max_bits) catch _ { return true }
+  false
+}
+
+// An album is refused if any of its end is missing, or if there's anything after it.
+pub fn refuses_resized_album(
+  pieces: [Piece],
+  limit: PatternSize,
+  max_bits: Size,
+  size: Size,
+  more: [u8],
+) -> Bool fails BadName {
+  claim if succeeds { result }
+
+  stored = albums.make(pieces, limit)
+  (size >= stored.size or is_refused_as_album(stored[..size], max_bits))
+    and (more.is_empty() or is_refused_as_album(stored + more, max_bits))
+}
+
+// An album is refused if any one of its bytes has changed.
+pub fn refuses_changed_album(
+  pieces: [Piece],
+  limit: PatternSize,
+  max_bits: Size,
+  at: Size,
+  byte: u8,
+) -> Bool fails BadName {
+  claim if succeeds { result }
+
+  var stored = albums.make(pieces, limit)
+  if at >= stored.size or stored[at] == byte { return true }
+  proof envelope.changed_byte_is_noticed(stored, at, byte, :album)
+  stored[at] = byte
+  is_refused_as_album(stored, max_bits)
+}
+
+// No bytes are accepted both as a stream and as an album.
+pub fn kinds_are_apart(bytes: [u8], stream_limit: Size, album_limit: Size) -> Bool {
+  claim result
+
+  is_refused(bytes, stream_limit) or is_refused_as_album(bytes, album_limit)
 }
 
 // Instructions read back the same, and only an unknown character is refused.

@@ -1,0 +1,61 @@
+// Says which pieces an album stands for, in the format at the top of albums.stet.
+
+part of albums
+
+// Whether the name at this position has 1 to 255 bytes, and isn't that of an earlier piece.
+internal spec fn has_good_name(pieces: [Piece], at: Int) -> Bool {
+  0 <= at < pieces.size
+    and 1 <= pieces[at].name.size <= 255
+    and every earlier in 0..at { pieces[earlier].name != pieces[at].name }
+}
+
+internal spec fn has_good_names(pieces: [Piece]) -> Bool {
+  every at in 0..pieces.size { has_good_name(pieces, at) }
+}
+
+// Whether this is the first piece with a bad name, and what's wrong with it.
+spec fn BadName.is_first_in(self, pieces: [Piece]) -> Bool {
+  @position < pieces.size
+    and not has_good_name(pieces, @position)
+    and (every at in 0..@position { has_good_name(pieces, at) })
+    and (@fault == :empty) == (pieces[@position].name.size == 0)
+    and (@fault == :too_long) == (pieces[@position].name.size > 255)
+}
+
+internal spec fn total_bits(pieces: [Piece]) -> Int { pieces.sum(piece => piece.bits.size) }
+
+spec fn is_entry_of(entry: Entry, dictionary: Trie, piece: Piece) -> Bool {
+  entry.name == piece.name
+    and entry.size == piece.bits.size
+    and format.codes(entry.kept, 0, dictionary, piece.bits)
+}
+
+internal spec fn stands_for(
+  stored: [u8],
+  dictionary: Trie,
+  listed: [Entry],
+  pieces: [Piece],
+) -> Bool {
+  envelope.is_intact(stored, :album)
+    and envelope.body_of(stored) == entries.written(listed, dictionary.stored.bytes)
+    and model.is_sound(dictionary)
+    and total_bits(pieces) <= 1 << 56
+    and dictionary.stored.size <= 2 + total_bits(pieces)
+    and has_good_names(pieces)
+    and listed.size == pieces.size
+    and every at in 0..pieces.size { is_entry_of(listed[at], dictionary, pieces[at]) }
+}
+
+// Whether an open album has a piece with this name and these bits.
+internal spec fn Album.has(self, name: Str, bits: Bits) -> Bool {
+  @pieces.get(name) is some(coded)
+    and coded.size == bits.size
+    and format.codes(coded.kept, 0, @dictionary, bits)
+}
+
+// Whether it has just these pieces, in this order.
+internal spec fn Album.holds(self, pieces: [Piece]) -> Bool {
+  @pieces.size == pieces.size and every at in 0..pieces.size {
+    @pieces.key_at(at) == pieces[at].name and @has(pieces[at].name, pieces[at].bits)
+  }
+}
