@@ -57,6 +57,10 @@ pub fn make(pieces: [Piece], max_pattern_size: PatternSize = lace.longest_patter
   claim succeeds == has_good_names(pieces)
   claim if fails BadName(bad) { bad.is_first_in(pieces) }
   claim if succeeds {
+    result.size <= pieces.sum(piece => piece.bits.bytes.size + piece.name.size + 24) + 40
+  }
+
+  claim if succeeds {
     any dictionary: Trie, listed: [Entry] {
       stands_for(result, dictionary, listed, pieces) and dictionary.depth <= max_pattern_size
     }
@@ -81,6 +85,11 @@ pub fn make(pieces: [Piece], max_pattern_size: PatternSize = lace.longest_patter
   var listed = List<Entry>()
   for at, piece in pieces {
     listed.push(Entry { name: piece.name, size: piece.bits.size, kept: kept[at].bytes })
+  }
+
+  proof {
+    entries.overhead_is_small(listed, dictionary.stored.bytes)
+    padding_is_small(pieces, kept, listed)
   }
 
   envelope.seal(entries.write(listed, dictionary.stored.bytes), :album)
@@ -199,6 +208,7 @@ pub fn Album.absent_patterns(self) -> List<Pattern> {
 
 // Decodes one piece. Returns none if no piece has this name, and fails if the piece is malformed.
 pub fn Album.piece(self, name: Str) -> Bits? fails Refusal {
+  claim if fails { fails :malformed }
   claim (succeeds and result is none) == not @pieces.has(name)
   claim if succeeds and result is some(bits) { @has(name, bits) }
   claim every bits: Bits {

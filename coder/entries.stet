@@ -20,6 +20,33 @@ pub spec fn written(entries: [Entry], rest: [u8]) -> [u8] {
   leb128.encoding(entries.size) + entries.flat_map(entry => entry.stored()) + rest
 }
 
+// No number here takes more than nine bytes.
+pub proof fn overhead_is_small(entries: [Entry], rest: [u8]) {
+  require entries.size <= 1 << 56
+  claim written(entries, rest).size
+    <= 9 + entries.sum(entry => entry.name.size + entry.kept.size + 19) + rest.size
+
+  size_is_short(entries.size)
+  entries_are_short(entries)
+}
+
+proof fn entries_are_short(entries: [Entry]) {
+  decreases entries.size
+  claim entries.flat_map(entry => entry.stored()).size
+    <= entries.sum(entry => entry.name.size + entry.kept.size + 19)
+
+  if entries.last() is some(last) {
+    size_is_short(last.size)
+    size_is_short(last.kept.size)
+    entries_are_short(entries[..entries.size - 1])
+  }
+}
+
+proof fn size_is_short(size: Int) {
+  require 0 <= size <= 1 << 56
+  claim leb128.encoding(size).size <= 9 by { unfold leb128.encoding(size) 9 }
+}
+
 // Returns the entries' stored form, followed by `rest`.
 pub fn write(entries: [Entry], rest: [u8]) -> List<u8> {
   claim result == written(entries, rest)

@@ -59,3 +59,21 @@ internal spec fn Album.holds(self, pieces: [Piece]) -> Bool {
     @pieces.key_at(at) == pieces[at].name and @has(pieces[at].name, pieces[at].bits)
   }
 }
+
+// Each piece's kept bits are padded by less than a byte.
+proof fn padding_is_small(pieces: [Piece], kept: [Bits], listed: [Entry]) {
+  require kept.size == pieces.size, listed.size == pieces.size
+  require every at in 0..pieces.size {
+    listed[at].name == pieces[at].name and listed[at].kept == kept[at].bytes
+  }
+
+  decreases pieces.size
+  claim 8 * listed.sum(entry => entry.name.size + entry.kept.size + 19)
+      - kept.sum(bits => bits.size)
+    <= 8 * pieces.sum(piece => piece.bits.bytes.size + piece.name.size + 24) - total_bits(pieces)
+
+  last = pieces.size - 1
+  if last >= 0 {
+    padding_is_small(pieces[..last], kept[..last], listed[..last])
+  }
+}
