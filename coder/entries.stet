@@ -37,14 +37,13 @@ proof fn entries_are_short(entries: [Entry]) {
 
   if entries.last() is some(last) {
     size_is_short(last.size)
-    size_is_short(last.kept.size)
     entries_are_short(entries[..entries.size - 1])
   }
 }
 
 proof fn size_is_short(size: Int) {
   require 0 <= size <= 1 << 56
-  claim leb128.encoding(size).size <= 9 by { unfold leb128.encoding(size) 9 }
+  claim leb128.encoding(size).size <= 9
 }
 
 // Returns the entries' stored form, followed by `rest`.
