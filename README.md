@@ -33,6 +33,41 @@ A few bytes can stand for any number of forced bits, so `decompress` refuses a s
 
 **For a stream that you don't trust, pass a low `max_bits`, or limit the stream's own size.** Decoding lace takes little more memory than its result. But a stream with very many patterns needs tables of up to 350 times its own size, or about 50 bytes for each bit that `max_bits` allows, whichever is less. `absent_patterns` has no `max_bits`, and can take about 100 times the stream's size.
 
+## Albums
+A short piece can't pay for many patterns by itself. An album stores one antidictionary for many named pieces, and gives back any of them without decoding the others.
+
+```stet
+import crafts/lace/albums { Piece }
+import crafts/lace/notation
+
+fn main() {
+  stored = albums.make([
+    Piece { name: "edging", bits: notation.to_bits("CTC> CTC> CTC> TTP\n".repeat(100)) },
+    Piece { name: "rosé", bits: notation.to_bits("CTPCT> CTPCT\n") },
+  ])
+
+  album = albums.open(stored, max_bits: 1_000_000)
+  for listing in album.contents() { Console.print("{listing.name}: {listing.size} bits") }
+
+  match album.piece("rosé") {
+    some(bits) => Console.print(notation.to_text(bits))
+    none => Console.print("no piece has that name")
+  }
+}
+```
+
+| Call | What it does |
+|-|-|
+| `albums.make(pieces, max_pattern_size)` | Returns an album's bytes. A name has 1 to 255 bytes. If one is empty, too long or repeated, it fails with a `BadName`, which has the `fault` and the first such piece's `position`. |
+| `albums.open(stored, max_bits)` | Returns an `Album`, or fails with a `Refusal`. `max_bits` limits all the pieces together, and has the same default as for a stream. |
+| `album.contents()` | Returns each piece's `name` and its `size` in bits, in the order that you gave them. |
+| `album.absent_patterns()` | Returns the patterns, shortest first. None occurs in any piece. |
+| `album.piece(name)` | Returns the piece's bits, or none if no piece has that name. It fails as `malformed` if the piece was forged and makes no sense. |
+
+An album is never longer than its pieces' bytes and names, plus 24 bytes a piece, plus 40. A stream that's opened as an album is refused as `not_an_album`, and an album that's decompressed as `not_a_stream`. The format is described at the top of albums.stet and coder/entries.stet.
+
+The warning above holds for `albums.open` too. Besides that, the list of names takes up to about 300 bytes for each piece and a copy of its name, whatever `max_bits` is. An open album keeps its own copy of the kept bits, so you can drop the bytes that it came from.
+
 ## Speed
 Both directions take constant work for each bit. bench/archive.stet times an archive of made-up lace, one piece after another. On four cores with AVX-512 it takes about 0.7 s, and peaks at 57 MB, of which 52 MB are the caller's own texts and bits.
 
@@ -56,6 +91,18 @@ These are rough times for other input, from test/megabytes.stet and slow/large_d
 
 Lace repeats itself, so compressing a long strip takes not much more than its own size in memory. Input that seldom repeats, such as noise, takes about 85 times its size. The worst found is noise that's repeated about seven times, which takes about 150 times its size to compress, and as much to decompress.
 
+test/albums.stet times these albums, and takes out every piece in shuffled order. The 20,000 motifs take 1.8 MB as separate streams.
+
+| Pieces | As bits | Album, with names | Make | Open | Take all |
+|-|-:|-:|-:|-:|-:|
+| 10 long strips | 62 MB | 4.1 MB | 170 ms | 1 ms | 80 ms |
+| 2,000 edgings | 33 MB | 2.5 MB | 180 ms | 1 ms | 20 ms |
+| 20,000 motifs | 5.1 MB | 555 KB | 120 ms | 2 ms | 35 ms |
+| 100,000 motifs | 26 MB | 2.8 MB | 600 ms | 15 ms | 240 ms |
+| 100,000 scraps of noise, of 55 bits each | 700 KB | 1.5 MB | 650 ms | 12 ms | 140 ms |
+
+`make` searches all the pieces at once, so pieces that seldom repeat take about as much memory as one such input of their total size.
+
 ## What's proved
 These hold for every input, and for each fast path that an input might take. The laws that join several calls are in proved.stet.
 
@@ -69,13 +116,24 @@ These hold for every input, and for each fast path that an input might take. The
 - **The notation's round trip.** `to_bits` accepts just the texts of its seven characters, and `to_text` gives each of them back. For any other text, `to_bits` reports the first unknown character. Any bits that `to_text` accepts come back too. Neither can crash or hang, short of running out of memory.
 - Two `Bits` are equal exactly when they have the same bits.
 
+These hold for albums.
+
+- **Each name gives back its own piece,** bit for bit and at its exact length, from any album that `make` returns, as long as `max_bits` allows their total. Otherwise `open` refuses it as too large, with that total. Any other name is unknown, and the contents are each piece's name and length, in order. Taking a piece can't change an album, which the compiler checks.
+- **Every pattern that such an album lists is absent from every one of its pieces,** and is within the limit. As in `compress`, the search's answer is checked on every call of `make`. Even a forged album can't list a pattern that occurs in a piece that it gives, and `absent_patterns` returns all of an album's patterns.
+- `make` refuses just the lists that have a bad name, and reports the first one, with its fault.
+- The bound on an album's size holds. It rests on the patterns paying their way, which is checked on every call of `make`.
+- **An album from `make` is refused if any of its end is missing, if anything is added after it, or if any one of its bytes has changed.** No bytes are accepted both as a stream and as an album.
+- **No bytes can crash or hang `open` or an open album's calls,** short of running out of memory. The pieces of an open album have no more than `max_bits` bits in all, and `open` builds no tables for patterns that take more than `max_bits + 9` bits to store.
+
 The encoder and the decoder are proved against a model that takes one bit at a time (coder/model.stet), and so is the notation (codes.stet). The longer proofs are in coder/proofs/ and proofs/.
 
 ## What's only tested
 - **That `compress` returns, and doesn't panic.** Each of its loops and its one recursion is proved to end, and no guard in the automaton or the encoder can fail. But it would panic if the search gave a wrong pattern, if the kept patterns cost more than they save, if the encoder refused an input that has none of the patterns, or if a guard failed in cutting and counting phrases, searching, pruning or building the trie. It's run on every input of up to 10 bits, on generated ones, and on the megabytes above.
 - **That it compresses at all.** A stream with no patterns would satisfy every proof. That the search finds all the shortest absent patterns, with no shorter one inside them, is tested against a plain search. That each kept pattern pays for itself is tested against every other choice of up to eight patterns. Whole streams are tested against a plain `compress` (plain.tests).
 - That `absent_patterns` lists each pattern once, and the shortest first.
-- Which `Refusal` a bad stream gets.
+- For albums, each of those three: that `make` doesn't panic, that it finds and keeps the right patterns, and their order. Whole albums are tested against the plain version too. It's also only tested that the pieces' order doesn't change the patterns, and that an album of one piece lists what its stream does.
+- That `open` refuses a forged album with bad or repeated names.
+- Which `Refusal` a bad stream or a damaged album gets.
 - `Bits.parse`, and the printing of bits and patterns as digits.
-- That `max_bits` limits the memory that `decompress` takes, which is tested on forged streams.
-- The speed, the constant work for each bit and any other use of memory are only measured.
+- That `max_bits` limits the memory that `decompress` and an album take, which is tested on forged ones.
+- The speed, the constant work for each bit, the time to take one piece among many and any other use of memory are only measured.
