@@ -1,5 +1,8 @@
 # Notes
 
+## Open question
+- What should adding do with a piece in which one of the album's patterns occurs? The ticket says that the piece may be any bits, and that it's coded with the album's patterns, but rule 8 forbids listing a pattern that occurs. So the piece is accepted, and the album loses those patterns, and any that no longer pay without them (rule 3). The old pieces then have to be unpacked and coded again, which is about as slow as making the album. The other choice would be to refuse such a piece.
+
 ## Rules that must always hold
 1. Whatever I compress comes back bit for bit and at its exact length, even if it's empty or ends in forced bits. That holds within my limit on bits and the memory available.
 2. Every listed pattern really is absent from my input, is within my length limit, and has no shorter absent pattern inside it.
@@ -12,6 +15,9 @@
 9. A cut or damaged album is refused. A stream isn't accepted as an album, nor an album as a stream.
 10. Rule 5 holds for albums too, with the limit on all the pieces together. Only the list of names may take memory in proportion to the album's own size.
 11. An album is never longer than its pieces' bytes and names, plus 24 bytes a piece, plus 40.
+12. After I add a piece, the contents are the old names and lengths in their order, and then the new one's. The result is an ordinary album, so rules 7 to 11 hold for it.
+13. Adding never changes what an old name gives back.
+14. No bytes can crash or hang the call that adds, within my limit on bits and the memory available.
 
 ## Other rules
 - A pattern costs two bits for each node that it adds to the trie. Patterns that share nodes are judged together, and a branch that only breaks even is dropped.
@@ -21,8 +27,11 @@
 - Bytes after the end of a stream are refused, and so are kept bits that are left over.
 - `absent_patterns` tests a stream's size and checksum but doesn't decode it, so it may list the patterns of a forged stream that `decompress` refuses.
 - `notation.to_text` refuses bits that end partway through a move.
-- The same pieces and limit always give the same album, and their order never changes its patterns.
+- Making an album of the same pieces with the same limit always gives the same bytes, and their order never changes its patterns. Adding the same piece to the same album always gives the same bytes.
 - A name is text of 1 to 255 bytes, compared byte for byte. The first piece whose name is empty, too long or repeated is reported, by its position from 0.
 - Listing an album's contents decodes no piece. Taking one decodes no other, and its time doesn't grow with their number.
 - An album over the limit is refused as too large, with its pieces' total. A forged total of more than 2^56 bits is malformed, as it is in a stream.
 - Opening an album finds bad names and bad patterns. It also refuses patterns that take more room than all the pieces' bits, and a piece that's stored in more bytes than it has. Any other fault in a piece's kept bits is found when that piece is taken, and the other pieces can still be taken.
+- Adding never lists a new pattern. If none of the album's patterns occurs in the new piece, they all stay, and no old piece is decoded. Otherwise those that are still absent are judged again, by what they save in all the pieces, including the new one.
+- Adding refuses first what opening would, then a bad name, at the position that the piece would have had, and then a total over the limit, as too large. A total of more than 2^56 bits is malformed here too, since only a forged album can reach it.
+- If adding decodes the old pieces, it refuses a forged one that makes no sense as malformed. Otherwise that piece is carried over, and still fails when it's taken.
