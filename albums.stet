@@ -25,7 +25,7 @@ import ./coder/envelope
 import ./coder/format
 import ./coder/model
 import ./coder/pruning
-import ./coder/search
+import ./coder/search { Candidate }
 import ./coder/survey { Survey }
 import ./coder/trie { Trie }
 import ./lace { Bits, Pattern, PatternSize, Refusal }
@@ -67,13 +67,25 @@ pub fn make(pieces: [Piece], max_pattern_size: PatternSize = lace.longest_patter
   }
 
   check_names(pieces)
-  total = pieces.sum(piece => piece.bits.size)
   candidates = search.find_absent_from_all(
     pieces.map(piece => piece.bits),
     max_pattern_size,
-    pruning.min_forced_bits(total),
+    pruning.min_forced_bits(pieces.sum(piece => piece.bits.size)),
   )
 
+  assemble(pieces, candidates, max_pattern_size)
+}
+
+// Returns an album of the pieces, with those of the candidates that pay their way.
+fn assemble(pieces: [Piece], candidates: [Candidate], max_pattern_size: PatternSize) -> List<u8> {
+  claim result.size <= pieces.sum(piece => piece.bits.bytes.size + piece.name.size + 24) + 40
+  claim if has_good_names(pieces) and total_bits(pieces) <= 1 << 56 {
+    any dictionary: Trie, listed: [Entry] {
+      stands_for(result, dictionary, listed, pieces) and dictionary.depth <= max_pattern_size
+    }
+  }
+
+  total = pieces.sum(piece => piece.bits.size)
   dictionary = Trie.of(pruning.prune(candidates))
   if dictionary.depth > max_pattern_size { panic("the search found a pattern that's too long") }
   coder = Automaton.of(dictionary) else panic("the search found patterns that conflict")
@@ -105,10 +117,14 @@ fn check_names(pieces: [Piece]) fails BadName {
       any at in 0..position { pieces[at].name == name }
     }
 
-    if piece.name.is_empty() { fail BadName { fault: :empty, position } }
-    if piece.name.size > longest_name { fail BadName { fault: :too_long, position } }
-    if not earlier.add(piece.name) { fail BadName { fault: :repeated, position } }
+    check_name(piece.name, position, is_repeated: not earlier.add(piece.name))
   }
+}
+
+fn check_name(name: Str, position: Size, is_repeated: Bool) fails BadName {
+  if name.is_empty() { fail BadName { fault: :empty, position } }
+  if name.size > longest_name { fail BadName { fault: :too_long, position } }
+  if is_repeated { fail BadName { fault: :repeated, position } }
 }
 
 fn kept_bits(coder: Automaton, input: Bits, width: PatternSize) -> Bits {
