@@ -25,6 +25,7 @@ import ./coder/envelope
 import ./coder/format
 import ./coder/model
 import ./coder/pruning
+import ./coder/recount
 import ./coder/search { Candidate }
 import ./coder/survey { Survey }
 import ./coder/trie { Trie }
@@ -136,7 +137,8 @@ fn kept_bits(coder: Automaton, input: Bits, width: PatternSize) -> Bits {
 }
 
 // An open album. It has its own copy of what it needs, and nothing that reads it can change it.
-pub type Album { dictionary: Trie, coder: Automaton, pieces: Map<Text, Coded> }
+// `total` is how many bits its pieces have in all.
+pub type Album { dictionary: Trie, coder: Automaton, pieces: Map<Text, Coded>, total: Size }
   claim @coder.dictionary == @dictionary
 
 type Coded { size: Size, kept: List<u8> }
@@ -177,7 +179,7 @@ pub fn open(stored: [u8], max_bits: Size = lace.default_max_bits) -> Album fails
   // A repeated name would leave the map with fewer pieces than were listed.
   pieces = Map.of(listed, entry => (Text(entry.name), Coded { size: entry.size, kept: entry.kept }))
   if pieces.size < listed.size or pieces.has("") { fail :malformed }
-  Album { dictionary, coder, pieces }
+  Album { dictionary, coder, pieces, total }
 }
 
 // Returns none if the total is too large to be a size.
@@ -193,7 +195,7 @@ fn total_size(listed: [Entry]) -> Size? {
 // A piece's name, and its length in bits.
 pub data Listing { name: Text, size: Size }
 
-// Lists the pieces, in the order that `make` was given them.
+// Lists the pieces, in the order that `make` and then `add` were given them.
 pub fn Album.contents(self) -> List<Listing> {
   claim never panics
   claim terminates
@@ -237,4 +239,50 @@ pub fn Album.piece(self, name: Str) -> Bits? fails Refusal {
   coded = try @pieces.get(name)
   bits = lace.restore(@coder, coded.kept, 0, coded.size) else fail :malformed
   bits
+}
+
+// Returns an album of the old pieces and then this one. It looks for no new patterns. `max_bits`
+// limits all the pieces together, including the new one.
+//
+// If some of the album's patterns occur in the piece, they're dropped, along with any that don't
+// pay without them. Only then are the old pieces decoded.
+pub fn add(stored: [u8], piece: Piece, max_bits: Size = lace.default_max_bits) -> List<u8>
+    fails Refusal | BadName {
+  album = open(stored, max_bits)
+  check_name(piece.name, album.pieces.size, is_repeated: album.pieces.has(piece.name))
+  total = Size.of(album.total + piece.bits.size) else fail Refusal.malformed
+  if total > max_bits { fail Refusal.too_large(total) }
+
+  kept = encoder.drop_forced(album.coder, Survey.of(piece.bits, lace.longest_pattern))
+    else return album.recoded_with(piece)
+  album.followed_by(Entry { name: piece.name, size: piece.bits.size, kept: kept.bytes })
+}
+
+// Returns the stored form of the album as it is, with one more entry.
+fn Album.followed_by(self, entry: Entry) -> List<u8> {
+  var listed = List<Entry>()
+  for name, coded in @pieces {
+    listed.push(Entry { name, size: coded.size, kept: coded.kept })
+  }
+
+  listed.push(entry)
+  envelope.seal(entries.write(listed, @dictionary.stored.bytes), :album)
+}
+
+// The old pieces' kept bits leave out what the dropped patterns forced, so they can't be reused.
+fn Album.recoded_with(self, piece: Piece) -> List<u8> fails Refusal {
+  var pieces = @unpack()
+  pieces.push(piece)
+  candidates = recount.still_absent(@dictionary, pieces.map(each => each.bits))
+  assemble(pieces, candidates, lace.longest_pattern)
+}
+
+fn Album.unpack(self) -> List<Piece> fails Refusal {
+  var pieces = List<Piece>()
+  for name, coded in @pieces {
+    bits = lace.restore(@coder, coded.kept, 0, coded.size) else fail :malformed
+    pieces.push(Piece { name, bits })
+  }
+
+  pieces
 }

@@ -11,9 +11,13 @@ fn pieces_of(pairs: [(Text, Text)]) -> List<Piece> {
 
 fn words_of(patterns: [Pattern]) -> List<Text> { patterns.map(absent => "{absent}") }
 
-// Expects every piece to be listed and to come back, and returns the album's patterns.
 fn round_trip(pieces: [Piece], limit: PatternSize = 56) -> List<Text> {
-  album = open(make(pieces, limit))
+  read_back(make(pieces, limit), pieces)
+}
+
+// Expects every piece to be listed and to come back, and returns the album's patterns.
+fn read_back(stored: [u8], pieces: [Piece]) -> List<Text> {
+  album = open(stored)
   expect album.contents()
     == pieces.map(piece => Listing { name: piece.name, size: piece.bits.size })
   for piece in pieces { expect album.piece(piece.name) == piece.bits }
@@ -260,4 +264,82 @@ test "taking a piece takes no more memory when there are many others" {
   })
 
   expect allocated[0] == allocated[1]
+}
+
+fn piece_of(name: Str, digits: Str) -> Piece { Piece { name, bits: bits_of(digits) } }
+
+fn alternating() -> List<Piece> { pieces_of([("a", "0101010101"), ("b", "1010101010")]) }
+
+// Adds a piece to an album of the others, expects them all back, and returns the patterns.
+fn after_adding(pieces: [Piece], piece: Piece) -> List<Text> {
+  read_back(add(make(pieces), piece), pieces + [piece])
+}
+
+test "an added piece is coded with the album's patterns" {
+  expect after_adding(alternating(), piece_of("c", "010101")) == ["00", "11"]
+  expect add(make(alternating()), piece_of("c", "010101"))
+    == forged([("a", 10, "0"), ("b", 10, "1"), ("c", 6, "0")], "11 10 01 00 00")
+}
+
+test "adding looks for no new patterns" {
+  expect after_adding([piece_of("a", "00")], piece_of("b", "00")).is_empty()
+}
+
+test "an album of no pieces can be added to, and so can the result" {
+  pieces = sampler()[1..].list()
+  expect read_back(add(add(make([]), pieces[0]), pieces[1]), pieces).is_empty()
+}
+
+test "adding drops the patterns that occur in the new piece" {
+  // Made afresh, the first of these would list 011 too.
+  expect after_adding(alternating(), piece_of("c", "11")) == ["00"]
+  expect after_adding(alternating(), piece_of("c", "010100")) == ["11"]
+  expect after_adding(alternating(), piece_of("c", "0011")).is_empty()
+}
+
+test "an added piece's name is checked as in making an album" {
+  stored = make(alternating())
+  expect add(stored, piece_of("a", "01")) fails BadName { fault: :repeated, position: 2 }
+  expect add(stored, piece_of("", "01")) fails BadName { fault: :empty, position: 2 }
+  expect add(stored, piece_of("é".repeat(128), "01")) fails BadName {
+    fault: :too_long,
+    position: 2,
+  }
+
+  expect after_adding(alternating(), piece_of(each("A", "x".repeat(255)), "01")) == ["00", "11"]
+}
+
+test "the limit is tested on the old pieces, then comes the name, and then the new total" {
+  (stored, piece) = (make(alternating()), piece_of("c", each("010101", "001100")))
+  expect add(stored, piece, max_bits: 26) == add(stored, piece)
+  expect add(stored, piece, max_bits: 25) fails :too_large(26)
+  expect add(stored, Piece { ..piece, name: each("c", "a") }, max_bits: 19) fails :too_large(20)
+  expect add(stored, Piece { ..piece, name: "a" }, max_bits: 25) fails BadName {
+    fault: :repeated,
+    position: 2,
+  }
+}
+
+test "adding has the usual limit by default, and no total overflows" {
+  full = forged([("a", lace.default_max_bits, "")], "01 00")
+  expect open(add(full, piece_of("b", ""))).contents().size == 2
+  expect add(full, piece_of("b", "0")) fails :too_large(2_147_483_649)
+  expect add(forged([("a", 1 << 56, "")], "01 00"), piece_of("b", "0"), 1 << 56) fails :malformed
+}
+
+test "adding refuses a damaged album, or a stream, before it looks at the name" {
+  (stored, piece) = (make(alternating()), piece_of(each("c", ""), "010101"))
+  (most, last) = (stored[..stored.size - 1], stored[stored.size - 1])
+  expect add(most, piece) fails :truncated
+  expect add(stored + [u8(0)], piece) fails :trailing_bytes
+  expect add(most + [last ^ 1], piece) fails :bad_checksum
+  expect add(lace.compress(piece.bits), piece) fails :not_an_album
+}
+
+test "a forged piece is carried over, unless it has to be decoded" {
+  kept = each("", "11", "100000000")
+  stored = forged([("bad", 10, kept), ("good", 4, "1")], "11 10 01 00 00")
+  expect add(stored, piece_of("c", "01"))
+    == forged([("bad", 10, kept), ("good", 4, "1"), ("c", 2, "0")], "11 10 01 00 00")
+  expect add(stored, piece_of("c", "11")) fails :malformed
 }
