@@ -1,9 +1,11 @@
 import random
 import sim
 import ./bench/pieces as lace_pieces
-import ./coder/samples { bits_of, cut_up, full_trie, noise_digits, repeating_digits, wordy_digits }
+import ./coder/samples {
+  all_digits, bits_of, cut_up, full_trie, noise_digits, repeating_digits, wordy_digits,
+}
 import ./notation
-import ./plain { plain_album }
+import ./plain { plain_added, plain_album }
 
 fn pieces_of(pairs: [(Text, Text)]) -> List<Piece> {
   pairs.map(((name, digits)) => Piece { name, bits: bits_of(digits) })
@@ -157,11 +159,15 @@ test "a piece may take as many bytes as it has, and the trie as many as they all
   expect open(forged([("a", 3, ""), ("b", 3, "")], "11 10 01 00 00")) fails :malformed
 }
 
-// The checksum stops random damage before it reaches the reader, so this test seals it in.
-test "a forged album is refused, or its pieces avoid its patterns" (seed: u32, flips: List<u16>) {
+// The checksum stops random damage before it reaches the reader, so this seals it in.
+fn tampered(seed: u32, flips: [u16]) -> List<u8> {
   var body = copy envelope.open(make(numbered(cut_up(wordy_digits(seed, 600), seed))), :album)
   for flip in flips.first_items(3) { body[flip / 8 % body.size] ^= u8(1) << (flip % 8) }
-  album = open(envelope.seal(body, :album), max_bits: 20_000) catch e {
+  envelope.seal(body, :album)
+}
+
+test "a forged album is refused, or its pieces avoid its patterns" (seed: u32, flips: List<u16>) {
+  album = open(tampered(seed, flips), max_bits: 20_000) catch e {
     expect e is :malformed | :too_large(_)
     return
   }
@@ -204,10 +210,14 @@ fn take_all(stored: [u8], max_bits: Size) {
   for listing in album.contents() { _ = album.piece(listing.name) }
 }
 
-fn expect_as_plain(texts: [Text], limit: PatternSize) {
-  (trie_digits, kept) = plain_album(texts, limit)
+fn stored_plainly(texts: [Text], coded: (Text, List<Text>)) -> List<u8> {
+  (trie_digits, kept) = coded
   listed = List.filled_by(texts.size, at => (Text("{at}"), Size(texts[at].size), kept[at]))
-  expect make(numbered(texts), limit) == forged(listed, trie_digits)
+  forged(listed, trie_digits)
+}
+
+fn expect_as_plain(texts: [Text], limit: PatternSize) {
+  expect make(numbered(texts), limit) == stored_plainly(texts, plain_album(texts, limit))
   _ = round_trip(numbered(texts), limit)
 }
 
@@ -342,4 +352,101 @@ test "a forged piece is carried over, unless it has to be decoded" {
   expect add(stored, piece_of("c", "01"))
     == forged([("bad", 10, kept), ("good", 4, "1"), ("c", 2, "0")], "11 10 01 00 00")
   expect add(stored, piece_of("c", "11")) fails :malformed
+}
+
+test "adding drops a pattern that only paid by sharing a node with one that occurs" {
+  // Here 101 forces five bits, and by itself it costs six. Each 100 that's added forces one more.
+  pieces = [piece_of("a", "001".repeat(6))]
+  expect round_trip(pieces) == ["11", "101"]
+  expect after_adding(pieces, piece_of("b", each("11", "1100"))).is_empty()
+  expect after_adding(pieces, piece_of("b", "1100100")) == ["101"]
+}
+
+// Makes an album of the first `made` texts, and adds the others one by one.
+fn expect_added_as_plain(texts: [Text], made: Size, limit: PatternSize) {
+  pieces = numbered(texts)
+  var stored = make(pieces[..made], limit), words = read_back(stored, pieces[..made])
+  for count in made + 1..=texts.size {
+    stored = add(stored, pieces[count - 1])
+    expect stored == stored_plainly(texts[..count], plain_added(texts[..count], words))
+    words = read_back(stored, pieces[..count])
+  }
+}
+
+test "adding short pieces gives the plain version's album" (
+  seed: u32,
+  other_seed: u32,
+  size: u8,
+  limit: PatternSize,
+) {
+  alike = cut_up(wordy_digits(seed, 1000), seed)
+  others = [wordy_digits(other_seed, size % 12), wordy_digits(other_seed, size)]
+  expect_added_as_plain(alike + others, alike.size - 2, limit)
+}
+
+test "so does adding a motif, an edging or a strip, with or without a stray move" {
+  set_time_limit(120s)
+  var rng = random.new(1)
+  rows = [60, 12, 200].map(count => lace_pieces.rows(edit rng, count, is_mixed: false))
+  half = each(rows[1], rows[1].repeat(5), rows[2])
+  texts = [rows[0].repeat(2), "{half}{each("", "PP")}{half}"]
+  expect_added_as_plain(texts.map(text => "{notation.to_bits(text)}"), 1, 56)
+}
+
+fn expect_safe_to_add(stored: [u8], piece: Piece) {
+  before = open(stored, max_bits: 20_000) catch reason {
+    expect add(stored, piece, max_bits: 20_000) fails Refusal(refusal) and refusal == reason
+    return
+  }
+
+  grown = add(stored, piece) catch :malformed {
+    expect take_all(stored, 20_000) fails :malformed
+    return
+  }
+
+  after = open(grown)
+  expect after.contents()
+    == before.contents() + [Listing { name: piece.name, size: piece.bits.size }]
+  expect after.piece(piece.name) == piece.bits
+  expect after.absent_patterns().all(listed => before.absent_patterns().has(listed))
+  for listing in before.contents() {
+    bits = before.piece(listing.name) catch :malformed {
+      expect after.piece(listing.name) fails :malformed
+      continue
+    }
+
+    expect after.piece(listing.name) == bits
+  }
+}
+
+test "adding to a forged album is refused, or changes no old piece" (
+  seed: u32,
+  flips: List<u16>,
+  size: u8,
+) {
+  digits = each(wordy_digits(seed, size), noise_digits(seed, size % 16))
+  expect_safe_to_add(tampered(seed, flips), piece_of("added", digits))
+}
+
+// These patterns needn't be the shortest, force any bit or pay their way.
+test "the same goes for every small trie" {
+  kept = each("", "1")
+  for trie_digits in all_digits(12) {
+    stored = forged([("a", 9, kept)], trie_digits)
+    for digits in ["", "0", "11", "0100"] { expect_safe_to_add(stored, piece_of("b", digits)) }
+  }
+}
+
+test "max_bits limits the memory that adding takes" (seed: u32, context_size: u8) {
+  // Only the first context is kept, and a 0 after it is one of the patterns.
+  (context, trie_digits) = (context_size % 14, full_trie(context_size % 14))
+  stored = forged([("a", trie_digits.size, noise_digits(seed, context))], trie_digits)
+  piece = piece_of("b", noise_digits(seed, context) + each("1", "0"))
+  max_bits = trie_digits.size + piece.bits.size
+  expect sim.bytes_allocated(() => { _ = add(stored, piece, max_bits) }) <= 8192 + 128 * max_bits
+}
+
+test "adding a piece that has none of the patterns unpacks no other" {
+  stored = forged([("a", 1 << 30, "")], "01 00")
+  expect sim.bytes_allocated(() => { _ = add(stored, piece_of("b", "000")) }) <= 4096
 }

@@ -2,9 +2,17 @@
 
 // Returns the digits of the trie and of the kept bits. Spaces may set pieces apart, and are kept.
 pub fn plain_body(digits: Str, max_size: Int) -> Text {
+  body_with(digits, all_absent(digits, max_size))
+}
+
+fn all_absent(digits: Str, max_size: Int) -> List<Absent> {
   var candidates = List<Absent>()
   places = List.filled_by(digits.size, at => at).filter(at => digits[at] != ' ')
   find_absent(digits, "", places, max_size, edit candidates)
+  candidates
+}
+
+fn body_with(digits: Str, candidates: [Absent]) -> Text {
   chosen = prune_below(candidates, "").0
 
   var body = stored_trie(chosen)
@@ -18,7 +26,18 @@ pub fn plain_body(digits: Str, max_size: Int) -> Text {
 
 // Returns the digits of an album's trie, and those of each piece's kept bits.
 pub fn plain_album(pieces: [Text], max_size: Int) -> (Text, List<Text>) {
-  body = plain_body(pieces.map(digits => " {digits}").join(""), max_size)
+  set_apart(plain_body(spaced(pieces), max_size))
+}
+
+// The same, when the last piece is added to an album that lists these words.
+pub fn plain_added(pieces: [Text], words: [Text]) -> (Text, List<Text>) {
+  digits = spaced(pieces)
+  set_apart(body_with(digits, all_absent(digits, 56).filter(absent => words.has(absent.word))))
+}
+
+fn spaced(pieces: [Text]) -> Text { pieces.map(digits => " {digits}").join("") }
+
+fn set_apart(body: Str) -> (Text, List<Text>) {
   parts = body.split(' ').map(part => Text(part))
   (parts[0], parts[1..].list())
 }
