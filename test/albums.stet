@@ -1,15 +1,19 @@
-// Makes albums of many short pieces and of a few long ones with the built package, and prints the
-// times.
+// Makes albums of many short pieces and of a few long ones with the built package, adds to them,
+// and prints the times.
 
 import lace { Bits }
 import random
-import lace/albums { Piece }
+import lace/albums { Album, Listing, Piece }
 import lace/notation
 import ../bench/pieces { Kind }
 
+fn numbered(inputs: [Bits]) -> List<Piece> {
+  List.filled_by(inputs.size, at => Piece { name: "{at}", bits: inputs[at] })
+}
+
 // Takes out every piece in shuffled order. Returns the album's size, less that of the names.
 fn round_trip(title: Str, inputs: [Bits]) -> Int {
-  named = List.filled_by(inputs.size, at => Piece { name: "{at}", bits: inputs[at] })
+  named = numbered(inputs)
   var rng = random.new(1), order = List.filled_by(inputs.size, at => at)
   rng.shuffle(edit order)
 
@@ -38,6 +42,52 @@ fn round_trip(title: Str, inputs: [Bits]) -> Int {
   stored.size - names_size
 }
 
+// Returns the album with the piece added, and the best time of three, as the machine may be busy.
+fn timed_add(title: Str, stored: [u8], named: [Piece], piece: Piece) -> (Album, Duration) {
+  var grown = List<u8>(), best = 1h
+  for _ in 0..3 {
+    start = Clock.monotonic()
+    grown = albums.add(stored, piece)
+    best = min(best, Clock.monotonic() - start)
+  }
+
+  (album, all) = (albums.open(grown), named + [piece])
+  if album.contents() != all.map(each => Listing { name: each.name, size: each.bits.size }) {
+    panic("{title}: the contents are wrong after adding {piece.name}")
+  }
+
+  for each in all {
+    if album.piece(each.name) != each.bits { panic("{title}: adding changed {each.name}") }
+  }
+
+  (album, best)
+}
+
+// Adds the first piece again, and then some noise, which has patterns that the album lists.
+// Returns whether the first took at most a fifth of the time that making the album did.
+fn adds_quickly(title: Str, inputs: [Bits]) -> Bool {
+  named = numbered(inputs)
+  start = Clock.monotonic()
+  stored = albums.make(named)
+  making = Clock.monotonic() - start
+  patterns = albums.open(stored).absent_patterns()
+
+  (same, adding) = timed_add(title, stored, named, Piece { name: "again", bits: inputs[0] })
+  if same.absent_patterns() != patterns { panic("{title}: adding changed the patterns") }
+
+  var rng = random.new(1)
+  noise = Piece { name: "noise", bits: Bits.of_bytes(rng.bytes(4)) }
+  (fewer, recoding) = timed_add(title, stored, named, noise)
+  left = fewer.absent_patterns()
+  if left.size >= patterns.size or left.any(listed => "{noise.bits}".contains("{listed}")) {
+    panic("{title}: the patterns in the noise should have been dropped")
+  }
+
+  Console.print("{title}: {making.ms()} ms to make, {adding.ms()} ms to add the first again")
+  Console.print("  {recoding.ms()} ms to add noise, which leaves {left.size} patterns")
+  adding * 5 <= making
+}
+
 fn made_up(kind: Kind, count: Size) -> List<Bits> {
   List.filled_by(count, seed => notation.to_bits(pieces.make(kind, seed)))
 }
@@ -50,9 +100,18 @@ fn main() {
     panic("an album of motifs should take a third of their streams")
   }
 
+  _ = adds_quickly("20,000 motifs", motifs)
   _ = round_trip("100,000 motifs", made_up(:motif, 100_000))
-  _ = round_trip("2,000 edgings", made_up(:edging, Kind.edging.count))
-  _ = round_trip("10 long strips", made_up(:strip, Kind.strip.count))
+
+  edgings = made_up(:edging, Kind.edging.count)
+  _ = round_trip("2,000 edgings", edgings)
+  if not adds_quickly("2,000 edgings", edgings) {
+    panic("adding an edging should take at most a fifth of the time that making the album did")
+  }
+
+  strips = made_up(:strip, Kind.strip.count)
+  _ = round_trip("10 long strips", strips)
+  _ = adds_quickly("10 long strips", strips)
 
   // None of these is long enough to end a whole window.
   var rng = random.new(1)
