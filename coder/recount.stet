@@ -3,16 +3,23 @@
 //
 // The coders' automaton stops at the first pattern that occurs, and its steps don't say which
 // pattern forced a bit. So this follows a plainer one, a bit at a time, which goes on past a leaf.
+// Like the encoder, it follows a repeat or a phrase just once, however often that comes.
 
 import parallel
 import ./bit_string { Bits }
+import ./counter { Counted }
 import ./digits { peek }
 import ./pattern { Pattern }
+import ./phrases { Part }
 import ./search { Candidate }
+import ./survey { Survey }
 import ./trie { Trie }
 
 // Each group of inputs is counted on one core, in a table of its own.
 const max_groups = 4
+
+// No more than this many of the bits before a bit say which patterns force or forbid it.
+const context_size = pattern.max_size - 1
 
 // Returns those of the patterns that are absent from every input, in alphabetical order.
 pub fn still_absent(dictionary: Trie, inputs: [Bits]) -> List<Candidate> {
@@ -82,16 +89,65 @@ fn Links.count_words(self, inputs: [Bits]) -> List<Int> {
 fn Links.count_visits(self, inputs: [Bits]) -> List<Int> {
   var visits = List.filled(@targets.size, 0)
   for input in inputs {
-    var reached: Size = 0
-    for start in 0..input.size by 32 {
-      var ahead = peek(input.bytes, start)
-      for _ in 0..min(input.size - start, 32) {
-        place = reached + Int(ahead >> 63)
-        visits[place] += 1
-        (reached, ahead) = (@targets[place], ahead <<% 1)
+    head = min(input.size, context_size)
+    reached = @follow(0, input, 0, head, 1, edit visits)
+    match Survey.of(input, pattern.max_size).layout {
+      :short => _ = @follow(reached, input, head, input.size, 1, edit visits)
+      :repeating(length) => {
+        // The bits before `cut` come once more, in a last repeat that stops partway.
+        (repeats, cut) = ((input.size - head) / length, head + (input.size - head) % length)
+        at_cut = @follow(reached, input, head, cut, repeats + 1, edit visits)
+        _ = @follow(at_cut, input, cut, head + length, repeats, edit visits)
       }
+      :phrased(parts) => for part in parts { @follow_phrases(part, edit visits) }
     }
   }
 
   visits
+}
+
+fn Links.follow_phrases(self, part: Part, edit visits: [Int]) {
+  for Counted { key: phrase, count } in part.phrases.entries {
+    // The bits before a phrase are counted with the phrases that they belong to.
+    reached = @follow_word(0, phrase.before << (64 - context_size), context_size, 0, edit visits)
+    _ = @follow_word(reached, phrase.marked, phrase.size(), count, edit visits)
+  }
+}
+
+// Goes on from a node through a stretch of the input that comes this many times, and returns the
+// node that it reaches.
+fn Links.follow(
+  self,
+  from: Size,
+  input: Bits,
+  start: Size,
+  end: Size,
+  times: Int,
+  edit visits: [Int],
+) -> Size {
+  var reached = from
+  for at in start..end by 32 {
+    reached = @follow_word(reached, peek(input.bytes, at), min(end - at, 32), times, edit visits)
+  }
+
+  reached
+}
+
+// Does the same for the highest `size` bits of a word.
+fn Links.follow_word(
+  self,
+  from: Size,
+  word: u64,
+  size: Int,
+  times: Int,
+  edit visits: [Int],
+) -> Size {
+  var reached = from, ahead = word
+  for _ in 0..size {
+    place = reached + Int(ahead >> 63)
+    visits[place] += times
+    (reached, ahead) = (@targets[place], ahead <<% 1)
+  }
+
+  reached
 }
