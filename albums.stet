@@ -157,7 +157,10 @@ pub fn open(stored: [u8], max_bits: Size = lace.default_max_bits) -> Album fails
   claim every dictionary: Trie, listed: [Entry], pieces: [Piece] {
     if stands_for(stored, dictionary, listed, pieces) {
       if total_bits(pieces) <= max_bits {
-        succeeds and result.dictionary == dictionary and result.holds(pieces)
+        succeeds
+          and result.dictionary == dictionary
+          and result.holds(pieces)
+          and result.total == total_bits(pieces)
       } else {
         fails :too_large(total) and total == total_bits(pieces)
       }
@@ -248,6 +251,27 @@ pub fn Album.piece(self, name: Str) -> Bits? fails Refusal {
 // pay without them. Only then are the old pieces decoded.
 pub fn add(stored: [u8], piece: Piece, max_bits: Size = lace.default_max_bits) -> List<u8>
     fails Refusal | BadName {
+  spec size = piece.bits.size
+  claim if not envelope.is_intact(stored, :album) { fails Refusal(_) }
+
+  // The result is an album of its pieces as one from `make` is, so this holds for the next call
+  // too.
+  claim every pieces: [Piece] {
+    if is_album_of(stored, pieces) {
+      if total_bits(pieces) > max_bits {
+        fails Refusal(:too_large(total)) and total == total_bits(pieces)
+      } else if not has_good_names(pieces + [piece]) {
+        fails BadName(bad) and bad.is_first_in(pieces + [piece])
+      } else if total_bits(pieces) + size > 1 << 56 {
+        fails Refusal(:malformed)
+      } else if total_bits(pieces) + size > max_bits {
+        fails Refusal(:too_large(total)) and total == total_bits(pieces) + size
+      } else {
+        succeeds and is_album_of(result, pieces + [piece])
+      }
+    }
+  }
+
   album = open(stored, max_bits)
   check_name(piece.name, album.pieces.size, is_repeated: album.pieces.has(piece.name))
   total = Size.of(album.total + piece.bits.size) else fail Refusal.malformed
@@ -260,6 +284,15 @@ pub fn add(stored: [u8], piece: Piece, max_bits: Size = lace.default_max_bits) -
 
 // Returns the stored form of the album as it is, with one more entry.
 fn Album.followed_by(self, entry: Entry) -> List<u8> {
+  claim every pieces: [Piece], piece: Piece {
+    if @holds(pieces)
+        and is_entry_of(entry, @dictionary, piece)
+        and has_good_names(pieces + [piece])
+        and @dictionary.stored.size - 2 <= total_bits(pieces + [piece]) <= 1 << 56 {
+      is_album_of(result, pieces + [piece])
+    }
+  }
+
   var listed = List<Entry>()
   for name, coded in @pieces {
     listed.push(Entry { name, size: coded.size, kept: coded.kept })
@@ -271,6 +304,14 @@ fn Album.followed_by(self, entry: Entry) -> List<u8> {
 
 // The old pieces' kept bits leave out what the dropped patterns forced, so they can't be reused.
 fn Album.recoded_with(self, piece: Piece) -> List<u8> fails Refusal {
+  claim every earlier: [Piece] {
+    if @holds(earlier)
+        and has_good_names(earlier + [piece])
+        and total_bits(earlier + [piece]) <= 1 << 56 {
+      succeeds and is_album_of(result, earlier + [piece])
+    }
+  }
+
   var pieces = @unpack()
   pieces.push(piece)
   candidates = recount.still_absent(@dictionary, pieces.map(each => each.bits))
@@ -278,6 +319,10 @@ fn Album.recoded_with(self, piece: Piece) -> List<u8> fails Refusal {
 }
 
 fn Album.unpack(self) -> List<Piece> fails Refusal {
+  claim every held: [Piece] {
+    if @holds(held) { succeeds and result == held }
+  }
+
   var pieces = List<Piece>()
   for name, coded in @pieces {
     bits = lace.restore(@coder, coded.kept, 0, coded.size) else fail :malformed

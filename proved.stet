@@ -1,6 +1,6 @@
 // Laws about several of the package's calls together, which hold for every input.
 
-import ./albums { Album, BadName, Listing, Piece, has_good_names, total_bits }
+import ./albums { Album, BadName, Listing, Piece, has_good_names, is_album_of, total_bits }
 import ./coder/bit_string
 import ./coder/envelope
 import ./coder/format { stands_for }
@@ -186,6 +186,75 @@ pub fn album_lists_absent_patterns(
 
   proof every_listed_is_absent()
   albums.open(albums.make(pieces, limit), max_bits).absent_patterns()
+}
+
+// Makes an album of the first `made` pieces, and adds the others one by one.
+fn grown(pieces: [Piece], made: Size, limit: PatternSize) -> List<u8> fails BadName | Refusal {
+  require made <= pieces.size
+  claim if has_good_names(pieces) and total_bits(pieces) <= 1 << 56 { succeeds }
+  claim if succeeds { is_album_of(result, pieces) }
+
+  var stored = albums.make(pieces[..made], limit)
+  for at in made..pieces.size {
+    invariant is_album_of(stored, pieces[..at])
+
+    prove pieces[..at] + [pieces[at]] == pieces[..at + 1]
+    stored = albums.add(stored, pieces[at], 1 << 56)
+  }
+
+  stored
+}
+
+// However many of the pieces were added, each name gives back its own.
+pub fn piece_comes_back_after_adding(
+  pieces: [Piece],
+  made: Size,
+  limit: PatternSize,
+  max_bits: Size,
+  at: Size,
+) -> Bits? fails BadName | Refusal {
+  require made <= pieces.size, at < pieces.size
+  claim succeeds == (has_good_names(pieces) and total_bits(pieces) <= max_bits)
+  claim if succeeds { result == some(pieces[at].bits) }
+
+  albums.open(grown(pieces, made, limit), max_bits).piece(pieces[at].name)
+}
+
+// The contents are the old names and lengths in their order, and then each added one's.
+pub fn lists_added_pieces_last(
+  pieces: [Piece],
+  made: Size,
+  limit: PatternSize,
+  max_bits: Size,
+) -> List<Listing> fails BadName | Refusal {
+  require made <= pieces.size
+  claim succeeds == (has_good_names(pieces) and total_bits(pieces) <= max_bits)
+  claim if succeeds {
+    result.size == pieces.size and every at in 0..pieces.size {
+      result[at].name == pieces[at].name and result[at].size == pieces[at].bits.size
+    }
+  }
+
+  albums.open(grown(pieces, made, limit), max_bits).contents()
+}
+
+// No pattern that's still listed occurs in any piece, whether that's old or new.
+pub fn lists_absent_patterns_after_adding(
+  pieces: [Piece],
+  made: Size,
+  limit: PatternSize,
+  max_bits: Size,
+) -> List<Pattern> fails BadName | Refusal {
+  require made <= pieces.size
+  claim succeeds == (has_good_names(pieces) and total_bits(pieces) <= max_bits)
+  claim if succeeds {
+    every listed in result {
+      every piece in pieces { is_absent(listed.digits(), piece.bits.digits()) }
+    }
+  }
+
+  proof every_listed_is_absent()
+  albums.open(grown(pieces, made, limit), max_bits).absent_patterns()
 }
 
 fn is_refused_as_album(stored: [u8], max_bits: Size) -> Bool {

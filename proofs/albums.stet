@@ -46,6 +46,11 @@ internal spec fn stands_for(
     and every at in 0..pieces.size { is_entry_of(listed[at], dictionary, pieces[at]) }
 }
 
+// Whether the bytes are an album of just these pieces, in this order, whatever its patterns are.
+internal spec fn is_album_of(stored: [u8], pieces: [Piece]) -> Bool {
+  any dictionary: Trie, listed: [Entry] { stands_for(stored, dictionary, listed, pieces) }
+}
+
 // Whether an open album has a piece with this name and these bits.
 internal spec fn Album.has(self, name: Str, bits: Bits) -> Bool {
   @pieces.get(name) is some(coded)
