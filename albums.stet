@@ -63,7 +63,9 @@ pub fn make(pieces: [Piece], max_pattern_size: PatternSize = lace.longest_patter
 
   claim if succeeds {
     any dictionary: Trie, listed: [Entry] {
-      stands_for(result, dictionary, listed, pieces) and dictionary.depth <= max_pattern_size
+      stands_for(result, dictionary, listed, pieces)
+        and dictionary.depth <= max_pattern_size
+        and pays(dictionary, pieces)
     }
   }
 
@@ -82,7 +84,9 @@ fn assemble(pieces: [Piece], candidates: [Candidate], max_pattern_size: PatternS
   claim result.size <= pieces.sum(piece => piece.bits.bytes.size + piece.name.size + 24) + 40
   claim if has_good_names(pieces) and total_bits(pieces) <= 1 << 56 {
     any dictionary: Trie, listed: [Entry] {
-      stands_for(result, dictionary, listed, pieces) and dictionary.depth <= max_pattern_size
+      stands_for(result, dictionary, listed, pieces)
+        and dictionary.depth <= max_pattern_size
+        and pays(dictionary, pieces)
     }
   }
 
@@ -100,12 +104,18 @@ fn assemble(pieces: [Piece], candidates: [Candidate], max_pattern_size: PatternS
     listed.push(Entry { name: piece.name, size: piece.bits.size, kept: kept[at].bytes })
   }
 
+  stored = envelope.seal(entries.write(listed, dictionary.stored.bytes), :album)
   proof {
+    prove pays(dictionary, pieces) by { kept_sizes_add_up(dictionary, pieces, kept) }
+    prove every at in 0..pieces.size { is_entry_of(listed[at], dictionary, pieces[at]) }
     entries.overhead_is_small(listed, dictionary.stored.bytes)
-    padding_is_small(pieces, kept, listed)
+    padding_is_small(dictionary, pieces, listed)
+    prove if has_good_names(pieces) and total_bits(pieces) <= 1 << 56 {
+      stands_for(stored, dictionary, listed, pieces)
+    }
   }
 
-  envelope.seal(entries.write(listed, dictionary.stored.bytes), :album)
+  stored
 }
 
 fn check_names(pieces: [Piece]) fails BadName {
@@ -131,6 +141,7 @@ fn check_name(name: Str, position: Size, is_repeated: Bool) fails BadName {
 fn kept_bits(coder: Automaton, input: Bits, width: PatternSize) -> Bits {
   proved require coder.dictionary.depth <= width
   claim format.codes(result.bytes, 0, coder.dictionary, input)
+  claim result.size == kept_size(coder.dictionary, input)
 
   encoder.drop_forced(coder, Survey.of(input, width))
     else panic("the search found a pattern that occurs")
@@ -288,7 +299,8 @@ fn Album.followed_by(self, entry: Entry) -> List<u8> {
     if @holds(pieces)
         and is_entry_of(entry, @dictionary, piece)
         and has_good_names(pieces + [piece])
-        and @dictionary.stored.size - 2 <= total_bits(pieces + [piece]) <= 1 << 56 {
+        and pays(@dictionary, pieces)
+        and total_bits(pieces + [piece]) <= 1 << 56 {
       is_album_of(result, pieces + [piece])
     }
   }

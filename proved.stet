@@ -257,6 +257,19 @@ pub fn lists_absent_patterns_after_adding(
   albums.open(grown(pieces, made, limit), max_bits).absent_patterns()
 }
 
+// The bound on an album's size still holds.
+pub fn is_small_after_adding(pieces: [Piece], made: Size, limit: PatternSize) -> List<u8>
+    fails BadName | Refusal {
+  require made <= pieces.size
+  claim if succeeds {
+    result.size <= pieces.sum(piece => piece.bits.bytes.size + piece.name.size + 24) + 40
+  }
+
+  stored = grown(pieces, made, limit)
+  proof albums.album_is_small(stored, pieces)
+  stored
+}
+
 fn is_refused_as_album(stored: [u8], max_bits: Size) -> Bool {
   _ = albums.open(stored, max_bits) catch _ { return true }
   false

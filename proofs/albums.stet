@@ -46,9 +46,21 @@ internal spec fn stands_for(
     and every at in 0..pieces.size { is_entry_of(listed[at], dictionary, pieces[at]) }
 }
 
-// Whether the bytes are an album of just these pieces, in this order, whatever its patterns are.
+spec fn kept_size(dictionary: Trie, bits: Bits) -> Int {
+  model.encoded(dictionary, bits.digits()).size
+}
+
+// Whether the trie and the kept bits take no more room than a bare root and all the bits would.
+spec fn pays(dictionary: Trie, pieces: [Piece]) -> Bool {
+  dictionary.stored.size + pieces.sum(piece => kept_size(dictionary, piece.bits))
+    <= 2 + total_bits(pieces)
+}
+
+// Whether the bytes are an album of just these pieces, in this order, with any patterns that pay.
 internal spec fn is_album_of(stored: [u8], pieces: [Piece]) -> Bool {
-  any dictionary: Trie, listed: [Entry] { stands_for(stored, dictionary, listed, pieces) }
+  any dictionary: Trie, listed: [Entry] {
+    stands_for(stored, dictionary, listed, pieces) and pays(dictionary, pieces)
+  }
 }
 
 // Whether an open album has a piece with this name and these bits.
@@ -65,20 +77,39 @@ internal spec fn Album.holds(self, pieces: [Piece]) -> Bool {
   }
 }
 
-// Each piece's kept bits are padded by less than a byte.
-proof fn padding_is_small(pieces: [Piece], kept: [Bits], listed: [Entry]) {
-  require kept.size == pieces.size, listed.size == pieces.size
-  require every at in 0..pieces.size {
-    listed[at].name == pieces[at].name and listed[at].kept == kept[at].bytes
-  }
+proof fn kept_sizes_add_up(dictionary: Trie, pieces: [Piece], kept: [Bits]) {
+  require kept.size == pieces.size
+  require every at in 0..pieces.size { kept[at].size == kept_size(dictionary, pieces[at].bits) }
+  decreases pieces.size
+  claim kept.sum(bits => bits.size) == pieces.sum(piece => kept_size(dictionary, piece.bits))
 
+  last = pieces.size - 1
+  if last >= 0 { kept_sizes_add_up(dictionary, pieces[..last], kept[..last]) }
+}
+
+// Each piece's kept bits are padded by less than a byte.
+proof fn padding_is_small(dictionary: Trie, pieces: [Piece], listed: [Entry]) {
+  require listed.size == pieces.size
+  require every at in 0..pieces.size { is_entry_of(listed[at], dictionary, pieces[at]) }
   decreases pieces.size
   claim 8 * listed.sum(entry => entry.name.size + entry.kept.size + 19)
-      - kept.sum(bits => bits.size)
+      - pieces.sum(piece => kept_size(dictionary, piece.bits))
     <= 8 * pieces.sum(piece => piece.bits.bytes.size + piece.name.size + 24) - total_bits(pieces)
 
   last = pieces.size - 1
-  if last >= 0 {
-    padding_is_small(pieces[..last], kept[..last], listed[..last])
+  if last >= 0 { padding_is_small(dictionary, pieces[..last], listed[..last]) }
+}
+
+internal proof fn album_is_small(stored: [u8], pieces: [Piece]) {
+  require is_album_of(stored, pieces), pieces.size <= 1 << 56
+  claim stored.size <= pieces.sum(piece => piece.bits.bytes.size + piece.name.size + 24) + 40
+
+  prove every dictionary: Trie, listed: [Entry] {
+    if stands_for(stored, dictionary, listed, pieces) and pays(dictionary, pieces) {
+      stored.size <= pieces.sum(piece => piece.bits.bytes.size + piece.name.size + 24) + 40
+    }
+  } by {
+    entries.overhead_is_small(listed, dictionary.stored.bytes)
+    padding_is_small(dictionary, pieces, listed)
   }
 }
