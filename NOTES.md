@@ -1,7 +1,7 @@
 # Notes
 
 ## Open question
-- What should adding do with a piece in which one of the album's patterns occurs? The ticket says that the piece may be any bits, and that it's coded with the album's patterns, but rule 8 forbids listing a pattern that occurs. So the piece is accepted, and the album loses those patterns, and any that no longer pay without them (rule 3). The old pieces then have to be unpacked and coded again, which is about as slow as making the album. The other choice would be to refuse such a piece.
+- What should adding do with a piece in which one of the album's patterns occurs? The ticket says that the piece may be any bits, and that it's coded with the album's patterns, but rule 8 forbids listing a pattern that occurs. So the piece is accepted, and the album loses those patterns, and any that no longer pay without them (rule 3). The old pieces then have to be unpacked and coded again, which takes about as long as making the album, and a piece that's unlike the others can make the album several times larger. The other choice would be to refuse such a piece.
 
 ## Rules that must always hold
 1. Whatever I compress comes back bit for bit and at its exact length, even if it's empty or ends in forced bits. That holds within my limit on bits and the memory available.

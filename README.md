@@ -41,10 +41,12 @@ import crafts/lace/albums { Piece }
 import crafts/lace/notation
 
 fn main() {
-  stored = albums.make([
+  var stored = albums.make([
     Piece { name: "edging", bits: notation.to_bits("CTC> CTC> CTC> TTP\n".repeat(100)) },
     Piece { name: "rosé", bits: notation.to_bits("CTPCT> CTPCT\n") },
   ])
+
+  stored = albums.add(stored, Piece { name: "corner", bits: notation.to_bits("CTC> TTP\n") })
 
   album = albums.open(stored, max_bits: 1_000_000)
   for listing in album.contents() { Console.print("{listing.name}: {listing.size} bits") }
@@ -59,14 +61,17 @@ fn main() {
 | Call | What it does |
 |-|-|
 | `albums.make(pieces, max_pattern_size)` | Returns an album's bytes. A name has 1 to 255 bytes. If one is empty, too long or repeated, it fails with a `BadName`, which has the `fault` and the first such piece's `position`. |
+| `albums.add(stored, piece, max_bits)` | Returns the bytes of an album of the old pieces and then this one. It fails first with any `Refusal` that `open` would, then with a `BadName` at the position that the piece would have had, and then as `too_large` if all the pieces together exceed `max_bits`. |
 | `albums.open(stored, max_bits)` | Returns an `Album`, or fails with a `Refusal`. `max_bits` limits all the pieces together, and has the same default as for a stream. |
 | `album.contents()` | Returns each piece's `name` and its `size` in bits, in the order that you gave them. |
 | `album.absent_patterns()` | Returns the patterns, shortest first. None occurs in any piece. |
 | `album.piece(name)` | Returns the piece's bits, or none if no piece has that name. It fails as `malformed` if the piece was forged and makes no sense. |
 
+`add` looks for no new patterns. It codes the piece with those that the album has, and copies the old pieces without decoding them. **But if some of those patterns occur in the new piece, the album loses them,** along with any that no longer pay without them, and all its pieces are decoded and coded again. That's common in a small album. It happened to about one new motif in four with 100 motifs in the album, and to none of 200 with 2,000. A piece that's quite unlike the others can make the album several times larger, and making it afresh may then save much more.
+
 An album is never longer than its pieces' bytes and names, plus 24 bytes a piece, plus 40. A stream that's opened as an album is refused as `not_an_album`, and an album that's decompressed as `not_a_stream`. The format is described at the top of albums.stet and coder/entries.stet.
 
-The warning above holds for `albums.open` too. Besides that, the list of names takes up to about 300 bytes for each piece and a copy of its name, whatever `max_bits` is. An open album keeps its own copy of the kept bits, so you can drop the bytes that it came from.
+The warning above holds for `albums.open` and `albums.add` too. Besides that, the list of names takes up to about 300 bytes for each piece and a copy of its name, whatever `max_bits` is. An open album keeps its own copy of the kept bits, so you can drop the bytes that it came from.
 
 ## Speed
 Both directions take constant work for each bit. bench/archive.stet times an archive of made-up lace, one piece after another. On four cores with AVX-512 it takes about 0.7 s, and peaks at 57 MB, of which 52 MB are the caller's own texts and bits.
@@ -103,6 +108,16 @@ test/albums.stet times these albums, and takes out every piece in shuffled order
 
 `make` searches all the pieces at once, so pieces that seldom repeat take about as much memory as one such input of their total size.
 
+The same script adds a piece to some of those albums. These times, including those to make them, are from a quicker machine.
+
+| Pieces | Make | Add the first piece again | Add noise, which drops patterns |
+|-|-:|-:|-:|
+| 10 long strips | 100 ms | 8 ms | 170 ms |
+| 2,000 edgings | 125 ms | 2 ms | 55 ms |
+| 20,000 motifs | 60 ms | 1 ms | 95 ms |
+
+Dropping patterns is slower if there are very many. With 4 MB of repeated noise, which lists 750,000, it takes 4.5 s. Adding 256 MiB of noise takes up to 15 s, and 2.6 GB.
+
 ## What's proved
 These hold for every input, and for each fast path that an input might take. The laws that join several calls are in proved.stet.
 
@@ -125,6 +140,12 @@ These hold for albums.
 - **An album from `make` is refused if any of its end is missing, if anything is added after it, or if any one of its bytes has changed.** No bytes are accepted both as a stream and as an album.
 - **No bytes can crash or hang `open` or an open album's calls,** short of running out of memory. The pieces of an open album have no more than `max_bits` bits in all, and `open` builds no tables for patterns that take more than `max_bits + 9` bits to store.
 
+These hold for adding to any album that came from `make`, however many pieces have been added since.
+
+- **The contents are the old names and lengths in their order, and then the new one's. Each old name still gives back its own piece,** and so does the new one.
+- No pattern that the result lists occurs in any of its pieces, and the bound on its size still holds. If patterns are dropped, both rest on the same checks as in `make`, which run on every such call.
+- `add` refuses just three things, in this order: old pieces that exceed `max_bits`, with their total; a bad name, with its fault and position; and a new total that exceeds `max_bits`, with that total (or as malformed, beyond 2^56 bits). It also refuses any bytes that don't start as an album does, have the size that they state and pass their checksum.
+
 The encoder and the decoder are proved against a model that takes one bit at a time (coder/model.stet), and so is the notation (codes.stet). The longer proofs are in coder/proofs/ and proofs/.
 
 ## What's only tested
@@ -133,7 +154,9 @@ The encoder and the decoder are proved against a model that takes one bit at a t
 - That `absent_patterns` lists each pattern once, and the shortest first.
 - For albums, each of those three: that `make` doesn't panic, that it finds and keeps the right patterns, and their order. Whole albums are tested against the plain version too. It's also only tested that the pieces' order doesn't change the patterns, and that an album of one piece lists what its stream does.
 - That `open` refuses a forged album with bad or repeated names.
+- **That no bytes crash or hang `add`.** It opens the album as `open` does, but then runs code that could panic as `make`'s could. It's run on albums with bits flipped under a good checksum, and on every trie of up to 12 bits. Those tests also check that it refuses a forged album as `open` does, and changes none of its old pieces.
+- Which patterns `add` keeps: that it lists no new one, that they all stay if none occurs in the piece, and that those that are left still pay. Whole albums are tested against the plain version.
 - Which `Refusal` a bad stream or a damaged album gets.
 - `Bits.parse`, and the printing of bits and patterns as digits.
-- That `max_bits` limits the memory that `decompress` and an album take, which is tested on forged ones.
+- That `max_bits` limits the memory that `decompress`, an album and `add` take, which is tested on forged ones.
 - The speed, the constant work for each bit, the time to take one piece among many and any other use of memory are only measured.
