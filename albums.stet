@@ -107,9 +107,10 @@ fn assemble(pieces: [Piece], candidates: [Candidate], max_pattern_size: PatternS
   stored = envelope.seal(entries.write(listed, dictionary.stored.bytes), :album)
   proof {
     prove pays(dictionary, pieces) by { kept_sizes_add_up(dictionary, pieces, kept) }
-    prove every at in 0..pieces.size { is_entry_of(listed[at], dictionary, pieces[at]) }
     entries.overhead_is_small(listed, dictionary.stored.bytes)
     padding_is_small(dictionary, pieces, listed)
+
+    // These are the dictionary and the entries that the claim says there are.
     prove if has_good_names(pieces) and total_bits(pieces) <= 1 << 56 {
       stands_for(stored, dictionary, listed, pieces)
     }

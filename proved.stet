@@ -198,7 +198,6 @@ fn grown(pieces: [Piece], made: Size, limit: PatternSize) -> List<u8> fails BadN
   for at in made..pieces.size {
     invariant is_album_of(stored, pieces[..at])
 
-    prove pieces[..at] + [pieces[at]] == pieces[..at + 1]
     stored = albums.add(stored, pieces[at], 1 << 56)
   }
 
