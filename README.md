@@ -144,7 +144,7 @@ These hold for adding to any album that came from `make`, however many pieces ha
 
 - **The contents are the old names and lengths in their order, and then the new one's. Each old name still gives back its own piece,** and so does the new one.
 - No pattern that the result lists occurs in any of its pieces, and the bound on its size still holds. If patterns are dropped, both rest on the same checks as in `make`, which run on every such call.
-- `add` refuses just three things, in this order: old pieces that exceed `max_bits`, with their total; a bad name, with its fault and position; and a new total that exceeds `max_bits`, with that total (or as malformed, beyond 2^56 bits). It also refuses any bytes that don't start as an album does, have the size that they state and pass their checksum.
+- `add` refuses just three things, in this order: old pieces that exceed `max_bits`, with their total; a bad name, with its fault and position; and a new total that exceeds `max_bits`, with that total (or as malformed, beyond 2^56 bits). Other bytes are refused unless they start as an album does, have the size that they state, and pass their checksum.
 
 The encoder and the decoder are proved against a model that takes one bit at a time (coder/model.stet), and so is the notation (codes.stet). The longer proofs are in coder/proofs/ and proofs/.
 
