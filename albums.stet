@@ -101,6 +101,10 @@ fn assemble(pieces: [Piece], candidates: [Candidate], max_pattern_size: PatternS
 
   var listed = List<Entry>()
   for at, piece in pieces {
+    // The prover can do without this, but only after a long search.
+    invariant listed.size == at
+      and every done in 0..at { is_entry_of(listed[done], dictionary, pieces[done]) }
+
     listed.push(Entry { name: piece.name, size: piece.bits.size, kept: kept[at].bytes })
   }
 
