@@ -119,42 +119,54 @@ The same script adds a piece to some of those albums. These times, including tho
 Dropping patterns is slower if there are very many. With 4 MB of repeated noise, which lists 750,000, it takes 4.5 s. Adding 256 MiB of noise takes up to 15 s, and 2.6 GB.
 
 ## What's proved
-These hold for every input, and for each fast path that an input might take. The laws that join several calls are in proved.stet.
+The proofs cover every input and every fast path, with two gaps.
 
-- **The round trip.** If `compress` returns a stream, `decompress` accepts it and returns the same bits at the same length, as long as `max_bits` allows that many.
-- **Every pattern that `absent_patterns` lists for such a stream is absent from the input,** and is within the limit. The search isn't proved. Instead its answer is checked on every call of `compress`, which would panic before it returned a wrong stream. That check is proved to catch every occurrence, even in the repeats and phrases that it doesn't read bit by bit.
-- `absent_patterns` returns all of a stream's patterns, and no others.
-- A stream is at most 27 bytes longer than its input. That too is checked on every call of `compress`.
-- **No stream can crash or hang `decompress` or `absent_patterns`,** even one that's forged, and `decompress` never returns more than `max_bits` bits. This leaves out running out of memory. It's proved that `decompress` builds no tables for patterns that take more than `max_bits + 9` bits to store, but the bytes that it uses are only tested.
-- `decompress` accepts just the streams that stand for some bits within `max_bits` (coder/format.stet), and returns those bits. Even a forged stream can't list a pattern that occurs in them.
-- A stream is refused unless it starts as this format's do, has the size that it states, and passes its checksum. So a stream from `compress` is refused if any of its end is missing, or if any one of its bytes has changed.
-- **The notation's round trip.** `to_bits` accepts just the texts of its seven characters, and `to_text` gives each of them back. For any other text, `to_bits` reports the first unknown character. Any bits that `to_text` accepts come back too. Neither can crash or hang, short of running out of memory.
+- **`compress`, `make` and `add` aren't proved to return.** Each rule about them holds whenever they don't panic. The search for patterns isn't proved, so they check the patterns on every call, and would panic before they returned a wrong answer. The rules marked *(checked)* rest on that. The check is proved to notice every occurrence of a pattern.
+- Any call can run out of memory. How much memory a call takes is only tested or measured.
+
+For streams:
+
+- **What you compress comes back,** bit for bit and at its exact length, as long as `max_bits` allows that many.
+- **Every listed pattern is absent from your input,** and is within your limit on length *(checked)*. `absent_patterns` lists all of a stream's patterns, and no others.
+- A stream is at most 27 bytes longer than its input *(checked)*.
+- **A stream is refused if it's cut short, or if any one of its bytes has changed.** So are any bytes that start wrongly, don't have the size that they state, or fail their checksum.
+- **No stream can crash or hang `decompress` or `absent_patterns`,** even a forged one.
+- `decompress` never returns more than `max_bits` bits. It builds no tables for patterns that take more than `max_bits + 9` bits to store.
+- `decompress` accepts just the streams that are in the format (coder/format.stet) and within `max_bits`. Even a forged stream can't list a pattern that occurs in the bits that it gives.
+
+For albums, whether they came straight from `make` or have been added to since:
+
+- **Each name gives back its own piece,** bit for bit and at its exact length. So adding never changes what an old name gives back. Any other name is unknown. Taking a piece can't change an album, which the compiler checks.
+- **The contents are each piece's name and length, in order,** with an added piece last.
+- `open` accepts the album if `max_bits` allows its pieces' total. Otherwise it refuses it as too large, with that total.
+- **Every listed pattern is absent from every piece** *(checked)*. Those from `make` are within your limit on length *(checked)*.
+- An album is never longer than its pieces' bytes and names, plus 24 bytes a piece, plus 40 *(checked)*.
+- `make` refuses just the lists that have a bad name. It reports the first one, with its fault and position.
+- `add` refuses such an album for just three reasons, in this order. The old pieces exceed `max_bits`, the new name is bad, or all the pieces together exceed `max_bits`. It reports that total, or the name's fault and position. A total of more than 2^56 bits is refused as malformed.
+
+For damaged or forged albums:
+
+- **`open` refuses an album from `make` if it's cut short, has bytes after its end, or has any one byte changed.** Both `open` and `add` refuse any bytes that start wrongly, don't have the size that they state, or fail their checksum.
+- No bytes are accepted both as a stream and as an album.
+- **No bytes can crash or hang `open`, or an open album's calls.** For `add`, that's only tested.
+- An open album's pieces have no more than `max_bits` bits in all. `open` has the same limit on tables as `decompress`.
+- An album's `absent_patterns` lists all of its patterns, and no others. Even a forged album can't list one that occurs in a piece that it gives.
+
+For the notation and bit strings:
+
+- **Instructions come back exactly as you wrote them.** `to_bits` accepts just the texts of its seven characters, and otherwise reports where the first unknown one is. Any bits that `to_text` accepts come back too.
+- No text or bits can crash or hang `to_bits` or `to_text`.
 - Two `Bits` are equal exactly when they have the same bits.
 
-These hold for albums.
-
-- **Each name gives back its own piece,** bit for bit and at its exact length, from any album that `make` returns, as long as `max_bits` allows their total. Otherwise `open` refuses it as too large, with that total. Any other name is unknown, and the contents are each piece's name and length, in order. Taking a piece can't change an album, which the compiler checks.
-- **Every pattern that such an album lists is absent from every one of its pieces,** and is within the limit. As in `compress`, the search's answer is checked on every call of `make`. Even a forged album can't list a pattern that occurs in a piece that it gives, and `absent_patterns` returns all of an album's patterns.
-- `make` refuses just the lists that have a bad name, and reports the first one, with its fault.
-- The bound on an album's size holds. It rests on the patterns paying their way, which is checked on every call of `make`.
-- **An album from `make` is refused if any of its end is missing, if anything is added after it, or if any one of its bytes has changed.** No bytes are accepted both as a stream and as an album.
-- **No bytes can crash or hang `open` or an open album's calls,** short of running out of memory. The pieces of an open album have no more than `max_bits` bits in all, and `open` builds no tables for patterns that take more than `max_bits + 9` bits to store.
-
-These hold for adding to any album that came from `make`, however many pieces have been added since.
-
-- **The contents are the old names and lengths in their order, and then the new one's. Each old name still gives back its own piece,** and so does the new one.
-- No pattern that the result lists occurs in any of its pieces, and the bound on its size still holds. If patterns are dropped, both rest on the same checks as in `make`, which run on every such call.
-- `add` refuses just three things, in this order: old pieces that exceed `max_bits`, with their total; a bad name, with its fault and position; and a new total that exceeds `max_bits`, with that total (or as malformed, beyond 2^56 bits). Other bytes are refused unless they start as an album does, have the size that they state, and pass their checksum.
-
-The encoder and the decoder are proved against a model that takes one bit at a time (coder/model.stet), and so is the notation (codes.stet). The longer proofs are in coder/proofs/ and proofs/.
+The laws that join several calls are in proved.stet. The encoder and the decoder are proved against a model that takes one bit at a time (coder/model.stet), and the notation against one that takes a letter at a time (codes.stet). The longer proofs are in coder/proofs/ and proofs/.
 
 ## What's only tested
-- **That `compress` returns, and doesn't panic.** Each of its loops and its one recursion is proved to end, and no guard in the automaton or the encoder can fail. But it would panic if the search gave a wrong pattern, if the kept patterns cost more than they save, if the encoder refused an input that has none of the patterns, or if a guard failed in cutting and counting phrases, searching, pruning or building the trie. It's run on every input of up to 10 bits, on generated ones, and on the megabytes above.
-- **That it compresses at all.** A stream with no patterns would satisfy every proof. That the search finds all the shortest absent patterns, with no shorter one inside them, is tested against a plain search. That each kept pattern pays for itself is tested against every other choice of up to eight patterns. Whole streams are tested against a plain `compress` (plain.tests).
-- That `absent_patterns` lists each pattern once, and the shortest first.
-- For albums, each of those three: that `make` doesn't panic, that it finds and keeps the right patterns, and their order. Whole albums are tested against the plain version too. It's also only tested that the pieces' order doesn't change the patterns, and that an album of one piece lists what its stream does.
+- **That `compress`, `make` and `add` don't panic on ordinary input.** A slip in searching, pruning, building the trie or encoding could cause a panic. `compress` is run on every input of up to 10 bits, and all three calls on generated inputs and on megabytes of lace.
+- **That anything gets smaller.** A stream or an album with no patterns would satisfy every proof. That the search finds all the shortest absent patterns, with no shorter one inside them, is tested against a plain search. That each kept pattern pays for itself is tested against every other choice of up to eight patterns. Whole streams are tested against a plain `compress` (plain.tests).
+- That `absent_patterns` lists each pattern once, and the shortest first, for a stream or an album.
+- That `make` finds and keeps the right patterns. Whole albums are tested against the plain version too. It's also only tested that the pieces' order doesn't change the patterns, and that an album of one piece lists what its stream does.
 - That `open` refuses a forged album with bad or repeated names.
-- **That no bytes crash or hang `add`.** It opens the album as `open` does, but then runs code that could panic as `make`'s could. It's run on albums with bits flipped under a good checksum, and on every trie of up to 12 bits. Those tests also check that it refuses a forged album as `open` does, and changes none of its old pieces.
+- **That no forged album can crash or hang `add`.** It's run on albums with bits flipped under a good checksum, and on every trie of up to 12 bits. Those tests also check that it refuses a forged album as `open` does, and changes none of its old pieces.
 - Which patterns `add` keeps: that it lists no new one, that they all stay if none occurs in the piece, and that those that are left still pay. Whole albums are tested against the plain version.
 - Which `Refusal` a bad stream or a damaged album gets.
 - `Bits.parse`, and the printing of bits and patterns as digits.
