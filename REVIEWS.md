@@ -37,3 +37,34 @@ The first two use this album of 688,952 bytes, which lists 754,572 patterns. It 
   | One piece, `"CTC> CTC> CTC> TTP\n"` 100,000 times | `"CC\n"` | 56 bytes | 75,064 | 63 |
 
 - **`add` can succeed on a forged album that has a piece that can't be taken.** It did in 38 of my forged albums. The ticket allows that, and an accident would fail the checksum first. But a successful `add` doesn't show that the old pieces can be read.
+
+## 2027-01-07, again: other builds, repetitive input and large results (at 262515f)
+I found no lost data, wrong answer or panic. One addition takes minutes where seconds would do, and two of README.md's figures for memory don't hold on ordinary lace. I didn't try the bugs above again.
+
+### What I tried
+All of it ran in a separate project that took the package by `stet add`, on four cores.
+
+- README.md's two examples, and `stet prove deps` in that project, which passed.
+- 600 cases, each with a stream, an album and an addition, in five builds: native, without AVX-512, development, Wasm and JavaScript. The native one also ran with `STET_CORES` at 1, 2, 3 and 16. All gave the same checksums, and every piece came back.
+- 1,000 more on input with a known structure and many ties: Fibonacci, Thue-Morse and Sturmian words, shift-register sequences, runs of 52 to 57 bits, and periods at the fast paths' limits. The patterns matched a model that I wrote apart, including in 242 additions that dropped some. Every piece came back with `max_bits` at exactly the total.
+- Several threads taking pieces from one open album, and making and adding at the same time. Stopping `compress` by a limit on time or memory, and then making an album.
+- Forged tries of up to 2 MB, shaped as full trees, chains and combs, and forged lists of a million names. `decompress`, `absent_patterns` and the list of names kept within README.md's figures for memory.
+- Noise from 1 MB to 64 MB, which took about the same time for each bit. 250 MB of lace, as one piece and as up to a million. CR LF, a byte order mark, tabs and lower case in the notation.
+
+### Bugs, worst first
+1. **Adding eight bytes to an album of 551 KB can take over two minutes.** Unlike the first bug above, it's the old piece that's large. I saw minutes only on repeated noise.
+   - Input: make an album of one piece, `random.new(1).bytes(100_000).repeat(2600)`, which is within the default limit. Add a piece of 64 zero bits. That drops one of its 603,632 patterns.
+   - Right answer: a few seconds. NOTES.md says that coding the old pieces again "takes about as long as making the album". Making it took 5 s, and taking the piece out and making the album afresh with both took 6.5 s.
+   - What happened: `add` took 137 s, though its result was right. With 320 repeats it took 19 s, against 1 s to make. On one piece of 249 MB of lace with mixed stitches, adding 64 ones took 11 s, against 2 s to make.
+2. **Decompressing lace can take twice the memory of its result.** This is minor.
+   - Input: the stream of the notation's bits for `"CTC> CTC> CTC> TTP\nCTC< CTC< CTC< TTP\n".repeat(8_000_000) + "TP\n"`. It has 1 MB, and the result has 98 MB.
+   - Right answer: "Decoding lace takes little more memory than its result", in README.md. Without the last row, it peaked at 111 MB.
+   - What happened: it peaked at 196 MB. Five, six and seven million repeats took twice their results too.
+3. **Compressing a varied strip takes ten times its size in memory.** This is minor.
+   - Input: the 6.3 MB of bits for `pieces.make(:strip, seed: 1, is_mixed: true)`, from bench/pieces.stet.
+   - Right answer: "compressing a long strip takes not much more than its own size in memory", in README.md. The same strip without `is_mixed` peaked at 15 MB, including the input.
+   - What happened: it peaked at 67 MB. With ten times the rows, 63 MB of bits took 413 MB.
+
+### For the owner to decide
+- **Limiting the size of untrusted bytes isn't enough by itself.** README.md says to pass a low `max_bits`, "or limit the stream's own size", and that the same holds for `add`. But with the default `max_bits`, a stream of 22 bytes took 363 MB to decompress. Adding 64 ones to an album of 26 bytes, whose piece is 2^31 - 64 zeros, took 793 MB and returned an album of 268 MB. The album in bug 1 is small too. A low `max_bits` refused the 26 bytes at once. Should the warning ask for that in every case?
+- **An album's refusals call it a stream.** Adding to a cut album prints "the stream is cut short". The ticket's case 5, with a limit of 25, prints "the stream holds 26 bits", though the album holds 20 and the new piece has the other 6.
