@@ -291,8 +291,21 @@ test "an added piece is coded with the album's patterns" {
     == forged([("a", 10, "0"), ("b", 10, "1"), ("c", 6, "0")], "11 10 01 00 00")
 }
 
-test "adding looks for no new patterns" {
-  expect after_adding([piece_of("a", "00")], piece_of("b", "00")).is_empty()
+test "adding looks for no new patterns if the album's own suit the piece" {
+  (first, second) = (piece_of("a", "0101010101"), piece_of("b", "01".repeat(10)))
+  expect after_adding([first], second) == ["00"] and round_trip([first, second]) == ["00", "11"]
+}
+
+test "an album that lists no pattern is made afresh" {
+  (first, second) = (piece_of("a", "00"), piece_of("b", "00"))
+  expect round_trip([first]).is_empty() and after_adding([first], second) == ["1"]
+  expect add(make([first]), second).size == 26
+}
+
+test "so is one with a pattern that occurs in the new piece" {
+  (first, second) = (piece_of("a", "0".repeat(40)), piece_of("b", "1"))
+  expect round_trip([first]) == ["1"] and after_adding([first], second) == ["01"]
+  expect add(make([first]), second).size == 28
 }
 
 test "an album of no pieces can be added to, and so can the result" {

@@ -42,6 +42,20 @@ fn round_trip(title: Str, inputs: [Bits]) -> Int {
   stored.size - names_size
 }
 
+// Opens an album that's been added to, and checks that it has just these pieces.
+fn read_back(title: Str, grown: [u8], all: [Piece]) -> Album {
+  album = albums.open(grown)
+  if album.contents() != all.map(each => Listing { name: each.name, size: each.bits.size }) {
+    panic("{title}: the contents are wrong after adding")
+  }
+
+  for each in all {
+    if album.piece(each.name) != each.bits { panic("{title}: adding changed {each.name}") }
+  }
+
+  album
+}
+
 // Returns the album with the piece added, and the best time of three, as the machine may be busy.
 fn timed_add(title: Str, stored: [u8], named: [Piece], piece: Piece) -> (Album, Duration) {
   var grown = List<u8>(), best = 1h
@@ -51,16 +65,7 @@ fn timed_add(title: Str, stored: [u8], named: [Piece], piece: Piece) -> (Album, 
     best = min(best, Clock.monotonic() - start)
   }
 
-  (album, all) = (albums.open(grown), named + [piece])
-  if album.contents() != all.map(each => Listing { name: each.name, size: each.bits.size }) {
-    panic("{title}: the contents are wrong after adding {piece.name}")
-  }
-
-  for each in all {
-    if album.piece(each.name) != each.bits { panic("{title}: adding changed {each.name}") }
-  }
-
-  (album, best)
+  (read_back(title, grown, named + [piece]), best)
 }
 
 // Adds the first piece again, and then some noise, which has patterns that the album lists.
@@ -88,6 +93,32 @@ fn adds_quickly(title: Str, inputs: [Bits]) -> Bool {
   adding * 5 <= making
 }
 
+fn check_size(title: Str, grown: [u8], all: [Piece], size: Size, pattern_count: Size) {
+  found = read_back(title, grown, all).absent_patterns().size
+  Console.print("{title}: {grown.size} bytes, with {found} patterns")
+  if grown.size != size or found != pattern_count { panic("{title}: the size is wrong") }
+}
+
+// The scrap has moves that no edging has, so some of the album's patterns occur in it.
+fn check_adding_a_scrap(edgings: [Bits]) {
+  named = numbered(edgings)
+  scrap = Piece { name: "new", bits: notation.to_bits("CTC>  CTC\n\nTTC< TCTC PP\n") }
+  (grown, all) = (albums.add(albums.make(named), scrap), named + [scrap])
+  check_size("edgings and a scrap", grown, all, size: 2_453_518, pattern_count: 238)
+  if grown != albums.make(all) { panic("edgings and a scrap: it should be as if made afresh") }
+}
+
+fn check_adding_one_by_one(motifs: [Bits]) {
+  named = numbered(motifs[..500])
+  var grown = albums.make([])
+  for at, piece in named {
+    grown = albums.add(grown, piece)
+    _ = read_back("motifs one by one", grown, named[..at + 1])
+  }
+
+  check_size("motifs one by one", grown, named, size: 13_359, pattern_count: 212)
+}
+
 fn made_up(kind: Kind, count: Size) -> List<Bits> {
   List.filled_by(count, seed => notation.to_bits(pieces.make(kind, seed)))
 }
@@ -101,10 +132,12 @@ fn main() {
   }
 
   _ = adds_quickly("20,000 motifs", motifs)
+  check_adding_one_by_one(motifs)
   _ = round_trip("100,000 motifs", made_up(:motif, 100_000))
 
   edgings = made_up(:edging, Kind.edging.count)
   _ = round_trip("2,000 edgings", edgings)
+  check_adding_a_scrap(edgings)
   if not adds_quickly("2,000 edgings", edgings) {
     panic("adding an edging should take at most a fifth of the time that making the album did")
   }
