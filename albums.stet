@@ -288,6 +288,16 @@ pub fn add(stored: [u8], piece: Piece, max_bits: Size = lace.default_max_bits) -
     }
   }
 
+  // Either all the patterns stay, or the result is just what `make` gives.
+  claim every dictionary: Trie, listed: [Entry], pieces: [Piece], all: [Piece] {
+    if stands_for(stored, dictionary, listed, pieces)
+        and pays(dictionary, pieces)
+        and all == pieces + [piece]
+        and succeeds {
+      (dictionary.depth > 0 and has_patterns(result, dictionary, all)) or result == make(all)
+    }
+  }
+
   album = open(stored, max_bits)
   check_name(piece.name, album.pieces.size, is_repeated: album.pieces.has(piece.name))
   total = Size.of(album.total + piece.bits.size) else fail Refusal.malformed
@@ -306,7 +316,7 @@ fn Album.followed_by(self, entry: Entry) -> List<u8> {
         and has_good_names(pieces + [piece])
         and pays(@dictionary, pieces)
         and total_bits(pieces + [piece]) <= 1 << 56 {
-      is_album_of(result, pieces + [piece])
+      is_album_of(result, pieces + [piece]) and has_patterns(result, @dictionary, pieces + [piece])
     }
   }
 

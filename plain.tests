@@ -2,7 +2,7 @@
 
 // Returns the digits of the trie and of the kept bits. Spaces may set pieces apart, and are kept.
 pub fn plain_body(digits: Str, max_size: Int) -> Text {
-  body_with(digits, all_absent(digits, max_size))
+  body_with(digits, prune_below(all_absent(digits, max_size), "").0)
 }
 
 fn all_absent(digits: Str, max_size: Int) -> List<Absent> {
@@ -12,9 +12,7 @@ fn all_absent(digits: Str, max_size: Int) -> List<Absent> {
   candidates
 }
 
-fn body_with(digits: Str, candidates: [Absent]) -> Text {
-  chosen = prune_below(candidates, "").0
-
+fn body_with(digits: Str, chosen: [Absent]) -> Text {
   var body = stored_trie(chosen)
   forced = Set.of(chosen.flat_map(absent => absent.forced_places))
   for at in 0..digits.size {
@@ -31,6 +29,9 @@ pub fn plain_album(pieces: [Text], max_size: Int) -> (Text, List<Text>) {
 
 // The same, when the last piece is added to an album that lists these words.
 pub fn plain_added(pieces: [Text], words: [Text]) -> (Text, List<Text>) {
+  added = pieces[pieces.size - 1]
+  if words.is_empty() or words.any(word => added.contains(word)) { return plain_album(pieces, 56) }
+
   digits = spaced(pieces)
   set_apart(body_with(digits, all_absent(digits, 56).filter(absent => words.has(absent.word))))
 }

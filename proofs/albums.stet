@@ -63,6 +63,11 @@ internal spec fn is_album_of(stored: [u8], pieces: [Piece]) -> Bool {
   }
 }
 
+// Whether they're an album of these pieces with just these patterns.
+internal spec fn has_patterns(stored: [u8], dictionary: Trie, pieces: [Piece]) -> Bool {
+  any listed: [Entry] { stands_for(stored, dictionary, listed, pieces) }
+}
+
 // Whether an open album has a piece with this name and these bits.
 internal spec fn Album.has(self, name: Str, bits: Bits) -> Bool {
   @pieces.get(name) is some(coded)
