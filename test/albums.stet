@@ -119,6 +119,42 @@ fn check_adding_one_by_one(motifs: [Bits]) {
   check_size("motifs one by one", grown, named, size: 13_359, pattern_count: 212)
 }
 
+// This is what a caller would do without `add`.
+fn made_afresh(stored: [u8], piece: Piece) -> List<u8> {
+  album = albums.open(stored)
+  var all = album.contents().map(listing => {
+    Piece { name: listing.name, bits: album.piece(listing.name) else panic("it's listed") }
+  })
+
+  all.push(piece)
+  albums.make(all)
+}
+
+// Adds a piece that the album's patterns don't suit. Each way gets its best time of three.
+fn check_adding_keeps_up(title: Str, inputs: [Bits], take bits: Bits) {
+  (named, piece) = (numbered(inputs), Piece { name: "new", bits })
+  stored = albums.make(named)
+  var grown = List<u8>(), adding = 1h, remaking = 1h
+  for _ in 0..3 {
+    start = Clock.monotonic()
+    grown = albums.add(stored, piece)
+    added = Clock.monotonic()
+    afresh = made_afresh(stored, piece)
+    (adding, remaking) = (min(adding, added - start), min(remaking, Clock.monotonic() - added))
+    if grown != afresh { panic("{title}: it should be as if made afresh") }
+  }
+
+  _ = read_back(title, grown, named + [piece])
+  Console.print("{title}: {adding.ms()} ms to add, {remaking.ms()} ms to take all and make afresh")
+  if adding > remaking * 2 { panic("{title}: adding should take at most twice as long") }
+}
+
+fn check_hard_additions() {
+  var rng = random.new(1)
+  (block, zeros) = (rng.bytes(100_000), List.filled(8, u8(0)))
+  check_adding_keeps_up("repeated noise", [Bits.of_bytes(block.repeat(320))], Bits.of_bytes(zeros))
+}
+
 fn made_up(kind: Kind, count: Size) -> List<Bits> {
   List.filled_by(count, seed => notation.to_bits(pieces.make(kind, seed)))
 }
@@ -152,4 +188,6 @@ fn main() {
     "100,000 scraps of noise",
     List.filled_by(100_000, _ => Bits.first(rng.bytes(7), 55)),
   )
+
+  check_hard_additions()
 }
