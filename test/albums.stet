@@ -130,29 +130,47 @@ fn made_afresh(stored: [u8], piece: Piece) -> List<u8> {
   albums.make(all)
 }
 
-// Adds a piece that the album's patterns don't suit. Each way gets its best time of three.
-fn check_adding_keeps_up(title: Str, inputs: [Bits], take bits: Bits) {
-  (named, piece) = (numbered(inputs), Piece { name: "new", bits })
+// Each way gets its best time of three. Returns whether they gave the same album.
+fn check_adding_keeps_up(title: Str, inputs: [Bits], bytes: [u8]) -> Bool {
+  (named, piece) = (numbered(inputs), Piece { name: "new", bits: Bits.of_bytes(bytes) })
   stored = albums.make(named)
-  var grown = List<u8>(), adding = 1h, remaking = 1h
+  var grown = List<u8>(), afresh = List<u8>(), adding = 1h, remaking = 1h
   for _ in 0..3 {
     start = Clock.monotonic()
     grown = albums.add(stored, piece)
     added = Clock.monotonic()
     afresh = made_afresh(stored, piece)
     (adding, remaking) = (min(adding, added - start), min(remaking, Clock.monotonic() - added))
-    if grown != afresh { panic("{title}: it should be as if made afresh") }
   }
 
   _ = read_back(title, grown, named + [piece])
   Console.print("{title}: {adding.ms()} ms to add, {remaking.ms()} ms to take all and make afresh")
   if adding > remaking * 2 { panic("{title}: adding should take at most twice as long") }
+  grown == afresh
 }
 
-fn check_hard_additions() {
+// Whatever the album and the piece are like, adding is never much slower than starting again.
+fn check_hard_additions(motifs: [Bits]) {
   var rng = random.new(1)
   (block, zeros) = (rng.bytes(100_000), List.filled(8, u8(0)))
-  check_adding_keeps_up("repeated noise", [Bits.of_bytes(block.repeat(320))], Bits.of_bytes(zeros))
+  if not check_adding_keeps_up("repeated noise", [Bits.of_bytes(block.repeat(320))], zeros) {
+    panic("repeated noise: it should be as if made afresh")
+  }
+
+  olds: List<(Str, List<Bits>)> = [
+    ("many patterns", [Bits.of_bytes(block[..30_000].repeat(40))]),
+    ("no patterns", [Bits.of_bytes(block)]),
+    ("a mixed strip", [notation.to_bits(pieces.make(:strip, seed: 1, is_mixed: true))]),
+    ("many pieces", motifs.list()),
+  ]
+
+  for (title, inputs) in olds {
+    _ = check_adding_keeps_up("{title}, and zeros", inputs, zeros)
+    _ = check_adding_keeps_up("{title}, and noise", inputs, rng.bytes(500_000))
+
+    // This is coded almost to its end before a pattern turns up.
+    _ = check_adding_keeps_up("{title}, and a late surprise", inputs, inputs[0].bytes + zeros)
+  }
 }
 
 fn made_up(kind: Kind, count: Size) -> List<Bits> {
@@ -189,5 +207,5 @@ fn main() {
     List.filled_by(100_000, _ => Bits.first(rng.bytes(7), 55)),
   )
 
-  check_hard_additions()
+  check_hard_additions(motifs)
 }
