@@ -1,8 +1,5 @@
 # Notes
 
-## Open question
-- What should adding do with a piece in which one of the album's patterns occurs? The ticket says that the piece may be any bits, and that it's coded with the album's patterns, but rule 8 forbids listing a pattern that occurs. So the piece is accepted, and the album loses those patterns, and any that no longer pay without them (rule 3). The old pieces then have to be unpacked and coded again, which takes about as long as making the album, and a piece that's unlike the others can make the album several times larger. The other choice would be to refuse such a piece.
-
 ## Rules that must always hold
 1. Whatever I compress comes back bit for bit and at its exact length, even if it's empty or ends in forced bits. That holds within my limit on bits and the memory available.
 2. Every listed pattern really is absent from my input, is within my length limit, and has no shorter absent pattern inside it.
@@ -18,6 +15,8 @@
 12. After I add a piece, the contents are the old names and lengths in their order, and then the new one's. The result is an ordinary album, so rules 7 to 11 hold for it.
 13. Adding never changes what an old name gives back.
 14. No bytes can crash or hang the call that adds, within my limit on bits and the memory available.
+15. Adding either keeps all of an album's patterns, or gives exactly the album that I'd make afresh.
+16. Adding never takes much longer than taking the pieces out and making the album afresh.
 
 ## Other rules
 - A pattern costs two bits for each node that it adds to the trie. Patterns that share nodes are judged together, and a branch that only breaks even is dropped.
@@ -32,6 +31,5 @@
 - Listing an album's contents decodes no piece. Taking one decodes no other, and its time doesn't grow with their number.
 - An album over the limit is refused as too large, with its pieces' total. A forged total of more than 2^56 bits is malformed, as it is in a stream.
 - Opening an album finds bad names and bad patterns. It also refuses patterns that take more room than all the pieces' bits, and a piece that's stored in more bytes than it has. Any other fault in a piece's kept bits is found when that piece is taken, and the other pieces can still be taken.
-- Adding never lists a new pattern. If none of the album's patterns occurs in the new piece, they all stay, and no old piece is decoded. Otherwise those that are still absent are judged again, by what they save in all the pieces, including the new one.
 - Adding refuses first what opening would, then a bad name, at the position that the piece would have had, and then a total over the limit, as too large. A total of more than 2^56 bits is malformed here too, since only a forged album can reach it.
 - If adding decodes the old pieces, it refuses a forged one that makes no sense as malformed. Otherwise that piece is carried over, and still fails when it's taken.

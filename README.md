@@ -67,7 +67,9 @@ fn main() {
 | `album.absent_patterns()` | Returns the patterns, shortest first. None occurs in any piece. |
 | `album.piece(name)` | Returns the piece's bits, or none if no piece has that name. It fails as `malformed` if the piece was forged and makes no sense. |
 
-`add` looks for no new patterns. It codes the piece with those that the album has, and copies the old pieces without decoding them. **But if some of those patterns occur in the new piece, the album loses them,** along with any that no longer pay without them, and all its pieces are decoded and coded again. That's common in a small album. It happened to about one new motif in four with 100 motifs in the album, and to none of 200 with 2,000. A piece that's quite unlike the others can make the album several times larger, and making it afresh may then save much more.
+If the album lists some patterns, and none of them occurs in the new piece, `add` keeps them all. It codes the piece with them, and copies the old pieces without decoding them. It looks for no new patterns then, so **a grown album can still be larger than one made afresh.**
+
+Otherwise `add` decodes the old pieces, and returns just what `make` does for them and the new one. That's common in a small album, and always happens in one that lists no pattern. **It takes as much time and memory as taking the pieces out and making the album, however short the new piece is.** For a large piece of noise, whether it's old or new, that may not fit: 32 MB of noise take 13 s and 2.6 GB, and 256 MiB would take over 20 GB.
 
 An album is never longer than its pieces' bytes and names, plus 24 bytes a piece, plus 40. A stream that's opened as an album is refused as `not_an_album`, and an album that's decompressed as `not_a_stream`. The format is described at the top of albums.stet and coder/entries.stet.
 

@@ -25,7 +25,6 @@ import ./coder/envelope
 import ./coder/format
 import ./coder/model
 import ./coder/pruning
-import ./coder/recount
 import ./coder/search { Candidate }
 import ./coder/survey { Survey }
 import ./coder/trie { Trie }
@@ -260,11 +259,11 @@ pub fn Album.piece(self, name: Str) -> Bits? fails Refusal {
   bits
 }
 
-// Returns an album of the old pieces and then this one. It looks for no new patterns. `max_bits`
-// limits all the pieces together, including the new one.
+// Returns an album of the old pieces and then this one. `max_bits` limits all the pieces together,
+// including the new one.
 //
-// If some of the album's patterns occur in the piece, they're dropped, along with any that don't
-// pay without them. Only then are the old pieces decoded.
+// If the album has patterns, and none of them occurs in the piece, they all stay and no old piece
+// is decoded. Otherwise the album is made afresh, which takes the time and memory that `make` does.
 pub fn add(stored: [u8], piece: Piece, max_bits: Size = lace.default_max_bits) -> List<u8>
     fails Refusal | BadName {
   spec size = piece.bits.size
@@ -303,9 +302,15 @@ pub fn add(stored: [u8], piece: Piece, max_bits: Size = lace.default_max_bits) -
   total = Size.of(album.total + piece.bits.size) else fail Refusal.malformed
   if total > max_bits { fail Refusal.too_large(total) }
 
-  kept = encoder.drop_forced(album.coder, Survey.of(piece.bits, lace.longest_pattern))
-    else return album.recoded_with(piece)
-  album.followed_by(Entry { name: piece.name, size: piece.bits.size, kept: kept.bytes })
+  if album.dictionary.depth > 0
+      and encoder.drop_forced(album.coder, Survey.of(piece.bits, lace.longest_pattern))
+        is some(kept) {
+    return album.followed_by(Entry { name: piece.name, size: piece.bits.size, kept: kept.bytes })
+  }
+
+  var pieces = album.unpack()
+  pieces.push(piece)
+  make(pieces)
 }
 
 // Returns the stored form of the album as it is, with one more entry.
@@ -329,23 +334,8 @@ fn Album.followed_by(self, entry: Entry) -> List<u8> {
   envelope.seal(entries.write(listed, @dictionary.stored.bytes), :album)
 }
 
-// The old pieces' kept bits leave out what the dropped patterns forced, so they can't be reused.
-fn Album.recoded_with(self, piece: Piece) -> List<u8> fails Refusal {
-  claim every earlier: [Piece] {
-    if @holds(earlier)
-        and has_good_names(earlier + [piece])
-        and total_bits(earlier + [piece]) <= 1 << 56 {
-      succeeds and is_album_of(result, earlier + [piece])
-    }
-  }
-
-  var pieces = @unpack()
-  pieces.push(piece)
-  candidates = recount.still_absent(@dictionary, pieces.map(each => each.bits))
-  assemble(pieces, candidates, lace.longest_pattern)
-}
-
-fn Album.unpack(self) -> List<Piece> fails Refusal {
+// This takes the album, so that its tables are freed before those of the next one are built.
+fn Album.unpack(take self) -> List<Piece> fails Refusal {
   claim every held: [Piece] {
     if @holds(held) { succeeds and result == held }
   }

@@ -205,9 +205,11 @@ test "max_bits limits the memory that any album takes, but for its names" (
   }
 }
 
-fn take_all(stored: [u8], max_bits: Size) {
+fn take_all(stored: [u8], max_bits: Size) -> List<Piece> {
   album = open(stored, max_bits)
-  for listing in album.contents() { _ = album.piece(listing.name) }
+  album.contents().map(listing => {
+    Piece { name: listing.name, bits: album.piece(listing.name) else panic("it's listed") }
+  })
 }
 
 fn stored_plainly(texts: [Text], coded: (Text, List<Text>)) -> List<u8> {
@@ -313,11 +315,10 @@ test "an album of no pieces can be added to, and so can the result" {
   expect read_back(add(add(make([]), pieces[0]), pieces[1]), pieces).is_empty()
 }
 
-test "adding drops the patterns that occur in the new piece" {
-  // Made afresh, the first of these would list 011 too.
-  expect after_adding(alternating(), piece_of("c", "11")) == ["00"]
+test "no pattern that occurs in the new piece is still listed" {
+  expect after_adding(alternating(), piece_of("c", "11")) == ["00", "011"]
   expect after_adding(alternating(), piece_of("c", "010100")) == ["11"]
-  expect after_adding(alternating(), piece_of("c", "0011")).is_empty()
+  expect after_adding(alternating(), piece_of("c", "0011")) == ["100", "1011"]
 }
 
 test "an added piece's name is checked as in making an album" {
@@ -367,12 +368,11 @@ test "a forged piece is carried over, unless it has to be decoded" {
   expect add(stored, piece_of("c", "11")) fails :malformed
 }
 
-test "adding drops a pattern that only paid by sharing a node with one that occurs" {
-  // Here 101 forces five bits, and by itself it costs six. Each 100 that's added forces one more.
-  pieces = [piece_of("a", "001".repeat(6))]
-  expect round_trip(pieces) == ["11", "101"]
-  expect after_adding(pieces, piece_of("b", each("11", "1100"))).is_empty()
-  expect after_adding(pieces, piece_of("b", "1100100")) == ["101"]
+test "a pattern that only paid by sharing a node with one that occurs is judged again" {
+  // Here 101 forces five bits, and by itself it costs six.
+  first = "001".repeat(6)
+  expect round_trip(numbered([first])) == ["11", "101"]
+  expect_added_as_plain([first, each("11", "1100", "1100100")], 1, 56)
 }
 
 // Makes an album of the first `made` texts, and adds the others one by one.
@@ -421,7 +421,13 @@ fn expect_safe_to_add(stored: [u8], piece: Piece) {
   expect after.contents()
     == before.contents() + [Listing { name: piece.name, size: piece.bits.size }]
   expect after.piece(piece.name) == piece.bits
-  expect after.absent_patterns().all(listed => before.absent_patterns().has(listed))
+  words = words_of(before.absent_patterns())
+  if words.is_empty() or words.any(word => "{piece.bits}".contains(word)) {
+    expect grown == make(take_all(stored, 20_000) + [piece])
+  } else {
+    expect words_of(after.absent_patterns()) == words
+  }
+
   for listing in before.contents() {
     bits = before.piece(listing.name) catch :malformed {
       expect after.piece(listing.name) fails :malformed

@@ -82,10 +82,14 @@ fn adds_quickly(title: Str, inputs: [Bits]) -> Bool {
 
   var rng = random.new(1)
   noise = Piece { name: "noise", bits: Bits.of_bytes(rng.bytes(4)) }
-  (fewer, recoding) = timed_add(title, stored, named, noise)
-  left = fewer.absent_patterns()
-  if left.size >= patterns.size or left.any(listed => "{noise.bits}".contains("{listed}")) {
+  (remade, recoding) = timed_add(title, stored, named, noise)
+  left = remade.absent_patterns()
+  if left == patterns or left.any(listed => "{noise.bits}".contains("{listed}")) {
     panic("{title}: the patterns in the noise should have been dropped")
+  }
+
+  if left != albums.open(albums.make(named + [noise])).absent_patterns() {
+    panic("{title}: the patterns should be those of the album made afresh")
   }
 
   Console.print("{title}: {making.ms()} ms to make, {adding.ms()} ms to add the first again")
@@ -169,7 +173,10 @@ fn check_hard_additions(motifs: [Bits]) {
     _ = check_adding_keeps_up("{title}, and noise", inputs, rng.bytes(500_000))
 
     // This is coded almost to its end before a pattern turns up.
-    _ = check_adding_keeps_up("{title}, and a late surprise", inputs, inputs[0].bytes + zeros)
+    _ = check_adding_keeps_up("{title}, and a late surprise", inputs, concat([
+      inputs[0].bytes,
+      zeros,
+    ]))
   }
 }
 
