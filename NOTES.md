@@ -16,7 +16,8 @@
 13. Adding never changes what an old name gives back.
 14. No bytes can crash or hang the call that adds, within my limit on bits and the memory available.
 15. Adding either keeps all of an album's patterns, or gives exactly the album that I'd make afresh.
-16. Adding never takes much longer than taking the pieces out and making the album afresh.
+16. After adding, no listed pattern occurs in any piece or is longer than the limit that I gave.
+17. Adding never takes much longer than taking the pieces out and making the album afresh.
 
 ## Other rules
 - A pattern costs two bits for each node that it adds to the trie. Patterns that share nodes are judged together, and a branch that only breaks even is dropped.
@@ -26,7 +27,7 @@
 - Bytes after the end of a stream are refused, and so are kept bits that are left over.
 - `absent_patterns` tests a stream's size and checksum but doesn't decode it, so it may list the patterns of a forged stream that `decompress` refuses.
 - `notation.to_text` refuses bits that end partway through a move.
-- Making an album of the same pieces with the same limit always gives the same bytes, and their order never changes its patterns. Adding the same piece to the same album always gives the same bytes.
+- Making an album of the same pieces with the same limit always gives the same bytes, and their order never changes its patterns. Adding the same piece to the same album with the same limit always gives the same bytes.
 - A name is text of 1 to 255 bytes, compared byte for byte. The first piece whose name is empty, too long or repeated is reported, by its position from 0.
 - Listing an album's contents decodes no piece. Taking one decodes no other, and its time doesn't grow with their number.
 - An album over the limit is refused as too large, with its pieces' total. A forged total of more than 2^56 bits is malformed, as it is in a stream.

@@ -61,15 +61,17 @@ fn main() {
 | Call | What it does |
 |-|-|
 | `albums.make(pieces, max_pattern_size)` | Returns an album's bytes. A name has 1 to 255 bytes. If one is empty, too long or repeated, it fails with a `BadName`, which has the `fault` and the first such piece's `position`. |
-| `albums.add(stored, piece, max_bits)` | Returns the bytes of an album of the old pieces and then this one. It fails first with any `Refusal` that `open` would, then with a `BadName` at the position that the piece would have had, and then as `too_large` if all the pieces together exceed `max_bits`. |
+| `albums.add(stored, piece, max_bits, max_pattern_size)` | Returns the bytes of an album of the old pieces and then this one. `max_pattern_size` is as for `make`. It fails first with any `Refusal` that `open` would, then with a `BadName` at the position that the piece would have had, and then as `too_large` if all the pieces together exceed `max_bits`. |
 | `albums.open(stored, max_bits)` | Returns an `Album`, or fails with a `Refusal`. `max_bits` limits all the pieces together, and has the same default as for a stream. |
 | `album.contents()` | Returns each piece's `name` and its `size` in bits, in the order that you gave them. |
 | `album.absent_patterns()` | Returns the patterns, shortest first. None occurs in any piece. |
 | `album.piece(name)` | Returns the piece's bits, or none if no piece has that name. It fails as `malformed` if the piece was forged and makes no sense. |
 
-If the album lists some patterns, and none of them occurs in the new piece, `add` keeps them all. It codes the piece with them, and copies the old pieces without decoding them. It looks for no new patterns then, so **a grown album can still be larger than one made afresh.**
+If the album lists some patterns, and none of them occurs in the new piece or is longer than `max_pattern_size`, `add` keeps them all. It codes the piece with them, and copies the old pieces without decoding them. It looks for no new patterns then, so **a grown album can still be larger than one made afresh.**
 
-Otherwise `add` decodes the old pieces, and returns just what `make` does for them and the new one. That's common in a small album, and always happens in one that lists no pattern. **It takes as much time and memory as taking the pieces out and making the album, however short the new piece is.** For a large piece of noise, whether it's old or new, that may not fit: 32 MB of noise take 13 s and 2.6 GB, and 256 MiB would take over 20 GB.
+Otherwise `add` decodes the old pieces, and returns just what `make` does for them and the new one under that limit. That's common in a small album, and always happens in one that lists no pattern. **It takes as much time and memory as taking the pieces out and making the album, however short the new piece is.** For a large piece of noise, whether it's old or new, that may not fit: 32 MB of noise take 13 s and 2.6 GB, and 256 MiB would take over 20 GB.
+
+An album doesn't record the limit that it was made with, so if you want a low `max_pattern_size`, pass it each time that you add.
 
 An album is never longer than its pieces' bytes and names, plus 24 bytes a piece, plus 40. A stream that's opened as an album is refused as `not_an_album`, and an album that's decompressed as `not_a_stream`. The format is described at the top of albums.stet and coder/entries.stet.
 

@@ -262,10 +262,15 @@ pub fn Album.piece(self, name: Str) -> Bits? fails Refusal {
 // Returns an album of the old pieces and then this one. `max_bits` limits all the pieces together,
 // including the new one.
 //
-// If the album has patterns, and none of them occurs in the piece, they all stay and no old piece
-// is decoded. Otherwise the album is made afresh, which takes the time and memory that `make` does.
-pub fn add(stored: [u8], piece: Piece, max_bits: Size = lace.default_max_bits) -> List<u8>
-    fails Refusal | BadName {
+// If the album has patterns, and none of them occurs in the piece or is longer than
+// `max_pattern_size`, they all stay and no old piece is decoded. Otherwise the album is made afresh
+// under that limit, which takes the time and memory that `make` does.
+pub fn add(
+  stored: [u8],
+  piece: Piece,
+  max_bits: Size = lace.default_max_bits,
+  max_pattern_size: PatternSize = lace.longest_pattern,
+) -> List<u8> fails Refusal | BadName {
   spec size = piece.bits.size
   claim if not envelope.is_intact(stored, :album) { fails Refusal(_) }
 
@@ -293,7 +298,8 @@ pub fn add(stored: [u8], piece: Piece, max_bits: Size = lace.default_max_bits) -
         and pays(dictionary, pieces)
         and all == pieces + [piece]
         and succeeds {
-      (dictionary.depth > 0 and has_patterns(result, dictionary, all)) or result == make(all)
+      (0 < dictionary.depth <= max_pattern_size and has_patterns(result, dictionary, all))
+        or result == make(all, max_pattern_size)
     }
   }
 
@@ -302,15 +308,14 @@ pub fn add(stored: [u8], piece: Piece, max_bits: Size = lace.default_max_bits) -
   total = Size.of(album.total + piece.bits.size) else fail Refusal.malformed
   if total > max_bits { fail Refusal.too_large(total) }
 
-  if album.dictionary.depth > 0
-      and encoder.drop_forced(album.coder, Survey.of(piece.bits, lace.longest_pattern))
-        is some(kept) {
+  if 0 < album.dictionary.depth <= max_pattern_size
+      and encoder.drop_forced(album.coder, Survey.of(piece.bits, max_pattern_size)) is some(kept) {
     return album.followed_by(Entry { name: piece.name, size: piece.bits.size, kept: kept.bytes })
   }
 
   var pieces = album.unpack()
   pieces.push(piece)
-  make(pieces)
+  make(pieces, max_pattern_size)
 }
 
 // Returns the stored form of the album as it is, with one more entry.

@@ -287,6 +287,12 @@ fn after_adding(pieces: [Piece], piece: Piece) -> List<Text> {
   read_back(add(make(pieces), piece), pieces + [piece])
 }
 
+// Does the same under a limit on the patterns' size, and returns the album's size too.
+fn after_adding_within(limit: PatternSize, pieces: [Piece], piece: Piece) -> (List<Text>, Size) {
+  grown = add(make(pieces), piece, max_pattern_size: limit)
+  (read_back(grown, pieces + [piece]), grown.size)
+}
+
 test "an added piece is coded with the album's patterns" {
   expect after_adding(alternating(), piece_of("c", "010101")) == ["00", "11"]
   expect add(make(alternating()), piece_of("c", "010101"))
@@ -308,6 +314,25 @@ test "so is one with a pattern that occurs in the new piece" {
   (first, second) = (piece_of("a", "0".repeat(40)), piece_of("b", "1"))
   expect round_trip([first]) == ["1"] and after_adding([first], second) == ["01"]
   expect add(make([first]), second).size == 28
+}
+
+test "an album is made afresh under the limit that's given for adding" {
+  (pieces, piece) = ([piece_of("a", "0".repeat(40))], piece_of("b", "1"))
+  expect after_adding_within(2, pieces, piece) == (["01"], 28)
+  expect after_adding_within(1, pieces, piece) == ([], 32)
+}
+
+test "an album's patterns only stay if they're within that limit" {
+  expect after_adding_within(2, alternating(), piece_of("c", "010101")) == (["00", "11"], 34)
+  expect after_adding_within(1, alternating(), piece_of("c", "010101")) == ([], 35)
+}
+
+test "by default, a pattern of the greatest size stays or is found" {
+  (digits, longest) = (("0".repeat(55) + "1").repeat(200), "0".repeat(56))
+  pieces = [piece_of("a", digits)]
+  expect after_adding(pieces, piece_of("b", "")).has(longest)
+  expect after_adding([], pieces[0]).has(longest)
+  expect not after_adding_within(55, pieces, piece_of("b", "")).0.has(longest)
 }
 
 test "an album of no pieces can be added to, and so can the result" {
@@ -376,12 +401,12 @@ test "a pattern that only paid by sharing a node with one that occurs is judged 
 }
 
 // Makes an album of the first `made` texts, and adds the others one by one.
-fn expect_added_as_plain(texts: [Text], made: Size, limit: PatternSize) {
+fn expect_added_as_plain(texts: [Text], made: Size, limit: PatternSize, adding: PatternSize = 56) {
   pieces = numbered(texts)
   var stored = make(pieces[..made], limit), words = read_back(stored, pieces[..made])
   for count in made + 1..=texts.size {
-    stored = add(stored, pieces[count - 1])
-    expect stored == stored_plainly(texts[..count], plain_added(texts[..count], words))
+    stored = add(stored, pieces[count - 1], max_pattern_size: adding)
+    expect stored == stored_plainly(texts[..count], plain_added(texts[..count], words, adding))
     words = read_back(stored, pieces[..count])
   }
 }
@@ -391,10 +416,11 @@ test "adding short pieces gives the plain version's album" (
   other_seed: u32,
   size: u8,
   limit: PatternSize,
+  other_limit: PatternSize,
 ) {
   alike = cut_up(wordy_digits(seed, 1000), seed)
   others = [wordy_digits(other_seed, size % 12), wordy_digits(other_seed, size)]
-  expect_added_as_plain(alike + others, alike.size - 2, limit)
+  expect_added_as_plain(alike + others, alike.size - 2, limit, each(56, limit, other_limit))
 }
 
 test "so does adding a motif, an edging or a strip, with or without a stray move" {
@@ -406,13 +432,24 @@ test "so does adding a motif, an edging or a strip, with or without a stray move
   expect_added_as_plain(texts.map(text => "{notation.to_bits(text)}"), 1, 56)
 }
 
-fn expect_safe_to_add(stored: [u8], piece: Piece) {
+test "a long piece is coded the same under any limit that the patterns are within" (
+  seed: u32,
+  limit: PatternSize,
+) {
+  digits = each(wordy_digits(seed, 34_000), repeating_digits(seed))
+  (stored, piece) = (make([piece_of("a", digits)], limit), piece_of("b", digits))
+  words = words_of(open(stored).absent_patterns())
+  if words.is_empty() { return }
+  expect add(stored, piece, max_pattern_size: words[words.size - 1].size) == add(stored, piece)
+}
+
+fn expect_safe_to_add(stored: [u8], piece: Piece, limit: PatternSize) {
   before = open(stored, max_bits: 20_000) catch reason {
-    expect add(stored, piece, max_bits: 20_000) fails Refusal(refusal) and refusal == reason
+    expect add(stored, piece, 20_000, limit) fails Refusal(refusal) and refusal == reason
     return
   }
 
-  grown = add(stored, piece) catch :malformed {
+  grown = add(stored, piece, max_pattern_size: limit) catch :malformed {
     expect take_all(stored, 20_000) fails :malformed
     return
   }
@@ -422,8 +459,8 @@ fn expect_safe_to_add(stored: [u8], piece: Piece) {
     == before.contents() + [Listing { name: piece.name, size: piece.bits.size }]
   expect after.piece(piece.name) == piece.bits
   words = words_of(before.absent_patterns())
-  if words.is_empty() or words.any(word => "{piece.bits}".contains(word)) {
-    expect grown == make(take_all(stored, 20_000) + [piece])
+  if words.is_empty() or words.any(word => "{piece.bits}".contains(word) or word.size > limit) {
+    expect grown == make(take_all(stored, 20_000) + [piece], limit)
   } else {
     expect words_of(after.absent_patterns()) == words
   }
@@ -442,17 +479,20 @@ test "adding to a forged album is refused, or changes no old piece" (
   seed: u32,
   flips: List<u16>,
   size: u8,
+  limit: PatternSize,
 ) {
   digits = each(wordy_digits(seed, size), noise_digits(seed, size % 16))
-  expect_safe_to_add(tampered(seed, flips), piece_of("added", digits))
+  expect_safe_to_add(tampered(seed, flips), piece_of("added", digits), each(56, limit))
 }
 
 // These patterns needn't be the shortest, force any bit or pay their way.
 test "the same goes for every small trie" {
-  kept = each("", "1")
+  (kept, limit) = (each("", "1"), each(2, 56))
   for trie_digits in all_digits(12) {
     stored = forged([("a", 9, kept)], trie_digits)
-    for digits in ["", "0", "11", "0100"] { expect_safe_to_add(stored, piece_of("b", digits)) }
+    for digits in ["", "0", "11", "0100"] {
+      expect_safe_to_add(stored, piece_of("b", digits), limit)
+    }
   }
 }
 

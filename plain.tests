@@ -28,9 +28,11 @@ pub fn plain_album(pieces: [Text], max_size: Int) -> (Text, List<Text>) {
 }
 
 // The same, when the last piece is added to an album that lists these words.
-pub fn plain_added(pieces: [Text], words: [Text]) -> (Text, List<Text>) {
+pub fn plain_added(pieces: [Text], words: [Text], max_size: Int) -> (Text, List<Text>) {
   added = pieces[pieces.size - 1]
-  if words.is_empty() or words.any(word => added.contains(word)) { return plain_album(pieces, 56) }
+  if words.is_empty() or words.any(word => added.contains(word) or word.size > max_size) {
+    return plain_album(pieces, max_size)
+  }
 
   digits = spaced(pieces)
   set_apart(body_with(digits, all_absent(digits, 56).filter(absent => words.has(absent.word))))
