@@ -277,7 +277,7 @@ pub fn add(
   // The result is an album of its pieces as one from `make` is, so this holds for the next call
   // too.
   claim every pieces: [Piece] {
-    if is_album_of(stored, pieces) {
+    if is_album_of(stored, pieces, lace.longest_pattern) {
       if total_bits(pieces) > max_bits {
         fails Refusal(:too_large(total)) and total == total_bits(pieces)
       } else if not has_good_names(pieces + [piece]) {
@@ -287,7 +287,7 @@ pub fn add(
       } else if total_bits(pieces) + size > max_bits {
         fails Refusal(:too_large(total)) and total == total_bits(pieces) + size
       } else {
-        succeeds and is_album_of(result, pieces + [piece])
+        succeeds and is_album_of(result, pieces + [piece], max_pattern_size)
       }
     }
   }
@@ -326,7 +326,8 @@ fn Album.followed_by(self, entry: Entry) -> List<u8> {
         and has_good_names(pieces + [piece])
         and pays(@dictionary, pieces)
         and total_bits(pieces + [piece]) <= 1 << 56 {
-      is_album_of(result, pieces + [piece]) and has_patterns(result, @dictionary, pieces + [piece])
+      is_album_of(result, pieces + [piece], @dictionary.depth)
+        and has_patterns(result, @dictionary, pieces + [piece])
     }
   }
 

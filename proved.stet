@@ -188,17 +188,18 @@ pub fn album_lists_absent_patterns(
   albums.open(albums.make(pieces, limit), max_bits).absent_patterns()
 }
 
-// Makes an album of the first `made` pieces, and adds the others one by one.
-fn grown(pieces: [Piece], made: Size, limit: PatternSize) -> List<u8> fails BadName | Refusal {
-  require made <= pieces.size
+// Makes an album of the first `made` pieces, and adds the others one by one. Each call has its own
+// limit on the patterns' size, which is `limits[count]` if it leaves the album with `count` pieces.
+fn grown(pieces: [Piece], made: Size, limits: [PatternSize]) -> List<u8> fails BadName | Refusal {
+  require made <= pieces.size < limits.size
   claim if has_good_names(pieces) and total_bits(pieces) <= 1 << 56 { succeeds }
-  claim if succeeds { is_album_of(result, pieces) }
+  claim if succeeds { is_album_of(result, pieces, limits[pieces.size]) }
 
-  var stored = albums.make(pieces[..made], limit)
+  var stored = albums.make(pieces[..made], limits[made])
   for at in made..pieces.size {
-    invariant is_album_of(stored, pieces[..at])
+    invariant is_album_of(stored, pieces[..at], limits[at])
 
-    stored = albums.add(stored, pieces[at], 1 << 56)
+    stored = albums.add(stored, pieces[at], 1 << 56, limits[at + 1])
   }
 
   stored
@@ -208,25 +209,25 @@ fn grown(pieces: [Piece], made: Size, limit: PatternSize) -> List<u8> fails BadN
 pub fn piece_comes_back_after_adding(
   pieces: [Piece],
   made: Size,
-  limit: PatternSize,
+  limits: [PatternSize],
   max_bits: Size,
   at: Size,
 ) -> Bits? fails BadName | Refusal {
-  require made <= pieces.size, at < pieces.size
+  require made <= pieces.size < limits.size, at < pieces.size
   claim succeeds == (has_good_names(pieces) and total_bits(pieces) <= max_bits)
   claim if succeeds { result == some(pieces[at].bits) }
 
-  albums.open(grown(pieces, made, limit), max_bits).piece(pieces[at].name)
+  albums.open(grown(pieces, made, limits), max_bits).piece(pieces[at].name)
 }
 
 // The contents are the old names and lengths in their order, and then each added one's.
 pub fn lists_added_pieces_last(
   pieces: [Piece],
   made: Size,
-  limit: PatternSize,
+  limits: [PatternSize],
   max_bits: Size,
 ) -> List<Listing> fails BadName | Refusal {
-  require made <= pieces.size
+  require made <= pieces.size < limits.size
   claim succeeds == (has_good_names(pieces) and total_bits(pieces) <= max_bits)
   claim if succeeds {
     result.size == pieces.size and every at in 0..pieces.size {
@@ -234,37 +235,38 @@ pub fn lists_added_pieces_last(
     }
   }
 
-  albums.open(grown(pieces, made, limit), max_bits).contents()
+  albums.open(grown(pieces, made, limits), max_bits).contents()
 }
 
-// No pattern that's still listed occurs in any piece, whether that's old or new.
+// No listed pattern is longer than the latest limit, or occurs in any piece, old or new.
 pub fn lists_absent_patterns_after_adding(
   pieces: [Piece],
   made: Size,
-  limit: PatternSize,
+  limits: [PatternSize],
   max_bits: Size,
 ) -> List<Pattern> fails BadName | Refusal {
-  require made <= pieces.size
+  require made <= pieces.size < limits.size
   claim succeeds == (has_good_names(pieces) and total_bits(pieces) <= max_bits)
   claim if succeeds {
     every listed in result {
-      every piece in pieces { is_absent(listed.digits(), piece.bits.digits()) }
+      listed.size <= limits[pieces.size]
+        and every piece in pieces { is_absent(listed.digits(), piece.bits.digits()) }
     }
   }
 
   proof every_listed_is_absent()
-  albums.open(grown(pieces, made, limit), max_bits).absent_patterns()
+  albums.open(grown(pieces, made, limits), max_bits).absent_patterns()
 }
 
 // The bound on an album's size still holds.
-pub fn is_small_after_adding(pieces: [Piece], made: Size, limit: PatternSize) -> List<u8>
+pub fn is_small_after_adding(pieces: [Piece], made: Size, limits: [PatternSize]) -> List<u8>
     fails BadName | Refusal {
-  require made <= pieces.size
+  require made <= pieces.size < limits.size
   claim if succeeds {
     result.size <= pieces.sum(piece => piece.bits.bytes.size + piece.name.size + 24) + 40
   }
 
-  stored = grown(pieces, made, limit)
+  stored = grown(pieces, made, limits)
   proof albums.album_is_small(stored, pieces)
   stored
 }

@@ -56,10 +56,13 @@ spec fn pays(dictionary: Trie, pieces: [Piece]) -> Bool {
     <= 2 + total_bits(pieces)
 }
 
-// Whether the bytes are an album of just these pieces, in this order, with any patterns that pay.
-internal spec fn is_album_of(stored: [u8], pieces: [Piece]) -> Bool {
+// Whether the bytes are an album of just these pieces, in this order, with any patterns that pay
+// and are within the limit.
+internal spec fn is_album_of(stored: [u8], pieces: [Piece], limit: Int) -> Bool {
   any dictionary: Trie, listed: [Entry] {
-    stands_for(stored, dictionary, listed, pieces) and pays(dictionary, pieces)
+    stands_for(stored, dictionary, listed, pieces)
+      and pays(dictionary, pieces)
+      and dictionary.depth <= limit
   }
 }
 
@@ -106,7 +109,7 @@ proof fn padding_is_small(dictionary: Trie, pieces: [Piece], listed: [Entry]) {
 }
 
 internal proof fn album_is_small(stored: [u8], pieces: [Piece]) {
-  require is_album_of(stored, pieces), pieces.size <= 1 << 56
+  require is_album_of(stored, pieces, lace.longest_pattern), pieces.size <= 1 << 56
   claim stored.size <= pieces.sum(piece => piece.bits.bytes.size + piece.name.size + 24) + 40
 
   prove every dictionary: Trie, listed: [Entry] {
