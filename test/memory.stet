@@ -15,15 +15,44 @@ const mb = 1_000_000
 // A sample's album has it in `piece_count` equal pieces. Eight of the byte `added` are added to it.
 table Sample     | piece_count: Size | added: u8 {
   zeros          | 1                 | 0xff
+  noise          | 1                 | 0
   repeated_noise | 32                | 0
+  shift_register | 1                 | 0
+  blanks         | 300_000           | 0
+  lone_ones      | 100_000           | 0x80
 }
 
 fn Sample.bytes(self) -> List<u8> {
   var rng = random.new(1)
   match self {
     :zeros => List.filled(lace.default_max_bits / 8 - 8, 0)
+    :noise => rng.bytes(1 * mb)
     :repeated_noise => rng.bytes(125_000).repeat(32)
+    :shift_register => shifted_out(repeats: 7)
+    :blanks => []
+
+    // Each piece is a 1 and then many zeros, so it has a place in very many contexts.
+    :lone_ones => List.filled_by(800_000, at => {
+      match at % 8 {
+        0 => 0x80
+        7 => u8.wrap(rng.next())
+        else => 0
+      }
+    })
   }
+}
+
+// Any 20 of these bits force the next, so every context has a pattern. With seven repeats those
+// just pay, and their trie is nearly as large as a stream or an album may have.
+fn shifted_out(repeats: Size) -> List<u8> {
+  var state: u32 = 1
+  List.filled_by(repeats * (1 << 20) / 8, _ => {
+    for _ in 0..8 {
+      state = (state <<% 1) | (((state >> 19) ^ (state >> 16)) & 1)
+    }
+
+    u8.wrap(state)
+  })
 }
 
 type Step = write | compress | decompress | make | open | add
@@ -105,6 +134,7 @@ fn check(sample: Sample, folder: Path) -> Bool {
   max_bits = 8 * size + 64
   bounds: List<(Step, Int)> = [
     (:decompress, min(350 * stream.size, 50 * max_bits) + 10 * mb),
+    (:open, min(350 * album.size, 50 * max_bits) + 300 * sample.piece_count + 10 * mb),
     (:add, min(350 * album.size, 50 * max_bits) + 300 * sample.piece_count + 10 * mb),
   ]
 
