@@ -31,7 +31,7 @@ The notation has `C` for a cross, `T` for a twist, `P` for a pin, `<` and `>` fo
 
 A few bytes can stand for any number of forced bits, so `decompress` refuses a stream of more than `max_bits`. That's 2^31 bits (256 MiB) unless you pass another limit. The checksum finds accidents, and not forgery. The format is described at the top of lace.stet.
 
-**For a stream that you don't trust, pass a low `max_bits`, or limit the stream's own size.** Decoding lace takes little more memory than its result. But a stream with very many patterns needs tables of up to 350 times its own size, or about 50 bytes for each bit that `max_bits` allows, whichever is less. `absent_patterns` has no `max_bits`, and can take about 100 times the stream's size.
+**For a stream that you don't trust, always pass a low `max_bits`.** [Untrusted bytes](#untrusted-bytes) says how to choose one.
 
 ## Albums
 A short piece can't pay for many patterns by itself. An album stores one antidictionary for many named pieces, and gives back any of them without decoding the others.
@@ -75,7 +75,18 @@ An album doesn't record the limit that it was made with, so if you want a low `m
 
 An album is never longer than its pieces' bytes and names, plus 24 bytes a piece, plus 40. A stream that's opened as an album is refused as `not_an_album`, and an album that's decompressed as `not_a_stream`. The format is described at the top of albums.stet and coder/entries.stet.
 
-The warning above holds for `albums.open` and `albums.add` too. Besides that, the list of names takes up to about 300 bytes for each piece and a copy of its name, whatever `max_bits` is. An open album keeps its own copy of the kept bits, so you can drop the bytes that it came from.
+An open album keeps its own copy of the kept bits, so you can drop the bytes that it came from.
+
+## Untrusted bytes
+**Always pass a low `max_bits` to `decompress`, `open` and `add` if you don't trust the bytes.** Limiting their size doesn't do instead, since 22 bytes can stand for 256 MiB. The default is far too high for this. For an album, limit its size as well, since its list of names takes memory whatever `max_bits` is.
+
+| Call | The most memory that it takes, besides its arguments |
+|-|-|
+| `decompress` | 50 bytes for each bit that `max_bits` allows, plus 10 MB |
+| `albums.open` | 50 bytes for each such bit, plus 100 times the album's size, plus 10 MB |
+| `albums.add` | 100 bytes for each such bit, plus 100 times the album's size, plus 10 MB |
+
+So with a `max_bits` of a million, a stream takes at most 60 MB, and adding to an album of up to 100 KB takes at most 120 MB. Most of that is for the tables of very many patterns, and lace takes far less. `lace.absent_patterns` has no `max_bits`, so limit the stream's size for that. It can take about 100 times as much.
 
 ## Speed
 Both directions take constant work for each bit. bench/archive.stet times an archive of made-up lace, one piece after another. On four cores with AVX-512 it takes about 0.7 s, and peaks at 57 MB, of which 52 MB are the caller's own texts and bits.

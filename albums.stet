@@ -159,7 +159,8 @@ pub type Album { dictionary: Trie, coder: Automaton, pieces: Map<Text, Coded>, t
 type Coded { size: Size, kept: List<u8> }
 
 // Opens an album without decoding any piece. `max_bits` limits all the pieces together, and so the
-// memory for the patterns' tables, as it does in `lace.decompress`.
+// memory for the patterns' tables, as it does in `lace.decompress`. For bytes that you don't trust,
+// always pass a low one.
 pub fn open(stored: [u8], max_bits: Size = lace.default_max_bits) -> Album fails Refusal {
   claim if not envelope.is_intact(stored, :album) { fails }
   claim if succeeds { result.pieces.values().sum(coded => coded.size) <= max_bits }
@@ -260,7 +261,8 @@ pub fn Album.piece(self, name: Str) -> Bits? fails Refusal {
 }
 
 // Returns an album of the old pieces and then this one. `max_bits` limits all the pieces together,
-// including the new one.
+// including the new one. For bytes that you don't trust, always pass a low one, since adding can
+// take some 100 bytes for each bit that's allowed.
 //
 // If the album has patterns, and none of them occurs in the piece or is longer than
 // `max_pattern_size`, they all stay and no old piece is decoded. Otherwise the album is made afresh

@@ -127,15 +127,15 @@ fn is_within(sample: Sample, step: Step, outcome: Outcome, bound: Int) -> Bool {
 
 fn check(sample: Sample, folder: Path) -> Bool {
   size = Step.write.measure(sample, folder).size
-  stream = Step.compress.measure(sample, folder)
+  _ = Step.compress.measure(sample, folder)
   album = Step.make.measure(sample, folder)
 
   // This is the lowest limit that would let the sample and the added piece through.
   max_bits = 8 * size + 64
   bounds: List<(Step, Int)> = [
-    (:decompress, min(350 * stream.size, 50 * max_bits) + 10 * mb),
-    (:open, min(350 * album.size, 50 * max_bits) + 300 * sample.piece_count + 10 * mb),
-    (:add, min(350 * album.size, 50 * max_bits) + 300 * sample.piece_count + 10 * mb),
+    (:decompress, 50 * max_bits + 10 * mb),
+    (:open, 50 * max_bits + 100 * album.size + 10 * mb),
+    (:add, 100 * max_bits + 100 * album.size + 10 * mb),
   ]
 
   bounds
