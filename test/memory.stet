@@ -9,24 +9,39 @@ import lace { Bits }
 import random
 import unix { Process }
 import lace/albums { Piece }
+import lace/notation
+import ../bench/pieces
 
 const mb = 1_000_000
 
+// How many times the size of its bits each call may take, as README.md has it.
+table Figures | compress: Int | make: Int | decompress: Int {
+  plain_lace  | 2             | 2         | 1
+  mixed_lace  | 2             | 2         | 1
+  noise       | 90            | 90        | 1
+}
+
 // A sample's album has it in `piece_count` equal pieces. Eight of the byte `added` are added to it.
-table Sample     | piece_count: Size | added: u8 {
-  zeros          | 1                 | 0xff
-  noise          | 1                 | 0
-  repeated_noise | 32                | 0
-  shift_register | 1                 | 0
-  blanks         | 300_000           | 0
-  lone_ones      | 100_000           | 0x80
+table Sample      | figures: Figures? | piece_count: Size | added: u8 {
+  zeros           | none              | 1                 | 0xff
+  odd_edging      | :plain_lace       | 1                 | 0
+  mixed_strip     | :mixed_lace       | 1                 | 0
+  noise           | none              | 1                 | 0
+  scraps_of_noise | :noise            | 400_000           | 0
+  repeated_noise  | none              | 32                | 0
+  shift_register  | none              | 1                 | 0
+  blanks          | none              | 300_000           | 0
+  lone_ones       | none              | 100_000           | 0x80
 }
 
 fn Sample.bytes(self) -> List<u8> {
   var rng = random.new(1)
   match self {
     :zeros => List.filled(lace.default_max_bits / 8 - 8, 0)
+    :odd_edging => written("CTC> CTC> CTC> TTP\nCTC< CTC< CTC< TTP\n".repeat(8_000_000) + "TP\n")
+    :mixed_strip => written(pieces.make(:strip, seed: 1, is_mixed: true))
     :noise => rng.bytes(1 * mb)
+    :scraps_of_noise => rng.bytes(4 * mb)
     :repeated_noise => rng.bytes(125_000).repeat(32)
     :shift_register => shifted_out(repeats: 7)
     :blanks => []
@@ -41,6 +56,8 @@ fn Sample.bytes(self) -> List<u8> {
     })
   }
 }
+
+fn written(instructions: Str) -> List<u8> { notation.to_bits(instructions).bytes }
 
 // Any 20 of these bits force the next, so every context has a pattern. With seven repeats those
 // just pay, and their trie is nearly as large as a stream or an album may have.
@@ -70,11 +87,7 @@ fn Step.run(self, sample: Sample, folder: Path) {
       stored = io.read(stream)
       _ = watched(() => lace.decompress(stored).bytes)
     }
-    :make => {
-      bytes = io.read(bits)
-      named = cut_up(bytes, sample.piece_count)
-      io.save(album, watched(() => albums.make(named)), durable: false)
-    }
+    :make => io.save(album, watch_making(io.read(bits), sample.piece_count), durable: false)
     :open => {
       stored = io.read(album)
       _ = watched(() => {
@@ -90,11 +103,14 @@ fn Step.run(self, sample: Sample, folder: Path) {
   }
 }
 
-fn cut_up(bytes: [u8], count: Size) -> List<Piece> {
+// The bytes stay borrowed throughout, or `make` could use their room without raising the peak.
+fn watch_making(bytes: [u8], count: Size) -> List<u8> {
   size = bytes.size / count
-  List.filled_by(count, at => {
+  named = List.filled_by(count, at => {
     Piece { name: "{at}", bits: Bits.of_bytes(copy bytes[at * size..(at + 1) * size]) }
   })
+
+  watched(() => albums.make(named))
 }
 
 fn watched<E>(call: fn() -> List<u8> fails E) -> List<u8> fails E {
@@ -118,29 +134,38 @@ fn Step.measure(self, sample: Sample, folder: Path) -> Outcome {
   Outcome { memory, size }
 }
 
-// Returns whether the step kept within the bound.
-fn is_within(sample: Sample, step: Step, outcome: Outcome, bound: Int) -> Bool {
-  verdict = if outcome.memory <= bound { "within" } else { "OVER" }
-  Console.print("{sample.name}, {step.name}: {outcome.memory / mb} MB, {verdict} {bound / mb} MB")
-  outcome.memory <= bound
-}
-
-fn check(sample: Sample, folder: Path) -> Bool {
-  size = Step.write.measure(sample, folder).size
-  _ = Step.compress.measure(sample, folder)
-  album = Step.make.measure(sample, folder)
-
+// Returns the most memory that README.md lets a step take, for bits and an album of these sizes.
+fn Step.bound(self, sample: Sample, size: Int, album_size: Int) -> Int? {
   // This is the lowest limit that would let the sample and the added piece through.
   max_bits = 8 * size + 64
-  bounds: List<(Step, Int)> = [
-    (:decompress, 50 * max_bits + 10 * mb),
-    (:open, 50 * max_bits + 100 * album.size + 10 * mb),
-    (:add, 100 * max_bits + 100 * album.size + 10 * mb),
-  ]
+  match self {
+    :write => none
+    :compress => (try sample.figures).compress * size + 20 * mb
+    :make => (try sample.figures).make * size + 20 * mb
+    :decompress => {
+      untrusted = 50 * max_bits + 10 * mb
+      figures = sample.figures else return untrusted
+      min(untrusted, figures.decompress * size + 20 * mb)
+    }
+    :open => 50 * max_bits + 100 * album_size + 10 * mb
+    :add => 100 * max_bits + 100 * album_size + 10 * mb
+  }
+}
 
-  bounds
-    .map(((step, bound)) => is_within(sample, step, step.measure(sample, folder), bound))
-    .all(held => held)
+// Returns whether every step kept within its bound.
+fn check(sample: Sample, folder: Path) -> Bool {
+  outcomes = Step.all.map(step => step.measure(sample, folder))
+  (size, album_size) = (outcomes[Int(Step.write)].size, outcomes[Int(Step.make)].size)
+  var held = true
+  for step in Step.all {
+    bound = step.bound(sample, size, album_size) else continue
+    memory = outcomes[Int(step)].memory
+    verdict = if memory <= bound { "within" } else { "OVER" }
+    Console.print("{sample.name}, {step.name}: {memory / mb} MB, {verdict} {bound / mb} MB")
+    if memory > bound { held = false }
+  }
+
+  held
 }
 
 fn main() {
