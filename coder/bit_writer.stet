@@ -10,6 +10,9 @@ pub const max_put = 56
 
 pub type PutSize = Int where 0 <= it <= max_put
 
+// A writer that has to grow takes no more than about this many bytes beyond those that it needs.
+const max_spare = 1 << 16
+
 // `bytes` has all that's been written, and then some to spare, so that each put can store a whole
 // word without a branch. The top of `unfinished` has the bits that don't yet fill a byte.
 pub type Writer { bytes: List<u8>, pub readonly size: Size = 0, unfinished: u64 = 0 }
@@ -20,6 +23,11 @@ pub type Writer { bytes: List<u8>, pub readonly size: Size = 0, unfinished: u64 
   }
 
 pub spec fn Writer.written(self) -> [Bool] { stretch(@bytes, 0, @size) }
+
+// Whether a writer that had this many bytes has grown no further than it should.
+spec fn Writer.is_lean(self, had: Int) -> Bool {
+  @bytes.size <= max(had, @size / 8 + 32 + max_spare)
+}
 
 // Returns an empty writer, which won't have to grow until it has more than `room` bits.
 pub fn Writer.new(room: Size) -> Writer {
@@ -33,6 +41,7 @@ pub inline fn Writer.put(edit self, word: u64, count: PutSize) {
   proved require is_clean(word, count)
   claim @size == old @size + count and @bytes.size >= old @bytes.size
   claim @written() == (old self).written() + top(word, count)
+  claim @is_lean(old @bytes.size)
 
   (at, used) = (@size / 8, @size % 8)
   if at + 8 > @bytes.size { @bytes = grown(@bytes.take(), 2 * at + 8) }
@@ -72,7 +81,7 @@ inline fn store_word(edit bytes: [u8], at: Size, word: u64) {
 
 // This takes the list and returns it, so that a caller's writer can stay in registers.
 fn grown(take bytes: List<u8>, size: Int) -> List<u8> {
-  claim result.size >= size and result.size >= bytes.size
+  claim result.size == max(size, bytes.size)
   claim every at in 0..8 * bytes.size { is_set(result, at) == is_set(bytes, at) }
 
   bytes.grow_to(size, 0)
@@ -209,6 +218,7 @@ pub inline fn Writer.put_clip(edit self, clip: Clip, count: u8) {
   proved require is_clean_clip(clip, count)
   claim @size == old @size + count
   claim @written() == (old self).written() + clip_text(clip, count)
+  claim @is_lean(old @bytes.size)
 
   (at, used) = (@size / 8, @size % 8)
   if at + 32 > @bytes.size { @bytes = grown(@bytes.take(), 2 * at + 32) }

@@ -19,19 +19,23 @@ table Figures | compress: Int | make: Int | decompress: Int {
   plain_lace  | 2             | 2         | 1
   mixed_lace  | 2             | 2         | 1
   noise       | 90            | 90        | 1
+  worst       | 150           | 150       | 150
 }
 
 // A sample's album has it in `piece_count` equal pieces. Eight of the byte `added` are added to it.
-table Sample      | figures: Figures? | piece_count: Size | added: u8 {
-  zeros           | none              | 1                 | 0xff
-  odd_edging      | :plain_lace       | 1                 | 0
-  mixed_strip     | :mixed_lace       | 1                 | 0
-  noise           | none              | 1                 | 0
-  scraps_of_noise | :noise            | 400_000           | 0
-  repeated_noise  | none              | 32                | 0
-  shift_register  | none              | 1                 | 0
-  blanks          | none              | 300_000           | 0
-  lone_ones       | none              | 100_000           | 0x80
+table Sample      | figures: Figures | piece_count: Size | added: u8 {
+  zeros           | :plain_lace      | 1                 | 0xff
+  odd_edging      | :plain_lace      | 1                 | 0
+  strip           | :plain_lace      | 1                 | 0
+  cut_strip       | :plain_lace      | 6000              | 0
+  mixed_strip     | :mixed_lace      | 1                 | 0
+  cut_mixed_strip | :mixed_lace      | 400               | 0
+  noise           | :noise           | 1                 | 0
+  scraps_of_noise | :noise           | 400_000           | 0
+  repeated_noise  | :worst           | 32                | 0
+  shift_register  | :worst           | 1                 | 0
+  blanks          | :plain_lace      | 300_000           | 0
+  lone_ones       | :worst           | 100_000           | 0x80
 }
 
 fn Sample.bytes(self) -> List<u8> {
@@ -39,7 +43,8 @@ fn Sample.bytes(self) -> List<u8> {
   match self {
     :zeros => List.filled(lace.default_max_bits / 8 - 8, 0)
     :odd_edging => written("CTC> CTC> CTC> TTP\nCTC< CTC< CTC< TTP\n".repeat(8_000_000) + "TP\n")
-    :mixed_strip => written(pieces.make(:strip, seed: 1, is_mixed: true))
+    :strip | :cut_strip => written(pieces.make(:strip, seed: 1))
+    :mixed_strip | :cut_mixed_strip => written(pieces.make(:strip, seed: 1, is_mixed: true))
     :noise => rng.bytes(1 * mb)
     :scraps_of_noise => rng.bytes(4 * mb)
     :repeated_noise => rng.bytes(125_000).repeat(32)
@@ -140,13 +145,9 @@ fn Step.bound(self, sample: Sample, size: Int, album_size: Int) -> Int? {
   max_bits = 8 * size + 64
   match self {
     :write => none
-    :compress => (try sample.figures).compress * size + 20 * mb
-    :make => (try sample.figures).make * size + 20 * mb
-    :decompress => {
-      untrusted = 50 * max_bits + 10 * mb
-      figures = sample.figures else return untrusted
-      min(untrusted, figures.decompress * size + 20 * mb)
-    }
+    :compress => sample.figures.compress * size + 20 * mb
+    :make => sample.figures.make * size + 20 * mb
+    :decompress => min(sample.figures.decompress * size + 20 * mb, 50 * max_bits + 10 * mb)
     :open => 50 * max_bits + 100 * album_size + 10 * mb
     :add => 100 * max_bits + 100 * album_size + 10 * mb
   }
