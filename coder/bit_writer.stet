@@ -44,7 +44,7 @@ pub inline fn Writer.put(edit self, word: u64, count: PutSize) {
   claim @is_lean(old @bytes.size)
 
   (at, used) = (@size / 8, @size % 8)
-  if at + 8 > @bytes.size { @bytes = grown(@bytes.take(), 2 * at + 8) }
+  if at + 8 > @bytes.size { @bytes = grown(@bytes.take(), at + 8) }
 
   joined = digits.follow_with(@unfinished, used, word)
   store_word(edit @bytes, at, joined)
@@ -79,12 +79,14 @@ inline fn store_word(edit bytes: [u8], at: Size, word: u64) {
   proof digits.bits_of_word(bytes, at)
 }
 
-// This takes the list and returns it, so that a caller's writer can stay in registers.
-fn grown(take bytes: List<u8>, size: Int) -> List<u8> {
-  claim result.size == max(size, bytes.size)
+// This takes the list and returns it, so that a caller's writer can stay in registers. The list's
+// own capacity still doubles, but that takes no memory until it's filled.
+fn grown(take bytes: List<u8>, needed: Size) -> List<u8> {
+  require needed > bytes.size
+  claim needed <= result.size <= needed + max_spare
   claim every at in 0..8 * bytes.size { is_set(result, at) == is_set(bytes, at) }
 
-  bytes.grow_to(size, 0)
+  bytes.grow_to(needed + min(needed, max_spare), 0)
   bytes
 }
 
@@ -221,7 +223,7 @@ pub inline fn Writer.put_clip(edit self, clip: Clip, count: u8) {
   claim @is_lean(old @bytes.size)
 
   (at, used) = (@size / 8, @size % 8)
-  if at + 32 > @bytes.size { @bytes = grown(@bytes.take(), 2 * at + 32) }
+  if at + 32 > @bytes.size { @bytes = grown(@bytes.take(), at + 32) }
 
   spec before = @bytes
   store_clip(edit @bytes[at..at + 32], @unfinished, used, clip)

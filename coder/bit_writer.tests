@@ -1,4 +1,5 @@
 import random
+import sim
 import ./samples { bits_of, digits_of, noise_digits }
 
 test "puts follow one another, and the writer grows to fit" (puts: List<(u64, u8)>, room: u8) {
@@ -10,6 +11,15 @@ test "puts follow one another, and the writer grows to fit" (puts: List<(u64, u8
   }
 
   expect writer.finish() == bits_of(digits)
+}
+
+test "a long writer grows in small steps, but isn't copied at each of them" {
+  var writer = Writer.new(0)
+  allocated = sim.bytes_allocated(() => {
+    while writer.size < 8 * 40 * max_spare { writer.put(0, max_put) }
+  })
+
+  expect writer.bytes.size <= 42 * max_spare and allocated <= 5 * writer.bytes.size
 }
 
 test "any run of bits can be appended at any place" {
