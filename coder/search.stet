@@ -33,12 +33,20 @@ pub fn find_absent(surveyed: Survey, min_forced_bits: Int) -> List<Candidate> {
 
 // Does the same for the patterns that are absent from all of several inputs. No context runs from
 // one input into another, and a pattern's forced bits are added up over them all.
-pub fn find_absent_from_all(inputs: [Bits], width: Width, min_forced_bits: Int) -> List<Candidate> {
+pub fn find_absent_from_all(
+  inputs: [read Bits],
+  width: Width,
+  min_forced_bits: Int,
+) -> List<Candidate> {
   require min_forced_bits >= 1
 
   heads = inputs.map(input => Head.of(input, width))
   tallies = windows.tally(inputs.flat_map(input => phrases.cut(input, width)), width)
-  in_order(Search { max_size: width, min_forced_bits }.run(heads, tallies, min_shared_tallies))
+
+  // Each context that waits for a core has its own list of the heads, and a head is as large as two
+  // tallies. So very many inputs get fewer and larger shares, though still at least eight.
+  min_shared = max(min_shared_tallies, min(4 * heads.size, tallies.size / 8))
+  in_order(Search { max_size: width, min_forced_bits }.run(heads, tallies, min_shared))
 }
 
 // A short list is sorted by counting the keys below each, which vectors do without a branch.

@@ -102,8 +102,8 @@ test "the patterns from both halves of a shared search are kept" {
 }
 
 fn found_in_all(inputs: [Text], max_size: Width, min_forced_bits: Int = 1) -> List<(Text, Int)> {
-  candidates =
-    find_absent_from_all(inputs.map(digits => bits_of(digits)), max_size, min_forced_bits)
+  parsed = inputs.map(digits => bits_of(digits))
+  candidates = find_absent_from_all(parsed.map(input => input), max_size, min_forced_bits)
   candidates.map(c => ("{c.pattern}", c.forced_bits))
 }
 
