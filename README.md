@@ -109,8 +109,6 @@ These are rough times for other input, from test/megabytes.stet and slow/large_d
 | One block of noise, 32 times | 689 KB | 0.9 s | 0.6 s |
 | Noise with one bit in eight set | 3.9 MB | 3.4 s | 4.7 s |
 
-Lace repeats itself, so compressing a long strip takes not much more than its own size in memory. Input that seldom repeats, such as noise, takes about 85 times its size. The worst found is noise that's repeated about seven times, which takes about 150 times its size to compress, and as much to decompress.
-
 test/albums.stet times these albums, and takes out every piece in shuffled order. The 20,000 motifs take 1.8 MB as separate streams.
 
 | Pieces | As bits | Album, with names | Make | Open | Take all |
@@ -121,17 +119,29 @@ test/albums.stet times these albums, and takes out every piece in shuffled order
 | 100,000 motifs | 26 MB | 2.8 MB | 600 ms | 15 ms | 240 ms |
 | 100,000 scraps of noise, of 55 bits each | 700 KB | 1.5 MB | 650 ms | 12 ms | 140 ms |
 
-`make` searches all the pieces at once, so pieces that seldom repeat take about as much memory as one such input of their total size.
+The same script adds a piece to some of those albums.
 
-The same script adds a piece to some of those albums. These times, including those to make them, are from a quicker machine.
+| Pieces | Add the first piece again | Add noise, which makes the album afresh |
+|-|-:|-:|
+| 10 long strips | 10 ms | 180 ms |
+| 2,000 edgings | 2 ms | 130 ms |
+| 20,000 motifs | 1 ms | 100 ms |
 
-| Pieces | Make | Add the first piece again | Add noise, which drops patterns |
+Adding eight zero bytes to 260 MB of repeated noise, which lists 600,000 patterns, takes about 10 s. Most of that is making the album.
+
+## Memory
+The less that the input repeats itself, the more memory it takes to compress. These are multiples of the size of the bits, or of all the pieces' bits. Each call can take 20 MB more, and `make` another 500 bytes for each piece and three copies of its name.
+
+| Input | `compress` | `make` | `decompress`, with its result |
 |-|-:|-:|-:|
-| 10 long strips | 100 ms | 8 ms | 170 ms |
-| 2,000 edgings | 125 ms | 2 ms | 55 ms |
-| 20,000 motifs | 60 ms | 1 ms | 95 ms |
+| Lace whose stitch lasts for some rows, as in the benchmark | 2 | 6 | 1 |
+| Lace with each stitch drawn afresh, as in its mixed strip | 10 | 30 | 1 |
+| Noise | 100 | 100 | 1 |
+| The worst found, which is a shift register's output repeated seven times | 300 | 300 | 300 |
 
-Dropping patterns is slower if there are very many. With 4 MB of repeated noise, which lists 750,000, it takes 4.5 s. Adding 256 MiB of noise takes up to 15 s, and 2.6 GB.
+Noise that's repeated about seven times comes halfway to the worst. When `add` makes the album afresh, it takes a copy of all the pieces, and then as much as `open` or `make` does, whichever is more.
+
+All the figures for memory are the peak that's resident in a native build, besides the call's arguments. test/memory.stet checks them on samples of each kind.
 
 ## What's proved
 The proofs cover every input and every fast path, with two gaps.

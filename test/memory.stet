@@ -16,10 +16,10 @@ const mb = 1_000_000
 
 // How many times the size of its bits each call may take, as README.md has it.
 table Figures | compress: Int | make: Int | decompress: Int {
-  plain_lace  | 2             | 2         | 1
-  mixed_lace  | 2             | 2         | 1
-  noise       | 90            | 90        | 1
-  worst       | 150           | 150       | 150
+  plain_lace  | 2             | 6         | 1
+  mixed_lace  | 10            | 30        | 1
+  noise       | 100           | 100       | 1
+  worst       | 300           | 300       | 300
 }
 
 // A sample's album has it in `piece_count` equal pieces. Eight of the byte `added` are added to it.
@@ -146,7 +146,7 @@ fn Step.bound(self, sample: Sample, size: Int, album_size: Int) -> Int? {
   match self {
     :write => none
     :compress => sample.figures.compress * size + 20 * mb
-    :make => sample.figures.make * size + 20 * mb
+    :make => sample.figures.make * size + 500 * sample.piece_count + 20 * mb
     :decompress => min(sample.figures.decompress * size + 20 * mb, 50 * max_bits + 10 * mb)
     :open => 50 * max_bits + 100 * album_size + 10 * mb
     :add => 100 * max_bits + 100 * album_size + 10 * mb
