@@ -385,6 +385,43 @@ test "adding refuses a damaged album, or a stream, before it looks at the name" 
   expect add(lace.compress(piece.bits), piece) fails :not_an_album
 }
 
+fn refusal_of(call: fn() fails Refusal) -> Text {
+  call() catch refusal { return "{refusal}" }
+  "no refusal"
+}
+
+fn refusal_of_adding(stored: [u8], max_bits: Size) -> Text {
+  _ = add(stored, piece_of("c", "010101"), max_bits) catch failure { return "{failure}" }
+  "no refusal"
+}
+
+// The last of these has an empty body, under the right size and checksum.
+fn damaged(bytes: [u8], kind: envelope.Kind) -> List<List<u8>> {
+  (most, last) = (bytes[..bytes.size - 1], bytes[bytes.size - 1])
+  [most.list(), bytes + [u8(0)], most + [last ^ 1], envelope.seal("", kind)]
+}
+
+test "albums and streams are refused in the same words" {
+  words: List<Text> = [
+    "the data is cut short",
+    "the data has extra bytes after its end",
+    "the data fails its checksum",
+    "the data passes its checksum, but its contents are malformed",
+  ]
+
+  (stored, stream) = (make(alternating()), lace.compress(bits_of("01".repeat(13))))
+  expect damaged(stored, :album).map(bytes => refusal_of(() => { _ = open(bytes) })) == words
+  expect damaged(stored, :album).map(bytes => refusal_of_adding(bytes, 26)) == words
+  expect damaged(stream, :stream).map(bytes => refusal_of(() => { _ = lace.decompress(bytes) }))
+    == words
+
+  too_large = "the total is 26 bits, which is more than max_bits allows"
+  expect refusal_of_adding(stored, 25) == too_large
+  expect refusal_of(() => { _ = lace.decompress(stream, 25) }) == too_large
+  expect refusal_of_adding(stream, 26) == "this isn't a lace album"
+  expect refusal_of(() => { _ = lace.decompress(stored) }) == "this isn't a compressed lace stream"
+}
+
 test "a forged piece is carried over, unless it has to be decoded" {
   kept = each("", "11", "100000000")
   stored = forged([("bad", 10, kept), ("good", 4, "1")], "11 10 01 00 00")
