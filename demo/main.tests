@@ -4,5 +4,5 @@ test "the strip comes back, and a cut stream doesn't" {
   var stdout = FakeStdout.new()
   code = with Console = edit stdout, Log = FakeLog.new() { main() }
   expect code == 0
-  expect stdout.out.ends_with("same: true\nWithout its last byte: the stream is cut short\n")
+  expect stdout.out.ends_with("same: true\nWithout its last byte: the data is cut short\n")
 }
