@@ -164,7 +164,8 @@ For albums, whether they came straight from `make` or have been added to since:
 - **Each name gives back its own piece,** bit for bit and at its exact length. So adding never changes what an old name gives back. Any other name is unknown. Taking a piece can't change an album, which the compiler checks.
 - **The contents are each piece's name and length, in order,** with an added piece last.
 - `open` accepts the album if `max_bits` allows its pieces' total. Otherwise it refuses it as too large, with that total.
-- **Every listed pattern is absent from every piece** *(checked)*. Those from `make` are within your limit on length *(checked)*.
+- **Every listed pattern is absent from every piece** *(checked)*. Each is within the limit on length that you gave to the latest `make` or `add` *(checked)*.
+- **Adding either keeps just the album's patterns, or gives exactly the bytes that `make` does** for all the pieces under that limit. It's always the second if the album lists no pattern, or one that's too long or occurs in the new piece.
 - An album is never longer than its pieces' bytes and names, plus 24 bytes a piece, plus 40 *(checked)*.
 - `make` refuses just the lists that have a bad name. It reports the first one, with its fault and position.
 - `add` refuses such an album for just three reasons, in this order. The old pieces exceed `max_bits`, the new name is bad, or all the pieces together exceed `max_bits`. It reports that total, or the name's fault and position. A total of more than 2^56 bits is refused as malformed.
@@ -191,9 +192,11 @@ The laws that join several calls are in proved.stet. The encoder and the decoder
 - That `absent_patterns` lists each pattern once, and the shortest first, for a stream or an album.
 - That `make` finds and keeps the right patterns. Whole albums are tested against the plain version too. It's also only tested that the pieces' order doesn't change the patterns, and that an album of one piece lists what its stream does.
 - That `open` refuses a forged album with bad or repeated names.
-- **That no forged album can crash or hang `add`.** It's run on albums with bits flipped under a good checksum, and on every trie of up to 12 bits. Those tests also check that it refuses a forged album as `open` does, and changes none of its old pieces.
-- Which patterns `add` keeps: that it lists no new one, that they all stay if none occurs in the piece, and that those that are left still pay. Whole albums are tested against the plain version.
-- Which `Refusal` a bad stream or a damaged album gets.
+- **That no forged album can crash or hang `add`.** It's run on albums with bits flipped under a good checksum, and on every trie of up to 12 bits. Those tests also check that it refuses a forged album as `open` does, changes none of its old pieces, and either keeps its patterns or makes it afresh.
+- That `add` keeps the album's patterns whenever they suit the piece, and then decodes no old piece. Whole albums are tested against the plain version.
+- Which `Refusal` a bad stream or a damaged album gets, and its words.
 - `Bits.parse`, and the printing of bits and patterns as digits.
 - That `max_bits` limits the memory that `decompress`, an album and `add` take, which is tested on forged ones.
-- The speed, the constant work for each bit, the time to take one piece among many and any other use of memory are only measured.
+- The figures for memory, which test/memory.stet checks on samples. Those for untrusted bytes are above the worst that was found, and aren't proved.
+- That adding takes at most twice as long as taking the pieces out and making the album, which test/albums.stet times on several kinds of album and piece.
+- The speed, the constant work for each bit and the time to take one piece among many are only measured.
