@@ -78,7 +78,7 @@ An album is never longer than its pieces' bytes and names, plus 24 bytes a piece
 An open album keeps its own copy of the kept bits, so you can drop the bytes that it came from.
 
 ## Untrusted bytes
-**Always pass a low `max_bits` to `decompress`, `open` and `add` if you don't trust the bytes.** Limiting their size doesn't do instead, since 22 bytes can stand for 256 MiB. The default is far too high for this. For an album, limit its size as well, since its list of names takes memory whatever `max_bits` is.
+**Always pass a low `max_bits` to `decompress`, `open` and `add` if you don't trust the bytes.** Limiting their size isn't enough, since 22 bytes can stand for 256 MiB, and the default limit is far too high. For an album, limit its size as well, since its list of names takes memory whatever `max_bits` is.
 
 | Call | The most memory that it takes, besides its arguments |
 |-|-|
