@@ -1,5 +1,6 @@
 // The helpers come first, and then the tests of making, opening and adding.
 
+import codec
 import random
 import sim
 import ./bench/pieces as lace_pieces
@@ -97,6 +98,20 @@ fn after_adding(pieces: [Piece], piece: Piece, limit: PatternSize = 56) -> Grown
   Grown { words: read_back(stored, pieces + [piece]), size: stored.size }
 }
 
+// Expects the album to be refused if it's cut anywhere, has a byte after it or has any byte
+// changed.
+fn expect_damage_refused(stored: [u8]) {
+  for size in 0..stored.size { expect open(stored[..size]) fails :truncated }
+  for byte in 0..256 { expect open(stored + [u8(byte)]) fails :trailing_bytes }
+  for at in 0..stored.size {
+    for change in 1..256 {
+      var damaged = copy stored
+      damaged[at] ^= u8(change)
+      if at < 12 { expect open(damaged) fails _ } else { expect open(damaged) fails :bad_checksum }
+    }
+  }
+}
+
 fn expect_as_plain(texts: [Text], limit: PatternSize) {
   expect make(numbered(texts), limit) == stored_plainly(texts, plain_album(texts, limit))
   _ = round_trip(numbered(texts), limit)
@@ -177,7 +192,15 @@ test "the first bad name is refused, with its fault and position" {
   expect make([a, b, a, nameless]) fails BadName { fault: :repeated, position: 2 }
   expect make([a, nameless]) fails BadName { fault: :empty, position: 1 }
   expect make([piece_of("é".repeat(128), "1")]) fails BadName { fault: :too_long, position: 0 }
-  expect "{BadName { fault: :empty, position: 1 }}" == "the name of piece 1 is empty"
+}
+
+test "a bad name's failure prints its fault and position" {
+  (a, b) = (piece_of("a", "1"), piece_of("b", "1"))
+  expect refusal_of(() => make([a, piece_of("", "1")])) == "the name of piece 1 is empty"
+  expect refusal_of(() => make([a, b, a]))
+    == "the name of piece 2 is already that of an earlier piece"
+  expect refusal_of(() => make([piece_of("x".repeat(256), "1")]))
+    == "the name of piece 0 has more than 255 bytes"
 }
 
 test "a name may have 255 bytes, and names are compared byte for byte" {
@@ -269,16 +292,7 @@ test "taking a piece takes no more memory when there are many others" {
 // ---- Damaged and forged albums
 
 test "an album that's cut short, added to or changed in any byte is refused" {
-  stored = make(sampler())
-  for size in 0..stored.size { expect open(stored[..size]) fails :truncated }
-  for byte in 0..256 { expect open(stored + [u8(byte)]) fails :trailing_bytes }
-  for at in 0..stored.size {
-    for change in 1..256 {
-      var damaged = copy stored
-      damaged[at] ^= u8(change)
-      if at < 12 { expect open(damaged) fails _ } else { expect open(damaged) fails :bad_checksum }
-    }
-  }
+  expect_damage_refused(make(sampler()))
 }
 
 test "an album isn't a stream, and a stream isn't an album" {
@@ -286,6 +300,19 @@ test "an album isn't a stream, and a stream isn't an album" {
   expect lace.decompress(make(pieces)) fails :not_a_stream
   expect lace.absent_patterns(make(pieces)) fails :not_a_stream
   expect open(lace.compress(pieces[0].bits)) fails :not_an_album
+}
+
+test "the shortest bytes are cut short, unless they already start wrongly" {
+  (bytes, as_stream, as_album): (Str, Refusal, Refusal) = each(
+    ("", :truncated, :truncated),
+    ("L", :truncated, :not_an_album),
+    ("A", :not_a_stream, :truncated),
+  )
+
+  expect refusal_of(() => lace.decompress(bytes)) == "{as_stream}"
+  expect refusal_of(() => lace.absent_patterns(bytes)) == "{as_stream}"
+  expect refusal_of(() => open(bytes)) == "{as_album}"
+  expect refusal_of(() => add(bytes, piece_of("c", "01"))) == "{as_album}"
 }
 
 test "albums and streams are refused in the same words" {
@@ -328,6 +355,14 @@ test "a piece whose kept bits don't fit its size is refused when it's taken" {
   album = open(forged([("bad", 10, kept), ("good", 4, "1")], "11 10 01 00 00"))
   expect album.piece("bad") fails :malformed
   expect album.piece("good") == bits_of("1010")
+}
+
+test "opening tests the total before it looks at the names, the kept bits or the trie" {
+  (name, kept, trie_digits) =
+    each(("a", "", "00"), ("", "", "00"), ("b", "0".repeat(9), "00"), ("b", "", ""))
+  stored = forged([("a", 20, "0"), (name, 6, kept)], trie_digits)
+  expect open(stored, max_bits: 25) fails :too_large(26)
+  expect open(stored, max_bits: 26) fails :malformed
 }
 
 test "a few bytes can't fill the memory of a caller who gave no limit" {
@@ -415,6 +450,27 @@ test "an album's patterns only stay if they're within the limit that's given for
   (pieces, piece) = (alternating(), piece_of("c", "010101"))
   expect after_adding(pieces, piece, limit: 2) == Grown { words: ["00", "11"], size: 34 }
   expect after_adding(pieces, piece, limit: 1) == Grown { words: [], size: 35 }
+}
+
+test "an album doesn't record the limit that it was made with" {
+  (pieces, blank) = (alternating() + [piece_of("c", "11")], piece_of("d", ""))
+  (making, before, adding, after, size): (Int, List<Text>, Int, List<Text>, Size) = each(
+    (1, [], 56, ["00", "011"], 38),
+    (56, ["00", "011"], 2, ["00"], 37),
+    (2, ["00"], 56, ["00"], 37),
+  )
+
+  stored = make(pieces, making)
+  expect read_back(stored, pieces) == before
+  grown = add(stored, blank, max_pattern_size: adding)
+  expect read_back(grown, pieces + [blank]) == after and grown.size == size
+}
+
+test "an album that was added to knows no other name, and is refused if it's cut or changed" {
+  stored = add(make(alternating() + [piece_of("c", "11")], 1), piece_of("d", ""))
+  expect stored.size == 38
+  for name in ["e", "D", ""] { expect open(stored).piece(name) is none }
+  expect_damage_refused(stored)
 }
 
 test "by default, adding keeps or finds a pattern of the greatest size" {
@@ -528,6 +584,17 @@ test "adding carries a forged piece over, unless it has to be decoded" {
   expect add(stored, piece_of("c", "01"))
     == forged([("bad", 10, kept), ("good", 4, "1"), ("c", 2, "0")], "11 10 01 00 00")
   expect add(stored, piece_of("c", "11")) fails :malformed
+}
+
+test "a low limit alone makes adding decode the old pieces" {
+  body = codec.from_hex("02036261640a01c004676f6f64040180e400") else panic("it's hex")
+  (stored, piece) = (envelope.seal(body, :album), piece_of("c", "01"))
+  grown = add(stored, piece, max_pattern_size: 2)
+  album = open(grown)
+  expect grown.size == 39 and words_of(album.absent_patterns()) == ["00", "11"]
+  expect album.piece("good") == bits_of("1010") and album.piece("c") == bits_of("01")
+  expect album.piece("bad") fails :malformed
+  expect add(stored, piece, max_pattern_size: 1) fails :malformed
 }
 
 test "adding to a forged album is refused, or changes no old piece" (

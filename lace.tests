@@ -1,3 +1,4 @@
+import codec
 import random
 import sim
 import ./bench/pieces
@@ -126,6 +127,12 @@ test "a good checksum doesn't excuse a malformed body" {
 
   // The bits run out.
   expect decompress(forged(1 << 50, "00 1011"), max_bits: 1 << 50) fails :malformed
+}
+
+test "a stream with a kept bit left over is refused, but its patterns can still be listed" {
+  stream = codec.from_hex("4c41433103000000000000000a53f0ab5ffeb3") else panic("it's hex")
+  expect decompress(stream) fails :malformed
+  expect listed(stream) == ["11"]
 }
 
 fn expect_refused_or_sound(stream: [u8]) {

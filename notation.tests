@@ -64,6 +64,13 @@ test "any other character is refused" {
   expect to_bits("CT" + each("c", "\r\n", "\t", "é")) fails UnknownCharacter { offset: 2 }
 }
 
+test "the notation's failures say what's wrong" {
+  expect to_bits("CTx") fails UnknownCharacter(unknown)
+    and "{unknown}" == "byte 2 isn't C, T, P, <, >, a space or a line feed"
+  expect to_text(bits_of("001")) fails UnfinishedMove(unfinished)
+    and "{unfinished}" == "the bits end partway through a move"
+}
+
 test "to_bits matches the plain version" (seed: u32, size: u16) {
   instructions = any_instructions(seed, size % 1100)
   expect to_bits(instructions) == plain_to_bits(instructions)
