@@ -66,7 +66,7 @@ pub fn compress(input: Bits, max_pattern_size: PatternSize = longest_pattern) ->
   header = Bits.of_bytes(size_bytes)
   spec (stated, listed) = (header, dictionary)
   body = bit_writer.join([header, dictionary.stored, kept])
-  stream = envelope.seal(body.bytes)
+  stream = envelope.seal(body.bytes, :stream)
   proof format.is_written(stream, body, stated, listed, input)
   stream
 }
@@ -188,7 +188,7 @@ fn read_body(stream: [u8]) -> Body fails Refusal {
     if format.states_size(stream, size) { succeeds and result.input_size == size }
   }
 
-  bytes = envelope.open(stream)
+  bytes = envelope.open(stream, :stream)
   var at = 0
   stated_size = leb128.read(bytes, edit at) else fail :malformed
   input_size = Size.of(stated_size) else fail :malformed

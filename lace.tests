@@ -12,7 +12,7 @@ import ./plain { plain_body }
 fn forged(input_size: u64, digits: Str) -> List<u8> {
   var body = List<u8>()
   leb128.put(edit body, input_size)
-  envelope.seal(body + bits_of(digits.replace(" ", "")).bytes)
+  envelope.seal(body + bits_of(digits.replace(" ", "")).bytes, :stream)
 }
 
 fn listed(stream: [u8]) -> List<Text> { absent_patterns(stream).map(absent => "{absent}") }
@@ -116,7 +116,9 @@ test "a stream may be as long as one with no patterns, and no longer" {
 test "a good checksum doesn't excuse a malformed body" {
   expect decompress(forged(4, "00 1011")) == bits_of("1011")
 
-  expect decompress(envelope.seal(each("", "a"))) fails :malformed  // There's no size, or no trie.
+  // There's no size, or no trie.
+  expect decompress(envelope.seal(each("", "a"), :stream)) fails :malformed
+
   expect decompress(forged(~u64(0), "00")) fails :malformed
   expect decompress(forged(1, "11 00 00")) fails :malformed             // Both bits are forbidden.
   expect decompress(forged(3, "00 1011")) fails :malformed              // A bit is left over.
@@ -148,14 +150,14 @@ fn expect_refused_or_sound(stream: [u8]) {
 
 // The checksum stops random damage before it reaches the decoder, so these tests seal it in.
 test "a forged stream is refused, or avoids its patterns" (seed: u32, flips: List<u16>) {
-  var body = copy envelope.open(compress(bits_of(wordy_digits(seed, 1000))))
+  var body = copy envelope.open(compress(bits_of(wordy_digits(seed, 1000))), :stream)
   for flip in flips.first_items(3) { body[flip / 8 % body.size] ^= u8(1) << (flip % 8) }
-  expect_refused_or_sound(envelope.seal(body))
+  expect_refused_or_sound(envelope.seal(body, :stream))
 }
 
 test "so is every forged stream with two bytes of trie and kept bits" {
   for rest in 0..1 << 16 {
-    expect_refused_or_sound(envelope.seal([9, u8(rest / 256), u8(rest % 256)]))
+    expect_refused_or_sound(envelope.seal([9, u8(rest / 256), u8(rest % 256)], :stream))
   }
 }
 

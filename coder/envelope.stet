@@ -22,58 +22,58 @@ const magic_size = 4
 const header_size = 12
 const checksum_size = 4
 
-pub fn seal(body: [u8], kind: Kind = :stream) -> List<u8> {
+pub fn seal(body: [u8], kind: Kind) -> List<u8> {
   claim is_intact(result, kind) and body_of(result) == body
 
-  var stream = List<u8>()
-  stream.extend(kind.magic)
-  stream.put_le64(u64(body.size))
-  stream.extend(body)
-  stream.put_le32(crc.crc32(0, stream))
-  stream
+  var sealed = List<u8>()
+  sealed.extend(kind.magic)
+  sealed.put_le64(u64(body.size))
+  sealed.extend(body)
+  sealed.put_le32(crc.crc32(0, sealed))
+  sealed
 }
 
 // Returns the body.
-pub fn open(stream: [u8], kind: Kind = :stream) -> [u8] fails Refusal {
-  claim succeeds == is_intact(stream, kind)
-  claim if succeeds { result == body_of(stream) }
+pub fn open(sealed: [u8], kind: Kind) -> [u8] fails Refusal {
+  claim succeeds == is_intact(sealed, kind)
+  claim if succeeds { result == body_of(sealed) }
 
-  start = stream.first_items(magic_size)
+  start = sealed.first_items(magic_size)
   if start != kind.magic.bytes[..start.size] { fail kind.mismatch }
-  if stream.size < header_size + checksum_size { fail :truncated }
+  if sealed.size < header_size + checksum_size { fail :truncated }
 
-  end = stream.size - checksum_size
-  stated_size = stream.load_le64(magic_size)
+  end = sealed.size - checksum_size
+  stated_size = sealed.load_le64(magic_size)
   if stated_size > u64(end - header_size) { fail :truncated }
   if stated_size < u64(end - header_size) { fail :trailing_bytes }
-  if stream.load_le32(end) != crc.crc32(0, stream[..end]) { fail :bad_checksum }
-  stream[header_size..end]
+  if sealed.load_le32(end) != crc.crc32(0, sealed[..end]) { fail :bad_checksum }
+  sealed[header_size..end]
 }
 
-// Whether a stream has the right start, the size that it states, and the right checksum.
-pub spec fn is_intact(stream: [u8], kind: Kind) -> Bool {
-  stream.size >= 16
-    and stream[..4] == kind.magic.bytes
-    and stream.le64(4) is some(body_size)
-    and body_size == stream.size - 16
-    and stream.le32(stream.size - 4) == some(crc.crc32_of(0, stream[..stream.size - 4]))
+// Whether the bytes have the right start, the size that they state, and the right checksum.
+pub spec fn is_intact(sealed: [u8], kind: Kind) -> Bool {
+  sealed.size >= 16
+    and sealed[..4] == kind.magic.bytes
+    and sealed.le64(4) is some(body_size)
+    and body_size == sealed.size - 16
+    and sealed.le32(sealed.size - 4) == some(crc.crc32_of(0, sealed[..sealed.size - 4]))
 }
 
-pub spec fn body_of(stream: [u8]) -> [u8] {
-  if stream.size >= 16 { stream[12..stream.size - 4] } else { [] }
+pub spec fn body_of(sealed: [u8]) -> [u8] {
+  if sealed.size >= 16 { sealed[12..sealed.size - 4] } else { [] }
 }
 
-// No part of an intact stream is intact if its end is missing.
-pub proof fn cut_is_noticed(stream: [u8], size: Int, kind: Kind) {
-  require is_intact(stream, kind), 0 <= size < stream.size
-  claim not is_intact(stream[..size], kind)
+// Intact bytes are no longer intact if any of their end is missing.
+pub proof fn cut_is_noticed(sealed: [u8], size: Int, kind: Kind) {
+  require is_intact(sealed, kind), 0 <= size < sealed.size
+  claim not is_intact(sealed[..size], kind)
 }
 
-// Nor is one in which any one byte has been changed.
-pub proof fn changed_byte_is_noticed(stream: [u8], at: Int, byte: u8, kind: Kind) {
-  require is_intact(stream, kind), 0 <= at < stream.size, byte != stream[at]
-  claim not is_intact(stream.with_item_at(at, byte), kind)
+// Nor are they if any one of them has been changed.
+pub proof fn changed_byte_is_noticed(sealed: [u8], at: Int, byte: u8, kind: Kind) {
+  require is_intact(sealed, kind), 0 <= at < sealed.size, byte != sealed[at]
+  claim not is_intact(sealed.with_item_at(at, byte), kind)
 
-  end = stream.size - 4
-  if at < end { crc.crc32_shows_change(0, stream[..end], at, byte) }
+  end = sealed.size - 4
+  if at < end { crc.crc32_shows_change(0, sealed[..end], at, byte) }
 }
