@@ -40,7 +40,8 @@ pub type Refusal = refusal.Refusal
 // The most bits that a pattern can have.
 pub const longest_pattern = pattern.max_size
 
-pub type PatternSize = Int where 1 <= it <= longest_pattern
+// A limit on the size of patterns, from 1 to `longest_pattern`.
+pub type PatternSize = pattern.PatternSize
 
 // Returns a stream that `decompress` turns back into the input. A lower `max_pattern_size` is
 // quicker, and usually saves less.

@@ -8,7 +8,7 @@ import ./bit_string { Bits }
 import ./bit_writer { Writer, max_put }
 import ./digits { is_clean, is_set, low, peek, repeats, stretch, top }
 import ./model { is_state }
-import ./pattern { Width }
+import ./pattern { PatternSize }
 import ./phrases { Part, Phrase }
 import ./survey { Survey }
 import ./trie { Trie }
@@ -48,7 +48,7 @@ pub fn drop_forced(coder: Automaton, surveyed: Survey) -> Bits? {
   kept.finish()
 }
 
-fn drop_by_phrases(coder: Automaton, input: Bits, width: Width, parts: [Part]) -> Bits? {
+fn drop_by_phrases(coder: Automaton, input: Bits, width: PatternSize, parts: [Part]) -> Bits? {
   proved require phrases.cover(parts, input, width) and coder.dictionary.depth <= width
   claim if result is some(kept) {
     model.accepts(coder.dictionary, input.digits())
@@ -111,7 +111,7 @@ fn drop_by_phrases(coder: Automaton, input: Bits, width: Width, parts: [Part]) -
   bit_writer.join(pieces)
 }
 
-fn drop_in_part(coder: Automaton, input: Bits, width: Width, part: Part) -> Bits? {
+fn drop_in_part(coder: Automaton, input: Bits, width: PatternSize, part: Part) -> Bits? {
   require width - 1 <= part.start < part.end <= input.size
   proved require part.is_spelled(input.bytes, width) and coder.dictionary.depth <= width
   claim if result is some(kept) {
@@ -129,7 +129,7 @@ fn drop_in_part(coder: Automaton, input: Bits, width: Width, part: Part) -> Bits
 }
 
 // Follows each different phrase once, and then strings their kept bits together.
-simd fn drop_in_phrases(coder: Automaton, bytes: [u8], width: Width, part: Part) -> Bits? {
+simd fn drop_in_phrases(coder: Automaton, bytes: [u8], width: PatternSize, part: Part) -> Bits? {
   require width - 1 <= part.start < part.end
   proved require part.is_spelled(bytes, width) and coder.dictionary.depth <= width
   claim if result is some(kept) {
@@ -187,7 +187,7 @@ inline fn add_copies(total: Size, size: Size, count: Int) -> Size? {
 
 inline fn drop_in_phrase(
   coder: Automaton,
-  width: Width,
+  width: PatternSize,
   phrase: Phrase,
   edit kept: Writer,
 ) -> u64? {
@@ -221,7 +221,7 @@ inline fn follow_stretch(
   bytes: [u8],
   start: Size,
   end: Size,
-  width: Width,
+  width: PatternSize,
   edit kept: Writer,
 ) -> Cursor? {
   require width - 1 <= start <= end <= 8 * bytes.size

@@ -7,7 +7,7 @@ import ./digits
 pub const max_size = 56
 
 // A limit on the size of patterns.
-pub type Width = Int where 1 <= it <= max_size
+pub type PatternSize = Int where 1 <= it <= max_size
 
 // The pattern's last bit is the lowest bit of `value`, so 0110 has the value 6 and the size 4.
 pub data Pattern { value: u64, size: Int where 0 <= it <= max_size }

@@ -4,7 +4,7 @@
 import ./bit_string { Bits }
 import ./counter { Counter }
 import ./digits { is_set, low, peek, stretch, top }
-import ./pattern { Width }
+import ./pattern { PatternSize }
 
 pub const max_size = 56
 
@@ -80,13 +80,13 @@ pub spec fn cover(parts: [Part], input: Bits, width: Int) -> Bool {
 const min_part_size = 1 << 19
 const max_part_size = 1 << 26
 
-pub fn cut(input: Bits, width: Width) -> List<Part> {
+pub fn cut(input: Bits, width: PatternSize) -> List<Part> {
   claim cover(result, input, width)
 
   cut_into(input, width, input.size.ceil_div(4).clamp(min_part_size, max_part_size))
 }
 
-pub fn cut_into(input: Bits, width: Width, part_size: Size) -> List<Part> {
+pub fn cut_into(input: Bits, width: PatternSize, part_size: Size) -> List<Part> {
   require 0 < part_size <= max_part_size
   claim cover(result, input, width)
 
@@ -112,7 +112,7 @@ pub fn cut_into(input: Bits, width: Width, part_size: Size) -> List<Part> {
   parts
 }
 
-simd fn Part.read(edit self, bytes: [u8], width: Width) {
+simd fn Part.read(edit self, bytes: [u8], width: PatternSize) {
   require width - 1 <= @start <= @end, @sequence.is_empty()
   claim @is_spelled(bytes, width) and @start == old @start and @end == old @end
 
@@ -145,7 +145,7 @@ simd fn Part.read(edit self, bytes: [u8], width: Width) {
   @cuts = proof_only(cuts)
 }
 
-inline fn bits_before(bytes: [u8], at: Size, width: Width) -> u64 {
+inline fn bits_before(bytes: [u8], at: Size, width: PatternSize) -> u64 {
   require at >= width - 1
   claim low(result, width - 1) == stretch(bytes, at - (width - 1), at)
 
@@ -173,7 +173,7 @@ inline fn cuts_in(word: u64) -> u64 {
 }
 
 // Removes the phrase's bits up to its first cut, and returns them as a phrase of their own.
-pub inline fn Phrase.take_piece(edit self, width: Width) -> Phrase {
+pub inline fn Phrase.take_piece(edit self, width: PatternSize) -> Phrase {
   require @size() > 0
   claim @size() < (old self).size()
 
@@ -193,7 +193,7 @@ inline fn Phrase.of(before: u64, ahead: u64, size: Int) -> Phrase {
 }
 
 // Returns the bits that come before the phrase after that one.
-inline fn slide(before: u64, ahead: u64, size: Int, width: Width) -> u64 {
+inline fn slide(before: u64, ahead: u64, size: Int, width: PatternSize) -> u64 {
   require 1 <= size < 64
   claim low(result, width - 1) == (low(before, width - 1) + top(ahead, size))[size..]
 

@@ -13,7 +13,7 @@ part places, tallies
 
 import ./bit_string { Bit, Bits }
 import ./bit_writer
-import ./pattern { Pattern, Width }
+import ./pattern { Pattern, PatternSize }
 import ./phrases
 import ./survey { Survey }
 import ./windows { Tally }
@@ -35,7 +35,7 @@ pub fn find_absent(surveyed: Survey, min_forced_bits: Int) -> List<Candidate> {
 // one input into another, and a pattern's forced bits are added up over them all.
 pub fn find_absent_from_all(
   inputs: [read Bits],
-  width: Width,
+  width: PatternSize,
   min_forced_bits: Int,
 ) -> List<Candidate> {
   require min_forced_bits >= 1

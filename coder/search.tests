@@ -2,7 +2,7 @@ import random
 import ./samples { all_digits, bits_of, cut_up, noise_digits, repeating_digits, wordy_digits }
 
 // This also expects the search by tallies to agree, whichever one the input was given.
-fn found(digits: Str, max_size: Width, min_forced_bits: Int = 1) -> List<(Text, Int)> {
+fn found(digits: Str, max_size: PatternSize, min_forced_bits: Int = 1) -> List<(Text, Int)> {
   input = bits_of(digits)
   surveyed = Survey.of(input, max_size)
   candidates = find_absent(surveyed, min_forced_bits)
@@ -13,7 +13,11 @@ fn found(digits: Str, max_size: Width, min_forced_bits: Int = 1) -> List<(Text, 
 // The plain version, straight from the definition. Each bit is forced by the pattern that its
 // opposite would complete, if that's absent and the pattern without its first bit isn't. A space
 // sets two inputs apart.
-fn plainly_found(digits: Str, max_size: Width, min_forced_bits: Int = 1) -> List<(Text, Int)> {
+fn plainly_found(
+  digits: Str,
+  max_size: PatternSize,
+  min_forced_bits: Int = 1,
+) -> List<(Text, Int)> {
   var forced = Map<Text, Int>()
   for at in 0..digits.size {
     if digits[at] == ' ' { continue }
@@ -55,7 +59,12 @@ test "every short input matches the plain version" {
   }
 }
 
-test "longer inputs match the plain version" (seed: u32, size: u8, max_size: Width, least: u8) {
+test "longer inputs match the plain version" (
+  seed: u32,
+  size: u8,
+  max_size: PatternSize,
+  least: u8,
+) {
   digits = wordy_digits(seed, 2 * Int(size))
   min_forced_bits = 1 + Int(least % 4)
   expect found(digits, max_size, min_forced_bits)
@@ -75,13 +84,17 @@ test "an input with too many contexts is left to the tallies" {
   expect found("{noise}", 56).is_sorted() and found("{noise}"[..3000], 56).is_sorted()
 }
 
-test "the two searches agree on an input that repeats" (seed: u32, max_size: Width, least: u8) {
+test "the two searches agree on an input that repeats" (
+  seed: u32,
+  max_size: PatternSize,
+  least: u8,
+) {
   expect found(repeating_digits(seed), each(max_size, 56), 1 + Int(least % 12)).is_sorted()
 }
 
 test "sharing any of the contexts finds the same patterns" (
   seed: u32,
-  max_size: Width,
+  max_size: PatternSize,
   min_shared: u8,
 ) {
   surveyed = Survey.of(bits_of(wordy_digits(seed, 600)), max_size)
@@ -101,7 +114,11 @@ test "the patterns from both halves of a shared search are kept" {
   expect found(digits, 56, 100).map(pair => pair.0) == ["00000", "11111"]
 }
 
-fn found_in_all(inputs: [Text], max_size: Width, min_forced_bits: Int = 1) -> List<(Text, Int)> {
+fn found_in_all(
+  inputs: [Text],
+  max_size: PatternSize,
+  min_forced_bits: Int = 1,
+) -> List<(Text, Int)> {
   parsed = inputs.map(digits => bits_of(digits))
   candidates = find_absent_from_all(parsed.map(input => input), max_size, min_forced_bits)
   candidates.map(c => ("{c.pattern}", c.forced_bits))
@@ -125,14 +142,18 @@ test "every pair of short inputs matches the plain version" {
   }
 }
 
-test "so do many inputs, on both sides of the limit" (seed: u32, max_size: Width, least: u8) {
+test "so do many inputs, on both sides of the limit" (seed: u32, max_size: PatternSize, least: u8) {
   inputs = cut_up(wordy_digits(seed, 600), seed)
   min_forced_bits = 1 + Int(least % 4)
   expect found_in_all(inputs, max_size, min_forced_bits)
     == plainly_found(inputs.join(" "), max_size, min_forced_bits)
 }
 
-test "copies of an input force that many times its bits" (seed: u32, max_size: Width, count: u8) {
+test "copies of an input force that many times its bits" (
+  seed: u32,
+  max_size: PatternSize,
+  count: u8,
+) {
   digits = wordy_digits(seed, 300)
   copies = 1 + Int(count)
   expect found_in_all(List.filled(copies, digits), max_size)

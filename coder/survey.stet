@@ -2,7 +2,7 @@
 
 import ./bit_string { Bits }
 import ./digits { repeats }
-import ./pattern { Width }
+import ./pattern { PatternSize }
 import ./period
 import ./phrases { Part }
 
@@ -15,7 +15,7 @@ pub type Layout =
   | phrased(List<Part>)
 
 // `width` is the most bits that a pattern may have.
-pub data Survey { input: read Bits, width: Width, layout: Layout }
+pub data Survey { input: read Bits, width: PatternSize, layout: Layout }
 
 // Whether the input really is as the layout says. The search and the encoder both trust that.
 pub spec fn Survey.is_true(self) -> Bool {
@@ -27,7 +27,7 @@ pub spec fn Survey.is_true(self) -> Bool {
   }
 }
 
-pub fn Survey.of(input: Bits, width: Width) -> Survey {
+pub fn Survey.of(input: Bits, width: PatternSize) -> Survey {
   claim result.is_true() and result.input == input and result.width == width
 
   layout: Layout = if period.find(input.bytes, input.size) is some(length) {

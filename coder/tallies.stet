@@ -16,7 +16,7 @@ type Head {
   ones: u64,    // The places that hold a 1.
 }
 
-fn Head.of(input: Bits, width: Width) -> Head {
+fn Head.of(input: Bits, width: PatternSize) -> Head {
   count = min(width - 1, input.size)
   var ones: u64 = 0
   for at in 0..count { ones |= u64(input.bit(at)) << at }
@@ -28,7 +28,7 @@ fn Head.of(input: Bits, width: Width) -> Head {
 // for a context doesn't grow with the number of inputs.
 type Context { bits: Pattern, heads: List<Head>, tallied: Followers }
 
-type Search { max_size: Width, min_forced_bits: Int, found: List<Candidate> = [] }
+type Search { max_size: PatternSize, min_forced_bits: Int, found: List<Candidate> = [] }
 
 // A context with this many tallies has its halves searched on different cores.
 const min_shared_tallies = 1 << 17

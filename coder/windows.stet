@@ -6,7 +6,7 @@
 import parallel
 import ./bit_string { Bit }
 import ./counter { Counted, Counter }
-import ./pattern { Width }
+import ./pattern { PatternSize }
 import ./phrases { Part, Phrase }
 
 // A window, and a number of places where it occurs. To fit in the word's lowest byte, that number
@@ -31,7 +31,7 @@ const max_groups = 32
 
 // Returns tallies that count each window that ends in the parts once. Equal windows may be spread
 // over several tallies.
-pub fn tally(parts: [Part], width: Width, batch_size: Size = 1 << 12) -> List<Tally> {
+pub fn tally(parts: [Part], width: PatternSize, batch_size: Size = 1 << 12) -> List<Tally> {
   require batch_size > 0
 
   groups = parts.chunks(max(parts.size.ceil_div(max_groups), 1)).list()
@@ -55,7 +55,7 @@ pub fn tally(parts: [Part], width: Width, batch_size: Size = 1 << 12) -> List<Ta
 }
 
 // Phrases that differ still share most of their pieces.
-simd fn count_pieces(parts: [Part], width: Width) -> Counter<Phrase> {
+simd fn count_pieces(parts: [Part], width: PatternSize) -> Counter<Phrase> {
   claim terminates
 
   phrase_count = parts.sum(part => part.phrases.entries.size)
@@ -75,7 +75,7 @@ simd fn count_pieces(parts: [Part], width: Width) -> Counter<Phrase> {
   pieces
 }
 
-simd fn tally_pieces(pieces: [Counted<Phrase>], width: Width) -> List<Tally> {
+simd fn tally_pieces(pieces: [Counted<Phrase>], width: PatternSize) -> List<Tally> {
   var windows = Counter<u64>.new(pieces.sum(piece => piece.key.size()), 0)
   mask = (u64(1) << width) - 1
   for Counted { key: piece, count } in pieces {

@@ -1,6 +1,6 @@
 import ./samples { bits_of, noise_digits, wordy_digits }
 
-fn totals(digits: Str, width: Width, part_size: Size = 1 << 20) -> Map<Text, Int> {
+fn totals(digits: Str, width: PatternSize, part_size: Size = 1 << 20) -> Map<Text, Int> {
   var counts = Map<Text, Int>()
   for counted in tally(phrases.cut_into(bits_of(digits), width, part_size), width, batch_size: 50) {
     counts.get_or_insert(Int(counted.window()).to_radix(2, width), 0) += counted.count()
@@ -20,7 +20,7 @@ test "a count that fills its byte carries on in another tally" {
   expect totals(digit.repeat(size + 55), 56) == Map.of_pairs([(digit.repeat(56), size)])
 }
 
-test "each window is counted once" (seed: u32, size: u8, width: Width) {
+test "each window is counted once" (seed: u32, size: u8, width: PatternSize) {
   digits = wordy_digits(seed, 4 * Int(size))
   var expected = Map<Text, Int>()
   for end in width..=digits.size { expected.increment(digits[end - width..end]) }
