@@ -32,7 +32,7 @@ pub const memory = pattern.max_size
 pub type State = Size
 
 // Returns how many bits the state's step keeps.
-pub inline fn kept_bits(state: State) -> Bit { 1 - state % 2 }
+pub inline fn kept_count(state: State) -> Bit { 1 - state % 2 }
 
 // The run and its size share a word, so that finding a step takes a shift and not a multiplication.
 pub type Step { word: u64 = 0, pub readonly next: State = 0 }
@@ -289,7 +289,7 @@ inline fn list_places(
   claim count <= 2 * node + 2 and lists_places(dictionary, places, count, node + 1)
 
   (places[count + 1], places[count]) = (state, state | 1)
-  count += (1 + kept_bits(state)) * Int(can_be_reached)
+  count += (1 + kept_count(state)) * Int(can_be_reached)
   prove state | 1 == 2 * node + 1
 }
 
@@ -356,7 +356,7 @@ inline fn join_runs(dictionary: Trie, edit steps: [Step], edit places: [Size]) -
     first = steps[place]
     prove is_state(dictionary, first.next)
     second = steps[first.next]
-    if kept_bits(first.next) == 1 or first.run_size() + second.run_size() > max_run { continue }
+    if kept_count(first.next) == 1 or first.run_size() + second.run_size() > max_run { continue }
     joined = first.followed_by(second)
     proof two_steps_are_one(dictionary, place, first, second, joined)
     steps[place] = joined

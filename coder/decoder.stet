@@ -2,7 +2,7 @@
 
 part proofs/decoder
 
-import ./automaton { Automaton, State, kept_bits, max_run }
+import ./automaton { Automaton, State, kept_count, max_run }
 import ./bit_string { Bits }
 import ./bit_writer { Clip, Writer, max_clip }
 import ./digits { peek, repeats, stretch }
@@ -347,7 +347,7 @@ simd fn follow(
 
       spec (here, so_far) = (Cursor { state, at }, output.written())
       step = coder.step(state, Int(ahead >> 63))
-      if kept_bits(state) == 1 {
+      if kept_count(state) == 1 {
         if at >= stop { break }
         proof digits.shifted_left(ahead, 1)
         (at, ahead) = (at + 1, ahead <<% 1)

@@ -7,7 +7,7 @@ fn plainly_restored(coder: Automaton, kept: [u8], start: Size, size: Size) -> (B
   var output = Writer.new(0), state = coder.start, at = start
   while output.size < size {
     step = coder.steps[state | Int(bits.peek_at(kept, at) >> 63)]
-    at += kept_bits(state)
+    at += kept_count(state)
     if at > 8 * kept.size { return none }
     output.put(step.run(), step.run_size())
     state = step.next

@@ -3,7 +3,7 @@
 part proofs/encoder
 
 import parallel
-import ./automaton { Automaton, State, Step, kept_bits, max_run }
+import ./automaton { Automaton, State, Step, kept_count, max_run }
 import ./bit_string { Bits }
 import ./bit_writer { Writer, max_put }
 import ./digits { is_clean, is_set, low, peek, repeats, stretch, top }
@@ -62,19 +62,19 @@ fn drop_by_phrases(coder: Automaton, input: Bits, width: PatternSize, parts: [Pa
 
   spec (context, head) = (stretch(input.bytes, 0, end), kept.written())
   prove head == model.encoded(coder.dictionary, context)
-  var pieces: List<Bits> = [kept.finish()]
+  var outputs: List<Bits> = [kept.finish()]
   spec var rest: [Bool] = []
-  for at, piece in take parallel.map(parts, part => drop_in_part(coder, input, width, part)) {
-    invariant pieces.flat_map(each => each.digits()) == head + rest
+  for at, output in take parallel.map(parts, part => drop_in_part(coder, input, width, part)) {
+    invariant outputs.flat_map(each => each.digits()) == head + rest
     invariant if at == 0 {
       rest == []
     } else {
       keeps_between(coder.dictionary, input.bytes, width, width - 1, parts[at - 1].end, rest)
     }
 
-    more = try piece
+    more = try output
     proof {
-      // The piece is this part's, and it carries on from those before it.
+      // These kept bits are this part's, and they carry on from those before them.
       prove keeps_between(
         coder.dictionary,
         input.bytes,
@@ -85,7 +85,7 @@ fn drop_by_phrases(coder: Automaton, input: Bits, width: PatternSize, parts: [Pa
       )
       if at == 0 { prove rest + more.digits() == more.digits() }
       if at > 0 {
-        pieces_join(
+        kept_stretches_join(
           coder.dictionary,
           input.bytes,
           width,
@@ -99,16 +99,16 @@ fn drop_by_phrases(coder: Automaton, input: Bits, width: PatternSize, parts: [Pa
     }
 
     spec rest = rest + more.digits()
-    pieces.push(more)
+    outputs.push(more)
   }
 
-  // The first part's context is all the input before it, so the pieces make up the whole.
+  // The first part's context is all the input before it, so the outputs make up the whole.
   proof if parts.size > 0 {
     unfold keeps(coder.dictionary, context, stretch(input.bytes, width - 1, input.size), rest)
     digits.stretches_join(input.bytes, 0, width - 1, input.size)
   }
 
-  bit_writer.join(pieces)
+  bit_writer.join(outputs)
 }
 
 fn drop_in_part(coder: Automaton, input: Bits, width: PatternSize, part: Part) -> Bits? {
@@ -162,7 +162,7 @@ simd fn drop_in_phrases(coder: Automaton, bytes: [u8], width: PatternSize, part:
       prove phrase.spans(bytes, width, start, end)
         and is_code(coder.dictionary, width, phrase, codes[number])
       if at > 0 {
-        pieces_join(
+        kept_stretches_join(
           coder.dictionary,
           bytes,
           width,
@@ -362,7 +362,7 @@ simd fn follow(
         digits.shifted_left(ahead, step.run_size())
       }
 
-      if kept_bits(here.state) == 1 { gathered = 2 * gathered + bit }
+      if kept_count(here.state) == 1 { gathered = 2 * gathered + bit }
 
       // Taking the next bit from this word means that the next lookup needn't wait for a load.
       bit = first_bit(ahead <<% step.run_size())

@@ -172,15 +172,16 @@ inline fn cuts_in(word: u64) -> u64 {
   falls & (falls >> 2)
 }
 
-// Removes the phrase's bits up to its first cut, and returns them as a phrase of their own.
-pub inline fn Phrase.take_piece(edit self, width: PatternSize) -> Phrase {
+// Removes the phrase's first fragment, which is its bits up to the first cut, and returns that as a
+// phrase of its own.
+pub inline fn Phrase.take_fragment(edit self, width: PatternSize) -> Phrase {
   require @size() > 0
   claim @size() < (old self).size()
 
   size = min(cuts_in(@marked).leading_zeros() + 1, @size())
-  piece = Phrase.of(@before, @marked, size)
+  fragment = Phrase.of(@before, @marked, size)
   (@before, @marked) = (slide(@before, @marked, size, width), @marked <<% size)
-  piece
+  fragment
 }
 
 // Returns the phrase that has the first `size` bits of `ahead`.

@@ -35,18 +35,20 @@ pub fn tally(parts: [Part], width: PatternSize, batch_size: Size = 1 << 12) -> L
   require batch_size > 0
 
   groups = parts.chunks(max(parts.size.ceil_div(max_groups), 1)).list()
-  var counters = parallel.map(groups, group => count_pieces(group, width))
-  var pieces = counters.pop() else return []
+  var counters = parallel.map(groups, group => count_fragments(group, width))
+  var fragments = counters.pop() else return []
   for other in take counters {
-    for entry in other.entries { _ = pieces.add(entry.key, entry.key.digest(), entry.count) }
+    for entry in other.entries {
+      _ = fragments.add(entry.key, entry.key.digest(), entry.count)
+    }
   }
 
   // One table for all the windows of a noisy input would mostly be waiting for memory. Taking just
   // a few batches at a time avoids holding all the tallies twice.
   var tallies = List<Tally>()
-  batches = pieces.entries.chunks(batch_size).list()
+  batches = fragments.entries.chunks(batch_size).list()
   for group in batches.chunks(16) {
-    for more in take parallel.map(group, batch => tally_pieces(batch, width)) {
+    for more in take parallel.map(group, batch => tally_fragments(batch, width)) {
       tallies.append(more)
     }
   }
@@ -54,33 +56,33 @@ pub fn tally(parts: [Part], width: PatternSize, batch_size: Size = 1 << 12) -> L
   tallies
 }
 
-// Phrases that differ still share most of their pieces.
-simd fn count_pieces(parts: [Part], width: PatternSize) -> Counter<Phrase> {
+// Phrases that differ still share most of their fragments.
+simd fn count_fragments(parts: [Part], width: PatternSize) -> Counter<Phrase> {
   claim terminates
 
   phrase_count = parts.sum(part => part.phrases.entries.size)
-  var pieces = Counter<Phrase>.new(min(phrase_count, 100_000), Phrase {})
+  var fragments = Counter<Phrase>.new(min(phrase_count, 100_000), Phrase {})
   for part in parts {
     for entry in part.phrases.entries {
       var rest = copy entry.key
       while rest.size() > 0 {
         decreases rest.size()
 
-        piece = rest.take_piece(width)
-        _ = pieces.add(piece, piece.digest(), entry.count)
+        fragment = rest.take_fragment(width)
+        _ = fragments.add(fragment, fragment.digest(), entry.count)
       }
     }
   }
 
-  pieces
+  fragments
 }
 
-simd fn tally_pieces(pieces: [Counted<Phrase>], width: PatternSize) -> List<Tally> {
-  var windows = Counter<u64>.new(pieces.sum(piece => piece.key.size()), 0)
+simd fn tally_fragments(fragments: [Counted<Phrase>], width: PatternSize) -> List<Tally> {
+  var windows = Counter<u64>.new(fragments.sum(fragment => fragment.key.size()), 0)
   mask = (u64(1) << width) - 1
-  for Counted { key: piece, count } in pieces {
-    var window = piece.before, rest = piece.marked
-    for _ in 0..piece.size() {
+  for Counted { key: fragment, count } in fragments {
+    var window = fragment.before, rest = fragment.marked
+    for _ in 0..fragment.size() {
       (window, rest) = (((window <<% 1) | (rest >> 63)) & mask, rest <<% 1)
       _ = windows.add(window, window, count)
     }

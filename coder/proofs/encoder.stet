@@ -1,4 +1,4 @@
-// What the encoder's cursors and pieces stand for, in the plain encoder's terms.
+// What the encoder's cursors and kept bits stand for, in the plain encoder's terms.
 
 part of encoder
 
@@ -198,8 +198,8 @@ spec fn keeps_between(
     )
 }
 
-// Pieces that are coded apart can be joined, as no pattern is longer than a context and one bit.
-proof fn pieces_join(
+// Stretches that are coded apart can be joined, as no pattern is longer than a context and one bit.
+proof fn kept_stretches_join(
   dictionary: Trie,
   bytes: [u8],
   width: Int,
