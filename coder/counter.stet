@@ -54,9 +54,3 @@ pub inline fn Counter.add(edit self, key: K, digest: u64, count: Int) -> u32 {
   @entries[number].count += count
   number
 }
-
-pub fn Counter.clear(edit self) {
-  @slots.fill(0)
-  @entries.truncate(1)
-  @entries[0].count = 0
-}

@@ -8,7 +8,4 @@ test "nothing is lost when keys lose their slots" (keys: List<u8>) {
 
   for entry in counter.entries { totals[entry.key] += entry.count }
   expect totals == expected
-
-  counter.clear()
-  expect counter.entries.all(entry => entry.count == 0)
 }
