@@ -26,9 +26,8 @@ pub data Candidate { pattern: Pattern, forced_bits: Int }
 pub fn find_absent(surveyed: Survey, min_forced_bits: Int) -> List<Candidate> {
   require min_forced_bits >= 1
 
-  in_order(
-    find_by_places(surveyed, min_forced_bits) else find_by_tallies(surveyed, min_forced_bits)
-  )
+  if find_by_places(surveyed, min_forced_bits) is some(found) { return in_order(found) }
+  in_order(find_by_tallies([surveyed.input], tallies_of(surveyed), surveyed.width, min_forced_bits))
 }
 
 // Does the same for the patterns that are absent from all of several inputs. No context runs from
@@ -40,13 +39,8 @@ pub fn find_absent_from_all(
 ) -> List<Candidate> {
   require min_forced_bits >= 1
 
-  heads = inputs.map(input => Head.of(input, width))
   tallies = windows.tally(inputs.flat_map(input => phrases.cut(input, width)), width)
-
-  // Each context that waits for a core has its own list of the heads, and a head is as large as two
-  // tallies. So very many inputs get fewer and larger shares, though still at least eight.
-  min_shared = max(min_shared_tallies, min(4 * heads.size, tallies.size / 8))
-  in_order(Search { max_size: width, min_forced_bits }.run(heads, tallies, min_shared))
+  in_order(find_by_tallies(inputs, tallies, width, min_forced_bits))
 }
 
 // A short list is sorted by counting the keys below each, which vectors do without a branch.

@@ -1,12 +1,21 @@
 import random
 import ./samples { all_digits, bits_of, cut_up, noise_digits, repeating_digits, wordy_digits }
 
+fn found_by_tallies(
+  surveyed: Survey,
+  min_forced_bits: Int,
+  min_shared: Size? = none,
+) -> List<Candidate> {
+  tallies = tallies_of(surveyed)
+  in_order(find_by_tallies([surveyed.input], tallies, surveyed.width, min_forced_bits, min_shared))
+}
+
 // This also expects the search by tallies to agree, whichever one the input was given.
 fn found(digits: Str, max_size: PatternSize, min_forced_bits: Int = 1) -> List<(Text, Int)> {
   input = bits_of(digits)
   surveyed = Survey.of(input, max_size)
   candidates = find_absent(surveyed, min_forced_bits)
-  expect candidates == in_order(find_by_tallies(surveyed, min_forced_bits))
+  expect candidates == found_by_tallies(surveyed, min_forced_bits)
   candidates.map(c => ("{c.pattern}", c.forced_bits))
 }
 
@@ -98,7 +107,7 @@ test "sharing any of the contexts finds the same patterns" (
   min_shared: u8,
 ) {
   surveyed = Survey.of(bits_of(wordy_digits(seed, 600)), max_size)
-  expect in_order(find_by_tallies(surveyed, 1, min_shared % 40)) == find_absent(surveyed, 1)
+  expect found_by_tallies(surveyed, 1, Size(min_shared % 40)) == find_absent(surveyed, 1)
 }
 
 test "the patterns from both halves of a shared search are kept" {

@@ -30,81 +30,111 @@ type Context { bits: Pattern, heads: List<Head>, tallied: Followers }
 
 type Search { max_size: PatternSize, min_forced_bits: Int, found: List<Candidate> = [] }
 
-// A context with this many tallies has its halves searched on different cores.
+fn tallies_of(surveyed: Survey) -> List<Tally> {
+  width = surveyed.width
+  match surveyed.layout {
+    :phrased(parts) => windows.tally(parts, width)
+    :short | :repeating(_) => windows.tally(phrases.cut(surveyed.input, width), width)
+  }
+}
+
+// `tallies` has the windows of all the inputs. A test can pass `min_shared` to share the search of
+// a small input among the cores.
+fn find_by_tallies(
+  inputs: [read Bits],
+  take tallies: List<Tally>,
+  width: PatternSize,
+  min_forced_bits: Int,
+  min_shared: Size? = none,
+) -> List<Candidate> {
+  heads = inputs.map(input => Head.of(input, width))
+  root = Context { bits: pattern.empty, heads, tallied: followers_of(tallies) }
+  search = Search { max_size: width, min_forced_bits }
+  search.explore_in_rounds(
+    root,
+    edit tallies,
+    min_shared else min_shared_for(inputs.size, tallies.size),
+  )
+}
+
 const min_shared_tallies = 1 << 17
 
-fn find_by_tallies(
-  surveyed: Survey,
-  min_forced_bits: Int,
-  min_shared: Size = min_shared_tallies,
-) -> List<Candidate> {
-  input = surveyed.input
-  max_size = surveyed.width
-  tallies = match surveyed.layout {
-    :phrased(parts) => windows.tally(parts, max_size)
-    :short | :repeating(_) => windows.tally(phrases.cut(input, max_size), max_size)
+// Returns how many tallies a context needs for its halves to be searched on different cores.
+//
+// Each context that waits for a core has its own list of the heads, and a head is as large as two
+// tallies. So very many inputs get fewer and larger shares, though still at least eight.
+fn min_shared_for(input_count: Size, tally_count: Size) -> Size {
+  max(min_shared_tallies, min(4 * input_count, tally_count / 8))
+}
+
+// One core's work, which is the next `size` tallies and their context. That's none if the search
+// has finished with them.
+type Share { context: Context?, size: Size }
+
+fn Share.is_large(self, min_shared: Size) -> Bool { @context is not none and @size >= min_shared }
+
+// The shares lie end to end. Returns where each one's tallies start, and then where the last end.
+fn bounds_of(shares: [Share]) -> List<Int> {
+  var bounds: List<Int> = [0], end = 0
+  for share in shares {
+    end += share.size
+    bounds.push(end)
   }
 
-  Search { max_size, min_forced_bits }.run([Head.of(input, max_size)], tallies, min_shared)
+  bounds
 }
 
-fn Search.run(
+// Shares the search among the cores. Each round divides every share that's large. When there are
+// none, a last round explores them all, at about the same cost for each tally.
+fn Search.explore_in_rounds(
   self,
-  take heads: List<Head>,
-  take tallies: List<Tally>,
-  min_shared: Size,
-) -> List<Candidate> {
-  root = Context { bits: pattern.empty, heads, tallied: followers_of(tallies) }
-  @explore_in_rounds(root, edit tallies, min_shared)
-}
-
-// Shares the search among the cores. Each round splits every context that has `min_shared` tallies.
-// When there are none, a last round explores the others, at about the same cost for each tally.
-simd fn Search.explore_in_rounds(
-  self,
-  root: Context,
+  take root: Context,
   edit tallies: [Tally],
   min_shared: Size,
 ) -> List<Candidate> {
-  // The tallies between each two bounds belong to one context, or to none if that's finished.
-  var contexts: List<Context?> = [root], bounds: List<Int> = [0, tallies.size]
-  var found = List<Candidate>()
+  var shares: List<Share> = [Share { context: root, size: tallies.size }], found = List<Candidate>()
   for _ in 0..@max_size {
-    outcomes = parallel.map_parts(edit tallies, bounds, (part, edit own) => {
-      var search = copy self, halves: Halves? = none
-      if own.size >= min_shared and contexts[part] is some(context) {
-        halves = search.split(context, edit own)
-      }
-
-      (search.found, halves)
+    if not shares.any(share => share.is_large(min_shared)) { break }
+    outcomes = parallel.map_parts(edit tallies, bounds_of(shares), (at, edit own) => {
+      var search = copy self
+      divided = search.divide(shares[at], edit own, min_shared)
+      (search.found, divided)
     })
 
-    var next_contexts = List<Context?>(), next_bounds: List<Int> = [0]
-    for part, (more, halves) in take outcomes {
+    shares.clear()
+    for (more, divided) in take outcomes {
       found.append(more)
-      if halves is some(both) {
-        next_contexts.push(both.with_zero)
-        next_bounds.push(bounds[part] + both.middle)
-      }
-
-      is_waiting = bounds[part + 1] - bounds[part] < min_shared
-      next_contexts.push(if is_waiting { contexts[part] } else { halves?.with_one })
-      next_bounds.push(bounds[part + 1])
+      shares.append(divided)
     }
-
-    is_last = next_bounds.size == bounds.size
-    (contexts, bounds) = (next_contexts, next_bounds)
-    if is_last { break }
   }
 
-  rest = parallel.map_parts(edit tallies, bounds, (part, edit own) => {
+  rest = parallel.map_parts(edit tallies, bounds_of(shares), (at, edit own) => {
     var search = copy self
-    if contexts[part] is some(context) { search.explore(context, edit own) }
+    if shares[at].context is some(context) { search.explore(context, edit own) }
     search.found
   })
 
   for more in take rest { found.append(more) }
   found
+}
+
+// Returns the shares that take this one's place in the next round. A small one just waits.
+simd fn Search.divide(
+  edit self,
+  share: Share,
+  edit tallies: [Tally],
+  min_shared: Size,
+) -> List<Share> {
+  if not share.is_large(min_shared) { return [share] }
+  if share.context is some(context) and @split(context, edit tallies) is some(halves) {
+    Halves { with_zero, with_one, middle } = take halves
+    return [
+      Share { context: with_zero, size: middle },
+      Share { context: with_one, size: share.size - middle },
+    ]
+  }
+
+  [Share { context: none, size: share.size }]
 }
 
 // Finds the patterns that end in this context and one more bit. `tallies` has the context's
