@@ -19,7 +19,7 @@ part proofs/albums
 
 import parallel
 import ./coder/automaton { Automaton }
-import ./coder/encoder
+import ./coder/codebook { Codebook }
 import ./coder/entries { Entry }
 import ./coder/envelope
 import ./coder/format
@@ -90,13 +90,10 @@ fn assemble(pieces: [Piece], candidates: [Candidate], max_pattern_size: PatternS
   }
 
   total = pieces.sum(piece => piece.bits.size)
-  dictionary = Trie.of(pruning.prune(candidates))
-  if dictionary.depth > max_pattern_size { panic("the search found a pattern that's too long") }
-  coder = Automaton.of(dictionary) else panic("the search found patterns that conflict")
-  kept = parallel.map(pieces, piece => kept_bits(coder, piece.bits, max_pattern_size))
-  if dictionary.stored.size + kept.sum(bits => bits.size) > trie.bits_per_node + total {
-    panic("the patterns cost more than they save")
-  }
+  book = Codebook.choose(candidates, max_pattern_size)
+  dictionary = book.dictionary
+  kept = parallel.map(pieces, piece => book.encode(Survey.of(piece.bits, max_pattern_size)))
+  book.check_cost(kept.sum(bits => bits.size), total)
 
   var listed = List<Entry>()
   for at, piece in pieces {
@@ -142,19 +139,9 @@ fn check_name(name: Str, position: Size, is_repeated: Bool) fails BadName {
   if is_repeated { fail BadName { fault: :repeated, position } }
 }
 
-fn kept_bits(coder: Automaton, input: Bits, width: PatternSize) -> Bits {
-  proved require coder.dictionary.depth <= width
-  claim format.codes(result.bytes, 0, coder.dictionary, input)
-  claim result.size == kept_size(coder.dictionary, input)
-
-  encoder.drop_forced(coder, Survey.of(input, width))
-    else panic("the search found a pattern that occurs")
-}
-
 // An open album. It has its own copy of what it needs, and nothing that reads it can change it.
 // `total` is how many bits its pieces have in all.
-pub type Album { dictionary: Trie, coder: Automaton, pieces: Map<Text, Coded>, total: Size }
-  claim @coder.dictionary == @dictionary
+pub type Album { book: Codebook, pieces: Map<Text, Coded>, total: Size }
 
 type Coded { size: Size, kept: List<u8> }
 
@@ -174,7 +161,7 @@ pub fn open(stored: [u8], max_bits: Size = lace.default_max_bits) -> Album fails
     if stands_for(stored, dictionary, listed, pieces) {
       if total_bits(pieces) <= max_bits {
         succeeds
-          and result.dictionary == dictionary
+          and result.book.dictionary == dictionary
           and result.holds(pieces)
           and result.total == total_bits(pieces)
       } else {
@@ -189,16 +176,16 @@ pub fn open(stored: [u8], max_bits: Size = lace.default_max_bits) -> Album fails
 
   // Without these, an album of a few bits could fill the memory with its kept bits or its tables.
   if listed.any(entry => entry.kept.size > entry.size.ceil_div(8)) { fail :malformed }
-  if trie_bytes.size > (trie.bits_per_node + total).ceil_div(8) { fail :malformed }
+  if not codebook.is_within_budget(trie_bytes, total) { fail :malformed }
 
-  dictionary = lace.read_trie(trie_bytes)
+  dictionary = codebook.read_trie(trie_bytes)
   if dictionary.stored.bytes != trie_bytes { fail :malformed }
-  coder = Automaton.of(dictionary) else fail :malformed
+  book = Codebook.of(dictionary) else fail :malformed
 
   // A repeated name would leave the map with fewer pieces than were listed.
   pieces = Map.of(listed, entry => (Text(entry.name), Coded { size: entry.size, kept: entry.kept }))
   if pieces.size < listed.size or pieces.has("") { fail :malformed }
-  Album { dictionary, coder, pieces, total }
+  Album { book, pieces, total }
 }
 
 // Returns none if the total is too large to be a size.
@@ -233,14 +220,14 @@ pub fn Album.contents(self) -> List<Listing> {
 pub fn Album.absent_patterns(self) -> List<Pattern> {
   claim never panics
   claim terminates
-  claim every listed in result { @dictionary.lists(listed.digits()) }
+  claim every listed in result { @book.dictionary.lists(listed.digits()) }
   claim every word: [Bool] {
-    if @dictionary.lists(word) {
+    if @book.dictionary.lists(word) {
       any listed in result { listed.digits() == word }
     }
   }
 
-  @dictionary.patterns()
+  @book.dictionary.patterns()
 }
 
 // Decodes one piece. Returns none if no piece has this name, and fails if the piece is malformed.
@@ -256,7 +243,7 @@ pub fn Album.piece(self, name: Str) -> Bits? fails Refusal {
   claim terminates
 
   coded = try @pieces.get(name)
-  bits = lace.restore(@coder, coded.kept, 0, coded.size) else fail :malformed
+  bits = @book.restore(coded.kept, 0, coded.size) else fail :malformed
   bits
 }
 
@@ -310,8 +297,8 @@ pub fn add(
   total = Size.of(album.total + piece.bits.size) else fail Refusal.malformed
   if total > max_bits { fail Refusal.too_large(total) }
 
-  if 0 < album.dictionary.depth <= max_pattern_size
-      and encoder.drop_forced(album.coder, Survey.of(piece.bits, max_pattern_size)) is some(kept) {
+  if 0 < album.book.dictionary.depth <= max_pattern_size
+      and album.book.try_encode(Survey.of(piece.bits, max_pattern_size)) is some(kept) {
     return album.followed_by(Entry { name: piece.name, size: piece.bits.size, kept: kept.bytes })
   }
 
@@ -324,12 +311,12 @@ pub fn add(
 fn Album.followed_by(self, entry: Entry) -> List<u8> {
   claim every pieces: [Piece], piece: Piece {
     if @holds(pieces)
-        and is_entry_of(entry, @dictionary, piece)
+        and is_entry_of(entry, @book.dictionary, piece)
         and has_good_names(pieces + [piece])
-        and pays(@dictionary, pieces)
+        and pays(@book.dictionary, pieces)
         and total_bits(pieces + [piece]) <= 1 << 56 {
-      is_album_of(result, pieces + [piece], @dictionary.depth)
-        and has_patterns(result, @dictionary, pieces + [piece])
+      is_album_of(result, pieces + [piece], @book.dictionary.depth)
+        and has_patterns(result, @book.dictionary, pieces + [piece])
     }
   }
 
@@ -339,7 +326,7 @@ fn Album.followed_by(self, entry: Entry) -> List<u8> {
   }
 
   listed.push(entry)
-  envelope.seal(entries.write(listed, @dictionary.stored.bytes), :album)
+  envelope.seal(entries.write(listed, @book.dictionary.stored.bytes), :album)
 }
 
 // This takes the album, so that its tables are freed before those of the next one are built.
@@ -350,7 +337,7 @@ fn Album.unpack(take self) -> List<Piece> fails Refusal {
 
   var pieces = List<Piece>()
   for name, coded in @pieces {
-    bits = lace.restore(@coder, coded.kept, 0, coded.size) else fail :malformed
+    bits = @book.restore(coded.kept, 0, coded.size) else fail :malformed
     pieces.push(Piece { name, bits })
   }
 

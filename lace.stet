@@ -18,12 +18,9 @@ import leb128
 import ./coder/automaton { Automaton }
 import ./coder/bit_string
 import ./coder/bit_writer
-import ./coder/decoder
-import ./coder/digits { is_set, peek }
-import ./coder/encoder
+import ./coder/codebook { Codebook }
 import ./coder/envelope
 import ./coder/format { opens, stands_for }
-import ./coder/model
 import ./coder/pattern
 import ./coder/pruning
 import ./coder/refusal
@@ -54,19 +51,15 @@ pub fn compress(input: Bits, max_pattern_size: PatternSize = longest_pattern) ->
 
   surveyed = Survey.of(input, max_pattern_size)
   candidates = search.find_absent(surveyed, pruning.min_forced_bits(input.size))
-  dictionary = Trie.of(pruning.prune(candidates))
-  if dictionary.depth > max_pattern_size { panic("the search found a pattern that's too long") }
-  coder = Automaton.of(dictionary) else panic("the search found patterns that conflict")
-  kept = encoder.drop_forced(coder, surveyed) else panic("the search found a pattern that occurs")
-  if dictionary.stored.size + kept.size > trie.bits_per_node + input.size {
-    panic("the patterns cost more than they save")
-  }
+  book = Codebook.choose(candidates, max_pattern_size)
+  kept = book.encode(surveyed)
+  book.check_cost(kept.size, input.size)
 
   var size_bytes = List<u8>()
   leb128.put(edit size_bytes, u64(input.size))
   header = Bits.of_bytes(size_bytes)
-  spec (stated, listed) = (header, dictionary)
-  body = bit_writer.join([header, dictionary.stored, kept])
+  spec (stated, listed) = (header, book.dictionary)
+  body = bit_writer.join([header, book.dictionary.stored, kept])
   stream = envelope.seal(body.bytes, :stream)
   proof format.is_written(stream, body, stated, listed, input)
   stream
@@ -101,58 +94,10 @@ pub fn decompress(stream: [u8], max_bits: Size = default_max_bits) -> Bits fails
 
   body = read_body(stream)
   if body.input_size > max_bits { fail :too_large(body.input_size) }
-  dictionary = read_trie(body.bytes)
-  coder = Automaton.of(dictionary) else fail :malformed
-  input = restore(coder, body.bytes, dictionary.stored.size, body.input_size) else fail :malformed
+  book = Codebook.of(codebook.read_trie(body.bytes)) else fail :malformed
+  input =
+    book.restore(body.bytes, book.dictionary.stored.size, body.input_size) else fail :malformed
   input
-}
-
-// Returns the `size` bits whose kept bits fill the bytes from the bit `start` on, if there are any.
-internal fn restore(coder: Automaton, bytes: [u8], start: Size, size: Size) -> Bits? {
-  require start <= 8 * bytes.size
-  claim if result is some(input) {
-    input.size == size and format.codes(bytes, start, coder.dictionary, input)
-  }
-
-  claim every input: Bits {
-    if input.size == size and format.codes(bytes, start, coder.dictionary, input) {
-      result == some(input)
-    }
-  }
-
-  spec plain = model.restored(coder.dictionary, digits.stretch(bytes, start, 8 * bytes.size), size)
-  prove every input: Bits {
-    if input.size == size and format.codes(bytes, start, coder.dictionary, input) {
-      input.digits() == plain
-    }
-  } by {
-    format.is_restored(bytes, start, coder.dictionary, input)
-  }
-
-  (restored, end) = try decoder.restore_forced(coder, bytes, start, size)
-  prove every input: Bits {
-    if input.digits() == plain { input == restored }
-  } by {
-    bit_string.equal_by_digits(input, restored)
-  }
-
-  // Bits that are left over mean that the size is wrong, and that some of the input would be lost.
-  if is_padding(bytes, end) { restored } else { none }
-}
-
-fn is_padding(bytes: [u8], start: Size) -> Bool {
-  require start <= 8 * bytes.size
-  claim result
-    == (bytes.size == (start + 7) / 8
-      and every at in start..8 * bytes.size { not is_set(bytes, at) })
-
-  if start.ceil_div(8) < bytes.size { return false }
-  rest = bit_writer.top_bits(peek(bytes, start), 8 * bytes.size - start)
-  prove if rest != 0 {
-    has_bit(rest, 63 - rest.leading_zeros()) and is_set(bytes, start + rest.leading_zeros())
-  }
-
-  rest == 0
 }
 
 // Returns the patterns that a stream lists as absent from its input, shortest first. It tests the
@@ -174,7 +119,7 @@ pub fn absent_patterns(stream: [u8]) -> List<Pattern> fails Refusal {
     }
   }
 
-  read_trie(read_body(stream).bytes).patterns()
+  codebook.read_trie(read_body(stream).bytes).patterns()
 }
 
 // `bytes` has the trie and the kept bits.
@@ -193,24 +138,6 @@ fn read_body(stream: [u8]) -> Body fails Refusal {
   var at = 0
   stated_size = leb128.read(bytes, edit at) else fail :malformed
   input_size = Size.of(stated_size) else fail :malformed
-
-  // Without this, a stream of a few bits could bring a trie whose tables fill the memory.
-  if bytes.size - at > (trie.bits_per_node + input_size).ceil_div(8) { fail :malformed }
+  if not codebook.is_within_budget(bytes[at..], input_size) { fail :malformed }
   Body { input_size, bytes: bytes[at..] }
-}
-
-internal fn read_trie(bytes: [u8]) -> Trie fails Refusal {
-  claim if succeeds { result.starts(bytes) }
-  claim every dictionary: Trie {
-    if dictionary.starts(bytes) { succeeds and result == dictionary }
-  }
-
-  found = Trie.read(bytes)
-  prove every dictionary: Trie {
-    if dictionary.starts(bytes) { found == some(dictionary) }
-  } by {
-    trie.reads_back(dictionary, bytes, found)
-  }
-
-  found else fail :malformed
 }

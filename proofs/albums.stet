@@ -75,7 +75,7 @@ internal spec fn has_patterns(stored: [u8], dictionary: Trie, pieces: [Piece]) -
 internal spec fn Album.has(self, name: Str, bits: Bits) -> Bool {
   @pieces.get(name) is some(coded)
     and coded.size == bits.size
-    and format.codes(coded.kept, 0, @dictionary, bits)
+    and format.codes(coded.kept, 0, @book.dictionary, bits)
 }
 
 // Whether it has just these pieces, in this order.
