@@ -35,6 +35,10 @@ pub data Piece { name: Text, bits: Bits }
 // The most bytes that a name can have.
 pub const longest_name = entries.max_name_size
 
+// The pieces' total has to fit in a Size. No memory could hold this many bits, so only a forged
+// album can state more.
+internal const max_total_bits = Size.largest()
+
 pub type NameFault = empty | too_long | repeated
 
 // `position` is that of the first piece at fault, from 0.
@@ -60,41 +64,21 @@ pub fn make(pieces: [Piece], max_pattern_size: PatternSize = lace.longest_patter
     result.size <= pieces.sum(piece => piece.bits.bytes.size + piece.name.size + 24) + 40
   }
 
-  claim if succeeds {
-    any dictionary: Trie, listed: [Entry] {
-      stands_for(result, dictionary, listed, pieces)
-        and dictionary.depth <= max_pattern_size
-        and pays(dictionary, pieces)
-    }
-  }
+  claim if succeeds { is_album_of(result, pieces, max_pattern_size) }
 
   check_names(pieces)
+  total = pieces.sum(piece => piece.bits.size)
   candidates = search.find_absent_from_all(
     pieces.map(piece => piece.bits),
     max_pattern_size,
-    pruning.min_forced_bits(pieces.sum(piece => piece.bits.size)),
+    pruning.min_forced_bits(total),
   )
 
-  assemble(pieces, candidates, max_pattern_size)
-}
-
-// Returns an album of the pieces, with those of the candidates that pay their way.
-fn assemble(pieces: [Piece], candidates: [Candidate], max_pattern_size: PatternSize) -> List<u8> {
-  claim result.size <= pieces.sum(piece => piece.bits.bytes.size + piece.name.size + 24) + 40
-  claim if has_good_names(pieces) and total_bits(pieces) <= 1 << 56 {
-    any dictionary: Trie, listed: [Entry] {
-      stands_for(result, dictionary, listed, pieces)
-        and dictionary.depth <= max_pattern_size
-        and pays(dictionary, pieces)
-    }
-  }
-
-  total = pieces.sum(piece => piece.bits.size)
   book = Codebook.choose(candidates, max_pattern_size)
-  dictionary = book.dictionary
   kept = parallel.map(pieces, piece => book.encode(Survey.of(piece.bits, max_pattern_size)))
   book.check_cost(kept.sum(bits => bits.size), total)
 
+  dictionary = book.dictionary
   var listed = List<Entry>()
   for at, piece in pieces {
     // The prover can do without this, but only after a long search.
@@ -111,9 +95,7 @@ fn assemble(pieces: [Piece], candidates: [Candidate], max_pattern_size: PatternS
     padding_is_small(dictionary, pieces, listed)
 
     // These are the dictionary and the entries that the claim says there are.
-    prove if has_good_names(pieces) and total_bits(pieces) <= 1 << 56 {
-      stands_for(stored, dictionary, listed, pieces)
-    }
+    prove stands_for(stored, dictionary, listed, pieces)
   }
 
   stored
@@ -191,7 +173,7 @@ pub fn open(stored: [u8], max_bits: Size = lace.default_max_bits) -> Album fails
 // Returns none if the total is too large to be a size.
 fn total_size(listed: [Entry]) -> Size? {
   spec exact = listed.sum(entry => entry.size)
-  claim if result is some(total) { total == exact } else { exact > 1 << 56 }
+  claim if result is some(total) { total == exact } else { exact > max_total_bits }
 
   var total: Size = 0
   for entry in listed { total = try Size.of(total + entry.size) }
@@ -271,7 +253,7 @@ pub fn add(
         fails Refusal(:too_large(total)) and total == total_bits(pieces)
       } else if not has_good_names(pieces + [piece]) {
         fails BadName(bad) and bad.is_first_in(pieces + [piece])
-      } else if total_bits(pieces) + size > 1 << 56 {
+      } else if total_bits(pieces) + size > max_total_bits {
         fails Refusal(:malformed)
       } else if total_bits(pieces) + size > max_bits {
         fails Refusal(:too_large(total)) and total == total_bits(pieces) + size
@@ -281,7 +263,8 @@ pub fn add(
     }
   }
 
-  // Either all the patterns stay, or the result is just what `make` gives.
+  // Either all the patterns stay, or the result is just what `make` gives. A trie whose depth is 0
+  // has none to keep.
   claim every dictionary: Trie, listed: [Entry], pieces: [Piece], all: [Piece] {
     if stands_for(stored, dictionary, listed, pieces)
         and pays(dictionary, pieces)
@@ -297,7 +280,8 @@ pub fn add(
   total = Size.of(album.total + piece.bits.size) else fail Refusal.malformed
   if total > max_bits { fail Refusal.too_large(total) }
 
-  if 0 < album.book.dictionary.depth <= max_pattern_size
+  if album.book.dictionary.lists_any()
+      and album.book.dictionary.depth <= max_pattern_size
       and album.book.try_encode(Survey.of(piece.bits, max_pattern_size)) is some(kept) {
     return album.followed_by(Entry { name: piece.name, size: piece.bits.size, kept: kept.bytes })
   }
@@ -314,7 +298,7 @@ fn Album.followed_by(self, entry: Entry) -> List<u8> {
         and is_entry_of(entry, @book.dictionary, piece)
         and has_good_names(pieces + [piece])
         and pays(@book.dictionary, pieces)
-        and total_bits(pieces + [piece]) <= 1 << 56 {
+        and total_bits(pieces + [piece]) <= max_total_bits {
       is_album_of(result, pieces + [piece], @book.dictionary.depth)
         and has_patterns(result, @book.dictionary, pieces + [piece])
     }

@@ -192,14 +192,14 @@ pub fn album_lists_absent_patterns(
 // limit on the patterns' size, which is `limits[count]` if it leaves the album with `count` pieces.
 fn grown(pieces: [Piece], made: Size, limits: [PatternSize]) -> List<u8> fails BadName | Refusal {
   require made <= pieces.size < limits.size
-  claim if has_good_names(pieces) and total_bits(pieces) <= 1 << 56 { succeeds }
+  claim if has_good_names(pieces) and total_bits(pieces) <= albums.max_total_bits { succeeds }
   claim if succeeds { is_album_of(result, pieces, limits[pieces.size]) }
 
   var stored = albums.make(pieces[..made], limits[made])
   for at in made..pieces.size {
     invariant is_album_of(stored, pieces[..at], limits[at])
 
-    stored = albums.add(stored, pieces[at], 1 << 56, limits[at + 1])
+    stored = albums.add(stored, pieces[at], albums.max_total_bits, limits[at + 1])
   }
 
   stored

@@ -22,7 +22,7 @@ pub spec fn written(entries: [Entry], rest: [u8]) -> [u8] {
 
 // No number here takes more than nine bytes.
 pub proof fn overhead_is_small(entries: [Entry], rest: [u8]) {
-  require entries.size <= 1 << 56
+  require entries.size <= Size.largest()
   claim written(entries, rest).size
     <= 9 + entries.sum(entry => entry.name.size + entry.kept.size + 19) + rest.size
 
@@ -42,7 +42,7 @@ proof fn entries_are_short(entries: [Entry]) {
 }
 
 proof fn size_is_short(size: Int) {
-  require 0 <= size <= 1 << 56
+  require 0 <= size <= Size.largest()
   claim leb128.encoding(size).size <= 9
 }
 

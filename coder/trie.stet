@@ -64,6 +64,9 @@ pub spec fn Trie.lists(self, word: [Bool]) -> Bool { @is_leaf(@node_of(word)) }
 
 pub fn Trie.node_count(self) -> Size { @stored.size / bits_per_node }
 
+// Whether it has any patterns, which a bare root doesn't.
+pub fn Trie.lists_any(self) -> Bool { @depth > 0 }
+
 fn Trie.has_child(self, node: Size, bit: Bit) -> Bool {
   require node < @node_count()
   claim result == @has_edge(2 * node + bit)

@@ -39,7 +39,7 @@ internal spec fn stands_for(
   envelope.is_intact(stored, :album)
     and envelope.body_of(stored) == entries.written(listed, dictionary.stored.bytes)
     and model.is_sound(dictionary)
-    and total_bits(pieces) <= 1 << 56
+    and total_bits(pieces) <= max_total_bits
     and dictionary.stored.size <= 2 + total_bits(pieces)
     and has_good_names(pieces)
     and listed.size == pieces.size
@@ -109,7 +109,7 @@ proof fn padding_is_small(dictionary: Trie, pieces: [Piece], listed: [Entry]) {
 }
 
 internal proof fn album_is_small(stored: [u8], pieces: [Piece]) {
-  require is_album_of(stored, pieces, lace.longest_pattern), pieces.size <= 1 << 56
+  require is_album_of(stored, pieces, lace.longest_pattern), pieces.size <= Size.largest()
   claim stored.size <= pieces.sum(piece => piece.bits.bytes.size + piece.name.size + 24) + 40
 
   prove every dictionary: Trie, listed: [Entry] {
