@@ -20,12 +20,12 @@ part proofs/albums
 import parallel
 import ./coder/automaton { Automaton }
 import ./coder/codebook { Codebook }
-import ./coder/entries { Entry }
+import ./coder/entries { Entry, Named, Outline }
 import ./coder/envelope
 import ./coder/format
 import ./coder/model
 import ./coder/pruning
-import ./coder/search { Candidate }
+import ./coder/search
 import ./coder/survey { Survey }
 import ./coder/trie { Trie }
 import ./lace { Bits, Pattern, PatternSize, Refusal }
@@ -79,18 +79,19 @@ pub fn make(pieces: [Piece], max_pattern_size: PatternSize = lace.longest_patter
   book.check_cost(kept.sum(bits => bits.size), total)
 
   dictionary = book.dictionary
-  var listed = List<Entry>()
-  for at, piece in pieces {
+  var listed = List<Named>()
+  spec all_kept = kept
+  for at, bits in take kept {
     // The prover can do without this, but only after a long search.
     invariant listed.size == at
       and every done in 0..at { is_entry_of(listed[done], dictionary, pieces[done]) }
 
-    listed.push(Entry { name: piece.name, size: piece.bits.size, kept: kept[at].bytes })
+    listed.push((pieces[at].name, Entry { size: pieces[at].bits.size, kept: bits.bytes }))
   }
 
-  stored = envelope.seal(entries.write(listed, dictionary.stored.bytes), :album)
+  stored = seal(listed, dictionary)
   proof {
-    prove pays(dictionary, pieces) by { kept_sizes_add_up(dictionary, pieces, kept) }
+    prove pays(dictionary, pieces) by { kept_sizes_add_up(dictionary, pieces, all_kept) }
     entries.overhead_is_small(listed, dictionary.stored.bytes)
     padding_is_small(dictionary, pieces, listed)
 
@@ -101,11 +102,15 @@ pub fn make(pieces: [Piece], max_pattern_size: PatternSize = lace.longest_patter
   stored
 }
 
+fn seal(listed: [Named], dictionary: Trie) -> List<u8> {
+  envelope.seal(entries.write(listed, dictionary.stored.bytes), :album)
+}
+
 fn check_names(pieces: [Piece]) fails BadName {
   claim succeeds == has_good_names(pieces)
   claim if fails BadName(bad) { bad.is_first_in(pieces) }
 
-  var earlier = Set<Text>()
+  var earlier = Set<Str>()
   for position, piece in pieces {
     invariant every name in earlier {
       any at in 0..position { pieces[at].name == name }
@@ -123,23 +128,21 @@ fn check_name(name: Str, position: Size, is_repeated: Bool) fails BadName {
 
 // An open album. It has its own copy of what it needs, and nothing that reads it can change it.
 // `total` is how many bits its pieces have in all.
-pub type Album { book: Codebook, pieces: Map<Text, Coded>, total: Size }
-
-type Coded { size: Size, kept: List<u8> }
+pub type Album { book: Codebook, pieces: Map<Text, Entry>, total: Size }
 
 // Opens an album without decoding any piece. `max_bits` limits all the pieces together, and so the
 // memory for the patterns' tables, as it does in `lace.decompress`. For bytes that you don't trust,
 // always pass a low one.
 pub fn open(stored: [u8], max_bits: Size = lace.default_max_bits) -> Album fails Refusal {
   claim if not envelope.is_intact(stored, :album) { fails }
-  claim if succeeds { result.pieces.values().sum(coded => coded.size) <= max_bits }
+  claim if succeeds { result.pieces.values().sum(entry => entry.size) <= max_bits }
   claim never panics
   claim terminates
 
   // As in `lace.decompress`, the caller's limit covers the trie, give or take the root and padding.
   claim before Automaton.of(found) { found.stored.size <= max_bits + 9 }
 
-  claim every dictionary: Trie, listed: [Entry], pieces: [Piece] {
+  claim every dictionary: Trie, listed: [Named], pieces: [Piece] {
     if stands_for(stored, dictionary, listed, pieces) {
       if total_bits(pieces) <= max_bits {
         succeeds
@@ -152,32 +155,21 @@ pub fn open(stored: [u8], max_bits: Size = lace.default_max_bits) -> Album fails
     }
   }
 
-  (listed, trie_bytes) = entries.read(envelope.open(stored, :album)) else fail :malformed
-  total = total_size(listed) else fail :malformed
+  // Nothing is copied until the outline has shown that it's within the limit.
+  body = envelope.open(stored, :album)
+  Outline { total, is_swollen, rest: trie_bytes } = entries.outline(body) else fail :malformed
   if total > max_bits { fail :too_large(total) }
 
   // Without these, an album of a few bits could fill the memory with its kept bits or its tables.
-  if listed.any(entry => entry.kept.size > entry.size.ceil_div(8)) { fail :malformed }
-  if not codebook.is_within_budget(trie_bytes, total) { fail :malformed }
+  if is_swollen or not codebook.is_within_budget(trie_bytes, total) { fail :malformed }
 
   dictionary = codebook.read_trie(trie_bytes)
   if dictionary.stored.bytes != trie_bytes { fail :malformed }
   book = Codebook.of(dictionary) else fail :malformed
 
-  // A repeated name would leave the map with fewer pieces than were listed.
-  pieces = Map.of(listed, entry => (Text(entry.name), Coded { size: entry.size, kept: entry.kept }))
-  if pieces.size < listed.size or pieces.has("") { fail :malformed }
+  pieces = entries.read(body) else fail :malformed
+  if pieces.has("") { fail :malformed }
   Album { book, pieces, total }
-}
-
-// Returns none if the total is too large to be a size.
-fn total_size(listed: [Entry]) -> Size? {
-  spec exact = listed.sum(entry => entry.size)
-  claim if result is some(total) { total == exact } else { exact > max_total_bits }
-
-  var total: Size = 0
-  for entry in listed { total = try Size.of(total + entry.size) }
-  total
 }
 
 // A piece's name, and its length in bits.
@@ -195,7 +187,7 @@ pub fn Album.contents(self) -> List<Listing> {
     }
   }
 
-  @pieces.map((name, coded) => Listing { name, size: coded.size })
+  @pieces.map((name, entry) => Listing { name, size: entry.size })
 }
 
 // Returns the patterns that the album lists as absent from every piece, shortest first.
@@ -224,9 +216,11 @@ pub fn Album.piece(self, name: Str) -> Bits? fails Refusal {
   claim never panics
   claim terminates
 
-  coded = try @pieces.get(name)
-  bits = @book.restore(coded.kept, 0, coded.size) else fail :malformed
-  bits
+  @decode(try @pieces.get(name))
+}
+
+fn Album.decode(self, entry: Entry) -> Bits fails Refusal {
+  @book.restore(entry.kept, 0, entry.size) else fail :malformed
 }
 
 // Returns an album of the old pieces and then this one. `max_bits` limits all the pieces together,
@@ -265,7 +259,7 @@ pub fn add(
 
   // Either all the patterns stay, or the result is just what `make` gives. A trie whose depth is 0
   // has none to keep.
-  claim every dictionary: Trie, listed: [Entry], pieces: [Piece], all: [Piece] {
+  claim every dictionary: Trie, listed: [Named], pieces: [Piece], all: [Piece] {
     if stands_for(stored, dictionary, listed, pieces)
         and pays(dictionary, pieces)
         and all == pieces + [piece]
@@ -283,7 +277,7 @@ pub fn add(
   if album.book.dictionary.lists_any()
       and album.book.dictionary.depth <= max_pattern_size
       and album.book.try_encode(Survey.of(piece.bits, max_pattern_size)) is some(kept) {
-    return album.followed_by(Entry { name: piece.name, size: piece.bits.size, kept: kept.bytes })
+    return album.followed_by((piece.name, Entry { size: piece.bits.size, kept: kept.bytes }))
   }
 
   var pieces = album.unpack()
@@ -292,10 +286,10 @@ pub fn add(
 }
 
 // Returns the stored form of the album as it is, with one more entry.
-fn Album.followed_by(self, entry: Entry) -> List<u8> {
+fn Album.followed_by(take self, take added: Named) -> List<u8> {
   claim every pieces: [Piece], piece: Piece {
     if @holds(pieces)
-        and is_entry_of(entry, @book.dictionary, piece)
+        and is_entry_of(added, @book.dictionary, piece)
         and has_good_names(pieces + [piece])
         and pays(@book.dictionary, pieces)
         and total_bits(pieces + [piece]) <= max_total_bits {
@@ -304,13 +298,9 @@ fn Album.followed_by(self, entry: Entry) -> List<u8> {
     }
   }
 
-  var listed = List<Entry>()
-  for name, coded in @pieces {
-    listed.push(Entry { name, size: coded.size, kept: coded.kept })
-  }
-
-  listed.push(entry)
-  envelope.seal(entries.write(listed, @book.dictionary.stored.bytes), :album)
+  var listed = (take @pieces).into_list()
+  listed.push(added)
+  seal(listed, @book.dictionary)
 }
 
 // This takes the album, so that its tables are freed before those of the next one are built.
@@ -319,11 +309,5 @@ fn Album.unpack(take self) -> List<Piece> fails Refusal {
     if @holds(held) { succeeds and result == held }
   }
 
-  var pieces = List<Piece>()
-  for name, coded in @pieces {
-    bits = @book.restore(coded.kept, 0, coded.size) else fail :malformed
-    pieces.push(Piece { name, bits })
-  }
-
-  pieces
+  @pieces.map((name, entry) => Piece { name, bits: @decode(entry) })
 }

@@ -32,9 +32,7 @@ fn sampler() -> List<Piece> {
 
 // Returns an album with a good checksum. Each piece has a name, a size and its kept digits.
 fn forged(pieces: [(Text, Size, Text)], trie_digits: Str) -> List<u8> {
-  kept = pieces.map(piece => bits_of(piece.2))
-  var listed = List<Entry>()
-  for at, (name, size, _) in pieces { listed.push(Entry { name, size, kept: kept[at].bytes }) }
+  listed = pieces.map(((name, size, kept)) => (name, Entry { size, kept: bits_of(kept).bytes }))
   envelope.seal(entries.write(listed, bits_of(trie_digits.replace(" ", "")).bytes), :album)
 }
 
@@ -271,7 +269,7 @@ test "pieces are taken by name, in any order and more than once" {
   for at in [2, 0, 1, 2] { expect album.piece(pieces[at].name) == pieces[at].bits }
 
   // The last of these is an e and then a combining accent.
-  expect album.piece(each("Edging", "rose", "", "rose\u{301}")) is none
+  expect album.piece(each("Edging", "rose", "", "x".repeat(256), "rose\u{301}")) is none
 }
 
 test "the pieces together may hold as many bits as the caller allows, and no more" {

@@ -24,8 +24,9 @@ spec fn BadName.is_first_in(self, pieces: [Piece]) -> Bool {
 
 internal spec fn total_bits(pieces: [Piece]) -> Int { pieces.sum(piece => piece.bits.size) }
 
-spec fn is_entry_of(entry: Entry, dictionary: Trie, piece: Piece) -> Bool {
-  entry.name == piece.name
+spec fn is_entry_of(named: Named, dictionary: Trie, piece: Piece) -> Bool {
+  (name, entry) = named
+  name == piece.name
     and entry.size == piece.bits.size
     and format.codes(entry.kept, 0, dictionary, piece.bits)
 }
@@ -33,7 +34,7 @@ spec fn is_entry_of(entry: Entry, dictionary: Trie, piece: Piece) -> Bool {
 internal spec fn stands_for(
   stored: [u8],
   dictionary: Trie,
-  listed: [Entry],
+  listed: [Named],
   pieces: [Piece],
 ) -> Bool {
   envelope.is_intact(stored, :album)
@@ -59,7 +60,7 @@ spec fn pays(dictionary: Trie, pieces: [Piece]) -> Bool {
 // Whether the bytes are an album of just these pieces, in this order, with any patterns that pay
 // and are within the limit.
 internal spec fn is_album_of(stored: [u8], pieces: [Piece], limit: Int) -> Bool {
-  any dictionary: Trie, listed: [Entry] {
+  any dictionary: Trie, listed: [Named] {
     stands_for(stored, dictionary, listed, pieces)
       and pays(dictionary, pieces)
       and dictionary.depth <= limit
@@ -68,14 +69,14 @@ internal spec fn is_album_of(stored: [u8], pieces: [Piece], limit: Int) -> Bool 
 
 // Whether they're an album of these pieces with just these patterns.
 internal spec fn has_patterns(stored: [u8], dictionary: Trie, pieces: [Piece]) -> Bool {
-  any listed: [Entry] { stands_for(stored, dictionary, listed, pieces) }
+  any listed: [Named] { stands_for(stored, dictionary, listed, pieces) }
 }
 
 // Whether an open album has a piece with this name and these bits.
 internal spec fn Album.has(self, name: Str, bits: Bits) -> Bool {
-  @pieces.get(name) is some(coded)
-    and coded.size == bits.size
-    and format.codes(coded.kept, 0, @book.dictionary, bits)
+  @pieces.get(name) is some(entry)
+    and entry.size == bits.size
+    and format.codes(entry.kept, 0, @book.dictionary, bits)
 }
 
 // Whether it has just these pieces, in this order.
@@ -96,11 +97,11 @@ proof fn kept_sizes_add_up(dictionary: Trie, pieces: [Piece], kept: [Bits]) {
 }
 
 // Each piece's kept bits are padded by less than a byte.
-proof fn padding_is_small(dictionary: Trie, pieces: [Piece], listed: [Entry]) {
+proof fn padding_is_small(dictionary: Trie, pieces: [Piece], listed: [Named]) {
   require listed.size == pieces.size
   require every at in 0..pieces.size { is_entry_of(listed[at], dictionary, pieces[at]) }
   decreases pieces.size
-  claim 8 * listed.sum(entry => entry.name.size + entry.kept.size + 19)
+  claim 8 * listed.sum(((name, entry)) => name.size + entry.kept.size + 19)
       - pieces.sum(piece => kept_size(dictionary, piece.bits))
     <= 8 * pieces.sum(piece => piece.bits.bytes.size + piece.name.size + 24) - total_bits(pieces)
 
@@ -112,7 +113,7 @@ internal proof fn album_is_small(stored: [u8], pieces: [Piece]) {
   require is_album_of(stored, pieces, lace.longest_pattern), pieces.size <= Size.largest()
   claim stored.size <= pieces.sum(piece => piece.bits.bytes.size + piece.name.size + 24) + 40
 
-  prove every dictionary: Trie, listed: [Entry] {
+  prove every dictionary: Trie, listed: [Named] {
     if stands_for(stored, dictionary, listed, pieces) and pays(dictionary, pieces) {
       stored.size <= pieces.sum(piece => piece.bits.bytes.size + piece.name.size + 24) + 40
     }
