@@ -105,33 +105,64 @@ pub fn refuses_changed_byte(
   is_refused(stream, max_bits)
 }
 
+// Makes an album of the first `made` pieces, and adds the others one by one. Each call has its own
+// limit on the patterns' size, which is `limits[count]` if it leaves the album with `count` pieces.
+//
+// The laws that call this hold however many pieces were added. If `made` is `pieces.size`, none
+// were, and the album is just what `make` gives.
+fn grown(pieces: [Piece], made: Size, limits: [PatternSize]) -> List<u8> fails BadName | Refusal {
+  require made <= pieces.size < limits.size
+  claim if has_good_names(pieces) and total_bits(pieces) <= albums.max_total_bits { succeeds }
+  claim if succeeds { is_album_of(result, pieces, limits[pieces.size]) }
+
+  var stored = albums.make(pieces[..made], limits[made])
+  for at in made..pieces.size {
+    invariant is_album_of(stored, pieces[..at], limits[at])
+
+    stored = albums.add(stored, pieces[at], albums.max_total_bits, limits[at + 1])
+  }
+
+  stored
+}
+
 // Each name gives back its own piece, bit for bit and at its exact length.
-pub fn piece_comes_back(pieces: [Piece], limit: PatternSize, max_bits: Size, at: Size) -> Bits?
-    fails BadName | Refusal {
-  require at < pieces.size
+pub fn piece_comes_back(
+  pieces: [Piece],
+  made: Size,
+  limits: [PatternSize],
+  max_bits: Size,
+  at: Size,
+) -> Bits? fails BadName | Refusal {
+  require made <= pieces.size < limits.size, at < pieces.size
   claim succeeds == (has_good_names(pieces) and total_bits(pieces) <= max_bits)
   claim if succeeds { result == some(pieces[at].bits) }
 
-  albums.open(albums.make(pieces, limit), max_bits).piece(pieces[at].name)
+  albums.open(grown(pieces, made, limits), max_bits).piece(pieces[at].name)
 }
 
 // Any other name is unknown.
 pub fn other_name_is_unknown(
   pieces: [Piece],
-  limit: PatternSize,
+  made: Size,
+  limits: [PatternSize],
   max_bits: Size,
   name: Str,
 ) -> Bits? fails BadName | Refusal {
-  require pieces.all(piece => piece.name != name)
+  require made <= pieces.size < limits.size, pieces.all(piece => piece.name != name)
   claim succeeds == (has_good_names(pieces) and total_bits(pieces) <= max_bits)
   claim if succeeds { result is none }
 
-  albums.open(albums.make(pieces, limit), max_bits).piece(name)
+  albums.open(grown(pieces, made, limits), max_bits).piece(name)
 }
 
-// The contents are each piece's name and length, in the maker's order.
-pub fn lists_every_piece(pieces: [Piece], limit: PatternSize, max_bits: Size) -> List<Listing>
-    fails BadName | Refusal {
+// The contents are each piece's name and length, in order, with the added pieces last.
+pub fn lists_every_piece(
+  pieces: [Piece],
+  made: Size,
+  limits: [PatternSize],
+  max_bits: Size,
+) -> List<Listing> fails BadName | Refusal {
+  require made <= pieces.size < limits.size
   claim succeeds == (has_good_names(pieces) and total_bits(pieces) <= max_bits)
   claim if succeeds {
     result.size == pieces.size and every at in 0..pieces.size {
@@ -139,7 +170,7 @@ pub fn lists_every_piece(pieces: [Piece], limit: PatternSize, max_bits: Size) ->
     }
   }
 
-  albums.open(albums.make(pieces, limit), max_bits).contents()
+  albums.open(grown(pieces, made, limits), max_bits).contents()
 }
 
 proof fn every_listed_is_absent() {
@@ -170,76 +201,8 @@ pub fn piece_avoids_patterns(album: Album, name: Str) -> (Bits?, List<Pattern>) 
   (album.piece(name), album.absent_patterns())
 }
 
-// So every pattern that an album lists is absent from each of its pieces, and is within the limit.
-pub fn album_lists_absent_patterns(
-  pieces: [Piece],
-  limit: PatternSize,
-  max_bits: Size,
-) -> List<Pattern> fails BadName | Refusal {
-  claim succeeds == (has_good_names(pieces) and total_bits(pieces) <= max_bits)
-  claim if succeeds {
-    every listed in result {
-      listed.size <= limit
-        and every piece in pieces { is_absent(listed.digits(), piece.bits.digits()) }
-    }
-  }
-
-  proof every_listed_is_absent()
-  albums.open(albums.make(pieces, limit), max_bits).absent_patterns()
-}
-
-// Makes an album of the first `made` pieces, and adds the others one by one. Each call has its own
-// limit on the patterns' size, which is `limits[count]` if it leaves the album with `count` pieces.
-fn grown(pieces: [Piece], made: Size, limits: [PatternSize]) -> List<u8> fails BadName | Refusal {
-  require made <= pieces.size < limits.size
-  claim if has_good_names(pieces) and total_bits(pieces) <= albums.max_total_bits { succeeds }
-  claim if succeeds { is_album_of(result, pieces, limits[pieces.size]) }
-
-  var stored = albums.make(pieces[..made], limits[made])
-  for at in made..pieces.size {
-    invariant is_album_of(stored, pieces[..at], limits[at])
-
-    stored = albums.add(stored, pieces[at], albums.max_total_bits, limits[at + 1])
-  }
-
-  stored
-}
-
-// However many of the pieces were added, each name gives back its own.
-pub fn piece_comes_back_after_adding(
-  pieces: [Piece],
-  made: Size,
-  limits: [PatternSize],
-  max_bits: Size,
-  at: Size,
-) -> Bits? fails BadName | Refusal {
-  require made <= pieces.size < limits.size, at < pieces.size
-  claim succeeds == (has_good_names(pieces) and total_bits(pieces) <= max_bits)
-  claim if succeeds { result == some(pieces[at].bits) }
-
-  albums.open(grown(pieces, made, limits), max_bits).piece(pieces[at].name)
-}
-
-// The contents are the old names and lengths in their order, and then each added one's.
-pub fn lists_added_pieces_last(
-  pieces: [Piece],
-  made: Size,
-  limits: [PatternSize],
-  max_bits: Size,
-) -> List<Listing> fails BadName | Refusal {
-  require made <= pieces.size < limits.size
-  claim succeeds == (has_good_names(pieces) and total_bits(pieces) <= max_bits)
-  claim if succeeds {
-    result.size == pieces.size and every at in 0..pieces.size {
-      result[at].name == pieces[at].name and result[at].size == pieces[at].bits.size
-    }
-  }
-
-  albums.open(grown(pieces, made, limits), max_bits).contents()
-}
-
 // No listed pattern is longer than the latest limit, or occurs in any piece, old or new.
-pub fn lists_absent_patterns_after_adding(
+pub fn album_lists_absent_patterns(
   pieces: [Piece],
   made: Size,
   limits: [PatternSize],
@@ -258,8 +221,8 @@ pub fn lists_absent_patterns_after_adding(
   albums.open(grown(pieces, made, limits), max_bits).absent_patterns()
 }
 
-// The bound on an album's size still holds.
-pub fn is_small_after_adding(pieces: [Piece], made: Size, limits: [PatternSize]) -> List<u8>
+// An album is never much longer than its pieces' bytes and names.
+pub fn album_is_never_much_longer(pieces: [Piece], made: Size, limits: [PatternSize]) -> List<u8>
     fails BadName | Refusal {
   require made <= pieces.size < limits.size
   claim if succeeds {
