@@ -1,7 +1,10 @@
 # lace
-Compresses bobbin-lace instructions, or any other string of bits, with an antidictionary. It finds the shortest bit patterns that never occur in the input, keeps those that save more than they cost to store, and leaves out every bit whose opposite would complete one. Decompressing puts those bits back.
+This package makes an archive of bobbin-lace instructions much smaller, and gives every one of them back exactly as it was written. It's a library for programs in Stet, and it works on any other string of bits too.
 
-Add the package with `stet add PATH/TO/lace crafts/lace`, and then:
+Lace is worked in crosses and twists, and the craft rules out many sequences of them. So at many places in the instructions only one thing can come next, and there's no need to store it. The package finds the shortest patterns of bits that never occur in your lace, stores a list of them, and leaves out every bit that the list makes inevitable. Decompressing puts those bits back. Such a list is known as an antidictionary.
+
+## Compress some lace
+In your own project, add the package with `stet add PATH/TO/lace crafts/lace`. Then save this as main.stet, and run it with `stet run main.stet`.
 
 ```stet
 import crafts/lace
@@ -17,24 +20,27 @@ fn main() {
 }
 ```
 
-demo/main.stet is a longer example. To build and run it, use `stet run demo/main.stet`.
+It prints:
+
+```text
+3800 characters in 77 bytes
+the same: true
+```
+
+The instructions use `C` for a cross, `T` for a twist, `P` for a pin, `<` and `>` for a step to the next pair, spaces and line feeds. Any other character is refused. The compressed bytes are called a *stream*, and you can save them wherever you like.
 
 | Call | What it does |
 |-|-|
-| `compress(bits, max_pattern_size)` | Returns a stream. Patterns may have up to 56 bits, unless you pass a lower limit, which is quicker. |
-| `decompress(stream, max_bits)` | Returns the bits, or fails with a `Refusal` that says what's wrong. |
-| `absent_patterns(stream)` | Returns the patterns that the stream lists, shortest first. They print as digits. |
-| `Bits.of_bytes(bytes)`, `Bits.first(bytes, size)`, `Bits.parse("0110")` | Make a bit string, highest bit first. Read one with `.bytes`, `.size` and `.bit(at)`. |
-| `notation.to_bits(text)`, `notation.to_text(bits)` | Turn written instructions into bits, and back into the same text. |
+| `notation.to_bits(text)`, `notation.to_text(bits)` | They turn written instructions into bits, and back into the same text. |
+| `lace.compress(bits, max_pattern_size)` | It returns a stream. Patterns may have up to 56 bits, unless you pass a lower limit, which is quicker. |
+| `lace.decompress(stream, max_bits)` | It returns the bits, or fails with a `Refusal` that says what's wrong. It refuses more than `max_bits` bits, which is 2^31 (256 MiB) unless you pass another limit. |
+| `lace.absent_patterns(stream)` | It returns the patterns that the stream lists, shortest first. They print as digits. |
+| `Bits.of_bytes(bytes)`, `Bits.first(bytes, size)`, `Bits.parse("0110")` | They make a `lace.Bits` from other data, highest bit first. Read one with `.bytes`, `.size` and `.bit(at)`. |
 
-The notation has `C` for a cross, `T` for a twist, `P` for a pin, `<` and `>` for a step to the next pair, spaces and line feeds. Any other character is refused.
+**For bytes that you don't trust, always pass a low `max_bits`.** [Untrusted bytes](#untrusted-bytes) says how to choose one.
 
-A few bytes can stand for any number of forced bits, so `decompress` refuses a stream of more than `max_bits`. That's 2^31 bits (256 MiB) unless you pass another limit. The checksum finds accidents, and not forgery. The format is described at the top of lace.stet.
-
-**For a stream that you don't trust, always pass a low `max_bits`.** [Untrusted bytes](#untrusted-bytes) says how to choose one.
-
-## Albums
-A short piece can't pay for many patterns by itself. An album stores one antidictionary for many named pieces, and gives back any of them without decoding the others.
+## Keep many pieces in an album
+A short piece of lace saves too little to pay for its own list of patterns. An *album* stores one list for many named pieces, and gives back any of them without decoding the others.
 
 ```stet
 import crafts/lace/albums { Piece }
@@ -52,33 +58,61 @@ fn main() {
   for listing in album.contents() { Console.print("{listing.name}: {listing.size} bits") }
 
   match album.piece("rosé") {
-    some(bits) => Console.print(notation.to_text(bits))
+    some(bits) => Console.print(notation.to_text(bits).trim_end())
     none => Console.print("no piece has that name")
   }
 }
 ```
 
+It prints:
+
+```text
+edging: 4900 bits
+rosé: 32 bits
+corner: 23 bits
+CTPCT> CTPCT
+```
+
 | Call | What it does |
 |-|-|
-| `albums.make(pieces, max_pattern_size)` | Returns an album's bytes. A name has 1 to 255 bytes. If one is empty, too long or repeated, it fails with a `BadName`, which has the `fault` and the first such piece's `position`. |
-| `albums.add(stored, piece, max_bits, max_pattern_size)` | Returns the bytes of an album of the old pieces and then this one. `max_pattern_size` is as for `make`. It fails first with any `Refusal` that `open` would, then with a `BadName` at the position that the piece would have had, and then as `too_large` if all the pieces together exceed `max_bits`. |
-| `albums.open(stored, max_bits)` | Returns an `Album`, or fails with a `Refusal`. `max_bits` limits all the pieces together, and has the same default as for a stream. |
-| `album.contents()` | Returns each piece's `name` and its `size` in bits, in the order that you gave them. |
-| `album.absent_patterns()` | Returns the patterns, shortest first. None occurs in any piece. |
-| `album.piece(name)` | Returns the piece's bits, or none if no piece has that name. It fails as `malformed` if the piece was forged and makes no sense. |
+| `albums.make(pieces, max_pattern_size)` | It returns an album's bytes. A name has 1 to 255 bytes. If one is empty, too long or repeated, it fails with a `BadName`, which has the `fault` and the first such piece's `position`, counted from 0. |
+| `albums.add(stored, piece, max_bits, max_pattern_size)` | It returns the bytes of an album of the old pieces and then this one. It fails first with any `Refusal` that `open` would, then with a `BadName` at the position that the piece would have had, and then as `too_large` if the new total exceeds `max_bits`. |
+| `albums.open(stored, max_bits)` | It returns an `Album`, which has its own copy of what it needs, or fails with a `Refusal`. `max_bits` limits all the pieces together, and a refusal as `too_large` gives their total. |
+| `album.contents()` | It returns each piece's `name` and its `size` in bits, in the order that you gave them. |
+| `album.piece(name)` | It returns the piece's bits, or none if no piece has that name. It fails as `malformed` if the piece was forged and makes no sense. |
+| `album.absent_patterns()` | It returns the album's patterns, shortest first. |
 
-If the album lists some patterns, and none of them occurs in the new piece or is longer than `max_pattern_size`, `add` keeps them all. It codes the piece with them, and copies the old pieces without decoding them. It looks for no new patterns then, so **a grown album can still be larger than one made afresh.**
+The two limits have the same defaults as for a stream. A stream that's opened as an album is refused as `not_an_album`, and an album that's decompressed is refused as `not_a_stream`.
 
-Otherwise `add` decodes the old pieces, and returns just what `make` does for them and the new one under that limit. That's common in a small album, and always happens in one that lists no pattern. **It takes as much time and memory as taking the pieces out and making the album, however short the new piece is.** For a large piece of noise, whether it's old or new, that may not fit: 32 MB of noise take 13 s and 2.6 GB, and 256 MiB would take over 20 GB.
+### Before you add to an album
+If the album lists some patterns, and none of them occurs in the new piece or is longer than `max_pattern_size`, `add` keeps them all and decodes no old piece. That's quick, but it looks for no new patterns, so **a grown album can be larger than one made afresh.**
+
+Otherwise `add` decodes the old pieces, and returns just what `make` does for them and the new one. That's common in a small album, and always happens in one that lists no pattern. **It takes as much time and memory as taking the pieces out and making the album, however short the new piece is.** For a large piece of noise, whether it's old or new, that may not fit: 32 MB of noise take 13 s and 2.6 GB, and 256 MiB would take over 20 GB.
 
 An album doesn't record the limit that it was made with, so if you want a low `max_pattern_size`, pass it each time that you add.
 
-An album is never longer than its pieces' bytes and names, plus 24 bytes a piece, plus 40. A stream that's opened as an album is refused as `not_an_album`, and an album that's decompressed as `not_a_stream`. The format is described at the top of albums.stet and coder/entries.stet.
+## What's proved
+Stet's prover has checked these promises for every input. They have two limits. Any call can run out of memory. And `compress`, `make` and `add` aren't proved to return: the search for patterns isn't proved, so they check its answer on every call, and would panic rather than store a wrong one. The promises marked *(checked)* rest on that check.
 
-An open album keeps its own copy of the kept bits, so you can drop the bytes that it came from.
+- **What you compress comes back,** bit for bit and at its exact length, as long as `max_bits` allows that many. Written instructions come back exactly too, and `to_bits` refuses only a character that isn't in the notation.
+- **Each name in an album gives back its own piece,** however many have been added since, and any other name is unknown. The contents are each piece's name and length, in order.
+- **Every listed pattern really is absent** from your input, or from every piece, and is within the limit on length that you gave last *(checked)*. Even forged bytes can't list a pattern that occurs in the bits that they give.
+- **Nothing grows by much** *(checked)*. A stream is at most 27 bytes longer than its input. An album is never longer than its pieces' bytes and names, plus 24 bytes a piece, plus 40.
+- **Adding to an album from this package either keeps just its patterns, or gives exactly the bytes that `make` does.** It's always the second if the album lists no pattern, or one that's too long or occurs in the new piece.
+- **Good input isn't refused.** `make` refuses only a bad name, and reports the first one. If an album came from this package, `open` refuses it only for exceeding `max_bits`, and `add` only for a bad name or too large a total, in the order given above.
+- **Damage is noticed.** A stream from `compress` or an album from `make` is refused if it's cut short, or if any one of its bytes has changed. So are any bytes that start wrongly, don't have the size that they state, or fail their checksum. No bytes are accepted both as a stream and as an album.
+- **No bytes can crash or hang the calls that read them,** which are `decompress`, `absent_patterns`, `open` and an open album's calls. Nor can any input crash or hang `to_bits` or `to_text`.
+- **You never get more than `max_bits` bits** from a stream, or from an album's pieces in all. No lookup tables are built for a list of patterns that takes more than `max_bits + 9` bits to store.
+
+## What's only tested
+- Tests run `compress`, `make` and `add` on generated inputs and on megabytes of lace, to check that they don't panic. They also run `add` on forged albums, to check that it doesn't crash, hang or change an old piece.
+- **It's only tested that anything gets smaller,** since a list with no patterns would satisfy every proof. Tests compare whole streams and albums with those of a slow, plain version. They also check that the patterns are the shortest absent ones, that each pays for itself, and that the pieces' order doesn't change them.
+- It's only tested that `add` keeps the patterns whenever they suit the new piece.
+- Tests check which `Refusal` damaged bytes get and how it's worded, and that `open` refuses a forged album with bad names. They also cover the order in which patterns are listed, `Bits.parse`, and the printing of bits and patterns.
+- Everything about time and memory is only tested or measured. That includes the figures below, and that adding takes at most twice as long as taking the pieces out and making the album.
 
 ## Untrusted bytes
-**Always pass a low `max_bits` to `decompress`, `open` and `add` if you don't trust the bytes.** Limiting their size isn't enough, since 22 bytes can stand for 256 MiB, and the default limit is far too high. For an album, limit its size as well, since its list of names takes memory whatever `max_bits` is.
+**Always pass a low `max_bits` to `decompress`, `open` and `add` if you don't trust the bytes.** The checksum finds accidents, and not forgery. Limiting their size isn't enough, since 22 bytes can stand for 256 MiB, and the default limit is far too high. For an album, limit its size as well, since its list of names takes memory whatever `max_bits` is.
 
 | Call | The most memory that it takes, besides its arguments |
 |-|-|
@@ -86,56 +120,17 @@ An open album keeps its own copy of the kept bits, so you can drop the bytes tha
 | `albums.open` | 50 bytes for each such bit, plus 100 times the album's size, plus 10 MB |
 | `albums.add` | 100 bytes for each such bit, plus 100 times the album's size, plus 10 MB |
 
-So with a `max_bits` of a million, a stream takes at most 60 MB, and adding to an album of up to 100 KB takes at most 120 MB. Most of that is for the tables of very many patterns, and lace takes far less. `lace.absent_patterns` has no `max_bits`, so limit the stream's size for that. It can take about 100 times as much.
+So with a `max_bits` of a million, a stream takes at most 60 MB, and adding to an album of up to 100 KB takes at most 120 MB. These bounds are above the worst that has been found, and real lace takes far less. `lace.absent_patterns` has no `max_bits`, so limit the stream's size for that. It can take about 100 times that size.
 
-## Speed
-Both directions take constant work for each bit. bench/archive.stet times an archive of made-up lace, one piece after another. On four cores with AVX-512 it takes about 0.7 s, and peaks at 57 MB, of which 52 MB are the caller's own texts and bits.
+## Time and memory
+Both directions take constant work for each bit. On four cores, 4 MB of lace take a few milliseconds each way, and an album of 20,000 short motifs takes about a tenth of a second to make. That album has 555 KB, where separate streams would have 1.8 MB. Input that's unlike lace is much slower, and 4 MB of noise can take up to 5 s each way. Long inputs are shared among the cores, unless `STET_CORES` is 1, and the answers are the same either way.
 
-| Pieces | Characters | `to_bits` | `compress` | `decompress` | `to_text` |
-|-|-:|-:|-:|-:|-:|
-| 10 long strips | 198 million | 35 ms | 80 ms | 45 ms | 50 ms |
-| 2,000 edgings | 108 million | 8 ms | 95 ms | 40 ms | 8 ms |
-| 20,000 motifs | 16 million | 9 ms | 220 ms | 65 ms | 11 ms |
-
-A long input is shared among the cores, unless `STET_CORES` is 1, and the answers are the same either way. The archive takes about 1.2 s on one core, and about as long on four without AVX-512.
-
-These are rough times for other input, from test/megabytes.stet and slow/large_dictionaries.stet.
-
-| 4 MB of | Compressed size | Compress | Decompress |
-|-|-:|-:|-:|
-| Made-up lace, as the notation's bits | 286 KB | 7 ms | 4 ms |
-| Zeros | 21 bytes | 1 ms | 6 ms |
-| Noise | 21 bytes more | 1.6 s | 40 ms |
-| One block of noise, 32 times | 689 KB | 0.9 s | 0.6 s |
-| Noise with one bit in eight set | 3.9 MB | 3.4 s | 4.7 s |
-
-test/albums.stet times these albums, and takes out every piece in shuffled order. The 20,000 motifs take 1.8 MB as separate streams.
-
-| Pieces | As bits | Album, with names | Make | Open | Take all |
-|-|-:|-:|-:|-:|-:|
-| 10 long strips | 62 MB | 4.1 MB | 170 ms | 1 ms | 80 ms |
-| 2,000 edgings | 33 MB | 2.5 MB | 180 ms | 1 ms | 20 ms |
-| 20,000 motifs | 5.1 MB | 555 KB | 120 ms | 2 ms | 35 ms |
-| 100,000 motifs | 26 MB | 2.8 MB | 600 ms | 15 ms | 240 ms |
-| 100,000 scraps of noise, of 55 bits each | 700 KB | 1.5 MB | 650 ms | 12 ms | 140 ms |
-
-The same script adds a piece to some of those albums.
-
-| Pieces | Add the first piece again | Add noise, which makes the album afresh |
-|-|-:|-:|
-| 10 long strips | 10 ms | 180 ms |
-| 2,000 edgings | 2 ms | 130 ms |
-| 20,000 motifs | 1 ms | 100 ms |
-
-Adding eight zero bytes to 260 MB of repeated noise, which lists 600,000 patterns, takes about 10 s. Most of that is making the album.
-
-## Memory
-The less that the input repeats itself, the more memory it takes to compress. These are multiples of the size of the bits, or of all the pieces' bits. Each call can take 20 MB more, and `make` another 500 bytes for each piece and three copies of its name.
+The less that the input repeats itself, the more memory it takes. These figures are multiples of the size of the bits, or of all the pieces' bits. Each call can take 20 MB more, and `make` another 500 bytes for each piece and three copies of its name.
 
 | Input | `compress` | `make` | `decompress`, with its result |
 |-|-:|-:|-:|
-| Lace whose stitch lasts for some rows, as in the benchmark | 2 | 6 | 1 |
-| Lace with each stitch drawn afresh, as in its mixed strip | 10 | 30 | 1 |
+| Lace whose stitch lasts for some rows | 2 | 6 | 1 |
+| Lace with each stitch drawn afresh | 10 | 30 | 1 |
 | Noise | 100 | 100 | 1 |
 | The worst found, which is a shift register's output repeated seven times | 300 | 300 | 300 |
 
@@ -143,60 +138,16 @@ Noise that's repeated about seven times comes halfway to the worst. When `add` m
 
 All the figures for memory are the peak that's resident in a native build, besides the call's arguments. test/memory.stet checks them on samples of each kind.
 
-## What's proved
-The proofs cover every input and every fast path, with two gaps.
+## Working on the package
+Run `stet prove` for the proofs, and `stet test --scripts` for the tests. `stet run demo/main.stet` runs a longer example. NOTES.md has the rules that a change has to keep.
 
-- **`compress`, `make` and `add` aren't proved to return.** Each rule about them holds whenever they don't panic. The search for patterns isn't proved, so they check the patterns on every call, and would panic before they returned a wrong answer. The rules marked *(checked)* rest on that. The check is proved to notice every occurrence of a pattern.
-- Any call can run out of memory. How much memory a call takes is only tested or measured.
+In the code, a bit that the patterns make inevitable is *forced*, and the others are *kept*. The patterns are stored as a *trie*, which is a tree in which those that start alike share their first bits.
 
-For streams:
-
-- **What you compress comes back,** bit for bit and at its exact length, as long as `max_bits` allows that many.
-- **Every listed pattern is absent from your input,** and is within your limit on length *(checked)*. `absent_patterns` lists all of a stream's patterns, and no others.
-- A stream is at most 27 bytes longer than its input *(checked)*.
-- **A stream is refused if it's cut short, or if any one of its bytes has changed.** So are any bytes that start wrongly, don't have the size that they state, or fail their checksum.
-- **No stream can crash or hang `decompress` or `absent_patterns`,** even a forged one.
-- `decompress` never returns more than `max_bits` bits. It builds no tables for patterns that take more than `max_bits + 9` bits to store.
-- `decompress` accepts just the streams that are in the format (coder/format.stet) and within `max_bits`. Even a forged stream can't list a pattern that occurs in the bits that it gives.
-
-For albums, whether they came straight from `make` or have been added to since:
-
-- **Each name gives back its own piece,** bit for bit and at its exact length. So adding never changes what an old name gives back. Any other name is unknown. Taking a piece can't change an album, which the compiler checks.
-- **The contents are each piece's name and length, in order,** with an added piece last.
-- `open` accepts the album if `max_bits` allows its pieces' total. Otherwise it refuses it as too large, with that total.
-- **Every listed pattern is absent from every piece** *(checked)*. Each is within the limit on length that you gave to the latest `make` or `add` *(checked)*.
-- **Adding either keeps just the album's patterns, or gives exactly the bytes that `make` does** for all the pieces under that limit. It's always the second if the album lists no pattern, or one that's too long or occurs in the new piece.
-- An album is never longer than its pieces' bytes and names, plus 24 bytes a piece, plus 40 *(checked)*.
-- `make` refuses just the lists that have a bad name. It reports the first one, with its fault and position.
-- `add` refuses such an album for just three reasons, in this order. The old pieces exceed `max_bits`, the new name is bad, or all the pieces together exceed `max_bits`. It reports that total, or the name's fault and position. A total of more than 2^56 bits is refused as malformed.
-
-For damaged or forged albums:
-
-- **`open` refuses an album from `make` if it's cut short, has bytes after its end, or has any one byte changed.** Both `open` and `add` refuse any bytes that start wrongly, don't have the size that they state, or fail their checksum.
-- No bytes are accepted both as a stream and as an album.
-- **No bytes can crash or hang `open`, or an open album's calls.** For `add`, that's only tested.
-- An open album's pieces have no more than `max_bits` bits in all. `open` has the same limit on tables as `decompress`.
-- An album's `absent_patterns` lists all of its patterns, and no others. Even a forged album can't list one that occurs in a piece that it gives.
-
-For the notation and bit strings:
-
-- **Instructions come back exactly as you wrote them.** `to_bits` accepts just the texts of its seven characters, and otherwise reports where the first unknown one is. Any bits that `to_text` accepts come back too.
-- No text or bits can crash or hang `to_bits` or `to_text`.
-- Two `Bits` are equal exactly when they have the same bits.
-
-The laws that join several calls are in proved.stet. The encoder and the decoder are proved against a model that takes one bit at a time (coder/model.stet), and the notation against one that takes a letter at a time (codes.stet). The longer proofs are in coder/proofs/ and proofs/.
-
-## What's only tested
-- **That `compress`, `make` and `add` don't panic on ordinary input.** A slip in searching, pruning, building the trie or encoding could cause a panic. `compress` is run on every input of up to 10 bits, and all three calls on generated inputs and on megabytes of lace.
-- **That anything gets smaller.** A stream or an album with no patterns would satisfy every proof. That the search finds all the shortest absent patterns, with no shorter one inside them, is tested against a plain search. That each kept pattern pays for itself is tested against every other choice of up to eight patterns. Whole streams are tested against a plain `compress` (plain.tests).
-- That `absent_patterns` lists each pattern once, and the shortest first, for a stream or an album.
-- That `make` finds and keeps the right patterns. Whole albums are tested against the plain version too. It's also only tested that the pieces' order doesn't change the patterns, and that an album of one piece lists what its stream does.
-- That `open` refuses a forged album with bad or repeated names.
-- **That no forged album can crash or hang `add`.** It's run on albums with bits flipped under a good checksum, and on every trie of up to 12 bits. Those tests also check that it refuses a forged album as `open` does, changes none of its old pieces, and either keeps its patterns or makes it afresh.
-- That `add` keeps the album's patterns whenever they suit the piece, and then decodes no old piece. Whole albums are tested against the plain version.
-- Which `Refusal` a bad stream or a damaged album gets, and its words.
-- `Bits.parse`, and the printing of bits and patterns as digits.
-- That `max_bits` limits the memory that `decompress`, an album and `add` take, which is tested on forged ones.
-- The figures for memory, which test/memory.stet checks on samples. Those for untrusted bytes are above the worst that was found, and aren't proved.
-- That adding takes at most twice as long as taking the pieces out and making the album, which test/albums.stet times on several kinds of album and piece.
-- The speed, the constant work for each bit and the time to take one piece among many are only measured.
+| To find | Look in |
+|-|-|
+| The calls, and the stored formats | lace.stet, albums.stet and notation.stet, and the top of coder/envelope.stet and coder/entries.stet |
+| The steps that streams and albums share | coder/codebook.stet |
+| The search for patterns | coder/search.stet |
+| The proved laws that join several calls | proved.stet, with the longer proofs in proofs/ and coder/proofs/ |
+| The plain versions that the fast code is held to | coder/model.stet and codes.stet for the proofs, and plain.tests for the tests |
+| Programs that print timings | bench/archive.stet, test/albums.stet, test/megabytes.stet and slow/large_dictionaries.stet |
