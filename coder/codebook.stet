@@ -28,11 +28,16 @@ pub fn Codebook.of(take dictionary: Trie) -> Codebook? {
   Codebook { dictionary, coder }
 }
 
-// Keeps those of the search's candidates that pay their way.
-pub fn Codebook.choose(candidates: [Candidate], max_pattern_size: PatternSize) -> Codebook {
+// Keeps those of the search's candidates that pay their way. It takes the list, so that it's freed
+// before the automaton is built.
+pub fn Codebook.choose(
+  take candidates: List<Candidate>,
+  max_pattern_size: PatternSize,
+) -> Codebook {
   claim result.dictionary.depth <= max_pattern_size
 
   dictionary = Trie.of(pruning.prune(candidates))
+  drop(candidates)
   if dictionary.depth > max_pattern_size { panic("the search found a pattern that's too long") }
   Codebook.of(dictionary) else panic("the search found patterns that conflict")
 }
